@@ -1,0 +1,11 @@
+// The people who take part in a destruction.
+import json { Json }
+
+// Each person has one role, so nobody can sign for a box in two capacities.
+pub type Role = officer | counsel | witness
+pub Role is Json
+
+pub data Person { name: Text, role: Role }
+
+// The administrator's rank in server/members. They hand out roles, and need none themselves.
+pub const administrator_rank = 1
