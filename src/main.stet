@@ -10,12 +10,14 @@ import server/members
 import server/saved_state
 import ./person { administrator_rank }
 import ./routes/accounts
+import ./routes/departments
 import ./routes/people
 import ./state { database }
 
 fn add_routes(edit router: http.Router<Text>) {
   accounts.add_routes(edit router)
   people.add_routes(edit router)
+  departments.add_routes(edit router)
   router.health("/healthz", () => true)
 }
 

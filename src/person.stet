@@ -1,8 +1,9 @@
 // The people who take part in a destruction.
 import json { Json }
+import ./labels { Code }
 
 // Each person has one role, so nobody can sign for a box in two capacities.
-pub type Role = officer | counsel | witness
+pub type Role = officer | approver(department: Code) | counsel | witness
 pub Role is Json
 
 pub data Person { name: Text, role: Role }

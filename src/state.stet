@@ -1,10 +1,12 @@
 // The stored data, and the rules that every change to it has to pass.
 import server/saved_state { Tx }
 import server/store
+import ./labels { Title }
 import ./person { Person, administrator_rank }
 
 pub type State {
   pub people: store.Table<Text, Person> = store.Table(),  // by account id
+  pub departments: store.Table<Text, Title> = store.Table(),
 }
 
 pub State is store.Tables
@@ -16,7 +18,7 @@ pub State is saved_state.Stored {
 
   fn rules(before: State, after: State, edit tx: Tx) {
     // A new table won't compile until it's listed here.
-    State { people } = after
+    State { people, departments: _ } = after
 
     tx.guard_rule(
       "only the administrator gives and takes roles",

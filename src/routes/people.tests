@@ -1,5 +1,5 @@
-import server/scenarios
-import ../scenes { appointed, log_in, with_server }
+import server/scenarios { anonymous }
+import ../scenes { appointed, log_in, sign_up, with_server }
 
 with scenarios
 
@@ -11,5 +11,42 @@ test "only the administrator gives roles, and only to those who have joined" {
     expect admin.put("/people/nobody", `{"role":"counsel"}`).status() == 404
     expect admin.put("/people/olga", `{"role":"queen"}`).status() == 400
     expect admin.put("/people/olga", `{"role":"counsel"}`).text_at("role") == "counsel"
+  })
+}
+
+test "an approver answers for a registered department" {
+  with_server(() => {
+    admin = log_in("root")
+    (olga, fay) = (appointed(admin, "olga", `"officer"`), sign_up("fay"))
+    expect admin.put("/people/fay", `{"role":{"approver":"finance"}}`).text_at("error") == "unknown"
+
+    finance = `{"code":"finance","title":"Finance"}`
+    expect olga.post("/departments", finance).status() == 201
+    expect olga.post("/departments", finance).text_at("error") == "taken"
+    expect olga.post("/departments", `{"code":"Finance","title":"Finance"}`).status() == 400
+    expect admin.put("/people/fay", `{"role":{"approver":"finance"}}`).status() == 200
+    expect fay.get("/me").body == `{"name":"fay","role":{"approver":"finance"}}`
+    expect fay.get("/departments").json_at("items.0") == finance
+    expect fay.post("/departments", `{"code":"hr","title":"HR"}`).text_at("error") == "wrong_role"
+  })
+}
+
+test "someone who is dismissed sees nothing" {
+  with_server(() => {
+    admin = log_in("root")
+    olga = appointed(admin, "olga", `"officer"`)
+    expect admin.get("/people").body == `{"items":[{"name":"olga","role":"officer"}],"next":null}`
+    expect admin.delete("/people/olga").status() == 204
+    expect olga.get("/departments").text_at("error") == "no_role"
+  })
+}
+
+test "a new password ends the old session" {
+  with_server(() => {
+    admin = log_in("root")
+    reply =
+      admin.post("/password", `{"password":"root passphrase","new_password":"quite another one"}`)
+    expect admin.get("/people").status() == 401
+    expect anonymous().with_login(reply).get("/people").status() == 200
   })
 }

@@ -1,0 +1,25 @@
+// Who may do what. Every route that touches the records calls `permit` inside its read or change,
+// so a role counts only for as long as it's held.
+import error
+import ./person { Person, Role }
+import ./state { State }
+
+pub type Action = see_records | keep_records
+
+table may(role: Role, action: Action) -> Bool {
+  _        | :see_records  => true
+  :officer | :keep_records => true
+  _        | _             => false
+}
+
+pub fn permit(state: State, user_id: Str, action: Action) {
+  if not may(person(state, user_id).role, action) {
+    fail error.forbidden("your role doesn't allow that", code: "wrong_role")
+  }
+}
+
+// Fails for an account that has no role.
+pub fn person(state: State, user_id: Str) -> Person {
+  state.people.get(user_id)
+    else fail error.forbidden("ask the administrator for a role", code: "no_role")
+}
