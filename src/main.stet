@@ -12,12 +12,14 @@ import ./person { administrator_rank }
 import ./routes/accounts
 import ./routes/departments
 import ./routes/people
+import ./routes/schedules
 import ./state { database }
 
 fn add_routes(edit router: http.Router<Text>) {
   accounts.add_routes(edit router)
   people.add_routes(edit router)
   departments.add_routes(edit router)
+  schedules.add_routes(edit router)
   router.health("/healthz", () => true)
 }
 

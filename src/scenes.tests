@@ -27,3 +27,39 @@ pub fn appointed(admin: TestClient, name: Str, role: Str) -> TestClient {
   expect admin.put("/people/{name}", `{"role":` + role + "}").status() == 200
   client
 }
+
+// Someone in each role. `finance` and `hr` approve for those departments.
+pub data Office {
+  admin: TestClient,
+  officer: TestClient,
+  finance: TestClient,
+  hr: TestClient,
+  counsel: TestClient,
+  witnesses: List<TestClient>,
+}
+
+const schedules: List<Text> = [
+  `{"code":"invoices","title":"Invoices","period":{"years":7},"start":"last_date"}`,
+  `{"code":"contracts","title":"Contracts","period":{"years":6},"start":"contract_end"}`,
+  `{"code":"cases","title":"Case files","period":{"years":3},"start":"case_close"}`,
+]
+
+// Runs a scene on a server that has those people, their departments and three schedules.
+pub fn with_office(scene: fn(Office)) {
+  with_server(() => {
+    admin = log_in("root")
+    officer = appointed(admin, "olga", `"officer"`)
+    expect officer.post("/departments", `{"code":"finance","title":"Finance"}`).status() == 201
+    expect officer.post("/departments", `{"code":"hr","title":"Personnel"}`).status() == 201
+    for schedule in schedules { expect officer.post("/schedules", schedule).status() == 201 }
+
+    scene(Office {
+      admin,
+      officer,
+      finance: appointed(admin, "fay", `{"approver":"finance"}`),
+      hr: appointed(admin, "hal", `{"approver":"hr"}`),
+      counsel: appointed(admin, "cora", `"counsel"`),
+      witnesses: ["walt", "wanda", "will"].map(name => appointed(admin, name, `"witness"`)),
+    })
+  })
+}

@@ -3,10 +3,12 @@ import server/saved_state { Tx }
 import server/store
 import ./labels { Title }
 import ./person { Person, administrator_rank }
+import ./retention { Schedule }
 
 pub type State {
   pub people: store.Table<Text, Person> = store.Table(),  // by account id
   pub departments: store.Table<Text, Title> = store.Table(),
+  pub schedules: store.Table<Text, Schedule> = store.Table(),
 }
 
 pub State is store.Tables
@@ -18,7 +20,7 @@ pub State is saved_state.Stored {
 
   fn rules(before: State, after: State, edit tx: Tx) {
     // A new table won't compile until it's listed here.
-    State { people, departments: _ } = after
+    State { people, departments: _, schedules: _ } = after
 
     tx.guard_rule(
       "only the administrator gives and takes roles",

@@ -1,0 +1,4 @@
+// Values that several tests start from.
+import time { Date }
+
+pub fn day(text: Str) -> Date { Date.parse(text) else panic("that isn't a date") }
