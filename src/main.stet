@@ -11,6 +11,7 @@ import server/saved_state
 import ./person { administrator_rank }
 import ./routes/accounts
 import ./routes/departments
+import ./routes/matters
 import ./routes/people
 import ./routes/schedules
 import ./state { database }
@@ -20,6 +21,7 @@ fn add_routes(edit router: http.Router<Text>) {
   people.add_routes(edit router)
   departments.add_routes(edit router)
   schedules.add_routes(edit router)
+  matters.add_routes(edit router)
   router.health("/healthz", () => true)
 }
 

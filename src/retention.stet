@@ -13,6 +13,21 @@ pub Period is Json
 pub type Start = last_date | contract_end | case_close
 pub Start is Json
 
+pub type MatterKind = contract | case
+pub MatterKind is Json
+
+// A contract or a case that files relate to.
+pub data Matter { title: Title, kind: MatterKind, ended_on: Date? }
+
+// The kind of matter whose end starts the period, if any.
+pub fn Start.awaits(self) -> MatterKind? {
+  match self {
+    :last_date => none
+    :contract_end => :contract
+    :case_close => :case
+  }
+}
+
 // The rule for one class of files, such as "seven years from the end of the contract".
 pub data Schedule { title: Title, period: Period, start: Start }
 

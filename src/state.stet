@@ -3,12 +3,13 @@ import server/saved_state { Tx }
 import server/store
 import ./labels { Title }
 import ./person { Person, administrator_rank }
-import ./retention { Schedule }
+import ./retention { Matter, Schedule }
 
 pub type State {
   pub people: store.Table<Text, Person> = store.Table(),  // by account id
   pub departments: store.Table<Text, Title> = store.Table(),
   pub schedules: store.Table<Text, Schedule> = store.Table(),
+  pub matters: store.Table<Text, Matter> = store.Table(),
 }
 
 pub State is store.Tables
@@ -20,7 +21,7 @@ pub State is saved_state.Stored {
 
   fn rules(before: State, after: State, edit tx: Tx) {
     // A new table won't compile until it's listed here.
-    State { people, departments: _, schedules: _ } = after
+    State { people, departments: _, schedules: _, matters: _ } = after
 
     tx.guard_rule(
       "only the administrator gives and takes roles",

@@ -1,0 +1,69 @@
+// The contracts and cases whose endings start retention periods.
+import error
+import json { Json }
+import time { Date }
+import server/http { Request, Response, SignedIn }
+import server/verbs { Verbs }
+import ../access
+import ../labels { Code, Title }
+import ../retention { Matter, MatterKind }
+import ../state { database }
+import ./paging { Page, Wanted }
+import ./refusals
+
+pub fn add_routes(edit router: http.Router<Text>) {
+  router.read("GET /matters", list)
+  router.write("POST /matters", register)
+  router.write("PUT /matters/:code/end", record_end)
+  router.write("DELETE /matters/:code/end", reopen)
+}
+
+data NewMatter is Json { code: Code, title: Title, kind: MatterKind }
+data Ending is Json { ended_on: Date }
+data MatterView is Json { code: Text, title: Text, kind: MatterKind, ended_on: Date? }
+
+fn view_of(code: Str, matter: Matter) -> MatterView {
+  MatterView { code, title: matter.title, kind: matter.kind, ended_on: matter.ended_on }
+}
+
+fn list(caller: SignedIn<Text>, request: Request, wanted: Wanted) -> Page<MatterView> {
+  database.read(request, state => {
+    access.permit(state, caller.id, :see_records)
+    paging.reply(
+      state.matters.all().page(wanted.from, wanted.limit, (code, row) => view_of(code, row))
+    )
+  })
+}
+
+fn register(caller: SignedIn<Text>, request: Request, new: NewMatter) -> Response {
+  database.write(request, caller, (state, tx) => {
+    access.permit(state, tx.user_id, :keep_records)
+    if state.matters.has(new.code) { fail refusals.code_taken() }
+    matter = Matter { title: new.title, kind: new.kind, ended_on: none }
+    state.matters.insert(new.code, matter)
+    http.json_of(201, view_of(new.code, matter))
+  })
+}
+
+// An expected end isn't taken, since a contract may yet be extended.
+fn record_end(caller: SignedIn<Text>, request: Request, code: Code, ending: Ending) -> Response {
+  database.write(request, caller, (state, tx) => {
+    access.permit(state, tx.user_id, :keep_records)
+    matter = Matter { ..error.found(state.matters.get(code)), ended_on: ending.ended_on }
+    if ending.ended_on > time.date(tx.now) {
+      fail refusals.bad_field("ended_on", "that day hasn't come yet", code: "in_future")
+    }
+
+    state.matters.put(code, matter)
+    http.json_of(200, view_of(code, matter))
+  })
+}
+
+fn reopen(caller: SignedIn<Text>, request: Request, code: Code) -> Response {
+  database.write(request, caller, (state, tx) => {
+    access.permit(state, tx.user_id, :keep_records)
+    matter = Matter { ..error.found(state.matters.get(code)), ended_on: none }
+    state.matters.put(code, matter)
+    http.json_of(200, view_of(code, matter))
+  })
+}
