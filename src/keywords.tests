@@ -1,0 +1,23 @@
+fn finds(subject: Str, text: Str) -> Bool { Keywords(text).has_all(Keywords(subject)) }
+
+test "a subject is found however it was typed" {
+  expect finds("acme", "  ACME's invoices")
+  expect finds("John Smith", "Smith, John A.")
+  expect finds("Muller", "MÜLLER") and finds("Mu\u{308}ller", "Müller")
+  expect finds("strasse", "Straße") and finds("Lodz", "Łódź") and finds("IŞIK", "Işık")
+  expect finds("C-1234", "case c1234")
+  expect finds("acme", "Ａｃｍｅ") and finds("acme", "Ac\u{ad}me")
+  expect finds("東芝", "株式会社東芝の契約")
+}
+
+test "every word has to be there, whole" {
+  expect not finds("Ann", "Annual report")
+  expect not finds("John Smith", "John Brown")
+  expect not finds("C-123", "C-1234")
+}
+
+test "a subject is found among any other words" (before: Text, subject: Text, after: Text) {
+  expect finds(subject, "{before} {subject} {after}")
+}
+
+expect Keywords("?! -").words.is_empty()
