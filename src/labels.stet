@@ -10,3 +10,7 @@ pub type Code = Text
 
 pub type Title = Text
   where not it.is_blank() and it.size <= 400, "must be up to 400 bytes, and not blank"
+
+// A person, a company, a project or a topic that a file or a hold is about.
+pub type Subject = Text
+  where not it.is_blank() and it.size <= 120, "must be up to 120 bytes, and not blank"

@@ -10,7 +10,9 @@ import server/members
 import server/saved_state
 import ./person { administrator_rank }
 import ./routes/accounts
+import ./routes/boxes
 import ./routes/departments
+import ./routes/files
 import ./routes/matters
 import ./routes/people
 import ./routes/schedules
@@ -22,6 +24,8 @@ fn add_routes(edit router: http.Router<Text>) {
   departments.add_routes(edit router)
   schedules.add_routes(edit router)
   matters.add_routes(edit router)
+  boxes.add_routes(edit router)
+  files.add_routes(edit router)
   router.health("/healthz", () => true)
 }
 

@@ -1,4 +1,25 @@
 // Values that several tests start from.
 import time { Date }
+import ./file { Description }
+import ./labels { Code }
 
 pub fn day(text: Str) -> Date { Date.parse(text) else panic("that isn't a date") }
+
+// Invoices are kept for seven years, so these could go from 2018.
+pub fn expired() -> Description {
+  Description {
+    title: "Paid invoices",
+    department: "finance",
+    subjects: ["Acme Ltd"],
+    first_date: day("2010-01-01"),
+    last_date: day("2010-12-31"),
+    schedule: "invoices",
+  }
+}
+
+// These are kept through 2031-06-30.
+pub fn young() -> Description { Description { ..expired(), last_date: day("2024-06-30") } }
+
+pub fn on_contract(matter: Code) -> Description {
+  Description { ..expired(), schedule: "contracts", matter }
+}

@@ -1,6 +1,8 @@
 // Helpers for the tests that run the real server on a simulated network, disk and clock. Each of
 // those begins on 2027-03-01.
-import server/scenarios { TestClient, anonymous, as_user }
+import json
+import server/scenarios { Reply, TestClient, anonymous, as_user }
+import ./file { Description }
 import ./main as service
 
 pub fn with_server(scene: fn()) {
@@ -62,4 +64,29 @@ pub fn with_office(scene: fn(Office)) {
       witnesses: ["walt", "wanda", "will"].map(name => appointed(admin, name, `"witness"`)),
     })
   })
+}
+
+pub fn Office.add_contract(self, code: Str) {
+  body = json.object().put("code", code).put("title", "A contract").put("kind", "contract")
+  expect @officer.post("/matters", body.finish()).status() == 201
+}
+
+// Puts a new box in the cellar. The files of box "b1" get the codes "b1-0", "b1-1" and so on.
+pub fn Office.pack(self, box: Str, files: [Description]) {
+  body = json.object().put("code", box).put("storeroom", "cellar")
+  expect @officer.post("/boxes", body.finish()).status() == 201
+  for index, file in files { expect @add_file("{box}-{index}", box, file).status() == 201 }
+}
+
+pub fn Office.add_file(self, code: Str, box: Str, description: Description) -> Reply {
+  body = json.object().put("code", code).put("box", box).put("description", description)
+  @officer.post("/files", body.finish())
+}
+
+pub fn Office.correct(self, file: Str, description: Description) -> Reply {
+  @officer.put("/files/{file}/description", json.encode(description))
+}
+
+pub fn Office.move(self, files: List<Text>, to: Str) -> Reply {
+  @officer.post("/moves", json.object().put("files", files).put("to", to).finish())
 }

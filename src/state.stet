@@ -1,31 +1,64 @@
 // The stored data, and the rules that every change to it has to pass.
 import server/saved_state { Tx }
 import server/store
+import ./file { File, RecordsBox, max_files_in_box }
 import ./labels { Title }
 import ./person { Person, administrator_rank }
 import ./retention { Matter, Schedule }
 
+pub data BoxIndexes { storeroom: store.Index<Text> }
+
+pub BoxIndexes is store.Indexes<Text, RecordsBox> {
+  fn add_keys(edit self, _code: Text, box: RecordsBox) { @storeroom.add(box.storeroom) }
+}
+
+pub data FileIndexes { box: store.Index<Text> }
+
+pub FileIndexes is store.Indexes<Text, File> {
+  fn add_keys(edit self, _code: Text, file: File) { @box.add(file.box) }
+}
+
+// A row's key is its code, unless a comment says otherwise.
 pub type State {
   pub people: store.Table<Text, Person> = store.Table(),  // by account id
   pub departments: store.Table<Text, Title> = store.Table(),
   pub schedules: store.Table<Text, Schedule> = store.Table(),
   pub matters: store.Table<Text, Matter> = store.Table(),
+  pub boxes: store.Table<Text, RecordsBox, store.InMemory, BoxIndexes> = store.Table(),
+  pub files: store.Table<Text, File, store.InMemory, FileIndexes> = store.Table(),
 }
 
 pub State is store.Tables
 
 pub const database = saved_state.Database<State>.new()
 
+pub fn State.file_count(self, box: Str) -> Int { @files.count_by(it => it.box, box) }
+
 pub State is saved_state.Stored {
   keeps_members = true
 
   fn rules(before: State, after: State, edit tx: Tx) {
     // A new table won't compile until it's listed here.
-    State { people, departments: _, schedules: _, matters: _ } = after
+    State { people, departments: _, schedules: _, matters: _, boxes: _, files } = after
 
     tx.guard_rule(
       "only the administrator gives and takes roles",
       people.all_changes(before.people, (_, _, _) => tx.role >= administrator_rank),
+    )
+
+    tx.guard_rule(
+      "no file drops off the register",
+      files.all_changes(before.files, (_, _, file) => file is not none),
+    )
+
+    tx.guard_rule(
+      "a box has at most 1,000 files",
+      files.all_new_values(
+        before.files,
+        file => file.box,
+        box => after.file_count(box) <= max_files_in_box,
+      ),
+      message: "a box holds at most 1,000 files",
     )
   }
 }

@@ -1,5 +1,6 @@
 // These tests break each rule in `State.rules` on purpose. The routes never do, so nothing else
 // would notice if a rule were weakened or removed.
+import ./samples { expired }
 
 // Returns the name of the first rule that `user_id` would break by this edit.
 fn broken_rule(before: State, user_id: Str, make_edit: fn(edit State)) -> Text? {
@@ -13,4 +14,33 @@ test "only the administrator gives and takes roles" {
   promoted = Person { name: "Olga", role: :counsel }
   expect broken_rule(State {}, "olga", state => state.people.put("olga", promoted))
     == "only the administrator gives and takes roles"
+}
+
+// Box "b1" holds file "f1", which is old enough to go.
+fn stocked() -> State {
+  var state = State {}
+  state.schedules.put("invoices", Schedule {
+    title: "Invoices",
+    period: :years(7),
+    start: :last_date,
+  })
+
+  state.boxes.put("b1", RecordsBox { storeroom: "cellar" })
+  state.files.put("f1", File("b1", expired()))
+  state
+}
+
+test "no file drops off the register" {
+  expect broken_rule(stocked(), "olga", state => state.files.remove("f1"))
+    == "no file drops off the register"
+}
+
+fn add_files(edit state: State, count: Int) {
+  for number in 0..count { state.files.put("more-{number}", File("b1", expired())) }
+}
+
+test "a box has at most 1,000 files" {
+  expect broken_rule(stocked(), "olga", state => add_files(edit state, 999)) is none
+  expect broken_rule(stocked(), "olga", state => add_files(edit state, 1_000))
+    == "a box holds at most 1,000 files"
 }

@@ -1,0 +1,41 @@
+// Files, and the boxes that they're kept in.
+import json { Json }
+import time { Date }
+import server/store
+import ./keywords { Keywords }
+import ./labels { Code, Subject, Title }
+
+pub const max_files_in_box = 1_000
+
+pub data RecordsBox { storeroom: Code }
+
+pub type FileSubjects = List<Subject> where 1 <= it.size <= 20
+
+// What the records officer says a file is. Its papers run from `first_date` to `last_date`.
+pub data Description {
+  title: Title,
+  department: Code,
+  subjects: FileSubjects,
+  first_date: Date,
+  last_date: Date,
+  schedule: Code,
+  matter: Code? = none,
+} where first_date <= last_date, "first_date can't be after last_date"
+
+pub Description is Json
+
+pub type File {
+  pub box: Code,
+  pub readonly description: Description,
+  pub readonly keywords: Keywords,
+}
+
+pub File is store.Row
+
+pub fn File.new(box: Code, description: Description) -> File {
+  File {
+    box,
+    description,
+    keywords: Keywords("{description.title} {description.subjects.join(" ")}"),
+  }
+}

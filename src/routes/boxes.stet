@@ -1,0 +1,51 @@
+// The boxes, and where they stand.
+import error
+import json { Json }
+import server/http { Request, Response, SignedIn }
+import server/verbs { Verbs }
+import ../access
+import ../file { RecordsBox }
+import ../labels { Code }
+import ../state { database }
+import ./refusals
+
+pub fn add_routes(edit router: http.Router<Text>) {
+  router.write("POST /boxes", register)
+  router.write("PATCH /boxes/:code", relocate)
+  router.write("DELETE /boxes/:code", discard)
+}
+
+data Placement is Json { code: Code, storeroom: Code }
+data Relocation is Json { storeroom: Code }
+
+fn register(caller: SignedIn<Text>, request: Request, new: Placement) -> Response {
+  database.write(request, caller, (state, tx) => {
+    access.permit(state, tx.user_id, :keep_records)
+    if state.boxes.has(new.code) { fail refusals.code_taken() }
+    state.boxes.insert(new.code, RecordsBox { storeroom: new.storeroom })
+    http.json_of(201, new)
+  })
+}
+
+fn relocate(caller: SignedIn<Text>, request: Request, code: Code, to: Relocation) -> Response {
+  database.write(request, caller, (state, tx) => {
+    access.permit(state, tx.user_id, :keep_records)
+    if not state.boxes.has(code) { fail error.not_found() }
+    state.boxes.put(code, RecordsBox { storeroom: to.storeroom })
+    http.json_of(200, Placement { code, storeroom: to.storeroom })
+  })
+}
+
+// An empty box holds no records, so it needs no approval and gets no certificate.
+fn discard(caller: SignedIn<Text>, request: Request, code: Code) -> Response {
+  database.write(request, caller, (state, tx) => {
+    access.permit(state, tx.user_id, :keep_records)
+    if not state.boxes.has(code) { fail error.not_found() }
+    if state.file_count(code) > 0 {
+      fail error.conflict("the box has files in it", code: "not_empty")
+    }
+
+    state.boxes.remove(code)
+    http.empty(204)
+  })
+}
