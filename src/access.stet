@@ -1,15 +1,18 @@
 // Who may do what. Every route that touches the records calls `permit` inside its read or change,
 // so a role counts only for as long as it's held.
 import error
-import ./person { Person, Role }
+import server/saved_state { Tx }
+import ./person { Person, Role, Stamp }
 import ./state { State }
 
-pub type Action = see_records | keep_records
+pub type Action = see_records | keep_records | see_holds | manage_holds
 
 table may(role: Role, action: Action) -> Bool {
-  _        | :see_records  => true
-  :officer | :keep_records => true
-  _        | _             => false
+  _                    | :see_records  => true
+  :officer             | :keep_records => true
+  :officer or :counsel | :see_holds    => true
+  :counsel             | :manage_holds => true
+  _                    | _             => false
 }
 
 pub fn permit(state: State, user_id: Str, action: Action) {
@@ -22,4 +25,8 @@ pub fn permit(state: State, user_id: Str, action: Action) {
 pub fn person(state: State, user_id: Str) -> Person {
   state.people.get(user_id)
     else fail error.forbidden("ask the administrator for a role", code: "no_role")
+}
+
+pub fn stamp(state: State, tx: Tx) -> Stamp {
+  Stamp { name: person(state, tx.user_id).name, at: tx.now }
 }

@@ -39,3 +39,8 @@ pub fn File.new(box: Code, description: Description) -> File {
     keywords: Keywords("{description.title} {description.subjects.join(" ")}"),
   }
 }
+
+// Whether the two differ at most in which box they're in.
+pub fn File.is_described_as(self, other: File) -> Bool {
+  @description == other.description and @keywords == other.keywords
+}

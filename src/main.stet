@@ -13,6 +13,7 @@ import ./routes/accounts
 import ./routes/boxes
 import ./routes/departments
 import ./routes/files
+import ./routes/holds
 import ./routes/matters
 import ./routes/people
 import ./routes/schedules
@@ -26,6 +27,7 @@ fn add_routes(edit router: http.Router<Text>) {
   matters.add_routes(edit router)
   boxes.add_routes(edit router)
   files.add_routes(edit router)
+  holds.add_routes(edit router)
   router.health("/healthz", () => true)
 }
 
@@ -40,7 +42,7 @@ pub fn main() {
   http_config = http.Config {
     max_body: 65_536,
     staff_role: administrator_rank,
-    logged_params: ["code"],
+    logged_params: ["code", "id"],
   }
 
   // Check the settings first, since opening the data may upgrade it, and that can't be undone.

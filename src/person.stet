@@ -8,5 +8,9 @@ pub Role is Json
 
 pub data Person { name: Text, role: Role }
 
+// Who did something, and when.
+pub data Stamp { name: Text, at: Moment }
+pub Stamp is Json
+
 // The administrator's rank in server/members. They hand out roles, and need none themselves.
 pub const administrator_rank = 1

@@ -1,7 +1,9 @@
 // Values that several tests start from.
 import time { Date }
 import ./file { Description }
-import ./labels { Code }
+import ./hold { Hold, Scope }
+import ./labels { Code, Subject }
+import ./person { Stamp }
 
 pub fn day(text: Str) -> Date { Date.parse(text) else panic("that isn't a date") }
 
@@ -23,3 +25,9 @@ pub fn young() -> Description { Description { ..expired(), last_date: day("2024-
 pub fn on_contract(matter: Code) -> Description {
   Description { ..expired(), schedule: "contracts", matter }
 }
+
+pub fn about(subject: Subject) -> Description { Description { ..expired(), subjects: [subject] } }
+
+pub fn stamp(name: Str) -> Stamp { Stamp { name, at: Moment.epoch() } }
+
+pub fn hold_on(scope: Scope) -> Hold { Hold("Lawsuit", scope, stamp("cora")) }

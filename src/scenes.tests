@@ -3,6 +3,7 @@
 import json
 import server/scenarios { Reply, TestClient, anonymous, as_user }
 import ./file { Description }
+import ./hold { Scope }
 import ./main as service
 
 pub fn with_server(scene: fn()) {
@@ -90,3 +91,11 @@ pub fn Office.correct(self, file: Str, description: Description) -> Reply {
 pub fn Office.move(self, files: List<Text>, to: Str) -> Reply {
   @officer.post("/moves", json.object().put("files", files).put("to", to).finish())
 }
+
+// Returns the hold's id.
+pub fn Office.place_hold(self, scope: Scope) -> Text {
+  @counsel.post("/holds", json.object().put("title", "Lawsuit").put("scope", scope).finish())
+    .text_at("id")
+}
+
+pub fn Office.release(self, hold_id: Str) -> Reply { @counsel.post("/holds/{hold_id}/release", "") }

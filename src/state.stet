@@ -2,8 +2,9 @@
 import server/saved_state { Tx }
 import server/store
 import ./file { File, RecordsBox, max_files_in_box }
+import ./hold { Hold, escapes }
 import ./labels { Title }
-import ./person { Person, administrator_rank }
+import ./person { Person, Role, administrator_rank }
 import ./retention { Matter, Schedule }
 
 pub data BoxIndexes { storeroom: store.Index<Text> }
@@ -26,11 +27,14 @@ pub type State {
   pub matters: store.Table<Text, Matter> = store.Table(),
   pub boxes: store.Table<Text, RecordsBox, store.InMemory, BoxIndexes> = store.Table(),
   pub files: store.Table<Text, File, store.InMemory, FileIndexes> = store.Table(),
+  pub holds: store.Table<Text, Hold> = store.Table(),  // by id, which says nothing of the dispute
 }
 
 pub State is store.Tables
 
 pub const database = saved_state.Database<State>.new()
+
+pub fn State.role_of(self, user_id: Str) -> Role? { @people.get(user_id)?.role }
 
 pub fn State.file_count(self, box: Str) -> Int { @files.count_by(it => it.box, box) }
 
@@ -39,7 +43,7 @@ pub State is saved_state.Stored {
 
   fn rules(before: State, after: State, edit tx: Tx) {
     // A new table won't compile until it's listed here.
-    State { people, departments: _, schedules: _, matters: _, boxes: _, files } = after
+    State { people, departments: _, schedules: _, matters: _, boxes: _, files, holds } = after
 
     tx.guard_rule(
       "only the administrator gives and takes roles",
@@ -49,6 +53,26 @@ pub State is saved_state.Stored {
     tx.guard_rule(
       "no file drops off the register",
       files.all_changes(before.files, (_, _, file) => file is not none),
+    )
+
+    tx.guard_rule(
+      "only counsel places a hold, and it changes only by their releasing it",
+      holds.all_changes(before.holds, (_, old_hold, new_hold) => {
+        before.role_of(tx.user_id) == :counsel and match old_hold {
+          none => true
+          some(hold) => hold.is_active()
+            and new_hold?.released is some(stamp)
+            and new_hold == hold.release(stamp)
+        }
+      }),
+    )
+
+    tx.guard_rule(
+      "no edit takes a file out of a hold",
+      files.all_changes(before.files, (_, old_file, new_file) => {
+        (some(was), some(now)) = (old_file, new_file) else return true
+        was.is_described_as(now) or not escapes(before.holds.all().values(), was, now)
+      }),
     )
 
     tx.guard_rule(

@@ -1,6 +1,7 @@
 // These tests break each rule in `State.rules` on purpose. The routes never do, so nothing else
 // would notice if a rule were weakened or removed.
-import ./samples { expired }
+import ./hold { Scope }
+import ./samples { about, expired, hold_on, stamp }
 
 // Returns the name of the first rule that `user_id` would break by this edit.
 fn broken_rule(before: State, user_id: Str, make_edit: fn(edit State)) -> Text? {
@@ -19,6 +20,7 @@ test "only the administrator gives and takes roles" {
 // Box "b1" holds file "f1", which is old enough to go.
 fn stocked() -> State {
   var state = State {}
+  state.people.put("cora", Person { name: "cora", role: :counsel })
   state.schedules.put("invoices", Schedule {
     title: "Invoices",
     period: :years(7),
@@ -43,4 +45,25 @@ test "a box has at most 1,000 files" {
   expect broken_rule(stocked(), "olga", state => add_files(edit state, 999)) is none
   expect broken_rule(stocked(), "olga", state => add_files(edit state, 1_000))
     == "a box holds at most 1,000 files"
+}
+
+fn acme_hold() -> Hold { hold_on(Scope { subjects: ["Acme"] }) }
+
+test "only counsel places a hold, and it changes only by their releasing it" {
+  rule = "only counsel places a hold, and it changes only by their releasing it"
+  var held = stocked()
+  held.holds.put("h1", acme_hold())
+  released = acme_hold().release(stamp("cora"))
+  expect broken_rule(held, "cora", state => state.holds.put("h1", released)) is none
+  expect broken_rule(held, "olga", state => state.holds.put("h1", released)) == rule
+  expect broken_rule(held, "olga", state => state.holds.put("h2", acme_hold())) == rule
+  expect broken_rule(held, "cora", state => state.holds.put("h1", hold_on(Scope {}))) == rule
+  expect broken_rule(held, "cora", state => state.holds.remove("h1")) == rule
+}
+
+test "no edit takes a file out of a hold" {
+  var held = stocked()
+  held.holds.put("h1", acme_hold())
+  expect broken_rule(held, "olga", state => state.files.put("f1", File("b1", about("Globex"))))
+    == "no edit takes a file out of a hold"
 }

@@ -5,6 +5,7 @@ import server/http { Request, Response, SignedIn }
 import server/verbs { Verbs }
 import ../access
 import ../file { Description, File }
+import ../hold
 import ../labels { Code }
 import ../state { database, State }
 import ./refusals
@@ -54,6 +55,10 @@ fn correct(
     file = error.found(state.files.get(code))
     check_references(state, description, field_prefix: "")
     corrected = File(file.box, description)
+    if hold.escapes(state.holds.all().values(), file, corrected) {
+      fail error.conflict("that would take the file out of a legal hold", code: "held")
+    }
+
     state.files.put(code, corrected)
     http.json_of(200, view_of(code, corrected))
   })

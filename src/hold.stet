@@ -1,0 +1,76 @@
+// Legal holds, and which files they cover.
+import json { Json }
+import time { Date }
+import server/store
+import ./file { File }
+import ./keywords { Keywords }
+import ./labels { Code, Subject, Title }
+import ./person { Stamp }
+
+pub type HoldSubjects = List<Subject> where it.size <= 100
+pub type HoldDepartments = List<Code> where it.size <= 100
+
+// A file has to match by subject, by department and by date. Whatever is left out matches any file.
+pub data Scope {
+  subjects: HoldSubjects = [],
+  departments: HoldDepartments = [],
+  from: Date? = none,
+  to: Date? = none,
+} where are_in_order(from, to), "from can't be after to"
+
+pub Scope is Json
+
+fn are_in_order(from: Date?, to: Date?) -> Bool { (from else return true) <= (to else return true) }
+
+// `keywords` has an entry for each of the scope's subjects.
+pub type Hold {
+  pub readonly title: Title,
+  pub readonly scope: Scope,
+  keywords: List<Keywords>,
+  pub readonly placed: Stamp,
+  pub readonly released: Stamp?,
+}
+
+pub Hold is store.Row
+
+pub fn Hold.new(title: Title, scope: Scope, placed: Stamp) -> Hold {
+  Hold {
+    title,
+    scope,
+    keywords: scope.subjects.map(subject => Keywords(subject)),
+    placed,
+    released: none,
+  }
+}
+
+pub fn Hold.release(self, stamp: Stamp) -> Hold { Hold { ..self, released: stamp } }
+
+pub fn Hold.is_active(self) -> Bool { @released is none }
+
+// Whether the file is in the hold's scope, even if the hold has since been released.
+pub fn Hold.covers(self, file: File) -> Bool {
+  about = file.description
+  if @scope.from is some(from) and about.last_date < from { return false }
+  if @scope.to is some(to) and to < about.first_date { return false }
+
+  (@scope.departments.is_empty() or @scope.departments.has(about.department))
+    and (@keywords.is_empty() or @keywords.any(subject => file.keywords.has_all(subject)))
+}
+
+// Whether changing a file from `before` to `after` would take it out of a hold that's in force.
+pub fn escapes(holds: [Hold], before: File, after: File) -> Bool {
+  holds.any(hold => hold.is_active() and hold.covers(before) and not hold.covers(after))
+}
+
+// One shared day is enough, as are one of the hold's departments and one of its subjects.
+pub proof fn no_file_in_scope_is_missed(hold: Hold, file: File, day: Date) {
+  require file.description.first_date <= day <= file.description.last_date
+  require (hold.scope.from else day) <= day <= (hold.scope.to else day)
+  require hold.scope.departments.size == 0
+    or hold.scope.departments.has(file.description.department)
+  require hold.keywords.size == 0 or any subject in hold.keywords {
+    every word in subject.words { file.keywords.words.has(word) }
+  }
+
+  claim hold.covers(file)
+}

@@ -1,0 +1,31 @@
+import ./samples { day, expired, hold_on }
+
+// The file is Finance's "Paid invoices" about Acme Ltd, and runs through 2010.
+fn covers(scope: Scope) -> Bool { hold_on(scope).covers(File("b1", expired())) }
+
+test "a hold with no limits covers everything" { expect covers(Scope {}) }
+
+test "any one subject is enough, in the file's subjects or its title" {
+  expect covers(Scope { subjects: ["Globex", "ACME"] })
+  expect covers(Scope { subjects: ["acme invoices"] })
+  expect not covers(Scope { subjects: ["Globex", "Acme Mining"] })
+}
+
+test "any one department is enough" {
+  expect covers(Scope { departments: ["hr", "finance"] })
+  expect not covers(Scope { departments: ["hr"] })
+}
+
+test "one shared day is enough" {
+  expect covers(Scope { from: day("2010-12-31") }) and not covers(Scope { from: day("2011-01-01") })
+  expect covers(Scope { to: day("2010-01-01") }) and not covers(Scope { to: day("2009-12-31") })
+  expect covers(Scope { from: day("2010-06-01"), to: day("2010-06-01") })
+}
+
+test "subject, department and dates all have to match" {
+  scope = Scope { subjects: ["Acme"], departments: ["finance"], from: day("2010-06-01") }
+  expect covers(scope)
+  expect not covers(Scope { ..scope, subjects: ["Globex"] })
+  expect not covers(Scope { ..scope, departments: ["hr"] })
+  expect not covers(Scope { ..scope, from: day("2020-01-01") })
+}

@@ -1,0 +1,108 @@
+// Placing and releasing legal holds. Nothing marks a file as held: it's matched against the holds
+// whenever that matters, so a hold also covers files that are registered after it.
+import error
+import json { Json }
+import server/http { Request, Response, SignedIn }
+import server/verbs { Verbs }
+import ../access
+import ../hold { Hold, Scope }
+import ../keywords { Keywords }
+import ../labels { Title }
+import ../person { Stamp }
+import ../state { database }
+import ./paging { Page, Wanted }
+import ./refusals
+
+pub fn add_routes(edit router: http.Router<Text>) {
+  router.read("GET /holds", list)
+  router.write("POST /holds", place)
+  router.read("GET /holds/:id", show)
+  router.read("GET /holds/:id/files", list_files)
+  router.write("POST /holds/:id/release", release)
+}
+
+data NewHold is Json { title: Title, scope: Scope }
+data HoldView is Json { id: Text, title: Text, scope: Scope, placed: Stamp, released: Stamp? }
+data CoveredFile is Json { code: Text, title: Text, box: Text }
+
+fn view_of(id: Str, hold: Hold) -> HoldView {
+  HoldView {
+    id,
+    title: hold.title,
+    scope: hold.scope,
+    placed: hold.placed,
+    released: hold.released,
+  }
+}
+
+fn list(caller: SignedIn<Text>, request: Request, wanted: Wanted) -> Page<HoldView> {
+  database.read(request, state => {
+    access.permit(state, caller.id, :see_holds)
+    paging.reply(state.holds.all().page(wanted.from, wanted.limit, (id, hold) => view_of(id, hold)))
+  })
+}
+
+fn show(caller: SignedIn<Text>, request: Request, id: Str) -> HoldView {
+  database.read(request, state => {
+    access.permit(state, caller.id, :see_holds)
+    view_of(id, error.found(state.holds.get(id)))
+  })
+}
+
+fn list_files(
+  caller: SignedIn<Text>,
+  request: Request,
+  id: Str,
+  wanted: Wanted,
+) -> Page<CoveredFile> {
+  database.read(request, state => {
+    access.permit(state, caller.id, :see_holds)
+    hold = error.found(state.holds.get(id))
+    page = state.files.all().page<CoveredFile>(wanted.from, wanted.limit, (code, file) => {
+      if not hold.covers(file) { return none }
+      CoveredFile { code, title: file.description.title, box: file.box }
+    })
+
+    paging.reply(page)
+  })
+}
+
+fn place(caller: SignedIn<Text>, request: Request, new: NewHold) -> Response {
+  database.write(request, caller, (state, tx) => {
+    access.permit(state, tx.user_id, :manage_holds)
+    for index, subject in new.scope.subjects {
+      if Keywords(subject).words.is_empty() {
+        fail refusals.bad_field(
+          "scope.subjects[{index}]",
+          "has no letter or digit",
+          code: "no_words",
+        )
+      }
+    }
+
+    for index, department in new.scope.departments {
+      if not state.departments.has(department) {
+        fail refusals.unknown("scope.departments[{index}]")
+      }
+    }
+
+    tx.allow_when_full()
+    (id, hold) = (tx.new_id(), Hold(new.title, new.scope, access.stamp(state, tx)))
+    state.holds.insert(id, hold)
+    http.json_of(201, view_of(id, hold))
+  })
+}
+
+fn release(caller: SignedIn<Text>, request: Request, id: Str) -> Response {
+  database.write(request, caller, (state, tx) => {
+    access.permit(state, tx.user_id, :manage_holds)
+    hold = error.found(state.holds.get(id))
+    if not hold.is_active() {
+      fail error.conflict("the hold is already released", code: "released")
+    }
+
+    released = hold.release(access.stamp(state, tx))
+    state.holds.put(id, released)
+    http.json_of(200, view_of(id, released))
+  })
+}
