@@ -1,9 +1,11 @@
 // The stored data, and the rules that every change to it has to pass.
+import time { Date }
 import server/saved_state { Tx }
 import server/store
+import ./contents { Item }
 import ./file { File, RecordsBox, max_files_in_box }
 import ./hold { Hold, escapes }
-import ./labels { Title }
+import ./labels { Code, Title }
 import ./person { Person, Role, administrator_rank }
 import ./retention { Matter, Schedule }
 
@@ -37,6 +39,37 @@ pub const database = saved_state.Database<State>.new()
 pub fn State.role_of(self, user_id: Str) -> Role? { @people.get(user_id)?.role }
 
 pub fn State.file_count(self, box: Str) -> Int { @files.count_by(it => it.box, box) }
+
+// The files in a box, in the order of their codes. Nothing of this is cached, so it's never stale.
+pub fn State.contents(self, box: Str) -> List<Item> {
+  holds = @holds.all().to_list()
+  @files.all_with_key(it => it.box, box).keys().map(code => @item(code, holds))
+}
+
+fn State.item(self, code: Str, holds: [(Text, Hold)]) -> Item {
+  file = @files.get(code) else panic("the index only has registered files")
+  about = file.description
+  Item {
+    code,
+    description: about,
+    schedule: @schedules.get(about.schedule) else panic("a file's schedule is registered"),
+    matter_ended_on: @ended_on(about.matter),
+    held_by: holds.filter_map(((id, hold)) => if hold.is_active() and hold.covers(file) {
+      some(id)
+    } else {
+      none
+    }),
+    released_from: holds.filter_map(((id, hold)) => if not hold.is_active() and hold.covers(file) {
+      some(id)
+    } else {
+      none
+    }),
+  }
+}
+
+fn State.ended_on(self, matter: Code?) -> Date? {
+  (@matters.get(try matter) else panic("a file's matter is registered")).ended_on
+}
 
 pub State is saved_state.Stored {
   keeps_members = true

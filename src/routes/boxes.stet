@@ -1,22 +1,57 @@
 // The boxes, and where they stand.
 import error
 import json { Json }
+import time { Date }
 import server/http { Request, Response, SignedIn }
 import server/verbs { Verbs }
 import ../access
-import ../file { RecordsBox }
+import ../contents { Obstacle }
+import ../file { Description, RecordsBox }
 import ../labels { Code }
-import ../state { database }
+import ../retention { Retention }
+import ../state { database, State }
 import ./refusals
 
 pub fn add_routes(edit router: http.Router<Text>) {
   router.write("POST /boxes", register)
+  router.read("GET /boxes/:code", show)
   router.write("PATCH /boxes/:code", relocate)
   router.write("DELETE /boxes/:code", discard)
 }
 
 data Placement is Json { code: Code, storeroom: Code }
 data Relocation is Json { storeroom: Code }
+
+data ItemView is Json {
+  code: Text,
+  description: Description,
+  retention: Retention,
+  released_from: List<Text>,
+  obstacles: List<Obstacle>,
+}
+
+data BoxView is Json { code: Text, storeroom: Text, files: List<ItemView> }
+
+fn view_of(state: State, code: Str, today: Date) -> BoxView {
+  box = error.found(state.boxes.get(code))
+  files = state.contents(code).map(item => ItemView {
+    code: item.code,
+    description: item.description,
+    retention: item.retention(),
+    released_from: item.released_from,
+    obstacles: item.obstacles(today),
+  })
+
+  BoxView { code, storeroom: box.storeroom, files }
+}
+
+fn show(caller: SignedIn<Text>, request: Request, code: Code) -> BoxView {
+  today = time.date(Clock.now())
+  database.read(request, state => {
+    access.permit(state, caller.id, :see_records)
+    view_of(state, code, today)
+  })
+}
 
 fn register(caller: SignedIn<Text>, request: Request, new: Placement) -> Response {
   database.write(request, caller, (state, tx) => {

@@ -1,0 +1,44 @@
+import server/scenarios { wait }
+import ../file { Description }
+import ../hold { Scope }
+import ../samples { about, day, expired, on_contract, young }
+import ../scenes { with_office }
+
+with scenarios
+
+test "a box says what keeps each of its files" {
+  with_office(office => {
+    office.add_contract("lease")
+    office.pack("b1", [expired(), young(), on_contract("lease"), about("Globex")])
+    hold_id = office.place_hold(Scope { subjects: ["Globex"] })
+    box = office.finance.get("/boxes/b1")
+    expect box.json_at("files.0.obstacles") == "[]"
+    expect box.json_at("files.0.retention") == `{"through":"2017-12-31"}`
+    expect box.json_at("files.1.obstacles") == `[{"too_young":"2031-06-30"}]`
+    expect box.json_at("files.2.obstacles") == `["awaiting_event"]`
+    expect box.text_at("files.3.obstacles.0.held.0") == hold_id
+
+    expect office.officer.put("/matters/lease/end", `{"ended_on":"2022-01-31"}`).status() == 200
+    expect office.finance.get("/boxes/b1").json_at("files.2.obstacles")
+      == `[{"too_young":"2028-01-31"}]`
+  })
+}
+
+test "a file comes of age at midnight" {
+  with_office(office => {
+    office.pack("b1", [Description { ..expired(), last_date: day("2020-03-01") }])
+    wait(14h)
+    expect office.officer.get("/boxes/b1").int_at("files.0.obstacles.size") == 1
+    wait(1h)
+    expect office.officer.get("/boxes/b1").int_at("files.0.obstacles.size") == 0
+  })
+}
+
+test "a box can be taken to another storeroom" {
+  with_office(office => {
+    office.pack("b1", [expired()])
+    expect office.officer.patch("/boxes/b1", `{"storeroom":"attic"}`).status() == 200
+    expect office.officer.get("/boxes/b1").text_at("storeroom") == "attic"
+    expect office.officer.patch("/boxes/b2", `{"storeroom":"attic"}`).status() == 404
+  })
+}
