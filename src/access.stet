@@ -2,17 +2,19 @@
 // so a role counts only for as long as it's held.
 import error
 import server/saved_state { Tx }
+import ./dossier { Signature }
 import ./person { Person, Role, Stamp }
 import ./state { State }
 
-pub type Action = see_records | keep_records | see_holds | manage_holds
+pub type Action = see_records | keep_records | see_holds | manage_holds | approve
 
 table may(role: Role, action: Action) -> Bool {
-  _                    | :see_records  => true
-  :officer             | :keep_records => true
-  :officer or :counsel | :see_holds    => true
-  :counsel             | :manage_holds => true
-  _                    | _             => false
+  _                        | :see_records  => true
+  :officer                 | :keep_records => true
+  :officer or :counsel     | :see_holds    => true
+  :counsel                 | :manage_holds => true
+  :approver(_) or :counsel | :approve      => true
+  _                        | _             => false
 }
 
 pub fn permit(state: State, user_id: Str, action: Action) {
@@ -29,4 +31,8 @@ pub fn person(state: State, user_id: Str) -> Person {
 
 pub fn stamp(state: State, tx: Tx) -> Stamp {
   Stamp { name: person(state, tx.user_id).name, at: tx.now }
+}
+
+pub fn signature(state: State, tx: Tx) -> Signature {
+  Signature { user_id: tx.user_id, role: person(state, tx.user_id).role, stamp: stamp(state, tx) }
 }

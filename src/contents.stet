@@ -15,6 +15,8 @@ pub data Item {
   released_from: List<Text>,
 }
 
+pub Item is Json
+
 // `too_young` holds the last day that the file has to be kept.
 pub type Obstacle = held(List<Text>) | too_young(Date) | awaiting_event | permanent
 pub Obstacle is Json

@@ -17,6 +17,7 @@ import ./routes/holds
 import ./routes/matters
 import ./routes/people
 import ./routes/schedules
+import ./routes/signing
 import ./state { database }
 
 fn add_routes(edit router: http.Router<Text>) {
@@ -28,6 +29,7 @@ fn add_routes(edit router: http.Router<Text>) {
   boxes.add_routes(edit router)
   files.add_routes(edit router)
   holds.add_routes(edit router)
+  signing.add_routes(edit router)
   router.health("/healthz", () => true)
 }
 

@@ -30,6 +30,7 @@ pub fn Start.awaits(self) -> MatterKind? {
 
 // The rule for one class of files, such as "seven years from the end of the contract".
 pub data Schedule { title: Title, period: Period, start: Start }
+pub Schedule is Json
 
 // What a schedule comes to for one file. `through` holds the last day that it has to be kept.
 pub type Retention = awaiting_event | through(Date) | permanent

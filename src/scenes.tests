@@ -99,3 +99,26 @@ pub fn Office.place_hold(self, scope: Scope) -> Text {
 }
 
 pub fn Office.release(self, hold_id: Str) -> Reply { @counsel.post("/holds/{hold_id}/release", "") }
+
+// The body that says that this client has looked at the box as it is now.
+pub fn reviewed(client: TestClient, box: Str) -> Text {
+  json.object().put("fingerprint", client.get("/boxes/{box}").text_at("fingerprint")).finish()
+}
+
+// Looks at the box and signs for it. Returns its new status, or else the refusal's code.
+pub fn sign(client: TestClient, action: Str, box: Str) -> Text {
+  reply = client.post("/boxes/{box}/{action}", reviewed(client, box))
+  if reply.status() != 200 { return reply.text_at("error") }
+
+  // These two are also the codes of refusals, which is the only way that they should come.
+  expect reply.text_at("status") is not "blocked" | "empty"
+  reply.text_at("status")
+}
+
+pub fn Office.status(self, box: Str) -> Text { @officer.get("/boxes/{box}").text_at("status") }
+
+// Gets both approvals for a box of Finance's files.
+pub fn Office.clear(self, box: Str) {
+  expect sign(@finance, "approve", box) == "awaiting_approval"
+  expect sign(@counsel, "approve", box) == "cleared"
+}

@@ -3,6 +3,7 @@ import time { Date }
 import server/saved_state { Tx }
 import server/store
 import ./contents { Item }
+import ./dossier { Dossier, Signature }
 import ./file { File, RecordsBox, max_files_in_box }
 import ./hold { Hold, escapes }
 import ./labels { Code, Title }
@@ -30,6 +31,7 @@ pub type State {
   pub boxes: store.Table<Text, RecordsBox, store.InMemory, BoxIndexes> = store.Table(),
   pub files: store.Table<Text, File, store.InMemory, FileIndexes> = store.Table(),
   pub holds: store.Table<Text, Hold> = store.Table(),  // by id, which says nothing of the dispute
+  pub signed: store.Table<Text, Dossier> = store.Table(),  // by box, as it was last signed
 }
 
 pub State is store.Tables
@@ -71,12 +73,30 @@ fn State.ended_on(self, matter: Code?) -> Date? {
   (@matters.get(try matter) else panic("a file's matter is registered")).ended_on
 }
 
+// A box as it is now, with the signatures that count: those given for exactly these contents, by
+// people who still have the role that they signed in.
+pub fn State.dossier(self, box: Str) -> Dossier {
+  contents = @contents(box)
+  signatures = @signatures_for(box, contents)
+    .filter(signature => @role_of(signature.user_id) == signature.role)
+  Dossier { contents, signatures }
+}
+
+fn State.signatures_for(self, box: Str, contents: List<Item>) -> List<Signature> {
+  if @signed.get(box) is some(signed) and signed.contents == contents {
+    signed.signatures
+  } else {
+    []
+  }
+}
+
 pub State is saved_state.Stored {
   keeps_members = true
 
   fn rules(before: State, after: State, edit tx: Tx) {
     // A new table won't compile until it's listed here.
-    State { people, departments: _, schedules: _, matters: _, boxes: _, files, holds } = after
+    State { people, departments: _, schedules: _, matters: _, boxes: _, files, holds, signed } =
+      after
 
     tx.guard_rule(
       "only the administrator gives and takes roles",
@@ -105,6 +125,22 @@ pub State is saved_state.Stored {
       files.all_changes(before.files, (_, old_file, new_file) => {
         (some(was), some(now)) = (old_file, new_file) else return true
         was.is_described_as(now) or not escapes(before.holds.all().values(), was, now)
+      }),
+    )
+
+    tx.guard_rule(
+      "people sign only as themselves, and only for a box whose files may all go",
+      signed.all_changes(before.signed, (box, _, row) => {
+        dossier = row else return true
+        earlier = before.signatures_for(box, dossier.contents)
+        added = dossier.signatures.filter(signature => not earlier.has(signature))
+        if added.is_empty() { return true }
+        added.all(
+          signature => signature.user_id == tx.user_id
+            and before.role_of(tx.user_id) == signature.role
+        )
+          and dossier.contents == before.contents(box)
+          and dossier.contents.all(item => item.may_go(time.date(tx.now)))
       }),
     )
 

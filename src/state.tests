@@ -1,11 +1,11 @@
 // These tests break each rule in `State.rules` on purpose. The routes never do, so nothing else
 // would notice if a rule were weakened or removed.
 import ./hold { Scope }
-import ./samples { about, expired, hold_on, stamp }
+import ./samples { about, day, expired, hold_on, stamp }
 
 // Returns the name of the first rule that `user_id` would break by this edit.
 fn broken_rule(before: State, user_id: Str, make_edit: fn(edit State)) -> Text? {
-  var after = copy before, tx = saved_state.fake_tx(user_id, Moment.epoch())
+  var after = copy before, tx = saved_state.fake_tx(user_id, day("2027-03-01").start_of_day())
   make_edit(edit after)
   saved_state.run_rules(before, after, edit tx)
   tx.broken_rule.map(rule => "{rule.text()}")
@@ -45,6 +45,25 @@ test "a box has at most 1,000 files" {
   expect broken_rule(stocked(), "olga", state => add_files(edit state, 999)) is none
   expect broken_rule(stocked(), "olga", state => add_files(edit state, 1_000))
     == "a box holds at most 1,000 files"
+}
+
+fn signature(user_id: Str, role: Role) -> Signature {
+  Signature { user_id, role, stamp: stamp(user_id) }
+}
+
+test "people sign only as themselves, and only for a box whose files may all go" {
+  rule = "people sign only as themselves, and only for a box whose files may all go"
+  var state = stocked()
+  by_cora = Dossier { contents: state.contents("b1"), signatures: [signature("cora", :counsel)] }
+  as_witness = Dossier { ..by_cora, signatures: [signature("cora", :witness)] }
+  expect broken_rule(state, "cora", after => after.signed.put("b1", by_cora)) is none
+  expect broken_rule(state, "olga", after => after.signed.put("b1", by_cora)) == rule
+  expect broken_rule(state, "cora", after => after.signed.put("b1", as_witness)) == rule
+
+  state.holds.put("h1", acme_hold())
+  held = Dossier { ..by_cora, contents: state.contents("b1") }
+  expect broken_rule(state, "cora", after => after.signed.put("b1", by_cora)) == rule
+  expect broken_rule(state, "cora", after => after.signed.put("b1", held)) == rule
 }
 
 fn acme_hold() -> Hold { hold_on(Scope { subjects: ["Acme"] }) }

@@ -6,8 +6,10 @@ import server/http { Request, Response, SignedIn }
 import server/verbs { Verbs }
 import ../access
 import ../contents { Obstacle }
+import ../dossier { Signature, Status }
 import ../file { Description, RecordsBox }
 import ../labels { Code }
+import ../person { Role }
 import ../retention { Retention }
 import ../state { database, State }
 import ./refusals
@@ -30,11 +32,26 @@ data ItemView is Json {
   obstacles: List<Obstacle>,
 }
 
-data BoxView is Json { code: Text, storeroom: Text, files: List<ItemView> }
+pub data SignatureView { name: Text, role: Role, at: Moment }
+
+pub fn SignatureView.new(signature: Signature) -> SignatureView {
+  SignatureView { name: signature.stamp.name, role: signature.role, at: signature.stamp.at }
+}
+
+data BoxView is Json {
+  code: Text,
+  storeroom: Text,
+  status: Status,
+  fingerprint: Text,
+  missing_approvals: List<Role>,
+  signatures: List<SignatureView>,
+  files: List<ItemView>,
+}
 
 fn view_of(state: State, code: Str, today: Date) -> BoxView {
   box = error.found(state.boxes.get(code))
-  files = state.contents(code).map(item => ItemView {
+  dossier = state.dossier(code)
+  files = dossier.contents.map(item => ItemView {
     code: item.code,
     description: item.description,
     retention: item.retention(),
@@ -42,7 +59,15 @@ fn view_of(state: State, code: Str, today: Date) -> BoxView {
     obstacles: item.obstacles(today),
   })
 
-  BoxView { code, storeroom: box.storeroom, files }
+  BoxView {
+    code,
+    storeroom: box.storeroom,
+    status: dossier.status(today),
+    fingerprint: dossier.fingerprint(),
+    missing_approvals: dossier.missing_approvals(),
+    signatures: dossier.signatures.map(SignatureView.new),
+    files,
+  }
 }
 
 fn show(caller: SignedIn<Text>, request: Request, code: Code) -> BoxView {

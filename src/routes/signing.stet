@@ -1,0 +1,67 @@
+// Signing for a box.
+import error { Error }
+import json { Json }
+import time
+import server/http { Request, Response, SignedIn }
+import server/verbs { Verbs }
+import ../access
+import ../dossier { Dossier, Refusal, Status }
+import ../labels { Code }
+import ../state { database, State }
+
+pub fn add_routes(edit router: http.Router<Text>) {
+  router.write("POST /boxes/:code/approve", approve)
+  router.write("DELETE /boxes/:code/signature", withdraw)
+}
+
+data Reviewed is Json { fingerprint: Text }
+data Signed is Json { status: Status }
+
+fn approve(caller: SignedIn<Text>, request: Request, code: Code, reviewed: Reviewed) -> Response {
+  database.write(request, caller, (state, tx) => {
+    access.permit(state, tx.user_id, :approve)
+    today = time.date(tx.now)
+    var dossier = dossier_to_sign(state, code, reviewed)
+    signature = access.signature(state, tx)
+    dossier.approve(signature, today) catch Refusal(refusal) { fail explain(refusal) }
+
+    status = dossier.status(today)
+    state.signed.put(code, dossier)
+    http.json_of(200, Signed { status })
+  })
+}
+
+// This also reaches a signature that doesn't count at the moment, so that it can't count again.
+fn withdraw(caller: SignedIn<Text>, request: Request, code: Code) -> Response {
+  database.write(request, caller, (state, tx) => {
+    access.permit(state, tx.user_id, :see_records)
+    var dossier = error.found(state.signed.get(code))
+    if not dossier.signatures.any(signature => signature.user_id == tx.user_id) {
+      fail error.not_found()
+    }
+
+    dossier.signatures.retain(signature => signature.user_id != tx.user_id)
+    state.signed.put(code, dossier)
+    http.empty(204)
+  })
+}
+
+fn dossier_to_sign(state: State, code: Str, reviewed: Reviewed) -> Dossier {
+  if not state.boxes.has(code) { fail error.not_found() }
+  dossier = state.dossier(code)
+  if dossier.fingerprint() != reviewed.fingerprint {
+    fail error.conflict("the box has changed since you looked at it", code: "changed")
+  }
+
+  dossier
+}
+
+fn explain(refusal: Refusal) -> Error {
+  match refusal {
+    :empty => error.conflict("the box is empty", code: "empty")
+    :blocked => error.conflict("a file in the box has to be kept", code: "blocked")
+    :not_owner => error.forbidden("your department owns nothing in the box", code: "not_owner")
+    :already_signed =>
+      error.conflict("that signature has already been given", code: "already_signed")
+  }
+}
