@@ -1,4 +1,6 @@
 // The stored data, and the rules that every change to it has to pass.
+part state_rules
+
 import time { Date }
 import server/saved_state { Tx }
 import server/store
@@ -56,17 +58,13 @@ fn State.item(self, code: Str, holds: [(Text, Hold)]) -> Item {
     description: about,
     schedule: @schedules.get(about.schedule) else panic("a file's schedule is registered"),
     matter_ended_on: @ended_on(about.matter),
-    held_by: holds.filter_map(((id, hold)) => if hold.is_active() and hold.covers(file) {
-      some(id)
-    } else {
-      none
-    }),
-    released_from: holds.filter_map(((id, hold)) => if not hold.is_active() and hold.covers(file) {
-      some(id)
-    } else {
-      none
-    }),
+    held_by: ids_where(holds, hold => hold.is_active() and hold.covers(file)),
+    released_from: ids_where(holds, hold => not hold.is_active() and hold.covers(file)),
   }
+}
+
+fn ids_where(holds: [(Text, Hold)], is_wanted: fn(Hold) -> Bool) -> List<Text> {
+  holds.filter_map(((id, hold)) => if is_wanted(hold) { some(id) } else { none })
 }
 
 fn State.ended_on(self, matter: Code?) -> Date? {
@@ -94,63 +92,25 @@ pub State is saved_state.Stored {
   keeps_members = true
 
   fn rules(before: State, after: State, edit tx: Tx) {
-    // A new table won't compile until it's listed here.
-    State { people, departments: _, schedules: _, matters: _, boxes: _, files, holds, signed } =
-      after
-
     tx.guard_rule(
       "only the administrator gives and takes roles",
-      people.all_changes(before.people, (_, _, _) => tx.role >= administrator_rank),
+      roles_are_set_by_administrator(before, after, tx),
     )
-
-    tx.guard_rule(
-      "no file drops off the register",
-      files.all_changes(before.files, (_, _, file) => file is not none),
-    )
-
+    tx.guard_rule("no file drops off the register", files_stay_registered(before, after))
     tx.guard_rule(
       "only counsel places a hold, and it changes only by their releasing it",
-      holds.all_changes(before.holds, (_, old_hold, new_hold) => {
-        before.role_of(tx.user_id) == :counsel and match old_hold {
-          none => true
-          some(hold) => hold.is_active()
-            and new_hold?.released is some(stamp)
-            and new_hold == hold.release(stamp)
-        }
-      }),
+      holds_are_managed_by_counsel(before, after, tx),
     )
-
-    tx.guard_rule(
-      "no edit takes a file out of a hold",
-      files.all_changes(before.files, (_, old_file, new_file) => {
-        (some(was), some(now)) = (old_file, new_file) else return true
-        was.is_described_as(now) or not escapes(before.holds.all().values(), was, now)
-      }),
-    )
-
+    tx.guard_rule("no edit takes a file out of a hold", held_files_stay_held(before, after))
     tx.guard_rule(
       "people sign only as themselves, and only for a box whose files may all go",
-      signed.all_changes(before.signed, (box, _, row) => {
-        dossier = row else return true
-        earlier = before.signatures_for(box, dossier.contents)
-        added = dossier.signatures.filter(signature => not earlier.has(signature))
-        if added.is_empty() { return true }
-        added.all(
-          signature => signature.user_id == tx.user_id
-            and before.role_of(tx.user_id) == signature.role
-        )
-          and dossier.contents == before.contents(box)
-          and dossier.contents.all(item => item.may_go(time.date(tx.now)))
-      }),
+      signatures_are_sound(before, after, tx),
     )
 
+    // A request may break this one, and gets 409.
     tx.guard_rule(
       "a box has at most 1,000 files",
-      files.all_new_values(
-        before.files,
-        file => file.box,
-        box => after.file_count(box) <= max_files_in_box,
-      ),
+      boxes_have_room(before, after),
       message: "a box holds at most 1,000 files",
     )
   }

@@ -1,0 +1,49 @@
+// The conditions that `State.rules` puts on every change, whichever route makes it.
+part of state
+
+fn roles_are_set_by_administrator(before: State, after: State, tx: Tx) -> Bool {
+  after.people.all_changes(before.people, (_, _, _) => tx.role >= administrator_rank)
+}
+
+fn files_stay_registered(before: State, after: State) -> Bool {
+  after.files.all_changes(before.files, (_, _, file) => file is not none)
+}
+
+fn holds_are_managed_by_counsel(before: State, after: State, tx: Tx) -> Bool {
+  after.holds.all_changes(before.holds, (_, old_hold, new_hold) => {
+    if before.role_of(tx.user_id) != :counsel { return false }
+    hold = old_hold else return true
+    hold.is_active() and new_hold?.released is some(stamp) and new_hold == hold.release(stamp)
+  })
+}
+
+fn held_files_stay_held(before: State, after: State) -> Bool {
+  after.files.all_changes(before.files, (_, old_file, new_file) => {
+    (some(was), some(now)) = (old_file, new_file) else return true
+    was.is_described_as(now) or not escapes(before.holds.all().values(), was, now)
+  })
+}
+
+fn signatures_are_sound(before: State, after: State, tx: Tx) -> Bool {
+  after.signed.all_changes(before.signed, (box, _, row) => {
+    Dossier { contents, signatures } = row else return true
+    earlier = before.signatures_for(box, contents)
+    if signatures.all(signature => earlier.has(signature)) { return true }
+
+    signatures.all(signature => earlier.has(signature) or is_callers(signature, before, tx))
+      and contents == before.contents(box)
+      and contents.all(item => item.may_go(time.date(tx.now)))
+  })
+}
+
+fn is_callers(signature: Signature, state: State, tx: Tx) -> Bool {
+  signature.user_id == tx.user_id and state.role_of(tx.user_id) == signature.role
+}
+
+fn boxes_have_room(before: State, after: State) -> Bool {
+  after.files.all_new_values(
+    before.files,
+    file => file.box,
+    box => after.file_count(box) <= max_files_in_box,
+  )
+}
