@@ -6,7 +6,7 @@ import ./dossier { Signature }
 import ./person { Person, Role, Stamp }
 import ./state { State }
 
-pub type Action = see_records | keep_records | see_holds | manage_holds | approve
+pub type Action = see_records | keep_records | see_holds | manage_holds | approve | witness
 
 table may(role: Role, action: Action) -> Bool {
   _                        | :see_records  => true
@@ -14,6 +14,7 @@ table may(role: Role, action: Action) -> Bool {
   :officer or :counsel     | :see_holds    => true
   :counsel                 | :manage_holds => true
   :approver(_) or :counsel | :approve      => true
+  :witness                 | :witness      => true
   _                        | _             => false
 }
 

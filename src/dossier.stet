@@ -4,6 +4,7 @@ import json { Json }
 import sha256
 import time { Date }
 import ./contents { Item }
+import ./labels { Code }
 import ./person { Role, Stamp }
 
 pub data Signature { user_id: Text, role: Role, stamp: Stamp }
@@ -11,15 +12,24 @@ pub data Signature { user_id: Text, role: Role, stamp: Stamp }
 // A box's contents, and the signatures that were given for exactly those.
 pub data Dossier { contents: List<Item>, signatures: List<Signature> }
 
-pub type Status = empty | blocked | awaiting_approval | cleared
+// It has its own copy of everything, so that later changes to a schedule or a role don't reach it.
+pub data Certificate { storeroom: Code, destroyed_at: Moment, dossier: Dossier }
+
+pub type Status = empty | blocked | awaiting_approval | cleared | destroyed
 pub Status is Json
 
-pub type Refusal = empty | blocked | not_owner | already_signed
+pub type Refusal = empty | blocked | not_owner | not_cleared | already_signed
 
 pub fn Dossier.status(self, today: Date) -> Status {
   if @contents.is_empty() { return :empty }
   if not @contents.all(item => item.may_go(today)) { return :blocked }
-  if @missing_approvals().is_empty() { :cleared } else { :awaiting_approval }
+  if not @missing_approvals().is_empty() { return :awaiting_approval }
+  if @has_two_witnesses() { :destroyed } else { :cleared }
+}
+
+fn Dossier.has_two_witnesses(self) -> Bool {
+  first = @signatures.first_where(signature => signature.role is :witness) else return false
+  @signatures.any(second => second.role is :witness and second.user_id != first.user_id)
 }
 
 // Counsel has to approve, and so does each department that owns a file inside.
@@ -36,6 +46,10 @@ fn Dossier.is_signed_as(self, role: Role) -> Bool {
   @signatures.any(signature => signature.role == role)
 }
 
+pub fn Dossier.is_signed_by(self, user_id: Str) -> Bool {
+  @signatures.any(signature => signature.user_id == user_id)
+}
+
 // A signer sends this back, to say which contents they looked at.
 pub fn Dossier.fingerprint(self) -> Text { codec.hex(sha256.sha256(json.encode(@contents))) }
 
@@ -43,10 +57,26 @@ pub fn Dossier.approve(edit self, take signature: Signature, today: Date) {
   match @status(today) {
     :empty => fail Refusal.empty
     :blocked => fail Refusal.blocked
-    :awaiting_approval | :cleared => {}
+    :awaiting_approval | :cleared | :destroyed => {}
   }
 
   if @is_signed_as(signature.role) { fail Refusal.already_signed }
   if not @missing_approvals().has(signature.role) { fail Refusal.not_owner }
+
+  // A witness can only have signed under an approval that has since ended.
+  @signatures.retain(earlier => earlier.role is not :witness)
+  @signatures.push(signature)
+}
+
+pub fn Dossier.witness(edit self, take signature: Signature, today: Date) {
+  match @status(today) {
+    :empty => fail Refusal.empty
+    :blocked => fail Refusal.blocked
+    :awaiting_approval => fail Refusal.not_cleared
+    :destroyed => fail Refusal.already_signed
+    :cleared => {}
+  }
+
+  if @is_signed_by(signature.user_id) { fail Refusal.already_signed }
   @signatures.push(signature)
 }

@@ -11,6 +11,7 @@ import server/saved_state
 import ./person { administrator_rank }
 import ./routes/accounts
 import ./routes/boxes
+import ./routes/certificates
 import ./routes/departments
 import ./routes/files
 import ./routes/holds
@@ -30,6 +31,7 @@ fn add_routes(edit router: http.Router<Text>) {
   files.add_routes(edit router)
   holds.add_routes(edit router)
   signing.add_routes(edit router)
+  certificates.add_routes(edit router)
   router.health("/healthz", () => true)
 }
 

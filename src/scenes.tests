@@ -122,3 +122,9 @@ pub fn Office.clear(self, box: Str) {
   expect sign(@finance, "approve", box) == "awaiting_approval"
   expect sign(@counsel, "approve", box) == "cleared"
 }
+
+pub fn Office.destroy(self, box: Str) {
+  @clear(box)
+  expect sign(@witnesses[0], "witness", box) == "cleared"
+  expect sign(@witnesses[1], "witness", box) == "destroyed"
+}

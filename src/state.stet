@@ -5,7 +5,7 @@ import time { Date }
 import server/saved_state { Tx }
 import server/store
 import ./contents { Item }
-import ./dossier { Dossier, Signature }
+import ./dossier { Certificate, Dossier, Signature }
 import ./file { File, RecordsBox, max_files_in_box }
 import ./hold { Hold, escapes }
 import ./labels { Code, Title }
@@ -34,6 +34,7 @@ pub type State {
   pub files: store.Table<Text, File, store.InMemory, FileIndexes> = store.Table(),
   pub holds: store.Table<Text, Hold> = store.Table(),  // by id, which says nothing of the dispute
   pub signed: store.Table<Text, Dossier> = store.Table(),  // by box, as it was last signed
+  pub certificates: store.Table<Text, Certificate> = store.Table(),  // by box
 }
 
 pub State is store.Tables
@@ -41,6 +42,9 @@ pub State is store.Tables
 pub const database = saved_state.Database<State>.new()
 
 pub fn State.role_of(self, user_id: Str) -> Role? { @people.get(user_id)?.role }
+
+// A destroyed box leaves `boxes` for `certificates`. Its files stay on the register, and name it.
+pub fn State.is_destroyed(self, box: Str) -> Bool { @certificates.has(box) }
 
 pub fn State.file_count(self, box: Str) -> Int { @files.count_by(it => it.box, box) }
 
@@ -106,6 +110,12 @@ pub State is saved_state.Stored {
       "people sign only as themselves, and only for a box whose files may all go",
       signatures_are_sound(before, after, tx),
     )
+
+    tx.guard_rule(
+      "a certificate is for exactly what was cleared and witnessed",
+      certificates_are_earned(before, after, tx),
+    )
+    tx.guard_rule("a destruction is final", destructions_are_final(before, after))
 
     // A request may break this one, and gets 409.
     tx.guard_rule(

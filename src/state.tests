@@ -86,3 +86,55 @@ test "no edit takes a file out of a hold" {
   expect broken_rule(held, "olga", state => state.files.put("f1", File("b1", about("Globex"))))
     == "no edit takes a file out of a hold"
 }
+
+// Box "b1" lacks only Wanda's signature, and the certificate is the one that she would complete.
+fn at_the_shredder() -> (State, Certificate) {
+  var state = stocked()
+  signatures: List<Signature> = [
+    signature("fay", :approver("finance")),
+    signature("cora", :counsel),
+    signature("walt", :witness),
+    signature("wanda", :witness),
+  ]
+
+  for signer in signatures {
+    state.people.put(signer.user_id, Person { name: signer.user_id, role: signer.role })
+  }
+
+  dossier = Dossier { contents: state.contents("b1"), signatures }
+  state.signed.put("b1", Dossier { ..dossier, signatures: signatures[..3] })
+  (
+    state,
+    Certificate { storeroom: "cellar", destroyed_at: day("2027-03-01").start_of_day(), dossier },
+  )
+}
+
+test "a certificate is for exactly what was cleared and witnessed" {
+  var (state, certificate) = at_the_shredder()
+  expect broken_rule(state, "wanda", after => after.certificates.put("b1", certificate)) is none
+  match each(0..6) {
+    0 => state.holds.put("h1", acme_hold())
+    1 => state.files.put("f2", File("b1", expired()))
+    2 => state.signed.remove("b1")
+    3 => state.people.remove("cora")
+    4 => certificate.destroyed_at = Moment.epoch()
+    else => _ = certificate.dossier.signatures.remove(each(0..4))
+  }
+
+  expect broken_rule(state, "wanda", after => after.certificates.put("b1", certificate))
+    == "a certificate is for exactly what was cleared and witnessed"
+}
+
+test "a destruction is final" {
+  var (state, certificate) = at_the_shredder()
+  state.certificates.put("b1", certificate)
+  state.boxes.remove("b1")
+  broken = broken_rule(state, "olga", after => match each(0..4) {
+    0 => after.certificates.remove("b1")
+    1 => after.boxes.put("b1", RecordsBox { storeroom: "cellar" })
+    2 => after.files.put("f1", File("b2", expired()))
+    else => after.files.put("f2", File("b1", expired()))
+  })
+
+  expect broken == "a destruction is final"
+}

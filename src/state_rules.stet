@@ -36,6 +36,33 @@ fn signatures_are_sound(before: State, after: State, tx: Tx) -> Bool {
   })
 }
 
+fn certificates_are_earned(before: State, after: State, tx: Tx) -> Bool {
+  after.certificates.all_changes(before.certificates, (box, _, row) => {
+    Certificate { dossier, destroyed_at, .. } = row else return true
+    earlier = before.dossier(box)
+    destroyed_at == tx.now
+      and dossier.contents == earlier.contents
+      and dossier.status(time.date(tx.now)) is :destroyed
+      and dossier.signatures.all(
+        signature => earlier.signatures.has(signature) or is_callers(signature, before, tx)
+      )
+  })
+}
+
+fn destructions_are_final(before: State, after: State) -> Bool {
+  after.certificates.all_old_rows(before.certificates, _ => false)
+    and after.boxes.all_changes(
+      before.boxes,
+      (code, _, box) => box is none or not after.is_destroyed(code),
+    )
+    and after.files.all_old_rows(before.files, file => not after.is_destroyed(file.box))
+    and after.files.all_new_values(
+      before.files,
+      file => file.box,
+      box => not after.is_destroyed(box),
+    )
+}
+
 fn is_callers(signature: Signature, state: State, tx: Tx) -> Bool {
   signature.user_id == tx.user_id and state.role_of(tx.user_id) == signature.role
 }

@@ -48,8 +48,20 @@ data BoxView is Json {
   files: List<ItemView>,
 }
 
+// Returns none for a box that was never registered, and fails for one that has been destroyed.
+pub fn find(state: State, code: Str) -> RecordsBox? {
+  check_not_destroyed(state, code)
+  state.boxes.get(code)
+}
+
+pub fn check_not_destroyed(state: State, code: Str) {
+  if state.is_destroyed(code) {
+    fail error.new(410, "the box has been destroyed, and has a certificate", code: "destroyed")
+  }
+}
+
 fn view_of(state: State, code: Str, today: Date) -> BoxView {
-  box = error.found(state.boxes.get(code))
+  box = error.found(find(state, code))
   dossier = state.dossier(code)
   files = dossier.contents.map(item => ItemView {
     code: item.code,
@@ -81,7 +93,7 @@ fn show(caller: SignedIn<Text>, request: Request, code: Code) -> BoxView {
 fn register(caller: SignedIn<Text>, request: Request, new: Placement) -> Response {
   database.write(request, caller, (state, tx) => {
     access.permit(state, tx.user_id, :keep_records)
-    if state.boxes.has(new.code) { fail refusals.code_taken() }
+    if find(state, new.code) is not none { fail refusals.code_taken() }
     state.boxes.insert(new.code, RecordsBox { storeroom: new.storeroom })
     http.json_of(201, new)
   })
@@ -90,7 +102,7 @@ fn register(caller: SignedIn<Text>, request: Request, new: Placement) -> Respons
 fn relocate(caller: SignedIn<Text>, request: Request, code: Code, to: Relocation) -> Response {
   database.write(request, caller, (state, tx) => {
     access.permit(state, tx.user_id, :keep_records)
-    if not state.boxes.has(code) { fail error.not_found() }
+    _ = error.found(find(state, code))
     state.boxes.put(code, RecordsBox { storeroom: to.storeroom })
     http.json_of(200, Placement { code, storeroom: to.storeroom })
   })
@@ -100,12 +112,13 @@ fn relocate(caller: SignedIn<Text>, request: Request, code: Code, to: Relocation
 fn discard(caller: SignedIn<Text>, request: Request, code: Code) -> Response {
   database.write(request, caller, (state, tx) => {
     access.permit(state, tx.user_id, :keep_records)
-    if not state.boxes.has(code) { fail error.not_found() }
+    _ = error.found(find(state, code))
     if state.file_count(code) > 0 {
       fail error.conflict("the box has files in it", code: "not_empty")
     }
 
     state.boxes.remove(code)
+    state.signed.remove(code)
     http.empty(204)
   })
 }

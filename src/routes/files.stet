@@ -8,6 +8,7 @@ import ../file { Description, File }
 import ../hold
 import ../labels { Code }
 import ../state { database, State }
+import ./boxes
 import ./refusals
 
 pub fn add_routes(edit router: http.Router<Text>) {
@@ -18,29 +19,34 @@ pub fn add_routes(edit router: http.Router<Text>) {
 }
 
 data NewFile is Json { code: Code, box: Code, description: Description }
-data FileView is Json { code: Text, box: Text, description: Description }
+data FileView is Json { code: Text, box: Text, is_destroyed: Bool, description: Description }
 data Move is Json { files: List<Code>, to: Code }
 
-fn view_of(code: Str, file: File) -> FileView {
-  FileView { code, box: file.box, description: file.description }
+fn view_of(state: State, code: Str, file: File) -> FileView {
+  FileView {
+    code,
+    box: file.box,
+    is_destroyed: state.is_destroyed(file.box),
+    description: file.description,
+  }
 }
 
 fn register(caller: SignedIn<Text>, request: Request, new: NewFile) -> Response {
   database.write(request, caller, (state, tx) => {
     access.permit(state, tx.user_id, :keep_records)
     if state.files.has(new.code) { fail refusals.code_taken() }
-    if not state.boxes.has(new.box) { fail refusals.unknown("box") }
+    if boxes.find(state, new.box) is none { fail refusals.unknown("box") }
     check_references(state, new.description, field_prefix: "description.")
     file = File(new.box, new.description)
     state.files.insert(new.code, file)
-    http.json_of(201, view_of(new.code, file))
+    http.json_of(201, view_of(state, new.code, file))
   })
 }
 
 fn show(caller: SignedIn<Text>, request: Request, code: Code) -> FileView {
   database.read(request, state => {
     access.permit(state, caller.id, :see_records)
-    view_of(code, error.found(state.files.get(code)))
+    view_of(state, code, error.found(state.files.get(code)))
   })
 }
 
@@ -53,6 +59,7 @@ fn correct(
   database.write(request, caller, (state, tx) => {
     access.permit(state, tx.user_id, :keep_records)
     file = error.found(state.files.get(code))
+    boxes.check_not_destroyed(state, file.box)
     check_references(state, description, field_prefix: "")
     corrected = File(file.box, description)
     if hold.escapes(state.holds.all().values(), file, corrected) {
@@ -60,7 +67,7 @@ fn correct(
     }
 
     state.files.put(code, corrected)
-    http.json_of(200, view_of(code, corrected))
+    http.json_of(200, view_of(state, code, corrected))
   })
 }
 
@@ -68,9 +75,10 @@ fn correct(
 fn move(caller: SignedIn<Text>, request: Request, wanted: Move) -> Response {
   database.write(request, caller, (state, tx) => {
     access.permit(state, tx.user_id, :keep_records)
-    if not state.boxes.has(wanted.to) { fail refusals.unknown("to") }
+    if boxes.find(state, wanted.to) is none { fail refusals.unknown("to") }
     for index, code in wanted.files {
       var file = state.files.get(code) else fail refusals.unknown("files[{index}]")
+      boxes.check_not_destroyed(state, file.box)
       file.box = wanted.to
       state.files.put(code, file)
     }

@@ -23,7 +23,7 @@ pub fn add_routes(edit router: http.Router<Text>) {
 
 data NewHold is Json { title: Title, scope: Scope }
 data HoldView is Json { id: Text, title: Text, scope: Scope, placed: Stamp, released: Stamp? }
-data CoveredFile is Json { code: Text, title: Text, box: Text }
+data CoveredFile is Json { code: Text, title: Text, box: Text, is_destroyed: Bool }
 
 fn view_of(id: Str, hold: Hold) -> HoldView {
   HoldView {
@@ -60,7 +60,12 @@ fn list_files(
     hold = error.found(state.holds.get(id))
     page = state.files.all().page<CoveredFile>(wanted.from, wanted.limit, (code, file) => {
       if not hold.covers(file) { return none }
-      CoveredFile { code, title: file.description.title, box: file.box }
+      CoveredFile {
+        code,
+        title: file.description.title,
+        box: file.box,
+        is_destroyed: state.is_destroyed(file.box),
+      }
     })
 
     paging.reply(page)

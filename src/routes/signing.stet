@@ -5,12 +5,14 @@ import time
 import server/http { Request, Response, SignedIn }
 import server/verbs { Verbs }
 import ../access
-import ../dossier { Dossier, Refusal, Status }
+import ../dossier { Certificate, Dossier, Refusal, Status }
 import ../labels { Code }
 import ../state { database, State }
+import ./boxes
 
 pub fn add_routes(edit router: http.Router<Text>) {
   router.write("POST /boxes/:code/approve", approve)
+  router.write("POST /boxes/:code/witness", witness)
   router.write("DELETE /boxes/:code/signature", withdraw)
 }
 
@@ -20,6 +22,7 @@ data Signed is Json { status: Status }
 fn approve(caller: SignedIn<Text>, request: Request, code: Code, reviewed: Reviewed) -> Response {
   database.write(request, caller, (state, tx) => {
     access.permit(state, tx.user_id, :approve)
+    _ = error.found(boxes.find(state, code))
     today = time.date(tx.now)
     var dossier = dossier_to_sign(state, code, reviewed)
     signature = access.signature(state, tx)
@@ -31,14 +34,38 @@ fn approve(caller: SignedIn<Text>, request: Request, code: Code, reviewed: Revie
   })
 }
 
+// The second witness's signature and the certificate are one change, so nothing can come between
+// the last look at the box and its destruction.
+fn witness(caller: SignedIn<Text>, request: Request, code: Code, reviewed: Reviewed) -> Response {
+  database.write(request, caller, (state, tx) => {
+    access.permit(state, tx.user_id, :witness)
+    box = error.found(boxes.find(state, code))
+    today = time.date(tx.now)
+    var dossier = dossier_to_sign(state, code, reviewed)
+    signature = access.signature(state, tx)
+    dossier.witness(signature, today) catch Refusal(refusal) { fail explain(refusal) }
+
+    status = dossier.status(today)
+    if status is :destroyed {
+      certificate = Certificate { storeroom: box.storeroom, destroyed_at: tx.now, dossier }
+      state.certificates.insert(code, certificate)
+      state.boxes.remove(code)
+      state.signed.remove(code)
+    } else {
+      state.signed.put(code, dossier)
+    }
+
+    http.json_of(200, Signed { status })
+  })
+}
+
 // This also reaches a signature that doesn't count at the moment, so that it can't count again.
 fn withdraw(caller: SignedIn<Text>, request: Request, code: Code) -> Response {
   database.write(request, caller, (state, tx) => {
     access.permit(state, tx.user_id, :see_records)
+    _ = error.found(boxes.find(state, code))
     var dossier = error.found(state.signed.get(code))
-    if not dossier.signatures.any(signature => signature.user_id == tx.user_id) {
-      fail error.not_found()
-    }
+    if not dossier.is_signed_by(tx.user_id) { fail error.not_found() }
 
     dossier.signatures.retain(signature => signature.user_id != tx.user_id)
     state.signed.put(code, dossier)
@@ -47,7 +74,6 @@ fn withdraw(caller: SignedIn<Text>, request: Request, code: Code) -> Response {
 }
 
 fn dossier_to_sign(state: State, code: Str, reviewed: Reviewed) -> Dossier {
-  if not state.boxes.has(code) { fail error.not_found() }
   dossier = state.dossier(code)
   if dossier.fingerprint() != reviewed.fingerprint {
     fail error.conflict("the box has changed since you looked at it", code: "changed")
@@ -61,6 +87,7 @@ fn explain(refusal: Refusal) -> Error {
     :empty => error.conflict("the box is empty", code: "empty")
     :blocked => error.conflict("a file in the box has to be kept", code: "blocked")
     :not_owner => error.forbidden("your department owns nothing in the box", code: "not_owner")
+    :not_cleared => error.conflict("the box lacks an approval", code: "not_cleared")
     :already_signed =>
       error.conflict("that signature has already been given", code: "already_signed")
   }
