@@ -19,6 +19,7 @@ import ./routes/matters
 import ./routes/people
 import ./routes/schedules
 import ./routes/signing
+import ./routes/storerooms
 import ./state { database }
 
 fn add_routes(edit router: http.Router<Text>) {
@@ -32,6 +33,7 @@ fn add_routes(edit router: http.Router<Text>) {
   holds.add_routes(edit router)
   signing.add_routes(edit router)
   certificates.add_routes(edit router)
+  storerooms.add_routes(edit router)
   router.health("/healthz", () => true)
 }
 
