@@ -54,7 +54,11 @@ pub fn Hold.covers(self, file: File) -> Bool {
   if @scope.to is some(to) and to < about.first_date { return false }
 
   (@scope.departments.is_empty() or @scope.departments.has(about.department))
-    and (@keywords.is_empty() or @keywords.any(subject => file.keywords.has_all(subject)))
+    and @matches_subject(file.keywords)
+}
+
+pub fn Hold.matches_subject(self, keywords: Keywords) -> Bool {
+  @keywords.is_empty() or @keywords.any(subject => keywords.has_all(subject))
 }
 
 // Whether changing a file from `before` to `after` would take it out of a hold that's in force.

@@ -26,6 +26,8 @@ pub fn Keywords.new(text: Str) -> Keywords {
 
 pub fn Keywords.has_all(self, wanted: Keywords) -> Bool { @words.has_all(wanted.words) }
 
+pub fn Keywords.add_all(edit self, more: Keywords) { @words.add_all(more.words) }
+
 // A word is a run of letters or a run of digits, so "C1234" and "C-1234" have the same two.
 type Kind = letter | digit | whole_word | separator | ignored
 

@@ -11,6 +11,7 @@ import ./hold { Hold, escapes }
 import ./labels { Code, Title }
 import ./person { Person, Role, administrator_rank }
 import ./retention { Matter, Schedule }
+import ./keywords { Keywords }
 
 pub data BoxIndexes { storeroom: store.Index<Text> }
 
@@ -50,12 +51,25 @@ pub fn State.file_count(self, box: Str) -> Int { @files.count_by(it => it.box, b
 
 // The files in a box, in the order of their codes. Nothing of this is cached, so it's never stale.
 pub fn State.contents(self, box: Str) -> List<Item> {
-  holds = @holds.all().to_list()
-  @files.all_with_key(it => it.box, box).keys().map(code => @item(code, holds))
+  codes = @files.all_with_key(it => it.box, box).keys()
+  holds = @holds_to_check(codes)
+  codes.map(code => @item(code, holds))
+}
+
+// Most holds are about something that none of these files mentions. Setting those aside once, and
+// not for each file, keeps a full box within a change's time limit when there are many holds.
+fn State.holds_to_check(self, codes: [Text]) -> List<(Text, Hold)> {
+  var mentioned = Keywords("")
+  for code in codes { mentioned.add_all(@file(code).keywords) }
+  @holds.all().to_list().filter(((_, hold)) => hold.matches_subject(mentioned))
+}
+
+fn State.file(self, code: Str) -> File {
+  @files.get(code) else panic("the index only has registered files")
 }
 
 fn State.item(self, code: Str, holds: [(Text, Hold)]) -> Item {
-  file = @files.get(code) else panic("the index only has registered files")
+  file = @file(code)
   about = file.description
   Item {
     code,

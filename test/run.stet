@@ -1,32 +1,127 @@
-// Runs the built server on real sockets and files.
+// Takes the largest box that the limits allow through the built server, among many of the largest
+// holds, and checks that its certificate outlasts a kill.
 import exec
 import json { Json }
 import settings
+import tasks
 import unix
 import web
 
-data Login is Json { name: Text, password: Text }
-data Joined is Json { token: Text }
+const password = "a long passphrase"
+const files_in_box = 1_000
+const hold_count = 100
+
+data Session is Json { token: Text }
+data Placed is Json { id: Text }
+data Review is Json { status: Text, fingerprint: Text }
+data Listed { code: Text }
+data Certificate is Json { files: List<Listed> }
 
 // Starts the server, and waits until it says that it's ready.
 fn start() -> exec.Child {
   program = settings.program("PROGRAM") else panic("PROGRAM isn't set")
-  options = exec.Start { output: :pipe, error: :inherit, overrides: exec.any_environment() }
+  options = exec.Start {
+    output: :pipe,
+    error: :inherit,
+    overrides: exec.any_environment(),
+    settings: [
+      exec.EnvVar { name: "ADMIN_NAME", value: "root" },
+      exec.EnvVar { name: "ADMIN_PASSWORD", value: password },
+    ],
+  }
+
   :started(server) = exec.start(program, options) else panic("the server didn't start")
   if Exec.stream(server, :output)?.next() is none { panic("the server didn't start") }
   server
 }
 
-fn main() {
+// `path` is /join or /login.
+fn signed_in(path: Url, name: Str) -> web.Client {
   url = settings.url("URL") else panic("URL isn't set")
-  var api = web.Client { site: web.site(url) }, server = start()
-  login = Login { name: "ann", password: "a long password" }
-  _ = api.post_json<Joined>("/join", json.encode(login))
+  var client = web.Client { site: web.site(url) }
+  login = json.object().put("name", name).put("password", password)
+  client.auth = web.bearer_from_secret(client.post_json<Session>(path, login.finish()).token, url)
+  client
+}
 
-  // The account is really on the disk.
+fn send(client: web.Client, method: Str, path: Url, body: Str) {
+  _ = client.request(path, web.Request { method, body: :bytes("application/json", body) })
+}
+
+// `role` is JSON.
+fn appointed(admin: web.Client, name: Str, role: Str) -> web.Client {
+  client = signed_in("/join", name)
+  send(admin, "PUT", "/people/{name}", `{"role":` + role + "}")
+  client
+}
+
+// `size` bytes of different three-digit words.
+fn words(first: Int, size: Int) -> Text {
+  List.filled_by(size / 4, index => "{((first + index) % 1_000).zero_pad(3)} ").join("")
+}
+
+fn file_code(number: Int) -> Text { number.zero_pad(64) }
+
+fn fill_box(officer: web.Client) {
+  send(
+    officer,
+    "POST",
+    "/schedules",
+    `{"code":"bills","title":"Bills","period":{"years":7},"start":"last_date"}`,
+  )
+  send(officer, "POST", "/boxes", `{"code":"b1","storeroom":"cellar"}`)
+  for number in 0..files_in_box {
+    description = json.object()
+      .put("title", words(number, 400))
+      .put("department", "finance")
+      .put("subjects", List.filled_by(20, index => words(number + 100 + 30 * index, 120)))
+      .put("first_date", "2001-01-01")
+      .put("last_date", "2001-12-31")
+      .put("schedule", "bills")
+    file = json.object()
+      .put("code", file_code(number))
+      .put("box", "b1")
+      .object("description", description)
+    send(officer, "POST", "/files", file.finish())
+  }
+}
+
+// Each subject misses the files only by its last word, which is the slowest way to miss.
+fn place_near_misses(counsel: web.Client) {
+  for number in 0..hold_count {
+    subjects = List.filled_by(100, index => words(number + 10 * index, 116) + "miss")
+    hold =
+      json.object().put("title", "Lawsuit").object("scope", json.object().put("subjects", subjects))
+    send(counsel, "POST", "/holds", hold.finish())
+  }
+}
+
+fn sign(client: web.Client, action: Str) {
+  fingerprint = client.get_json<Review>("/boxes/b1").fingerprint
+  send(client, "POST", "/boxes/b1/{action}", json.object().put("fingerprint", fingerprint).finish())
+}
+
+fn main() {
+  var server = start()
+  admin = signed_in("/login", "root")
+  (officer, counsel) =
+    (appointed(admin, "olga", `"officer"`), appointed(admin, "cora", `"counsel"`))
+  send(officer, "POST", "/departments", `{"code":"finance","title":"Finance"}`)
+  fill_box(officer)
+  place_near_misses(counsel)
+
+  freeze = counsel.post_json<Placed>("/holds", `{"title":"Keep everything","scope":{}}`)
+  if officer.get_json<Review>("/boxes/b1").status != "blocked" { panic("the hold missed the box") }
+  send(counsel, "POST", "/holds/{freeze.id}/release", "")
+
+  sign(appointed(admin, "fay", `{"approver":"finance"}`), "approve")
+  sign(counsel, "approve")
+  for name in ["walt", "wanda"] { sign(appointed(admin, name, `"witness"`), "witness") }
+
   _ = exec.stop(server, :kill, 0s)
   server = start()
-  _ = api.post_json<Joined>("/login", json.encode(login))
+  listed = officer.get_json<Certificate>("/certificates/b1").files.map(file => file.code)
+  if listed != List.filled_by(files_in_box, file_code) { panic("the certificate is wrong") }
 
   // On Windows, :term is a kill.
   stopped = exec.stop(server, :term, 10s)
