@@ -67,6 +67,18 @@ pub fn with_office(scene: fn(Office)) {
   })
 }
 
+// Logs in again as the people whom `with_office` appointed.
+pub fn log_in_office() -> Office {
+  Office {
+    admin: log_in("root"),
+    officer: log_in("olga"),
+    finance: log_in("fay"),
+    hr: log_in("hal"),
+    counsel: log_in("cora"),
+    witnesses: ["walt", "wanda", "will"].map(name => log_in(name)),
+  }
+}
+
 pub fn Office.add_contract(self, code: Str) {
   body = json.object().put("code", code).put("title", "A contract").put("kind", "contract")
   expect @officer.post("/matters", body.finish()).status() == 201
