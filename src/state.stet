@@ -1,5 +1,5 @@
 // The stored data, and the rules that every change to it has to pass.
-part state_rules
+part state_rules, state_terms
 
 import time { Date }
 import server/saved_state { Tx }
@@ -10,7 +10,7 @@ import ./file { File, RecordsBox, max_files_in_box }
 import ./hold { Hold, escapes }
 import ./labels { Code, Title }
 import ./person { Person, Role, administrator_rank }
-import ./retention { Matter, Schedule }
+import ./retention { Matter, Schedule, is_old_enough }
 import ./keywords { Keywords }
 
 pub data BoxIndexes { storeroom: store.Index<Text> }
@@ -51,6 +51,9 @@ pub fn State.file_count(self, box: Str) -> Int { @files.count_by(it => it.box, b
 
 // The files in a box, in the order of their codes. Nothing of this is cached, so it's never stale.
 pub fn State.contents(self, box: Str) -> List<Item> {
+  claim @are_exactly_inside(result, box)
+  claim every item in result { @is_true_to_register(item) }
+
   codes = @files.all_with_key(it => it.box, box).keys()
   holds = @holds_to_check(codes)
   codes.map(code => @item(code, holds))
@@ -59,9 +62,34 @@ pub fn State.contents(self, box: Str) -> List<Item> {
 // Most holds are about something that none of these files mentions. Setting those aside once, and
 // not for each file, keeps a full box within a change's time limit when there are many holds.
 fn State.holds_to_check(self, codes: [Text]) -> List<(Text, Hold)> {
-  var mentioned = Keywords("")
-  for code in codes { mentioned.add_all(@file(code).keywords) }
+  claim every entry in result { identical(@holds.row(entry.0), some(entry.1)) }
+  claim every code in codes {
+    every id: Text {
+      if @files.row(code) is some(file) and @holds.row(id) is some(hold) and hold.covers(file) {
+        any entry in result { entry.0 == id }
+      }
+    }
+  }
+
+  mentioned = @mentioned_in(codes)
   @holds.all().to_list().filter(((_, hold)) => hold.matches_subject(mentioned))
+}
+
+fn State.mentioned_in(self, codes: [Text]) -> Keywords {
+  claim every code in codes {
+    @files.row(code) is some(file) and result.has_all(file.keywords)
+  }
+
+  var mentioned = Keywords("")
+  for done, code in codes {
+    invariant every i in 0..done {
+      @files.row(codes[i]) is some(file) and mentioned.has_all(file.keywords)
+    }
+
+    mentioned.add_all(@file(code).keywords)
+  }
+
+  mentioned
 }
 
 fn State.file(self, code: Str) -> File {
@@ -81,7 +109,9 @@ fn State.item(self, code: Str, holds: [(Text, Hold)]) -> Item {
   }
 }
 
-fn ids_where(holds: [(Text, Hold)], is_wanted: fn(Hold) -> Bool) -> List<Text> {
+fn ids_where(holds: [(Text, Hold)], is_wanted: pure fn(Hold) -> Bool) -> List<Text> {
+  claim (result.size > 0) == any entry in holds { is_wanted(entry.1) }
+
   holds.filter_map(((id, hold)) => if is_wanted(hold) { some(id) } else { none })
 }
 

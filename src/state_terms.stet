@@ -1,0 +1,33 @@
+// The spec's words, for claims. They read the tables directly, and use no index or shortcut.
+part of state
+
+// The list has each file that's in the box, once, and no other.
+spec fn State.are_exactly_inside(self, items: [Item], box: Str) -> Bool {
+  (every item in items { @files.row(item.code) is some(file) and file.box == box })
+    and (every code: Text {
+      if @files.row(code) is some(file) and file.box == box {
+        any item in items { item.code == code }
+      }
+    })
+    and (every i in 0..items.size {
+      every j in 0..i { items[i].code != items[j].code }
+    })
+}
+
+spec fn State.is_held(self, file: File) -> Bool {
+  any id: Text {
+    @holds.row(id) is some(hold) and hold.released is none and hold.covers(file)
+  }
+}
+
+spec fn State.event_date(self, file: File) -> Date? {
+  (try @matters.row(try file.description.matter)).ended_on
+}
+
+spec fn State.is_true_to_register(self, item: Item) -> Bool {
+  @files.row(item.code) is some(file)
+    and item.description == file.description
+    and @schedules.row(file.description.schedule) == item.schedule
+    and item.matter_ended_on == @event_date(file)
+    and (item.held_by.size > 0) == @is_held(file)
+}
