@@ -12,6 +12,21 @@ pub Move is Json
 // Returns the moves that would let the rest of a box go, or nothing if it would take more than
 // `max_moves` or leave nothing to destroy.
 pub fn moves_to_free(contents: [Item], today: Date, max_moves: Int) -> List<Move> {
+  spec kept_count = contents.count(item => not item.may_go(today))
+  claim result.size
+    == if kept_count <= max_moves and kept_count < contents.size { kept_count } else { 0 }
+
+  // No move is wasted, and nothing that's left behind still stops the box.
+  claim every move in result {
+    any item in contents { item.code == move.file and not item.may_go(today) }
+  }
+
+  claim if result.size > 0 {
+    every item in contents {
+      item.may_go(today) or any move in result { move.file == item.code }
+    }
+  }
+
   kept = contents.filter(item => not item.may_go(today))
   if kept.size > max_moves or kept.size == contents.size { return [] }
   kept.map(item => Move {

@@ -21,19 +21,43 @@ pub Status is Json
 pub type Refusal = empty | blocked | not_owner | not_cleared | already_signed
 
 pub fn Dossier.status(self, today: Date) -> Status {
+  claim (result is :cleared | :destroyed)
+    == (@contents.size > 0 and (every item in @contents { item.may_go(today) }) and @is_approved())
+  claim (result is not :blocked) == every item in @contents { item.may_go(today) }
+  claim if result is :destroyed { @is_witnessed() }
+  claim if result is :cleared { not @is_witnessed() }
+
   if @contents.is_empty() { return :empty }
   if not @contents.all(item => item.may_go(today)) { return :blocked }
   if not @missing_approvals().is_empty() { return :awaiting_approval }
   if @has_two_witnesses() { :destroyed } else { :cleared }
 }
 
+pub spec fn Dossier.is_approved(self) -> Bool {
+  (any signature in @signatures { signature.role is :counsel }) and every item in @contents {
+    any signature in @signatures { signature.role == :approver(item.description.department) }
+  }
+}
+
+pub spec fn Dossier.is_witnessed(self) -> Bool {
+  any one in @signatures {
+    any other in @signatures {
+      one.role is :witness and other.role is :witness and one.user_id != other.user_id
+    }
+  }
+}
+
 fn Dossier.has_two_witnesses(self) -> Bool {
+  claim result == @is_witnessed()
+
   first = @signatures.first_where(signature => signature.role is :witness) else return false
   @signatures.any(second => second.role is :witness and second.user_id != first.user_id)
 }
 
 // Counsel has to approve, and so does each department that owns a file inside.
 pub fn Dossier.missing_approvals(self) -> List<Role> {
+  claim result.is_empty() == @is_approved()
+
   var needed: List<Role> = [:counsel]
   for item in @contents {
     _ = needed.push_unique(:approver(item.description.department))

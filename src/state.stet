@@ -122,6 +122,14 @@ fn State.ended_on(self, matter: Code?) -> Date? {
 // A box as it is now, with the signatures that count: those given for exactly these contents, by
 // people who still have the role that they signed in.
 pub fn State.dossier(self, box: Str) -> Dossier {
+  claim result.contents == @contents(box)
+  claim every signature in result.signatures {
+    @people.row(signature.user_id)?.role == signature.role
+      and @signed.row(box) is some(signed)
+      and signed.contents == result.contents
+      and signed.signatures.has(signature)
+  }
+
   contents = @contents(box)
   signatures = @signatures_for(box, contents)
     .filter(signature => @role_of(signature.user_id) == signature.role)

@@ -37,16 +37,28 @@ fn signatures_are_sound(before: State, after: State, tx: Tx) -> Bool {
 }
 
 fn certificates_are_earned(before: State, after: State, tx: Tx) -> Bool {
-  after.certificates.all_changes(before.certificates, (box, _, row) => {
-    Certificate { dossier, destroyed_at, .. } = row else return true
-    earlier = before.dossier(box)
-    destroyed_at == tx.now
-      and dossier.contents == earlier.contents
-      and dossier.status(time.date(tx.now)) is :destroyed
-      and dossier.signatures.all(
-        signature => earlier.signatures.has(signature) or is_callers(signature, before, tx)
-      )
+  after.certificates.all_changes(before.certificates, (box, _, certificate) => {
+    is_earned(certificate else return true, box, before, tx)
   })
+}
+
+fn is_earned(certificate: Certificate, box: Str, state: State, tx: Tx) -> Bool {
+  claim if result {
+    state.may_be_destroyed(box, time.date(certificate.destroyed_at))
+      and state.are_exactly_inside(certificate.dossier.contents, box)
+      and (every item in certificate.dossier.contents { state.is_true_to_register(item) })
+      and certificate.dossier.is_approved()
+      and certificate.dossier.is_witnessed()
+  }
+
+  Certificate { dossier, destroyed_at, .. } = certificate
+  earlier = state.dossier(box)
+  destroyed_at == tx.now
+    and dossier.contents == earlier.contents
+    and dossier.status(time.date(tx.now)) is :destroyed
+    and dossier.signatures.all(
+      signature => earlier.signatures.has(signature) or is_callers(signature, state, tx)
+    )
 }
 
 fn destructions_are_final(before: State, after: State) -> Bool {

@@ -31,3 +31,21 @@ spec fn State.is_true_to_register(self, item: Item) -> Bool {
     and item.matter_ended_on == @event_date(file)
     and (item.held_by.size > 0) == @is_held(file)
 }
+
+spec fn State.may_be_destroyed(self, box: Str, today: Date) -> Bool {
+  every code: Text {
+    if @files.row(code) is some(file) and file.box == box {
+      not @is_held(file)
+        and @schedules.row(file.description.schedule) is some(schedule)
+        and is_old_enough(schedule, file.description.last_date, @event_date(file), today)
+    }
+  }
+}
+
+pub proof fn a_box_is_blocked_just_when_a_file_must_stay(state: State, box: Str, today: Date) {
+  claim if state.dossier(box) returns dossier {
+    if dossier.status(today) returns status {
+      (status is not :blocked) == state.may_be_destroyed(box, today)
+    }
+  }
+}
