@@ -122,7 +122,8 @@ fn State.ended_on(self, matter: Code?) -> Date? {
 // A box as it is now, with the signatures that count: those given for exactly these contents, by
 // people who still have the role that they signed in.
 pub fn State.dossier(self, box: Str) -> Dossier {
-  claim result.contents == @contents(box)
+  claim @are_exactly_inside(result.contents, box)
+  claim every item in result.contents { @is_true_to_register(item) }
   claim every signature in result.signatures {
     @people.row(signature.user_id)?.role == signature.role
       and @signed.row(box) is some(signed)
@@ -147,27 +148,42 @@ fn State.signatures_for(self, box: Str, contents: List<Item>) -> List<Signature>
 pub State is saved_state.Stored {
   keeps_members = true
 
+  // A rule with a `proved require` is proved for every route, and checked at each change too.
   fn rules(before: State, after: State, edit tx: Tx) {
-    tx.guard_rule(
+    kept_roles = tx.keeps_rule(
       "only the administrator gives and takes roles",
       roles_are_set_by_administrator(before, after, tx),
     )
-    tx.guard_rule("no file drops off the register", files_stay_registered(before, after))
-    tx.guard_rule(
+    proved require kept_roles
+
+    kept_register =
+      tx.keeps_rule("no file drops off the register", files_stay_registered(before, after))
+    proved require kept_register
+
+    kept_holds = tx.keeps_rule(
       "only counsel places a hold, and it changes only by their releasing it",
       holds_are_managed_by_counsel(before, after, tx),
     )
-    tx.guard_rule("no edit takes a file out of a hold", held_files_stay_held(before, after))
-    tx.guard_rule(
+    proved require kept_holds
+
+    kept_held_files =
+      tx.keeps_rule("no edit takes a file out of a hold", held_files_stay_held(before, after))
+    proved require kept_held_files
+
+    kept_signatures = tx.keeps_rule(
       "people sign only as themselves, and only for a box whose files may all go",
       signatures_are_sound(before, after, tx),
     )
+    proved require kept_signatures
 
-    tx.guard_rule(
+    kept_certificates = tx.keeps_rule(
       "a certificate is for exactly what was cleared and witnessed",
       certificates_are_earned(before, after, tx),
     )
-    tx.guard_rule("a destruction is final", destructions_are_final(before, after))
+    proved require kept_certificates
+
+    kept_final = tx.keeps_rule("a destruction is final", destructions_are_final(before, after))
+    proved require kept_final
 
     // A request may break this one, and gets 409.
     tx.guard_rule(
