@@ -32,12 +32,12 @@ pub type File {
 
 pub File is store.Row
 
-pub fn File.new(box: Code, description: Description) -> File {
-  File {
-    box,
-    description,
-    keywords: Keywords("{description.title} {description.subjects.join(" ")}"),
-  }
+// A file is also about its contract or case, so that a hold which names that catches the file.
+pub fn File.new(box: Code, description: Description, matter_title: Str = "") -> File {
+  Description { title, subjects, matter, .. } = description
+  keywords =
+    Keywords("{title} {subjects.join(" ")} {matter.map(code => "{code}") else ""} {matter_title}")
+  File { box, description, keywords }
 }
 
 // Whether the two differ at most in which box they're in.

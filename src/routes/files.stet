@@ -36,8 +36,7 @@ fn register(caller: SignedIn<Text>, request: Request, new: NewFile) -> Response 
     access.permit(state, tx.user_id, :keep_records)
     if state.files.has(new.code) { fail refusals.code_taken() }
     if boxes.find(state, new.box) is none { fail refusals.unknown("box") }
-    check_references(state, new.description, field_prefix: "description.")
-    file = File(new.box, new.description)
+    file = checked_file(state, new.box, new.description, field_prefix: "description.")
     state.files.insert(new.code, file)
     http.json_of(201, view_of(state, new.code, file))
   })
@@ -60,8 +59,7 @@ fn correct(
     access.permit(state, tx.user_id, :keep_records)
     file = error.found(state.files.get(code))
     boxes.check_not_destroyed(state, file.box)
-    check_references(state, description, field_prefix: "")
-    corrected = File(file.box, description)
+    corrected = checked_file(state, file.box, description, field_prefix: "")
     if hold.escapes(state.holds.all().values(), file, corrected) {
       fail error.conflict("that would take the file out of a legal hold", code: "held")
     }
@@ -87,7 +85,8 @@ fn move(caller: SignedIn<Text>, request: Request, wanted: Move) -> Response {
   })
 }
 
-fn check_references(state: State, description: Description, field_prefix: Str) {
+// Fails unless all that the description names is registered, and its matter suits its schedule.
+fn checked_file(state: State, box: Code, description: Description, field_prefix: Str) -> File {
   if not state.departments.has(description.department) {
     fail refusals.unknown("{field_prefix}department")
   }
@@ -96,20 +95,23 @@ fn check_references(state: State, description: Description, field_prefix: Str) {
     state.schedules.get(description.schedule) else fail refusals.unknown("{field_prefix}schedule")
 
   matter_field = "{field_prefix}matter"
-  if description.matter is some(code) {
-    matter = state.matters.get(code) else fail refusals.unknown(matter_field)
-    if schedule.start.awaits() is some(kind) and kind != matter.kind {
-      fail refusals.bad_field(
-        matter_field,
-        "the schedule waits for the other kind of matter",
-        code: "wrong_matter",
-      )
-    }
-  } else if schedule.start.awaits() is not none {
+  matter_code = description.matter else {
+    if schedule.start.awaits() is none { return File(box, description) }
     fail refusals.bad_field(
       matter_field,
       "name the contract or case that the schedule waits for",
       code: "needs_matter",
     )
   }
+
+  matter = state.matters.get(matter_code) else fail refusals.unknown(matter_field)
+  if schedule.start.awaits() is some(kind) and kind != matter.kind {
+    fail refusals.bad_field(
+      matter_field,
+      "the schedule waits for the other kind of matter",
+      code: "wrong_matter",
+    )
+  }
+
+  File(box, description, matter.title)
 }

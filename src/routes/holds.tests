@@ -1,6 +1,6 @@
 import server/scenarios
 import ../file { Description }
-import ../samples { about, day, expired }
+import ../samples { about, day, expired, on_contract }
 import ../scenes { with_office }
 
 with scenarios
@@ -13,6 +13,17 @@ test "a hold finds its files, even those registered after it" {
     found = office.officer.get("/holds/{id}/files")
     expect found.int_at("items.size") == 2
     expect found.text_at("items.0.code") == "b1-0" and found.text_at("items.1.code") == "b2-1"
+  })
+}
+
+test "a hold that names a contract catches the files that relate to it" {
+  with_office(office => {
+    contract = `{"code":"k-17","title":"Harbor Street lease","kind":"contract"}`
+    expect office.officer.post("/matters", contract).status() == 201
+    office.pack("b1", [expired(), on_contract("k-17")])
+    id = office.place_hold(Scope { subjects: [each("K17", "harbor street")] })
+    found = office.officer.get("/holds/{id}/files")
+    expect found.int_at("items.size") == 1 and found.text_at("items.0.code") == "b1-1"
   })
 }
 
