@@ -46,7 +46,7 @@ pub fn main() {
   host = settings.host("HOST") else "127.0.0.1"
   port = settings.port("PORT") else 8080
   http_config = http.Config {
-    max_body: 65_536,
+    max_body: 131_072,  // enough to move a full box of files with the longest codes
     staff_role: administrator_rank,
     logged_params: ["code", "id"],
   }

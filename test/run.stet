@@ -69,7 +69,7 @@ fn fill_box(officer: web.Client) {
     "/schedules",
     `{"code":"bills","title":"Bills","period":{"years":7},"start":"last_date"}`,
   )
-  send(officer, "POST", "/boxes", `{"code":"b1","storeroom":"cellar"}`)
+  send(officer, "POST", "/boxes", `{"code":"torn","storeroom":"cellar"}`)
   for number in 0..files_in_box {
     description = json.object()
       .put("title", words(number, 400))
@@ -80,7 +80,7 @@ fn fill_box(officer: web.Client) {
       .put("schedule", "bills")
     file = json.object()
       .put("code", file_code(number))
-      .put("box", "b1")
+      .put("box", "torn")
       .object("description", description)
     send(officer, "POST", "/files", file.finish())
   }
@@ -110,6 +110,10 @@ fn main() {
   fill_box(officer)
   place_near_misses(counsel)
 
+  codes = List.filled_by(files_in_box, file_code)
+  send(officer, "POST", "/boxes", `{"code":"b1","storeroom":"cellar"}`)
+  send(officer, "POST", "/moves", json.object().put("files", codes).put("to", "b1").finish())
+
   freeze = counsel.post_json<Placed>("/holds", `{"title":"Keep everything","scope":{}}`)
   if officer.get_json<Review>("/boxes/b1").status != "blocked" { panic("the hold missed the box") }
   send(counsel, "POST", "/holds/{freeze.id}/release", "")
@@ -121,7 +125,7 @@ fn main() {
   _ = exec.stop(server, :kill, 0s)
   server = start()
   listed = officer.get_json<Certificate>("/certificates/b1").files.map(file => file.code)
-  if listed != List.filled_by(files_in_box, file_code) { panic("the certificate is wrong") }
+  if listed != codes { panic("the certificate is wrong") }
 
   // On Windows, :term is a kill.
   stopped = exec.stop(server, :term, 10s)
