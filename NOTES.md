@@ -13,3 +13,17 @@
 4. The certificate lists exactly the files inside at destruction.
 5. A certificate is permanent. Nobody changes it, its box or its files, and no file ever drops off the register.
 6. The files that we suggest moving are just those that keep their box from going.
+
+## Other rules
+- A file is kept through the last day of its period, and may go the day after. Days are in UTC. A period that would end on a day that its month lacks ends on that month's last day.
+- A changed period, or a reopened matter, applies at once to every file that's still kept. A matter's end can't be recorded before its day.
+- A hold has to match by subject, department and dates together. A part that's left out matches everything, so an empty scope stops every box. It also covers files that are registered later.
+- A hold's subject matches if each of its words is somewhere in the file's title, its subjects, or its matter's code or title. Case, accents, punctuation and order don't count, but "invoice" isn't "invoices", so counsel should list the variants.
+- Approvers and witnesses see that a file is held, and the hold's id, but not what the hold is about.
+- A signature counts only while the box's files, their descriptions, schedules and event dates are exactly as signed, and its signer has the same role. If a change is undone before anyone signs again, it counts again.
+- A box that a hold has stopped needs fresh approvals after the release.
+- Approvals come in any order, and both witnesses sign after the last one. Each person has one role, so a witness is never also an approver or the officer.
+- A destroyed box leaves its storeroom. Asking for it, reusing its code or changing its files gets 410.
+- A file can't be deleted. Move one that's lost, or was entered by mistake, to a box that's kept for those.
+- Storerooms aren't registered, so an unknown one is just empty.
+- A code is up to 64 of a-z, 0-9, - and _. A title has up to 400 bytes, a subject 120, and a period 1,000 years. A box has up to 1,000 files, a file 1 to 20 subjects, and a hold up to 100 subjects and 100 departments.

@@ -1,3 +1,94 @@
 # Approving records for destruction
 
-An HTTP service that clears boxes of old records for shredding. SPEC.md says what it's for, and NOTES.md has its rules.
+An HTTP service that clears boxes of old records for shredding. It works out how long each file has to be kept, stops any box that a legal hold touches, and suggests which few files to move so that a box can go. Counsel and the owning departments approve, and two witnesses record the destruction in a permanent certificate. NOTES.md has the rules and the open questions.
+
+## Running it
+
+    stet build
+    ADMIN_NAME=root ADMIN_PASSWORD='a long passphrase' tmp/main
+
+It listens on `HOST` and `PORT` (127.0.0.1:8080), and keeps its data in the folder `DATA` (data/). Anyone may join, but sees nothing until the administrator gives them a role.
+
+This takes one box from the cellar to its certificate:
+
+```sh
+call() { curl -s -X "$2" "127.0.0.1:8080$3" ${1:+-H "Authorization: Bearer $1"} ${4:+--json "$4"}; echo; }
+field() { sed -n "s/.*\"$1\":\"\([^\"]*\)\".*/\1/p"; }
+admin=$(call "" POST /login '{"name":"root","password":"a long passphrase"}' | field token)
+hire() {
+  call "" POST /join "{\"name\":\"$1\",\"password\":\"$1's own passphrase\"}" | field token
+  call $admin PUT /people/$1 "{\"role\":$2}" >&2
+}
+
+olga=$(hire olga '"officer"')
+call $olga POST /departments '{"code":"finance","title":"Finance"}'
+fay=$(hire fay '{"approver":"finance"}'); cora=$(hire cora '"counsel"')
+walt=$(hire walt '"witness"'); wanda=$(hire wanda '"witness"')
+
+call $olga POST /schedules '{"code":"invoices","title":"Invoices","period":{"years":7},"start":"last_date"}'
+call $olga POST /boxes '{"code":"b1","storeroom":"cellar"}'
+call $olga POST /boxes '{"code":"keep","storeroom":"vault"}'
+for firm in acme globex; do
+  call $olga POST /files '{"code":"'$firm'-2010","box":"b1","description":{"title":"Invoices",
+    "department":"finance","subjects":["'$firm'"],"schedule":"invoices",
+    "first_date":"2010-01-01","last_date":"2010-12-31"}}'
+done
+
+call $cora POST /holds '{"title":"Globex lawsuit","scope":{"subjects":["Globex"],"from":"2009-01-01"}}'
+call $olga GET /storerooms/cellar/suggestions    # It says to move globex-2010.
+call $olga POST /moves '{"files":["globex-2010"],"to":"keep"}'
+
+sign() { call $1 POST /boxes/b1/$2 "{\"fingerprint\":\"$(call $1 GET /boxes/b1 | field fingerprint)\"}"; }
+sign $fay approve; sign $cora approve; sign $walt witness; sign $wanda witness
+call $olga GET /certificates/b1
+```
+
+## Routes
+
+| Who | Route | Body, or what it shows |
+|-|-|-|
+| Anyone | `POST /join`, `POST /login` | `name`, `password`. The reply has a bearer token |
+| | `GET /healthz` | |
+| Any account | `POST /password` | `password`, `new_password` |
+| | `POST /logout` | |
+| Administrator | `PUT /people/:name` | `role`: `"officer"`, `"counsel"`, `"witness"` or `{"approver":DEPARTMENT}` |
+| | `DELETE /people/:name`, `GET /people` | |
+| Officer | `POST /departments` | `code`, `title` |
+| | `POST /schedules` | `code`, `title`, `period` (`{"years":N}`, `{"months":N}` or `"permanent"`), `start` (`last_date`, `contract_end` or `case_close`) |
+| | `PATCH /schedules/:code` | `period` |
+| | `POST /matters` | `code`, `title`, `kind` (`contract` or `case`) |
+| | `PUT /matters/:code/end` | `ended_on`. `DELETE` reopens the matter |
+| | `POST /boxes` | `code`, `storeroom` |
+| | `PATCH /boxes/:code` | `storeroom`. `DELETE` discards an empty box |
+| | `POST /files` | `code`, `box`, `description` as above, with a `matter` if its schedule waits for one |
+| | `PUT /files/:code/description` | The corrected description |
+| | `POST /moves` | `files`, `to` |
+| Counsel | `POST /holds` | `title`, and a `scope` with any of `subjects`, `departments`, `from` and `to` |
+| | `POST /holds/:id/release` | |
+| Officer, counsel | `GET /holds`, `/holds/:id`, `/holds/:id/files` | The holds, and the files in each one's scope |
+| Approver, counsel | `POST /boxes/:code/approve` | The `fingerprint` of the box as they saw it |
+| Witness | `POST /boxes/:code/witness` | The same. The second witness makes the certificate |
+| A signer | `DELETE /boxes/:code/signature` | Withdraws their own signature |
+| Any role | `GET /boxes/:code` | Its `status` (`empty`, `blocked`, `awaiting_approval` or `cleared`), signatures, `fingerprint` and each file's `obstacles` |
+| | `GET /storerooms/:storeroom/boxes` | What's left there |
+| | `GET /storerooms/:storeroom/suggestions` | The boxes that up to `?max_moves=3` moves would free. Files with the same `pack_with` belong together |
+| | `GET /certificates`, `/certificates/:box` | |
+| | `GET /me`, `/departments`, `/schedules`, `/matters`, `/files/:code` | |
+
+A list comes as `items` and `next`. Pass `next` as `?from=` for the following page, and `?limit=` for up to 200 items. A refusal has an `error` code and a `message`. A write that repeats an `Idempotency-Key` header isn't done twice.
+
+## How sure it is
+
+**Proved** for every route, taking the store's word for what it does with rows:
+- Nobody signs for a box, and it gets no certificate, while a file inside is covered by a hold in force, too young or awaiting its event. That goes by the records at that moment, whatever was approved before.
+- A hold covers each file that shares a day with its dates, is in one of its departments and has all the keywords of one of its subjects. Splitting text into keywords is only tested.
+- Only counsel places or releases a hold, and no edit takes a file out of one that's in force.
+- A certificate has the signatures of counsel, each owning department and two different witnesses' accounts, all given for exactly its contents.
+- The saved certificate lists each file that was in the box, once, and no other. It never changes, nor do its files, and no file drops off the register.
+- The moves worked out for a box are all of the files that stop it, and no others.
+
+The rules on stored data are also checked at each change, before it's saved.
+
+**Only tested:** that requests and replies carry the right values, including the certificate's JSON; who may read what, and that only the officer keeps the register; finding a storeroom's boxes, and the packing groups; fingerprints; and races, crashes and disk failures.
+
+**Taken on trust:** the server's clock, that the officer registers what's really in a box, and that the administrator gives each person one account.
