@@ -24,6 +24,14 @@ fn held_files_stay_held(before: State, after: State) -> Bool {
   })
 }
 
+// The route calls `escapes` too, so only this would notice a mistake in it.
+pub proof fn an_allowed_edit_keeps_every_hold(state: State, was: File, now: File, hold_id: Text) {
+  require was.is_described_as(now) or not escapes(state.holds.all().values(), was, now)
+  claim if state.holds.row(hold_id) is some(hold) and hold.released is none and hold.covers(was) {
+    hold.covers(now)
+  }
+}
+
 fn signatures_are_sound(before: State, after: State, tx: Tx) -> Bool {
   after.signed.all_changes(before.signed, (box, _, row) => {
     Dossier { contents, signatures } = row else return true
