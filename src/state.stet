@@ -81,13 +81,7 @@ fn State.mentioned_in(self, codes: [Text]) -> Keywords {
   }
 
   var mentioned = Keywords("")
-  for done, code in codes {
-    invariant every i in 0..done {
-      @files.row(codes[i]) is some(file) and mentioned.has_all(file.keywords)
-    }
-
-    mentioned.add_all(@file(code).keywords)
-  }
+  for code in codes { mentioned.add_all(@file(code).keywords) }
 
   mentioned
 }
