@@ -73,7 +73,15 @@ fn Model.status(self, crate: Crate) -> Text {
 
 fn Model.sign(edit self, office: Office, signer: Signer, crate: Crate) {
   is_witness = signer is :walt | :wanda
-  _ = sign(client_of(office, signer), if is_witness { "witness" } else { "approve" }, crate.name)
+  (client, action) = (client_of(office, signer), if is_witness { "witness" } else { "approve" })
+
+  // A destroyed box can't be looked at, so there's no fingerprint to send.
+  if @boxes[Int(crate)].is_gone {
+    expect client.post("/boxes/{crate.name}/{action}", `{"fingerprint":""}`).status() == 410
+    return
+  }
+
+  _ = sign(client, action, crate.name)
 
   var signers = @signers(crate)
   if is_witness {
