@@ -1,11 +1,5 @@
 # Notes
 
-## Open questions
-- **When is a box destroyed?** We read "until it is destroyed" as "right up to that moment", and take the moment to be the second witness's signature. A hold that arrives between the two witnesses still stops the box, so both should sign at the shredder, as the box goes in.
-- **May a held file be moved out, so that its box can go?** We assume so. The hold follows the file, and stops the box that it's put in.
-- **Who owns a box that mixes departments?** We assume that each department with a file inside has to approve.
-- **What if a file has papers dated after its contract ended or its case closed?** We count its period from the later date, which keeps it longer.
-
 ## Rules that must always hold
 1. A box is never approved or destroyed while any file inside is held, too young or awaiting its starting event.
 2. A new hold stops even a fully approved box, and only counsel can free a file from it.
@@ -15,6 +9,10 @@
 6. The files that we suggest moving are just those that keep their box from going.
 
 ## Other rules
+- A box is destroyed at the second witness's signature. A hold that arrives between the two witnesses still stops it, so both should sign at the shredder, as the box goes in.
+- A held file may be moved out, so that its box can go. The hold follows the file, and stops the box that it's put in.
+- Each department with a file inside has to approve.
+- A period that waits for an event runs from the later of that event and the file's last paper.
 - A file is kept through the last day of its period, and may go the day after. Days are in UTC. A period that would end on a day that its month lacks ends on that month's last day.
 - A changed period, or a reopened matter, applies at once to every file that's still kept. A matter's end can't be recorded before its day.
 - A hold has to match by subject, department and dates together. A part that's left out matches everything, so an empty scope stops every box. It also covers files that are registered later.

@@ -1,6 +1,6 @@
 # Approving records for destruction
 
-An HTTP service that clears boxes of old records for shredding. It works out how long each file has to be kept, stops any box that a legal hold touches, and suggests which few files to move so that a box can go. Counsel and the owning departments approve, and two witnesses record the destruction in a permanent certificate. NOTES.md has the rules and the open questions.
+An HTTP service that clears boxes of old records for shredding. It works out how long each file has to be kept, stops any box that a legal hold touches, and suggests which few files to move so that a box can go. Counsel and the owning departments approve, and two witnesses record the destruction in a permanent certificate. NOTES.md has the rules.
 
 ## Running it
 
