@@ -24,19 +24,21 @@ pub data Description {
 
 pub Description is Json
 
+// `keywords` are the description's. Holds go by `State.keywords_of`, which adds the matter's.
 pub type File {
   pub box: Code,
   pub readonly description: Description,
   pub readonly keywords: Keywords,
 }
 
-pub File is store.Row
+pub File is store.Row {
+  version = 2
+  fn upgrade(take old: FileV1) -> File { File(old.box, old.description) }
+}
 
-// A file is also about its contract or case, so that a hold which names that catches the file.
-pub fn File.new(box: Code, description: Description, matter_title: Str = "") -> File {
+pub fn File.new(box: Code, description: Description) -> File {
   Description { title, subjects, matter, .. } = description
-  keywords =
-    Keywords("{title} {subjects.join(" ")} {matter.map(code => "{code}") else ""} {matter_title}")
+  keywords = Keywords("{title} {subjects.join(" ")} {matter.map(code => "{code}") else ""}")
   File { box, description, keywords }
 }
 
@@ -44,3 +46,6 @@ pub fn File.new(box: Code, description: Description, matter_title: Str = "") -> 
 pub fn File.is_described_as(self, other: File) -> Bool {
   @description == other.description and @keywords == other.keywords
 }
+
+data FileV1 { box: Code, description: Description }
+pub FileV1 is store.Row { removed = ["keywords"] }

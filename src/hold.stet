@@ -2,7 +2,7 @@
 import json { Json }
 import time { Date }
 import server/store
-import ./file { File }
+import ./file { Description }
 import ./keywords { Keywords }
 import ./labels { Code, Subject, Title }
 import ./person { Stamp }
@@ -47,34 +47,32 @@ pub fn Hold.release(self, stamp: Stamp) -> Hold { Hold { ..self, released: stamp
 
 pub fn Hold.is_active(self) -> Bool { @released is none }
 
-// Whether the file is in the hold's scope, even if the hold has since been released.
-pub fn Hold.covers(self, file: File) -> Bool {
-  about = file.description
+// Whether a file is in the hold's scope, even if the hold has since been released.
+pub fn Hold.covers(self, about: Description, keywords: Keywords) -> Bool {
   if @scope.from is some(from) and about.last_date < from { return false }
   if @scope.to is some(to) and to < about.first_date { return false }
 
   (@scope.departments.is_empty() or @scope.departments.has(about.department))
-    and @matches_subject(file.keywords)
+    and @matches_subject(keywords)
 }
 
 pub fn Hold.matches_subject(self, keywords: Keywords) -> Bool {
   @keywords.is_empty() or @keywords.any(subject => keywords.has_all(subject))
 }
 
-// Whether changing a file from `before` to `after` would take it out of a hold that's in force.
-pub fn escapes(holds: [Hold], before: File, after: File) -> Bool {
-  holds.any(hold => hold.is_active() and hold.covers(before) and not hold.covers(after))
-}
-
 // One shared day is enough, as are one of the hold's departments and one of its subjects.
-pub proof fn no_file_in_scope_is_missed(hold: Hold, file: File, day: Date) {
-  require file.description.first_date <= day <= file.description.last_date
+pub proof fn no_file_in_scope_is_missed(
+  hold: Hold,
+  about: Description,
+  keywords: Keywords,
+  day: Date,
+) {
+  require about.first_date <= day <= about.last_date
   require (hold.scope.from else day) <= day <= (hold.scope.to else day)
-  require hold.scope.departments.size == 0
-    or hold.scope.departments.has(file.description.department)
+  require hold.scope.departments.size == 0 or hold.scope.departments.has(about.department)
   require hold.keywords.size == 0 or any subject in hold.keywords {
-    every word in subject.words { file.keywords.words.has(word) }
+    every word in subject.words { keywords.words.has(word) }
   }
 
-  claim hold.covers(file)
+  claim hold.covers(about, keywords)
 }

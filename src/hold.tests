@@ -1,7 +1,10 @@
+import ./file { File }
 import ./samples { day, expired, hold_on }
 
 // The file is Finance's "Paid invoices" about Acme Ltd, and runs through 2010.
-fn covers(scope: Scope) -> Bool { hold_on(scope).covers(File("b1", expired())) }
+fn covers(scope: Scope) -> Bool {
+  hold_on(scope).covers(expired(), File("b1", expired()).keywords)
+}
 
 test "a hold with no limits covers everything" { expect covers(Scope {}) }
 

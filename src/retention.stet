@@ -16,9 +16,6 @@ pub Start is Json
 pub type MatterKind = contract | case
 pub MatterKind is Json
 
-// A contract or a case that files relate to.
-pub data Matter { title: Title, kind: MatterKind, ended_on: Date? }
-
 // The kind of matter whose end starts the period, if any.
 pub fn Start.awaits(self) -> MatterKind? {
   match self {

@@ -7,10 +7,11 @@ import server/store
 import ./contents { Item }
 import ./dossier { Certificate, Dossier, Signature }
 import ./file { File, RecordsBox, max_files_in_box }
-import ./hold { Hold, escapes }
+import ./hold { Hold }
 import ./labels { Code, Title }
+import ./matter { Matter }
 import ./person { Person, Role, administrator_rank }
-import ./retention { Matter, Schedule, is_old_enough }
+import ./retention { Schedule, is_old_enough }
 import ./keywords { Keywords }
 
 pub data BoxIndexes { storeroom: store.Index<Text> }
@@ -49,6 +50,23 @@ pub fn State.is_destroyed(self, box: Str) -> Bool { @certificates.has(box) }
 
 pub fn State.file_count(self, box: Str) -> Int { @files.count_by(it => it.box, box) }
 
+// A file is also about its contract or case, so that a hold which names that catches the file.
+pub fn State.keywords_of(self, file: File) -> Keywords {
+  var keywords = file.keywords
+  if @matter_of(file) is some(matter) { keywords.add_all(matter.keywords) }
+  keywords
+}
+
+// Whether changing a file from `was` to `now` would take it out of a hold that's in force.
+pub fn State.escapes(self, was: File, now: File) -> Bool {
+  (old_keywords, new_keywords) = (@keywords_of(was), @keywords_of(now))
+  @holds.all().values().any(hold => {
+    hold.is_active()
+      and hold.covers(was.description, old_keywords)
+      and not hold.covers(now.description, new_keywords)
+  })
+}
+
 // The files in a box, in the order of their codes. Nothing of this is cached, so it's never stale.
 pub fn State.contents(self, box: Str) -> List<Item> {
   claim @are_exactly_inside(result, box)
@@ -65,7 +83,9 @@ fn State.holds_to_check(self, codes: [Text]) -> List<(Text, Hold)> {
   claim every entry in result { identical(@holds.row(entry.0), some(entry.1)) }
   claim every code in codes {
     every id: Text {
-      if @files.row(code) is some(file) and @holds.row(id) is some(hold) and hold.covers(file) {
+      if @files.row(code) is some(file)
+          and @holds.row(id) is some(hold)
+          and @is_in_scope(file, hold) {
         any entry in result { entry.0 == id }
       }
     }
@@ -77,11 +97,11 @@ fn State.holds_to_check(self, codes: [Text]) -> List<(Text, Hold)> {
 
 fn State.mentioned_in(self, codes: [Text]) -> Keywords {
   claim every code in codes {
-    @files.row(code) is some(file) and result.has_all(file.keywords)
+    @files.row(code) is some(file) and result.has_all(@keywords_of(file))
   }
 
   var mentioned = Keywords("")
-  for code in codes { mentioned.add_all(@file(code).keywords) }
+  for code in codes { mentioned.add_all(@keywords_of(@file(code))) }
 
   mentioned
 }
@@ -92,14 +112,14 @@ fn State.file(self, code: Str) -> File {
 
 fn State.item(self, code: Str, holds: [(Text, Hold)]) -> Item {
   file = @file(code)
-  about = file.description
+  (about, keywords) = (file.description, @keywords_of(file))
   Item {
     code,
     description: about,
     schedule: @schedules.get(about.schedule) else panic("a file's schedule is registered"),
-    matter_ended_on: @ended_on(about.matter),
-    held_by: ids_where(holds, hold => hold.is_active() and hold.covers(file)),
-    released_from: ids_where(holds, hold => not hold.is_active() and hold.covers(file)),
+    matter_ended_on: @matter_of(file)?.ended_on,
+    held_by: ids_where(holds, hold => hold.is_active() and hold.covers(about, keywords)),
+    released_from: ids_where(holds, hold => not hold.is_active() and hold.covers(about, keywords)),
   }
 }
 
@@ -109,8 +129,8 @@ fn ids_where(holds: [(Text, Hold)], is_wanted: pure fn(Hold) -> Bool) -> List<Te
   holds.filter_map(((id, hold)) => if is_wanted(hold) { some(id) } else { none })
 }
 
-fn State.ended_on(self, matter: Code?) -> Date? {
-  (@matters.get(try matter) else panic("a file's matter is registered")).ended_on
+fn State.matter_of(self, file: File) -> Matter? {
+  @matters.get(try file.description.matter) else panic("a file's matter is registered")
 }
 
 // A box as it is now, with the signatures that count: those given for exactly these contents, by
@@ -163,6 +183,12 @@ pub State is saved_state.Stored {
     kept_held_files =
       tx.keeps_rule("no edit takes a file out of a hold", held_files_stay_held(before, after))
     proved require kept_held_files
+
+    kept_matters = tx.keeps_rule(
+      "a matter keeps the keywords that its files are held by",
+      matters_keep_their_keywords(before, after),
+    )
+    proved require kept_matters
 
     kept_signatures = tx.keeps_rule(
       "people sign only as themselves, and only for a box whose files may all go",

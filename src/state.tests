@@ -87,6 +87,17 @@ test "no edit takes a file out of a hold" {
     == "no edit takes a file out of a hold"
 }
 
+test "a matter keeps the keywords that its files are held by" {
+  rule = "a matter keeps the keywords that its files are held by"
+  var state = State {}
+  state.matters.put("k1", Matter("Acme lease", :contract))
+  ended = Matter("Acme lease", :contract, day("2012-01-01"))
+  expect broken_rule(state, "olga", after => after.matters.put("k1", ended)) is none
+  expect broken_rule(state, "olga", after => after.matters.put("k1", Matter("Lease", :contract)))
+    == rule
+  expect broken_rule(state, "olga", after => after.matters.remove("k1")) == rule
+}
+
 // Box "b1" lacks only Wanda's signature, and the certificate is the one that she would complete.
 fn at_the_shredder() -> (State, Certificate) {
   var state = stocked()

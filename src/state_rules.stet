@@ -20,16 +20,24 @@ fn holds_are_managed_by_counsel(before: State, after: State, tx: Tx) -> Bool {
 fn held_files_stay_held(before: State, after: State) -> Bool {
   after.files.all_changes(before.files, (_, old_file, new_file) => {
     (some(was), some(now)) = (old_file, new_file) else return true
-    was.is_described_as(now) or not escapes(before.holds.all().values(), was, now)
+    was.is_described_as(now) or not before.escapes(was, now)
   })
 }
 
 // The route calls `escapes` too, so only this would notice a mistake in it.
 pub proof fn an_allowed_edit_keeps_every_hold(state: State, was: File, now: File, hold_id: Text) {
-  require was.is_described_as(now) or not escapes(state.holds.all().values(), was, now)
-  claim if state.holds.row(hold_id) is some(hold) and hold.released is none and hold.covers(was) {
-    hold.covers(now)
+  require was.is_described_as(now) or not state.escapes(was, now)
+  claim if state.holds.row(hold_id) is some(hold)
+      and hold.released is none
+      and state.is_in_scope(was, hold) {
+    state.is_in_scope(now, hold)
   }
+}
+
+fn matters_keep_their_keywords(before: State, after: State) -> Bool {
+  after.matters.all_changes(before.matters, (_, was, now) => {
+    was is none or was?.keywords == now?.keywords
+  })
 }
 
 fn signatures_are_sound(before: State, after: State, tx: Tx) -> Bool {

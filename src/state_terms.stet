@@ -14,9 +14,13 @@ spec fn State.are_exactly_inside(self, items: [Item], box: Str) -> Bool {
     })
 }
 
+spec fn State.is_in_scope(self, file: File, hold: Hold) -> Bool {
+  hold.covers(file.description, @keywords_of(file))
+}
+
 spec fn State.is_held(self, file: File) -> Bool {
   any id: Text {
-    @holds.row(id) is some(hold) and hold.released is none and hold.covers(file)
+    @holds.row(id) is some(hold) and hold.released is none and @is_in_scope(file, hold)
   }
 }
 

@@ -5,7 +5,6 @@ import server/http { Request, Response, SignedIn }
 import server/verbs { Verbs }
 import ../access
 import ../file { Description, File }
-import ../hold
 import ../labels { Code }
 import ../state { database, State }
 import ./boxes
@@ -60,7 +59,7 @@ fn correct(
     file = error.found(state.files.get(code))
     boxes.check_not_destroyed(state, file.box)
     corrected = checked_file(state, file.box, description, field_prefix: "")
-    if hold.escapes(state.holds.all().values(), file, corrected) {
+    if state.escapes(file, corrected) {
       fail error.conflict("that would take the file out of a legal hold", code: "held")
     }
 
@@ -113,5 +112,5 @@ fn checked_file(state: State, box: Code, description: Description, field_prefix:
     )
   }
 
-  File(box, description, matter.title)
+  File(box, description)
 }

@@ -59,7 +59,7 @@ fn list_files(
     access.permit(state, caller.id, :see_holds)
     hold = error.found(state.holds.get(id))
     page = state.files.all().page<CoveredFile>(wanted.from, wanted.limit, (code, file) => {
-      if not hold.covers(file) { return none }
+      if not hold.covers(file.description, state.keywords_of(file)) { return none }
       CoveredFile {
         code,
         title: file.description.title,

@@ -6,7 +6,8 @@ import server/http { Request, Response, SignedIn }
 import server/verbs { Verbs }
 import ../access
 import ../labels { Code, Title }
-import ../retention { Matter, MatterKind }
+import ../matter { Matter }
+import ../retention { MatterKind }
 import ../state { database }
 import ./paging { Page, Wanted }
 import ./refusals
@@ -39,7 +40,7 @@ fn register(caller: SignedIn<Text>, request: Request, new: NewMatter) -> Respons
   database.write(request, caller, (state, tx) => {
     access.permit(state, tx.user_id, :keep_records)
     if state.matters.has(new.code) { fail refusals.code_taken() }
-    matter = Matter { title: new.title, kind: new.kind, ended_on: none }
+    matter = Matter(new.title, new.kind)
     state.matters.insert(new.code, matter)
     http.json_of(201, view_of(new.code, matter))
   })
@@ -49,11 +50,12 @@ fn register(caller: SignedIn<Text>, request: Request, new: NewMatter) -> Respons
 fn record_end(caller: SignedIn<Text>, request: Request, code: Code, ending: Ending) -> Response {
   database.write(request, caller, (state, tx) => {
     access.permit(state, tx.user_id, :keep_records)
-    matter = Matter { ..error.found(state.matters.get(code)), ended_on: ending.ended_on }
+    var matter = error.found(state.matters.get(code))
     if ending.ended_on > time.date(tx.now) {
       fail refusals.bad_field("ended_on", "that day hasn't come yet", code: "in_future")
     }
 
+    matter.ended_on = ending.ended_on
     state.matters.put(code, matter)
     http.json_of(200, view_of(code, matter))
   })
@@ -62,7 +64,8 @@ fn record_end(caller: SignedIn<Text>, request: Request, code: Code, ending: Endi
 fn reopen(caller: SignedIn<Text>, request: Request, code: Code) -> Response {
   database.write(request, caller, (state, tx) => {
     access.permit(state, tx.user_id, :keep_records)
-    matter = Matter { ..error.found(state.matters.get(code)), ended_on: none }
+    var matter = error.found(state.matters.get(code))
+    matter.ended_on = none
     state.matters.put(code, matter)
     http.json_of(200, view_of(code, matter))
   })

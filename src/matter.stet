@@ -1,0 +1,26 @@
+// The contracts and cases that files relate to.
+import time { Date }
+import server/store
+import ./keywords { Keywords }
+import ./labels { Title }
+import ./retention { MatterKind }
+
+// `keywords` are those of the title.
+pub type Matter {
+  pub readonly title: Title,
+  pub readonly kind: MatterKind,
+  pub ended_on: Date?,
+  pub readonly keywords: Keywords,
+}
+
+pub Matter is store.Row {
+  version = 2
+  fn upgrade(take old: MatterV1) -> Matter { Matter(old.title, old.kind, old.ended_on) }
+}
+
+pub fn Matter.new(title: Title, kind: MatterKind, ended_on: Date? = none) -> Matter {
+  Matter { title, kind, ended_on, keywords: Keywords(title) }
+}
+
+data MatterV1 { title: Title, kind: MatterKind, ended_on: Date? }
+pub MatterV1 is store.Row
