@@ -2,47 +2,18 @@
 // holds, and checks that its certificate outlasts a kill.
 import exec
 import json { Json }
-import settings
 import tasks
 import unix
 import web
+import ./built { signed_in, start }
 
-const password = "a long passphrase"
 const files_in_box = 1_000
 const hold_count = 100
 
-data Session is Json { token: Text }
 data Placed is Json { id: Text }
 data Review is Json { status: Text, fingerprint: Text }
 data Listed { code: Text }
 data Certificate is Json { files: List<Listed> }
-
-// Starts the server, and waits until it says that it's ready.
-fn start() -> exec.Child {
-  program = settings.program("PROGRAM") else panic("PROGRAM isn't set")
-  options = exec.Start {
-    output: :pipe,
-    error: :inherit,
-    overrides: exec.any_environment(),
-    settings: [
-      exec.EnvVar { name: "ADMIN_NAME", value: "root" },
-      exec.EnvVar { name: "ADMIN_PASSWORD", value: password },
-    ],
-  }
-
-  :started(server) = exec.start(program, options) else panic("the server didn't start")
-  if Exec.stream(server, :output)?.next() is none { panic("the server didn't start") }
-  server
-}
-
-// `path` is /join or /login.
-fn signed_in(path: Url, name: Str) -> web.Client {
-  url = settings.url("URL") else panic("URL isn't set")
-  var client = web.Client { site: web.site(url) }
-  login = json.object().put("name", name).put("password", password)
-  client.auth = web.bearer_from_secret(client.post_json<Session>(path, login.finish()).token, url)
-  client
-}
 
 fn send(client: web.Client, method: Str, path: Url, body: Str) {
   _ = client.request(path, web.Request { method, body: :bytes("application/json", body) })

@@ -1,7 +1,8 @@
 import server/scenarios
 import ../file { Description }
+import ../labels { Subject }
 import ../samples { about, day, expired, on_contract }
-import ../scenes { with_office }
+import ../scenes { Office, reviewed, sign, with_office }
 
 with scenarios
 
@@ -74,5 +75,88 @@ test "a file can't be corrected out of a hold, even while another still covers i
     expect office.correct("b1-0", Description { ..expired(), title: "Bills" }).status() == 200
     expect office.release(id).status() == 200
     expect office.correct("b1-0", about("Globex")).status() == 200
+  })
+}
+
+fn papers_about(subject: Subject) -> Description {
+  Description { ..about(subject), title: "Papers" }
+}
+
+// The status of a box that has just this file, while there's just this hold.
+fn status_under_hold(office: Office, subject: Subject, file: Description) -> Text {
+  office.pack("b1", [file])
+  _ = office.place_hold(Scope { subjects: [subject] })
+  office.status("b1")
+}
+
+test "a hold stops a file whether or not either has punctuation in the name" {
+  (held, filed) = each(("U.S. Steel", "US Steel"), ("US Steel", "U.S. Steel"))
+  with_office(office => {
+    office.pack("b1", [papers_about(filed)])
+    id = office.place_hold(Scope { subjects: [held] })
+    expect office.status("b1") == "blocked"
+    expect office.officer.get("/boxes/b1").json_at("files.0.obstacles")
+      == `[{"held":["` + id + `"]}]`
+
+    refused = office.finance.post("/boxes/b1/approve", reviewed(office.finance, "b1"))
+    expect refused.status() == 409 and refused.text_at("error") == "blocked"
+    expect office.officer.get("/holds/{id}/files").text_at("items.0.code") == "b1-0"
+  })
+}
+
+test "each punctuation mark may be a break, or not be there" {
+  (held, filed) = each(
+    ("IBM", "I.B.M."),
+    ("Wal-Mart", "Walmart"),
+    ("123456789", "123-45-6789"),
+    ("I.B.M./Wal-Mart", "Walmart and IBM"),
+    ("Mart", "Wal-Mart"),
+    ("Wal-Mart", "Wal Mart"),
+    ("John Smith", "Smith,John"),
+    ("C-1234", "c1234"),
+  )
+  with_office(office => {
+    expect status_under_hold(office, held, papers_about(filed)) == "blocked"
+  })
+}
+
+test "so may one in a file's title, or in its contract's" {
+  title = "O’Brien's claim"
+  file =
+    each(Description { ..expired(), title }, Description { ..papers_about("Rent"), matter: "k1" })
+  with_office(office => {
+    contract = json.object().put("code", "k1").put("title", title).put("kind", "contract")
+    expect office.officer.post("/matters", contract.finish()).status() == 201
+    expect status_under_hold(office, "OBrien", file) == "blocked"
+  })
+}
+
+test "a space is always a break, and words match whole" {
+  (held, filed) =
+    each(("Walmart", "Wal Mart"), ("Ann", "Annual report"), ("C-123", "C-1234"), ("IBM", "I.BMX"))
+  with_office(office => {
+    expect status_under_hold(office, held, papers_about(filed)) == "awaiting_approval"
+  })
+}
+
+test "a hold that's punctuated differently stops a box between its witnesses" {
+  with_office(office => {
+    office.pack("b1", [papers_about("Acme SA")])
+    office.clear("b1")
+    expect sign(office.witnesses[0], "witness", "b1") == "cleared"
+    _ = office.place_hold(Scope { subjects: ["Acme S.A."] })
+    refused = office.witnesses[1].post("/boxes/b1/witness", reviewed(office.witnesses[1], "b1"))
+    expect refused.status() == 409 and refused.text_at("error") == "blocked"
+    expect office.officer.get("/certificates/b1").status() == 404
+  })
+}
+
+test "a held file's punctuation may be corrected, and it stays held" {
+  with_office(office => {
+    expect status_under_hold(office, "IBM", papers_about("IBM")) == "blocked"
+    expect office.correct("b1-0", papers_about("I.B.M.")).status() == 200
+    expect office.status("b1") == "blocked"
+    refused = office.correct("b1-0", papers_about("Globex"))
+    expect refused.status() == 409 and refused.text_at("error") == "held"
   })
 }
