@@ -1,0 +1,124 @@
+// Checks which files a hold's subject stops, against the rule in NOTES.md. The plain model here
+// tries every reading of the punctuation, and calls none of the service's code.
+import random
+import unicode
+import ./file { Description, File }
+import ./hold { Scope }
+import ./matter { Matter }
+import ./retention { Schedule }
+import ./samples { expired, hold_on }
+import ./state { State }
+
+// A title or a subject can't be blank, but it can have no words.
+fn or_filler(text: Text) -> Text {
+  if text.is_blank() { "?" } else { text }
+}
+
+// Which of a box's files a hold on these subjects stops. Each file is given as its title, its
+// matter's title and its subjects.
+fn are_held(subjects: [Text], files: [List<Text>]) -> List<Bool> {
+  var state = State {}
+  state.schedules.put("invoices", Schedule {
+    title: "Invoices",
+    period: :years(7),
+    start: :last_date,
+  })
+
+  state.holds.put("h1", hold_on(Scope { subjects: subjects.map(subject => or_filler(subject)) }))
+  for number, given in files {
+    texts = (given + ["?", "?", "?"]).map(or_filler)
+    code = "k".repeat(number + 1)
+    state.matters.put(code, Matter(texts[1], :contract))
+    about = Description {
+      ..expired(),
+      title: texts[0],
+      matter: code,
+      subjects: texts[2..].map(text => text),
+    }
+
+    state.files.put(code, File("b1", about))
+  }
+
+  state.contents("b1").map(item => not item.held_by.is_empty())
+}
+
+fn is_held(subject: Str, title: Str) -> Bool { are_held([subject], [[title]])[0] }
+
+// It has so few letters that drawn texts often share words.
+fn draw_text(edit rng: random.Rng, max_size: Int) -> Text {
+  characters = "aaabbbc1..-- "
+  size = 1 + rng.below(max_size)
+  List.filled_by(size, _ => "{Char(characters[rng.below(characters.size)])}").join("")
+}
+
+// The words of each way to read the text. Letters and digits never share a word.
+fn readings(text: Str) -> List<List<Text>> {
+  var ways: List<Text> = [""]
+  for c in text.chars {
+    choices: List<Text> = match c {
+      '.' | '-' => [" ", ""]
+      '1' => ["<1>"]
+      else => ["{c}"]
+    }
+
+    ways = ways.flat_map(start => choices.map(choice => start + choice))
+  }
+
+  ways.map(one => {
+    spaced = one.replace("><", "").replace("<", " ").replace(">", " ")
+    spaced.words().map(word => "{word}")
+  })
+}
+
+fn should_be_held(subjects: [Text], words: Set<Text>) -> Bool {
+  subjects.any(subject => readings(subject).any(reading => reading.all(word => words.has(word))))
+}
+
+test "a file is held just when it has each word of some reading of a subject" (seed: u64) {
+  var rng = random.new(seed)
+  files = [1, 3, 19].map(count => List.filled_by(count, _ => draw_text(edit rng, 12)))
+  words = files.map(file => Set.of(file.flat_map(text => readings(text).flat_map(all => all))))
+  for _ in 0..10 {
+    subjects = List.filled_by(1 + rng.below(2), _ => draw_text(edit rng, 10))
+    expect are_held(subjects, files) == words.map(found => should_be_held(subjects, found))
+  }
+}
+
+// A character of a name, and whether the hold and the file each have punctuation after it.
+data Written { character: Char, is_marked_in_hold: Bool, is_marked_in_file: Bool }
+type Name = List<Written> where it.size <= 20
+
+test "no file escapes because a name is punctuated differently" (name: Name) {
+  var subject = "x", title = "x"
+  for Written { character, is_marked_in_hold, is_marked_in_file } in name {
+    subject.add("{character}{if is_marked_in_hold { "-" } else { "" }}")
+    title.add("{character}{if is_marked_in_file { "." } else { "" }}")
+  }
+
+  expect is_held(subject, title)
+}
+
+test "that goes for every punctuation mark, and for what people type in place of one" {
+  var marks = "`´ʼʻ+=|$®".char_list()
+  for code in 0..0x20000 {
+    if Char.of(u32(code)) is some(c) and unicode.category(c).label.starts_with("P") {
+      marks.push(c)
+    }
+  }
+
+  for mark in marks {
+    expect is_held("OBrien", "O{mark}Brien") and is_held("O{mark}Brien", "OBrien")
+    expect is_held("Brien", "O{mark}Brien") and is_held("O{mark}Brien", "Brien O")
+  }
+}
+
+test "no kind of space joins two words" {
+  space = each(' ', '\t', '\n', '\u{a0}', '\u{2009}', '\u{3000}')
+  expect not is_held("Walmart", "Wal{space}Mart") and not is_held("Wal{space}Mart", "Walmart")
+  expect not is_held("Walmart", "Wal-{space}-Mart")
+}
+
+test "nor does a word run on from one of a file's texts to the next" {
+  expect are_held(["Walmart"], [["Wal-", "-Mart"], ["Wal-", "?", "-Mart", "Wal-", "-Mart"]])
+    == [false, false]
+}
