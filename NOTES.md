@@ -2,11 +2,12 @@
 
 ## Rules that must always hold
 1. A box is never approved or destroyed while any file inside is held, too young or awaiting its starting event.
-2. A new hold stops even a fully approved box, and only counsel can free a file from it.
+2. A new hold stops even a fully approved box, and only counsel can free a file from it. No change to how holds are matched takes a file out of one.
 3. Nothing is destroyed unless counsel and each owning department approved exactly those files, and two different witnesses signed.
 4. The certificate lists exactly the files inside at destruction.
 5. A certificate is permanent. Nobody changes it, its box or its files, and no file ever drops off the register.
 6. The files that we suggest moving are just those that keep their box from going.
+7. A file never escapes a hold because one of them has punctuation in a name where the other has none.
 
 ## Other rules
 - A box is destroyed at the second witness's signature. A hold that arrives between the two witnesses still stops it, so both should sign at the shredder, as the box goes in.
@@ -16,10 +17,12 @@
 - A file is kept through the last day of its period, and may go the day after. Days are in UTC. A period that would end on a day that its month lacks ends on that month's last day.
 - A changed period, or a reopened matter, applies at once to every file that's still kept. A matter's end can't be recorded before its day.
 - A hold has to match by subject, department and dates together. A part that's left out matches everything, so an empty scope stops every box. It also covers files that are registered later.
-- A hold's subject matches if each of its words is somewhere in the file's title, its subjects, or its matter's code or title. Case, accents, punctuation and order don't count, but "invoice" isn't "invoices", so counsel should list the variants.
+- A hold's subject matches if each of its words is somewhere in the file's title, its subjects, or its matter's code or title. Case, accents and order don't count. README.md says how punctuation and spaces do.
+- Punctuation is any character that isn't a letter, a digit or a space, so it includes symbols such as & and +. Letters and digits never share a word, so "C1234" is "C-1234".
+- Each word of a subject is looked for by itself, so one mark in a file may be read both ways: "Walmart Mart" finds "Wal-Mart".
 - Approvers and witnesses see that a file is held, and the hold's id, but not what the hold is about.
 - A signature counts only while the box's files, their descriptions, schedules and event dates are exactly as signed, and its signer has the same role. If a change is undone before anyone signs again, it counts again.
-- A box that a hold has stopped needs fresh approvals after the release.
+- A box that a hold has stopped needs fresh approvals after the release. So does one that was signed for before a released hold matched it, under an earlier rule of matching.
 - Approvals come in any order, and both witnesses sign after the last one. Each person has one role, so a witness is never also an approver or the officer.
 - A destroyed box leaves its storeroom. Asking for it, reusing its code or changing its files gets 410.
 - A file can't be deleted. Move one that's lost, or was entered by mistake, to a box that's kept for those.

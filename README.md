@@ -7,7 +7,7 @@ An HTTP service that clears boxes of old records for shredding. It works out how
     stet build
     ADMIN_NAME=root ADMIN_PASSWORD='a long passphrase' tmp/main
 
-It listens on `HOST` and `PORT` (127.0.0.1:8080), and keeps its data in the folder `DATA` (data/). Anyone may join, but sees nothing until the administrator gives them a role.
+It listens on `HOST` and `PORT` (127.0.0.1:8080), and keeps its data in the folder `DATA` (data/). Anyone may join, but sees nothing until the administrator gives them a role. Data from an earlier release is upgraded as it's read, and that release can't open it afterward, so take a backup first.
 
 This takes one box from the cellar to its certificate:
 
@@ -43,6 +43,12 @@ sign $fay approve; sign $cora approve; sign $walt witness; sign $wanda witness
 call $olga GET /certificates/b1
 ```
 
+## Placing a hold
+
+A hold's subject finds a file if each of its words is in the file, in any order, case or accents. In both of them, each punctuation mark may be read as a break between words, or as if it weren't there. So "U.S. Steel" finds "US Steel", "Walmart" finds "Wal-Mart", and "Wal-Mart" finds "Walmart" and "Wal Mart".
+
+**A space is always a break, and words match whole.** So "Walmart" doesn't find "Wal Mart", nor "invoice" "invoices". List each such variant as a subject of the hold.
+
 ## Routes
 
 | Who | Route | Body, or what it shows |
@@ -63,7 +69,7 @@ call $olga GET /certificates/b1
 | | `POST /files` | `code`, `box`, `description` as above, with a `matter` if its schedule waits for one |
 | | `PUT /files/:code/description` | The corrected description |
 | | `POST /moves` | `files`, `to` |
-| Counsel | `POST /holds` | `title`, and a `scope` with any of `subjects`, `departments`, `from` and `to` |
+| Counsel | `POST /holds` | `title`, and a `scope` with any of `subjects`, `departments`, `from` and `to`. See [Placing a hold](#placing-a-hold) |
 | | `POST /holds/:id/release` | |
 | Officer, counsel | `GET /holds`, `/holds/:id`, `/holds/:id/files` | The holds, and the files in each one's scope |
 | Approver, counsel | `POST /boxes/:code/approve` | The `fingerprint` of the box as they saw it |

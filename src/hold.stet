@@ -6,6 +6,7 @@ import ./file { Description }
 import ./keywords { Keywords }
 import ./labels { Code, Subject, Title }
 import ./person { Stamp }
+import ./vocabulary { Vocabulary }
 
 pub type HoldSubjects = List<Subject> where it.size <= 100
 pub type HoldDepartments = List<Code> where it.size <= 100
@@ -31,7 +32,12 @@ pub type Hold {
   pub readonly released: Stamp?,
 }
 
-pub Hold is store.Row
+pub Hold is store.Row {
+  version = 2
+  fn upgrade(take old: HoldV1) -> Hold {
+    Hold { ..Hold(old.title, old.scope, old.placed), released: old.released }
+  }
+}
 
 pub fn Hold.new(title: Title, scope: Scope, placed: Stamp) -> Hold {
   Hold {
@@ -48,16 +54,25 @@ pub fn Hold.release(self, stamp: Stamp) -> Hold { Hold { ..self, released: stamp
 pub fn Hold.is_active(self) -> Bool { @released is none }
 
 // Whether a file is in the hold's scope, even if the hold has since been released.
-pub fn Hold.covers(self, about: Description, keywords: Keywords) -> Bool {
-  if @scope.from is some(from) and about.last_date < from { return false }
-  if @scope.to is some(to) and to < about.first_date { return false }
+pub fn Hold.covers(self, about: Description, vocabulary: Vocabulary) -> Bool {
+  claim result == @has_in_scope(about, vocabulary.keywords)
 
-  (@scope.departments.is_empty() or @scope.departments.has(about.department))
-    and @matches_subject(keywords)
+  @matches_dates_and_department(about) and @matches_subject(vocabulary)
 }
 
-pub fn Hold.matches_subject(self, keywords: Keywords) -> Bool {
-  @keywords.is_empty() or @keywords.any(subject => keywords.has_all(subject))
+pub spec fn Hold.has_in_scope(self, about: Description, keywords: Keywords) -> Bool {
+  @matches_dates_and_department(about)
+    and (@keywords.size == 0 or any subject in @keywords { keywords.mentions(subject) })
+}
+
+fn Hold.matches_dates_and_department(self, about: Description) -> Bool {
+  if @scope.from is some(from) and about.last_date < from { return false }
+  if @scope.to is some(to) and to < about.first_date { return false }
+  @scope.departments.is_empty() or @scope.departments.has(about.department)
+}
+
+pub fn Hold.matches_subject(self, vocabulary: Vocabulary) -> Bool {
+  @keywords.is_empty() or @keywords.any(subject => vocabulary.finds(subject))
 }
 
 // One shared day is enough, as are one of the hold's departments and one of its subjects.
@@ -70,9 +85,10 @@ pub proof fn no_file_in_scope_is_missed(
   require about.first_date <= day <= about.last_date
   require (hold.scope.from else day) <= day <= (hold.scope.to else day)
   require hold.scope.departments.size == 0 or hold.scope.departments.has(about.department)
-  require hold.keywords.size == 0 or any subject in hold.keywords {
-    every word in subject.words { keywords.words.has(word) }
-  }
+  require hold.keywords.size == 0 or any subject in hold.keywords { keywords.mentions(subject) }
 
-  claim hold.covers(about, keywords)
+  claim hold.has_in_scope(about, keywords)
 }
+
+data HoldV1 { title: Title, scope: Scope, placed: Stamp, released: Stamp? }
+pub HoldV1 is store.Row { removed = ["keywords"] }

@@ -3,7 +3,7 @@ import ./samples { day, expired, hold_on }
 
 // The file is Finance's "Paid invoices" about Acme Ltd, and runs through 2010.
 fn covers(scope: Scope) -> Bool {
-  hold_on(scope).covers(expired(), File("b1", expired()).keywords)
+  hold_on(scope).covers(expired(), Vocabulary(File("b1", expired()).keywords))
 }
 
 test "a hold with no limits covers everything" { expect covers(Scope {}) }

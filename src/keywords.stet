@@ -1,35 +1,84 @@
 // The words that subjects are matched by. A hold that misses a file costs far more than one that
 // catches too many, so case, accents, punctuation and word order are all ignored.
 //
-// Files and holds are saved with their keywords. If the way of splitting changes, migrate both.
+// Files, matters and holds are saved with their keywords. If the way of splitting changes, migrate
+// all three.
 import unicode
 import server/store
 
-pub type Keywords { pub readonly words: Set<Text> }
+// Stands for any punctuation, which may be read as a break between words or as if it weren't there.
+pub const mark: u8 = '.'
+
+// A run is letters, or else digits, with nothing between them but marks. So the runs of
+// "Wal-Mart's C-12" are "wal.mart.s", "c" and "12".
+pub type Keywords { pub readonly runs: Set<Text> }
 pub Keywords is store.Row
 pub Keywords is Equal
 
 pub fn Keywords.new(text: Str) -> Keywords {
-  var spaced = "", previous = Kind.separator
-  for c in unicode.nfkd(unicode.fold_full(unicode.nfkd(text))).chars {
-    kind = kind_of(c)
-    if kind is :ignored { continue }
-    if kind != previous or kind is :whole_word { spaced.push(' ') }
-    if kind is not :separator { spaced.push_char(plain_letter(c)) }
-    previous = kind
+  var spaced = "", previous = Kind.space, is_marked = false
+  for typed in text.chars {
+    for c in unicode.nfkd(unicode.fold_full(unicode.nfkd("{typed}"))).chars {
+      // A mark such as ´ comes apart into a space and an accent, but nobody typed a space.
+      kind = if c == ' ' and kind_of(typed) is :punctuation { :punctuation } else { kind_of(c) }
+      if kind is :punctuation { is_marked = true }
+      if kind is :punctuation | :ignored { continue }
+
+      if kind != previous or kind is :whole_word | :space {
+        spaced.push(' ')
+      } else if is_marked {
+        spaced.push(mark)
+      }
+
+      if kind is not :space { spaced.push_char(plain_letter(c)) }
+      previous = kind
+      is_marked = false
+    }
   }
 
-  var words = Set<Text>()
-  for word in spaced.words() { _ = words.add(word) }
-  Keywords { words }
+  var runs = Set<Text>()
+  for run in spaced.words() { _ = runs.add(run) }
+  Keywords { runs }
 }
 
-pub fn Keywords.has_all(self, wanted: Keywords) -> Bool { @words.has_all(wanted.words) }
+pub fn Keywords.add_all(edit self, more: Keywords) { @runs.add_all(more.runs) }
 
-pub fn Keywords.add_all(edit self, more: Keywords) { @words.add_all(more.words) }
+// The rule: the subject can be read so that each of its words is here. A Vocabulary works it out.
+pub spec fn Keywords.mentions(self, subject: Keywords) -> Bool {
+  every run in subject.runs { @has_reading([], run.bytes) }
+}
 
-// A word is a run of letters or a run of digits, so "C1234" and "C-1234" have the same two.
-type Kind = letter | digit | whole_word | separator | ignored
+// `word` is as much of the current word as has been read, and `rest` is the rest of its run.
+pub spec fn Keywords.has_reading(self, word: [u8], rest: [u8]) -> Bool {
+  decreases rest.size
+
+  if rest.size == 0 { return @has_word(word) }
+  if rest[0] != mark { return @has_reading(word + [rest[0]], rest[1..]) }
+  (@has_word(word) and @has_reading([], rest[1..])) or @has_reading(word, rest[1..])
+}
+
+pub spec fn Keywords.has_word(self, word: [u8]) -> Bool {
+  any run in @runs { is_word_of(run.bytes, word) }
+}
+
+pub spec fn is_word_of(run: [u8], word: [u8]) -> Bool {
+  any at in 0..=run.size {
+    (at == 0 or run[at - 1] == mark) and begins_with_word(run[at..], word)
+  }
+}
+
+// The word has to end at a mark or at the run's end. Any marks before that are passed over.
+pub spec fn begins_with_word(tail: [u8], word: [u8]) -> Bool {
+  decreases tail.size
+
+  if word.size == 0 { return tail.size == 0 or tail[0] == mark }
+  if tail.size == 0 { return false }
+  if tail[0] == mark { return begins_with_word(tail[1..], word) }
+  tail[0] == word[0] and begins_with_word(tail[1..], word[1..])
+}
+
+// Letters and digits never share a word, so "C1234" and "C-1234" have the same two.
+type Kind = letter | digit | whole_word | space | punctuation | ignored
 
 fn kind_of(c: Char) -> Kind {
   if unicode.is_default_ignorable(c) { return :ignored }
@@ -38,7 +87,7 @@ fn kind_of(c: Char) -> Kind {
     :decimal_number => :digit
     :other_letter if is_written_without_spaces(c) => :whole_word
     :lowercase_letter | :uppercase_letter | :titlecase_letter | :other_letter => :letter
-    else => :separator
+    else => if c.is_space() { :space } else { :punctuation }
   }
 }
 

@@ -1,4 +1,6 @@
-fn finds(subject: Str, text: Str) -> Bool { Keywords(text).has_all(Keywords(subject)) }
+import ./vocabulary { Vocabulary }
+
+fn finds(subject: Str, text: Str) -> Bool { Vocabulary(Keywords(text)).finds(Keywords(subject)) }
 
 test "a subject is found however it was typed" {
   expect finds("acme", "  ACME's invoices")
@@ -20,4 +22,5 @@ test "a subject is found among any other words" (before: Text, subject: Text, af
   expect finds(subject, "{before} {subject} {after}")
 }
 
-expect Keywords("?! -").words.is_empty()
+expect Keywords("?! -").runs.is_empty()
+expect Keywords("(Wal-Mart's C-12)").runs.keys() == ["wal.mart.s", "c", "12"]

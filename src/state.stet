@@ -13,6 +13,7 @@ import ./matter { Matter }
 import ./person { Person, Role, administrator_rank }
 import ./retention { Schedule, is_old_enough }
 import ./keywords { Keywords }
+import ./vocabulary { Vocabulary }
 
 pub data BoxIndexes { storeroom: store.Index<Text> }
 
@@ -60,10 +61,11 @@ pub fn State.keywords_of(self, file: File) -> Keywords {
 // Whether changing a file from `was` to `now` would take it out of a hold that's in force.
 pub fn State.escapes(self, was: File, now: File) -> Bool {
   (old_keywords, new_keywords) = (@keywords_of(was), @keywords_of(now))
+  (before, after) = (Vocabulary(old_keywords), Vocabulary(new_keywords))
   @holds.all().values().any(hold => {
     hold.is_active()
-      and hold.covers(was.description, old_keywords)
-      and not hold.covers(now.description, new_keywords)
+      and hold.covers(was.description, before)
+      and not hold.covers(now.description, after)
   })
 }
 
@@ -92,12 +94,13 @@ fn State.holds_to_check(self, codes: [Text]) -> List<(Text, Hold)> {
   }
 
   mentioned = @mentioned_in(codes)
-  @holds.all().to_list().filter(((_, hold)) => hold.matches_subject(mentioned))
+  vocabulary = Vocabulary(mentioned)
+  @holds.all().to_list().filter(((_, hold)) => hold.matches_subject(vocabulary))
 }
 
 fn State.mentioned_in(self, codes: [Text]) -> Keywords {
   claim every code in codes {
-    @files.row(code) is some(file) and result.has_all(@keywords_of(file))
+    @files.row(code) is some(file) and result.runs.has_all(@keywords_of(file).runs)
   }
 
   var mentioned = Keywords("")
@@ -113,13 +116,17 @@ fn State.file(self, code: Str) -> File {
 fn State.item(self, code: Str, holds: [(Text, Hold)]) -> Item {
   file = @file(code)
   (about, keywords) = (file.description, @keywords_of(file))
+  vocabulary = Vocabulary(keywords)
   Item {
     code,
     description: about,
     schedule: @schedules.get(about.schedule) else panic("a file's schedule is registered"),
     matter_ended_on: @matter_of(file)?.ended_on,
-    held_by: ids_where(holds, hold => hold.is_active() and hold.covers(about, keywords)),
-    released_from: ids_where(holds, hold => not hold.is_active() and hold.covers(about, keywords)),
+    held_by: ids_where(holds, hold => hold.is_active() and hold.covers(about, vocabulary)),
+    released_from: ids_where(
+      holds,
+      hold => not hold.is_active() and hold.covers(about, vocabulary),
+    ),
   }
 }
 

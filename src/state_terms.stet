@@ -15,7 +15,7 @@ spec fn State.are_exactly_inside(self, items: [Item], box: Str) -> Bool {
 }
 
 spec fn State.is_in_scope(self, file: File, hold: Hold) -> Bool {
-  hold.covers(file.description, @keywords_of(file))
+  hold.has_in_scope(file.description, @keywords_of(file))
 }
 
 spec fn State.is_held(self, file: File) -> Bool {

@@ -10,6 +10,7 @@ import ../keywords { Keywords }
 import ../labels { Title }
 import ../person { Stamp }
 import ../state { database }
+import ../vocabulary { Vocabulary }
 import ./paging { Page, Wanted }
 import ./refusals
 
@@ -59,7 +60,8 @@ fn list_files(
     access.permit(state, caller.id, :see_holds)
     hold = error.found(state.holds.get(id))
     page = state.files.all().page<CoveredFile>(wanted.from, wanted.limit, (code, file) => {
-      if not hold.covers(file.description, state.keywords_of(file)) { return none }
+      keywords = state.keywords_of(file)
+      if not hold.covers(file.description, Vocabulary(keywords)) { return none }
       CoveredFile {
         code,
         title: file.description.title,
@@ -76,7 +78,7 @@ fn place(caller: SignedIn<Text>, request: Request, new: NewHold) -> Response {
   database.write(request, caller, (state, tx) => {
     access.permit(state, tx.user_id, :manage_holds)
     for index, subject in new.scope.subjects {
-      if Keywords(subject).words.is_empty() {
+      if Keywords(subject).runs.is_empty() {
         fail refusals.bad_field(
           "scope.subjects[{index}]",
           "has no letter or digit",
