@@ -8,6 +8,10 @@ import ./labels { Code, Subject, Title }
 import ./person { Stamp }
 import ./vocabulary { Vocabulary }
 
+// The CPU limit of a change that matches holds. The usual 1 s can be too little for the largest box
+// among many of the largest holds, if they're all full of punctuation.
+pub const time_to_match = 10s
+
 pub type HoldSubjects = List<Subject> where it.size <= 100
 pub type HoldDepartments = List<Code> where it.size <= 100
 
@@ -23,7 +27,7 @@ pub Scope is Json
 
 fn are_in_order(from: Date?, to: Date?) -> Bool { (from else return true) <= (to else return true) }
 
-// `keywords` has an entry for each of the scope's subjects.
+// In a saved hold, `keywords` has an entry for each of the scope's subjects.
 pub type Hold {
   pub readonly title: Title,
   pub readonly scope: Scope,
@@ -57,7 +61,8 @@ pub fn Hold.is_active(self) -> Bool { @released is none }
 pub fn Hold.covers(self, about: Description, vocabulary: Vocabulary) -> Bool {
   claim result == @has_in_scope(about, vocabulary.keywords)
 
-  @matches_dates_and_department(about) and @matches_subject(vocabulary)
+  @matches_dates_and_department(about)
+    and (@keywords.is_empty() or @keywords.any(subject => vocabulary.finds(subject)))
 }
 
 pub spec fn Hold.has_in_scope(self, about: Description, keywords: Keywords) -> Bool {
@@ -71,8 +76,12 @@ fn Hold.matches_dates_and_department(self, about: Description) -> Bool {
   @scope.departments.is_empty() or @scope.departments.has(about.department)
 }
 
-pub fn Hold.matches_subject(self, vocabulary: Vocabulary) -> Bool {
-  @keywords.is_empty() or @keywords.any(subject => vocabulary.finds(subject))
+// A copy that's quicker to match against the files of a box, since it only looks for the subjects
+// that are in the box's vocabulary. Returns none if that leaves nothing to look for.
+pub fn Hold.narrowed_to(self, vocabulary: Vocabulary) -> Hold? {
+  keywords = @keywords.filter(subject => vocabulary.finds(subject))
+  if keywords.is_empty() and not @keywords.is_empty() { return none }
+  Hold { ..self, keywords }
 }
 
 // One shared day is enough, as are one of the hold's departments and one of its subjects.

@@ -79,8 +79,8 @@ pub fn State.contents(self, box: Str) -> List<Item> {
   codes.map(code => @item(code, holds))
 }
 
-// Most holds are about something that none of these files mentions. Setting those aside once, and
-// not for each file, keeps a full box within a change's time limit when there are many holds.
+// Most holds' subjects are something that none of these files mentions. Setting those aside once,
+// and not for each file, keeps a full box within a change's time limit when there are many holds.
 fn State.holds_to_check(self, codes: [Text]) -> List<(Text, Hold)> {
   claim every entry in result { identical(@holds.row(entry.0), some(entry.1)) }
   claim every code in codes {
@@ -95,7 +95,12 @@ fn State.holds_to_check(self, codes: [Text]) -> List<(Text, Hold)> {
 
   mentioned = @mentioned_in(codes)
   vocabulary = Vocabulary(mentioned)
-  @holds.all().to_list().filter(((_, hold)) => hold.matches_subject(vocabulary))
+  var holds = List<(Text, Hold)>()
+  for row in @holds.all() {
+    if row.value().narrowed_to(vocabulary) is some(hold) { holds.push((row.key(), hold)) }
+  }
+
+  holds
 }
 
 fn State.mentioned_in(self, codes: [Text]) -> Keywords {
@@ -115,19 +120,28 @@ fn State.file(self, code: Str) -> File {
 
 fn State.item(self, code: Str, holds: [(Text, Hold)]) -> Item {
   file = @file(code)
-  (about, keywords) = (file.description, @keywords_of(file))
-  vocabulary = Vocabulary(keywords)
+  about = file.description
+  (held_by, released_from) = @covering(file, holds)
   Item {
     code,
     description: about,
     schedule: @schedules.get(about.schedule) else panic("a file's schedule is registered"),
     matter_ended_on: @matter_of(file)?.ended_on,
-    held_by: ids_where(holds, hold => hold.is_active() and hold.covers(about, vocabulary)),
-    released_from: ids_where(
-      holds,
-      hold => not hold.is_active() and hold.covers(about, vocabulary),
-    ),
+    held_by,
+    released_from,
   }
+}
+
+// The ids of the holds that cover the file: those in force, and those that have been released.
+fn State.covering(self, file: File, holds: [(Text, Hold)]) -> (List<Text>, List<Text>) {
+  if holds.is_empty() { return ([], []) }
+
+  keywords = @keywords_of(file)
+  vocabulary = Vocabulary(keywords)
+  (
+    ids_where(holds, hold => hold.is_active() and hold.covers(file.description, vocabulary)),
+    ids_where(holds, hold => not hold.is_active() and hold.covers(file.description, vocabulary)),
+  )
 }
 
 fn ids_where(holds: [(Text, Hold)], is_wanted: pure fn(Hold) -> Bool) -> List<Text> {

@@ -5,21 +5,31 @@
 import bitset { BitSet }
 import ./keywords { Keywords, mark }
 
-pub type Vocabulary { pub readonly keywords: read Keywords, root: Node }
+// `alphabet` has each byte that's in any of the words.
+pub type Vocabulary { pub readonly keywords: read Keywords, root: Node, alphabet: [Bool; 256] }
 
 pub fn Vocabulary.new(keywords: Keywords) -> Vocabulary {
-  var tails = List<Tail>()
-  for run in keywords.runs { tails.append(tails_of(run.bytes)) }
-  Vocabulary { keywords, root: Node(tails) }
+  var tails = List<Tail>(), alphabet = [false; 256]
+  for run in keywords.runs {
+    tails.append(tails_of(run.bytes))
+    for byte in run.bytes { alphabet[byte] = true }
+  }
+
+  Vocabulary { keywords, root: Node(tails), alphabet }
 }
 
 pub fn Vocabulary.finds(self, subject: Keywords) -> Bool {
   claim result == @keywords.mentions(subject)
 
-  subject.runs.all(run => {
-    var dead_ends = BitSet()
-    @walk(@root, run.bytes, 0, edit dead_ends)
-  })
+  subject.runs.all(run => @finds_run(run.bytes))
+}
+
+fn Vocabulary.finds_run(self, run: [u8]) -> Bool {
+  // The walk would only learn this after trying each way to reach that byte.
+  if run.any(byte => byte != mark and not @alphabet[byte]) { return false }
+
+  var dead_ends = BitSet()
+  @walk(@root, run, 0, edit dead_ends)
 }
 
 // Whether the run can be read to its end, given that the word so far has led to `node`.
@@ -28,6 +38,7 @@ fn Vocabulary.walk(self, node: Node, run: [u8], at: Size, edit dead_ends: BitSet
   byte = run.get(at) else return node.ends_word()
   if byte == mark {
     if node.ends_word() and not dead_ends.has(at + 1) {
+      // allow(may-not-terminate): each call is a byte further along the run.
       if @walk(@root, run, at + 1, edit dead_ends) { return true }
       dead_ends.add(at + 1)
     }
@@ -40,8 +51,11 @@ fn Vocabulary.walk(self, node: Node, run: [u8], at: Size, edit dead_ends: BitSet
       rests = rests_after(tails, byte)
       not rests.is_empty() and @walk(:leaf(rests), run, at + 1, edit dead_ends)
     }
-    :fork(_, bytes, children) =>
-      @walk(children[bytes.find(byte) else return false], run, at + 1, edit dead_ends)
+    :fork(_, bytes, children) => {
+      // On so few bytes, this is much quicker than `find`.
+      index = bytes.find_where(next => next == byte) else return false
+      @walk(children[index], run, at + 1, edit dead_ends)
+    }
   }
 }
 
@@ -72,6 +86,8 @@ fn Node.new(take tails: List<Tail>) -> Node {
   }
 
   var children = List<Node>()
+
+  // allow(may-not-terminate): each level takes a byte off every tail, and a run's size is limited.
   for group in take groups { children.push(Node(group)) }
   :fork(ends_word, bytes, children)
 }

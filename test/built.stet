@@ -7,6 +7,8 @@ import web
 const password = "a long passphrase"
 
 data Session is Json { token: Text }
+pub data Review { status: Text, fingerprint: Text }
+pub Review is Json
 
 // Starts the server, and waits until it says that it's ready.
 pub fn start() -> exec.Child {
@@ -33,4 +35,21 @@ pub fn signed_in(path: Url, name: Str) -> web.Client {
   login = json.object().put("name", name).put("password", password)
   client.auth = web.bearer_from_secret(client.post_json<Session>(path, login.finish()).token, url)
   client
+}
+
+pub fn send(client: web.Client, method: Str, path: Url, body: Str) {
+  _ = client.request(path, web.Request { method, body: :bytes("application/json", body) })
+}
+
+// `role` is JSON.
+pub fn appointed(admin: web.Client, name: Str, role: Str) -> web.Client {
+  client = signed_in("/join", name)
+  send(admin, "PUT", "/people/{name}", `{"role":` + role + "}")
+  client
+}
+
+// Looks at box "b1", and signs for it.
+pub fn sign(client: web.Client, action: Str) {
+  fingerprint = client.get_json<Review>("/boxes/b1").fingerprint
+  send(client, "POST", "/boxes/b1/{action}", json.object().put("fingerprint", fingerprint).finish())
 }

@@ -5,26 +5,14 @@ import json { Json }
 import tasks
 import unix
 import web
-import ./built { signed_in, start }
+import ./built { Review, appointed, send, sign, signed_in, start }
 
 const files_in_box = 1_000
 const hold_count = 100
 
 data Placed is Json { id: Text }
-data Review is Json { status: Text, fingerprint: Text }
 data Listed { code: Text }
 data Certificate is Json { files: List<Listed> }
-
-fn send(client: web.Client, method: Str, path: Url, body: Str) {
-  _ = client.request(path, web.Request { method, body: :bytes("application/json", body) })
-}
-
-// `role` is JSON.
-fn appointed(admin: web.Client, name: Str, role: Str) -> web.Client {
-  client = signed_in("/join", name)
-  send(admin, "PUT", "/people/{name}", `{"role":` + role + "}")
-  client
-}
 
 // `size` bytes of different three-digit words.
 fn words(first: Int, size: Int) -> Text {
@@ -65,11 +53,6 @@ fn place_near_misses(counsel: web.Client) {
       json.object().put("title", "Lawsuit").object("scope", json.object().put("subjects", subjects))
     send(counsel, "POST", "/holds", hold.finish())
   }
-}
-
-fn sign(client: web.Client, action: Str) {
-  fingerprint = client.get_json<Review>("/boxes/b1").fingerprint
-  send(client, "POST", "/boxes/b1/{action}", json.object().put("fingerprint", fingerprint).finish())
 }
 
 fn main() {

@@ -7,13 +7,12 @@
 import exec
 import io
 import json { Json }
-import ./built { signed_in, start }
+import ./built { Review, signed_in, start }
 
 const saved = embed "saved_by_version_1/data/"
 const certificates: Str = embed "saved_by_version_1/certificates.txt"
 const held_boxes: List<Text> = ["walmart", "suntrust", "obrien"]
 
-data Review is Json { status: Text }
 data Listed { id: Text = "", code: Text = "" }
 data Page is Json { items: List<Listed> }
 

@@ -5,6 +5,7 @@ import server/http { Request, Response, SignedIn }
 import server/verbs { Verbs }
 import ../access
 import ../file { Description, File }
+import ../hold { time_to_match }
 import ../labels { Code }
 import ../state { database, State }
 import ./boxes
@@ -13,7 +14,10 @@ import ./refusals
 pub fn add_routes(edit router: http.Router<Text>) {
   router.write("POST /files", register)
   router.read("GET /files/:code", show)
-  router.write("PUT /files/:code/description", correct)
+  router.with(http.Options { cpu: time_to_match }, group => {
+    group.write("PUT /files/:code/description", correct)
+  })
+
   router.write("POST /moves", move)
 }
 

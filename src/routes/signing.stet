@@ -6,13 +6,17 @@ import server/http { Request, Response, SignedIn }
 import server/verbs { Verbs }
 import ../access
 import ../dossier { Certificate, Dossier, Refusal, Status }
+import ../hold { time_to_match }
 import ../labels { Code }
 import ../state { database, State }
 import ./boxes
 
 pub fn add_routes(edit router: http.Router<Text>) {
-  router.write("POST /boxes/:code/approve", approve)
-  router.write("POST /boxes/:code/witness", witness)
+  router.with(http.Options { cpu: time_to_match }, group => {
+    group.write("POST /boxes/:code/approve", approve)
+    group.write("POST /boxes/:code/witness", witness)
+  })
+
   router.write("DELETE /boxes/:code/signature", withdraw)
 }
 

@@ -1,0 +1,88 @@
+// Takes the largest box through the built server, among many of the largest holds, when all of them
+// have a punctuation mark after every letter.
+import exec
+import json { Json }
+import random { Rng }
+import web
+import ./built { Review, appointed, send, sign, signed_in, start }
+
+const files_in_box = 1_000
+const hold_count = 100
+
+// Few letters make the most readings look alike, and many make the most different words.
+const alphabets: List<Text> = ["a", "ab", "abcdefghijklmnopqrstuvwxy"]
+
+data Placed is Json { id: Text }
+data Listed { code: Text }
+data Page is Json { items: List<Listed> }
+
+// `size` bytes, such as "a.b.b.a.".
+fn dotted(edit rng: Rng, letters: Str, size: Int) -> Text {
+  List.filled_by(size / 2, _ => "{Char(letters[rng.below(letters.size)])}.").join("")
+}
+
+fn description(edit rng: Rng, letters: Str) -> Text {
+  json.object()
+    .put("title", dotted(edit rng, letters, 400))
+    .put("department", "finance")
+    .put("subjects", List.filled_by(20, _ => dotted(edit rng, letters, 120)))
+    .put("first_date", "2001-01-01")
+    .put("last_date", "2001-12-31")
+    .put("schedule", "bills")
+    .finish()
+}
+
+fn add_file(officer: web.Client, code: Str, description: Str) {
+  send(
+    officer,
+    "POST",
+    "/files",
+    `{"box":"b1","code":"` + code + `","description":` + description + "}",
+  )
+}
+
+fn place(counsel: web.Client, subjects: List<Text>) -> Text {
+  scope = json.object().put("subjects", subjects)
+  hold = json.object().put("title", "Lawsuit").object("scope", scope)
+  counsel.post_json<Placed>("/holds", hold.finish()).id
+}
+
+// Each of these misses only by its last word, though the box has all of that word's letters.
+fn near_misses(edit rng: Rng, count: Int) -> List<Text> {
+  List.filled_by(count, index => dotted(edit rng, alphabets[index % 3], 108) + "yyyyyyyyyyyy")
+}
+
+fn main() {
+  var rng = random.new(1)
+  server = start()
+  admin = signed_in("/login", "root")
+  (officer, counsel) =
+    (appointed(admin, "olga", `"officer"`), appointed(admin, "cora", `"counsel"`))
+  send(officer, "POST", "/departments", `{"code":"finance","title":"Finance"}`)
+  send(
+    officer,
+    "POST",
+    "/schedules",
+    `{"code":"bills","title":"Bills","period":{"years":7},"start":"last_date"}`,
+  )
+  send(officer, "POST", "/boxes", `{"code":"b1","storeroom":"cellar"}`)
+  add_file(officer, "needle", description(edit rng, "z"))
+  for number in 1..files_in_box {
+    add_file(officer, "f{number}", description(edit rng, alphabets[number % 3]))
+  }
+
+  for _ in 1..hold_count { _ = place(counsel, near_misses(edit rng, 100)) }
+  id = place(counsel, near_misses(edit rng, 99) + ["z".repeat(120)])
+  if officer.get_json<Review>("/boxes/b1").status != "blocked" { panic("the hold missed the box") }
+  if officer.get_json<Page>("/holds/{id}/files").items.map(file => file.code) != ["needle"] {
+    panic("the hold lists the wrong files")
+  }
+
+  send(officer, "PUT", "/files/f1/description", description(edit rng, "ab"))
+  send(counsel, "POST", "/holds/{id}/release", "")
+  sign(appointed(admin, "fay", `{"approver":"finance"}`), "approve")
+  sign(counsel, "approve")
+  for name in ["walt", "wanda"] { sign(appointed(admin, name, `"witness"`), "witness") }
+  _ = officer.get("/certificates/b1")
+  _ = exec.stop(server, :kill, 0s)
+}
