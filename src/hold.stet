@@ -3,7 +3,7 @@ import json { Json }
 import time { Date }
 import server/store
 import ./file { Description }
-import ./keywords { Keywords }
+import ./keywords { Keywords, more_words_mention_more }
 import ./labels { Code, Subject, Title }
 import ./person { Stamp }
 import ./vocabulary { Vocabulary }
@@ -79,9 +79,29 @@ fn Hold.matches_dates_and_department(self, about: Description) -> Bool {
 // A copy that's quicker to match against the files of a box, since it only looks for the subjects
 // that are in the box's vocabulary. Returns none if that leaves nothing to look for.
 pub fn Hold.narrowed_to(self, vocabulary: Vocabulary) -> Hold? {
-  keywords = @keywords.filter(subject => vocabulary.finds(subject))
-  if keywords.is_empty() and not @keywords.is_empty() { return none }
-  Hold { ..self, keywords }
+  claim if result is some(narrowed) { narrowed.released == @released }
+  claim every about: Description {
+    every keywords: Keywords {
+      if vocabulary.keywords.runs.has_all(keywords.runs) {
+        @has_in_scope(about, keywords)
+          == (result is some(narrowed) and narrowed.has_in_scope(about, keywords))
+      }
+    }
+  }
+
+  prove every fewer: Keywords {
+    every subject in @keywords {
+      if vocabulary.keywords.runs.has_all(fewer.runs) and fewer.mentions(subject) {
+        vocabulary.keywords.mentions(subject)
+      }
+    }
+  } by {
+    more_words_mention_more(fewer, vocabulary.keywords, subject)
+  }
+
+  found = @keywords.filter(subject => vocabulary.finds(subject))
+  if found.is_empty() and not @keywords.is_empty() { return none }
+  Hold { ..self, keywords: found }
 }
 
 // One shared day is enough, as are one of the hold's departments and one of its subjects.
@@ -97,6 +117,19 @@ pub proof fn no_file_in_scope_is_missed(
   require hold.keywords.size == 0 or any subject in hold.keywords { keywords.mentions(subject) }
 
   claim hold.has_in_scope(about, keywords)
+}
+
+pub proof fn more_words_stay_in_scope(hold: Hold, fewer: Keywords, more: Keywords) {
+  require more.runs.has_all(fewer.runs)
+  claim every about: Description {
+    if hold.has_in_scope(about, fewer) { hold.has_in_scope(about, more) }
+  }
+
+  prove every subject in hold.keywords {
+    if fewer.mentions(subject) { more.mentions(subject) }
+  } by {
+    more_words_mention_more(fewer, more, subject)
+  }
 }
 
 data HoldV1 { title: Title, scope: Scope, placed: Stamp, released: Stamp? }

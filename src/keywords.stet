@@ -3,6 +3,8 @@
 //
 // Files, matters and holds are saved with their keywords. If the way of splitting changes, migrate
 // all three.
+part keywords_proofs
+
 import unicode
 import server/store
 

@@ -7,7 +7,7 @@ import server/store
 import ./contents { Item }
 import ./dossier { Certificate, Dossier, Signature }
 import ./file { File, RecordsBox, max_files_in_box }
-import ./hold { Hold }
+import ./hold { Hold, more_words_stay_in_scope }
 import ./labels { Code, Title }
 import ./matter { Matter }
 import ./person { Person, Role, administrator_rank }
@@ -53,6 +53,14 @@ pub fn State.file_count(self, box: Str) -> Int { @files.count_by(it => it.box, b
 
 // A file is also about its contract or case, so that a hold which names that catches the file.
 pub fn State.keywords_of(self, file: File) -> Keywords {
+  claim every run: Text {
+    result.runs.has(run)
+      == (file.keywords.runs.has(run)
+        or (file.description.matter is some(code)
+          and @matters.row(code) is some(matter)
+          and matter.keywords.runs.has(run)))
+  }
+
   var keywords = file.keywords
   if @matter_of(file) is some(matter) { keywords.add_all(matter.keywords) }
   keywords
@@ -60,6 +68,13 @@ pub fn State.keywords_of(self, file: File) -> Keywords {
 
 // Whether changing a file from `was` to `now` would take it out of a hold that's in force.
 pub fn State.escapes(self, was: File, now: File) -> Bool {
+  claim result == any id: Text {
+    @holds.row(id) is some(hold)
+      and hold.released is none
+      and @is_in_scope(was, hold)
+      and not @is_in_scope(now, hold)
+  }
+
   (old_keywords, new_keywords) = (@keywords_of(was), @keywords_of(now))
   (before, after) = (Vocabulary(old_keywords), Vocabulary(new_keywords))
   @holds.all().values().any(hold => {
@@ -82,14 +97,13 @@ pub fn State.contents(self, box: Str) -> List<Item> {
 // Most holds' subjects are something that none of these files mentions. Setting those aside once,
 // and not for each file, keeps a full box within a change's time limit when there are many holds.
 fn State.holds_to_check(self, codes: [Text]) -> List<(Text, Hold)> {
-  claim every entry in result { identical(@holds.row(entry.0), some(entry.1)) }
-  claim every code in codes {
-    every id: Text {
-      if @files.row(code) is some(file)
-          and @holds.row(id) is some(hold)
-          and @is_in_scope(file, hold) {
-        any entry in result { entry.0 == id }
-      }
+  claim every entry in result {
+    @holds.row(entry.0) is some(hold) and @stands_in_for(entry.1, hold, codes)
+  }
+
+  claim every id: Text {
+    if @holds.row(id) is some(hold) and @reaches_any(hold, codes) {
+      any entry in result { entry.0 == id }
     }
   }
 
@@ -97,6 +111,16 @@ fn State.holds_to_check(self, codes: [Text]) -> List<(Text, Hold)> {
   vocabulary = Vocabulary(mentioned)
   var holds = List<(Text, Hold)>()
   for row in @holds.all() {
+    invariant every entry in holds {
+      @holds.row(entry.0) is some(hold) and @stands_in_for(entry.1, hold, codes)
+    }
+
+    invariant every id: Text {
+      if @holds.row(id) is some(hold) and @reaches_any(hold, codes) {
+        _rest.rows_left().has(id) or any entry in holds { entry.0 == id }
+      }
+    }
+
     if row.value().narrowed_to(vocabulary) is some(hold) { holds.push((row.key(), hold)) }
   }
 
@@ -104,12 +128,14 @@ fn State.holds_to_check(self, codes: [Text]) -> List<(Text, Hold)> {
 }
 
 fn State.mentioned_in(self, codes: [Text]) -> Keywords {
-  claim every code in codes {
-    @files.row(code) is some(file) and result.runs.has_all(@keywords_of(file).runs)
-  }
+  claim every code in codes { @is_among(code, result) }
 
   var mentioned = Keywords("")
-  for code in codes { mentioned.add_all(@keywords_of(@file(code))) }
+  for done, code in codes {
+    invariant every earlier in codes[..done] { @is_among(earlier, mentioned) }
+
+    mentioned.add_all(@keywords_of(@file(code)))
+  }
 
   mentioned
 }
@@ -134,6 +160,9 @@ fn State.item(self, code: Str, holds: [(Text, Hold)]) -> Item {
 
 // The ids of the holds that cover the file: those in force, and those that have been released.
 fn State.covering(self, file: File, holds: [(Text, Hold)]) -> (List<Text>, List<Text>) {
+  claim (result.0.size > 0)
+    == any entry in holds { entry.1.released is none and @is_in_scope(file, entry.1) }
+
   if holds.is_empty() { return ([], []) }
 
   keywords = @keywords_of(file)

@@ -26,11 +26,16 @@ fn held_files_stay_held(before: State, after: State) -> Bool {
 
 // The route calls `escapes` too, so only this would notice a mistake in it.
 pub proof fn an_allowed_edit_keeps_every_hold(state: State, was: File, now: File, hold_id: Text) {
+  require state.keywords_of(was) returns _ and state.keywords_of(now) returns _
   require was.is_described_as(now) or not state.escapes(was, now)
   claim if state.holds.row(hold_id) is some(hold)
       and hold.released is none
       and state.is_in_scope(was, hold) {
     state.is_in_scope(now, hold)
+  }
+
+  if was.is_described_as(now) and state.holds.row(hold_id) is some(hold) {
+    more_words_stay_in_scope(hold, state.keywords_of(was), state.keywords_of(now))
   }
 }
 

@@ -18,6 +18,23 @@ spec fn State.is_in_scope(self, file: File, hold: Hold) -> Bool {
   hold.has_in_scope(file.description, @keywords_of(file))
 }
 
+// Whether these include all the keywords of the file with that code.
+spec fn State.is_among(self, code: Str, keywords: Keywords) -> Bool {
+  @files.row(code) is some(file)
+    and @keywords_of(file) returns _
+    and keywords.runs.has_all(@keywords_of(file).runs)
+}
+
+spec fn State.reaches_any(self, hold: Hold, codes: [Text]) -> Bool {
+  any code in codes { @files.row(code) is some(file) and @is_in_scope(file, hold) }
+}
+
+spec fn State.stands_in_for(self, narrowed: Hold, hold: Hold, codes: [Text]) -> Bool {
+  narrowed.released == hold.released and every code in codes {
+    @files.row(code) is some(file) and @is_in_scope(file, narrowed) == @is_in_scope(file, hold)
+  }
+}
+
 spec fn State.is_held(self, file: File) -> Bool {
   any id: Text {
     @holds.row(id) is some(hold) and hold.released is none and @is_in_scope(file, hold)
