@@ -67,7 +67,6 @@ proof fn each_part_is_a_word(run: [u8], word: [u8]) {
     a_part_begins_its_tail(run, word)
   } else {
     each_part_is_a_word(run[end + 1..], word)
-    prove every at in 0..=run.size - end - 1 { run[end + 1..][at..] == run[end + 1 + at..] }
   }
 }
 

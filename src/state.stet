@@ -111,10 +111,6 @@ fn State.holds_to_check(self, codes: [Text]) -> List<(Text, Hold)> {
   vocabulary = Vocabulary(mentioned)
   var holds = List<(Text, Hold)>()
   for row in @holds.all() {
-    invariant every entry in holds {
-      @holds.row(entry.0) is some(hold) and @stands_in_for(entry.1, hold, codes)
-    }
-
     invariant every id: Text {
       if @holds.row(id) is some(hold) and @reaches_any(hold, codes) {
         _rest.rows_left().has(id) or any entry in holds { entry.0 == id }

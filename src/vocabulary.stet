@@ -24,10 +24,6 @@ pub fn Vocabulary.new(keywords: Keywords) -> Vocabulary {
         == any done in keywords.runs { not _rest.has(done) and is_word_of(done.bytes, word) }
     }
 
-    invariant every done in keywords.runs {
-      _rest.has(done) or every byte in done.bytes { alphabet[byte] }
-    }
-
     tails.append(tails_of(run.bytes))
     for byte in run.bytes { alphabet[byte] = true }
   }
@@ -66,7 +62,6 @@ fn Vocabulary.walk(
   claim result == @keywords.has_reading(word, run[at..])
   claim @are_dead(run, dead_ends)
 
-  prove node.has([]) == @keywords.has_word(word)
   byte = run.get(at) else return node.ends_word()
   if byte == mark {
     if node.ends_word() and not dead_ends.has(at + 1) {
@@ -82,7 +77,6 @@ fn Vocabulary.walk(
     :leaf(tails) => {
       rests = rests_after(tails, byte)
       if not rests.is_empty() {
-        proof one_byte_on(self, word, node, byte, :leaf(rests))
         return @walk(:leaf(rests), proof_only(word + [byte]), run, at + 1, edit dead_ends)
       }
     }
@@ -90,13 +84,11 @@ fn Vocabulary.walk(
       // On so few bytes, this is much quicker than `find`.
       if bytes.find_where(next => next == byte) is some(index) {
         child = children[index]
-        proof one_byte_on(self, word, node, byte, child)
         return @walk(child, proof_only(word + [byte]), run, at + 1, edit dead_ends)
       }
     }
   }
 
-  proof one_byte_on(self, word, node, byte, :leaf([]))
   proof a_reading_needs_a_word(self, word + [byte], run[at + 1..])
   false
 }
@@ -139,14 +131,10 @@ fn Node.new(take tails: List<Tail>) -> Node {
     groups[index].push(rest[1..])
   }
 
-  spec grouped = groups
   var children = List<Node>()
 
   for done, group in take groups {
     invariant children.size == done
-    invariant every i in 0..done {
-      every word: [u8] { children[i].has(word) == any_begins_with(grouped[i], word) }
-    }
 
     // allow(may-not-terminate): each level takes a byte off every tail, and a run isn't long.
     children.push(Node(group))
@@ -181,9 +169,7 @@ fn rests_after(tails: [Tail], byte: u8) -> List<Tail> {
   claim are_rests_after(result, tails, byte)
 
   var rests = List<Tail>()
-  for done, tail in tails {
-    invariant are_rests_after(rests, tails[..done], byte)
-
+  for tail in tails {
     rest = past_marks(tail)
     if rest.first() == byte { rests.push(rest[1..]) }
   }
@@ -198,11 +184,7 @@ fn past_marks(tail: Tail) -> Tail {
   claim go_on_alike(result, tail)
 
   var rest = tail
-  while rest.first() == mark {
-    invariant go_on_alike(rest, tail)
-
-    rest = rest[1..]
-  }
+  while rest.first() == mark { rest = rest[1..] }
 
   rest
 }

@@ -45,15 +45,6 @@ spec fn Vocabulary.are_dead(self, run: [u8], dead_ends: BitSet) -> Bool {
   }
 }
 
-proof fn one_byte_on(vocabulary: Vocabulary, start: [u8], node: Node, byte: u8, next: Node) {
-  require vocabulary.leads_to(start, node)
-  require every more: [u8] {
-    if more.size > 0 and more[0] == byte { next.has(more[1..]) == node.has(more) }
-  }
-
-  claim vocabulary.leads_to(start + [byte], next)
-}
-
 proof fn a_reading_needs_a_word(vocabulary: Vocabulary, start: [u8], rest: [u8]) {
   require start.size + rest.size <= 1 << 48
   require every word: [u8] {
