@@ -87,7 +87,7 @@ A list comes as `items` and `next`. Pass `next` as `?from=` for the following pa
 
 **Proved** for every route, taking the store's word for what it does with rows:
 - Nobody signs for a box, and it gets no certificate, while a file inside is covered by a hold in force, too young or awaiting its event. That goes by the records at that moment, whatever was approved before.
-- A hold covers each file that shares a day with its dates, is in one of its departments and has all the keywords of one of its subjects. Splitting text into keywords is only tested.
+- A hold covers each file that shares a day with its dates, is in one of its departments and has each word of one of its subjects, under some reading of the punctuation. So a name is found however differently the two are punctuated. Telling letters, punctuation and spaces apart is only tested, as is folding case and accents.
 - Only counsel places or releases a hold, and no edit takes a file out of one that's in force.
 - A certificate has the signatures of counsel, each owning department and two different witnesses' accounts, all given for exactly its contents.
 - The saved certificate lists each file that was in the box, once, and no other. It never changes, nor do its files, and no file drops off the register.
@@ -95,6 +95,6 @@ A list comes as `items` and `next`. Pass `next` as `?from=` for the following pa
 
 The rules on stored data are also checked at each change, before it's saved.
 
-**Only tested:** that requests and replies carry the right values, including the certificate's JSON; who may read what, and that only the officer keeps the register; finding a storeroom's boxes, and the packing groups; fingerprints; and races, crashes and disk failures.
+**Only tested:** that requests and replies carry the right values, including the certificate's JSON; who may read what, and that only the officer keeps the register; finding a storeroom's boxes, and the packing groups; fingerprints; upgrading an earlier release's data; and races, crashes and disk failures.
 
 **Taken on trust:** the server's clock, that the officer registers what's really in a box, and that the administrator gives each person one account.

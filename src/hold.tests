@@ -1,5 +1,5 @@
 import ./file { File }
-import ./samples { day, expired, hold_on }
+import ./samples { day, expired, hold_on, stamp }
 
 // The file is Finance's "Paid invoices" about Acme Ltd, and runs through 2010.
 fn covers(scope: Scope) -> Bool {
@@ -31,4 +31,11 @@ test "subject, department and dates all have to match" {
   expect not covers(Scope { ..scope, subjects: ["Globex"] })
   expect not covers(Scope { ..scope, departments: ["hr"] })
   expect not covers(Scope { ..scope, from: day("2020-01-01") })
+}
+
+test "a hold from the first release is still released, or still in force" {
+  released: Stamp? = each(none, stamp("carl"))
+  scope = Scope { subjects: ["A.C.M.E."] }
+  hold = Hold.upgrade(HoldV1 { title: "Lawsuit", scope, placed: stamp("cora"), released })
+  expect hold == Hold { ..hold_on(scope), released }
 }

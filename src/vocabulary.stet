@@ -83,8 +83,7 @@ fn Vocabulary.walk(
     :fork(_, bytes, children) => {
       // On so few bytes, this is much quicker than `find`.
       if bytes.find_where(next => next == byte) is some(index) {
-        child = children[index]
-        return @walk(child, proof_only(word + [byte]), run, at + 1, edit dead_ends)
+        return @walk(children[index], proof_only(word + [byte]), run, at + 1, edit dead_ends)
       }
     }
   }
@@ -132,7 +131,6 @@ fn Node.new(take tails: List<Tail>) -> Node {
   }
 
   var children = List<Node>()
-
   for done, group in take groups {
     invariant children.size == done
 

@@ -14,6 +14,8 @@ const certificates: Str = embed "saved_by_version_1/certificates.txt"
 const held_boxes: List<Text> = ["walmart", "suntrust", "obrien"]
 
 data Listed { id: Text = "", code: Text = "" }
+data Matter { ended_on: Text }
+data Matters is Json { items: List<Matter> }
 data Page is Json { items: List<Listed> }
 
 fn check_records() {
@@ -26,6 +28,9 @@ fn check_records() {
   }
 
   if officer.get_json<Review>("/boxes/globex").status != "cleared" { panic("approvals were lost") }
+  if officer.get_json<Matters>("/matters").items[0].ended_on != "2012-01-01" {
+    panic("a contract's end was lost")
+  }
 
   for index, box in held_boxes + ["globex"] {
     if officer.get("/certificates/{box}-gone").body != certificates.lines()[index].bytes {

@@ -28,6 +28,15 @@ test "a hold that names a contract catches the files that relate to it" {
   })
 }
 
+test "such a file can't be corrected out of the hold by dropping its contract" {
+  with_office(office => {
+    office.add_contract("lease")
+    office.pack("b1", [on_contract("lease")])
+    _ = office.place_hold(Scope { subjects: ["A contract"] })
+    expect office.correct("b1-0", expired()).text_at("error") == "held"
+  })
+}
+
 test "only counsel places and releases a hold, and only they and the officer read it" {
   with_office(office => {
     expect office.officer.post("/holds", `{"title":"Audit","scope":{}}`).status() == 403
