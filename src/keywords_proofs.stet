@@ -20,6 +20,15 @@ pub proof fn punctuation_hides_no_name(file: Keywords, subject: Keywords) {
   }
 }
 
+pub proof fn a_run_finds_itself(file: Keywords, run: Str) {
+  claim if file.runs.has(run) { file.has_reading([], run.bytes) }
+
+  if file.runs.has(run) {
+    a_run_is_a_word(run.bytes)
+    marks_may_be_left_out(file, [], run.bytes)
+  }
+}
+
 proof fn a_run_is_a_word(run: [u8]) {
   claim begins_with_word(run, unmarked(run))
 

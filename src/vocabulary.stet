@@ -5,7 +5,7 @@
 part vocabulary_proofs
 
 import bitset { BitSet }
-import ./keywords { Keywords, begins_with_word, is_word_of, mark }
+import ./keywords { Keywords, a_run_finds_itself, begins_with_word, is_word_of, mark }
 
 // `alphabet` has each byte that's in any of the words.
 pub type Vocabulary { pub readonly keywords: read Keywords, root: Node, alphabet: [Bool; 256] }
@@ -34,18 +34,21 @@ pub fn Vocabulary.new(keywords: Keywords) -> Vocabulary {
 pub fn Vocabulary.finds(self, subject: Keywords) -> Bool {
   claim result == @keywords.mentions(subject)
 
-  subject.runs.all(run => @finds_run(run.bytes))
+  subject.runs.all(run => @finds_run(run))
 }
 
-fn Vocabulary.finds_run(self, run: [u8]) -> Bool {
-  claim result == @keywords.has_reading([], run)
+fn Vocabulary.finds_run(self, run: Str) -> Bool {
+  claim result == @keywords.has_reading([], run.bytes)
 
-  // The walk would only learn this after trying each way to reach that byte.
-  proof a_reading_keeps_to_the_alphabet(self, [], run)
-  if run.any(byte => byte != mark and not @alphabet[byte]) { return false }
+  // These two shortcuts settle most runs much sooner than a walk would.
+  proof a_run_finds_itself(@keywords, run)
+  if @keywords.runs.has(run) { return true }
+
+  proof a_reading_keeps_to_the_alphabet(self, [], run.bytes)
+  if run.bytes.any(byte => byte != mark and not @alphabet[byte]) { return false }
 
   var dead_ends = BitSet()
-  @walk(@root, proof_only([]), run, 0, edit dead_ends)
+  @walk(@root, proof_only([]), run.bytes, 0, edit dead_ends)
 }
 
 // Whether the run can be read to its end, given that `word`, as read so far, has led to `node`.
