@@ -32,8 +32,8 @@ pub type File {
 }
 
 pub File is store.Row {
-  version = 2
-  fn upgrade(take old: FileV1) -> File { File(old.box, old.description) }
+  version = 3
+  fn upgrade(take old: FileV2) -> File { File(old.box, old.description) }
 }
 
 pub fn File.new(box: Code, description: Description) -> File {
@@ -45,6 +45,15 @@ pub fn File.new(box: Code, description: Description) -> File {
 // Whether the two differ at most in which box they're in.
 pub fn File.is_described_as(self, other: File) -> Bool {
   @description == other.description and @keywords == other.keywords
+}
+
+// The earlier versions split text differently, so their keywords are dropped and made again.
+data FileV2 { box: Code, description: Description }
+
+pub FileV2 is store.Row {
+  version = 2
+  removed = ["keywords"]
+  fn upgrade(take old: FileV1) -> FileV2 { FileV2 { box: old.box, description: old.description } }
 }
 
 data FileV1 { box: Code, description: Description }

@@ -3,7 +3,7 @@ import json { Json }
 import time { Date }
 import server/store
 import ./file { Description }
-import ./keywords { Keywords, more_words_mention_more }
+import ./keywords { Keywords, more_words_mention_more, spellings }
 import ./labels { Code, Subject, Title }
 import ./person { Stamp }
 import ./vocabulary { Vocabulary }
@@ -27,7 +27,7 @@ pub Scope is Json
 
 fn are_in_order(from: Date?, to: Date?) -> Bool { (from else return true) <= (to else return true) }
 
-// In a saved hold, `keywords` has an entry for each of the scope's subjects.
+// In a saved hold, `keywords` has an entry for each spelling of each of the scope's subjects.
 pub type Hold {
   pub readonly title: Title,
   pub readonly scope: Scope,
@@ -37,8 +37,8 @@ pub type Hold {
 }
 
 pub Hold is store.Row {
-  version = 2
-  fn upgrade(take old: HoldV1) -> Hold {
+  version = 3
+  fn upgrade(take old: HoldV2) -> Hold {
     Hold { ..Hold(old.title, old.scope, old.placed), released: old.released }
   }
 }
@@ -47,7 +47,7 @@ pub fn Hold.new(title: Title, scope: Scope, placed: Stamp) -> Hold {
   Hold {
     title,
     scope,
-    keywords: scope.subjects.map(subject => Keywords(subject)),
+    keywords: scope.subjects.flat_map(subject => spellings(subject)),
     placed,
     released: none,
   }
@@ -129,6 +129,17 @@ pub proof fn more_words_stay_in_scope(hold: Hold, fewer: Keywords, more: Keyword
     if fewer.mentions(subject) { more.mentions(subject) }
   } by {
     more_words_mention_more(fewer, more, subject)
+  }
+}
+
+// The earlier versions split text differently, so their keywords are dropped and made again.
+data HoldV2 { title: Title, scope: Scope, placed: Stamp, released: Stamp? }
+
+pub HoldV2 is store.Row {
+  version = 2
+  removed = ["keywords"]
+  fn upgrade(take old: HoldV1) -> HoldV2 {
+    HoldV2 { title: old.title, scope: old.scope, placed: old.placed, released: old.released }
   }
 }
 

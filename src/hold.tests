@@ -36,6 +36,6 @@ test "subject, department and dates all have to match" {
 test "a hold from the first release is still released, or still in force" {
   released: Stamp? = each(none, stamp("carl"))
   scope = Scope { subjects: ["A.C.M.E."] }
-  hold = Hold.upgrade(HoldV1 { title: "Lawsuit", scope, placed: stamp("cora"), released })
-  expect hold == Hold { ..hold_on(scope), released }
+  saved = HoldV1 { title: "Lawsuit", scope, placed: stamp("cora"), released }
+  expect Hold.upgrade(HoldV2.upgrade(saved)) == Hold { ..hold_on(scope), released }
 }

@@ -17,7 +17,34 @@ pub type Keywords { pub readonly runs: Set<Text> }
 pub Keywords is store.Row
 pub Keywords is Equal
 
+// The words of all the text's spellings.
 pub fn Keywords.new(text: Str) -> Keywords {
+  var keywords = split(text)
+  if without_symbols(text) is some(other) { keywords.add_all(other) }
+  keywords
+}
+
+// A symbol such as ™ is punctuation, but it also folds to letters. So "Acme™" has two spellings,
+// "acmetm" and "acme", and a hold on it looks for either.
+pub fn spellings(subject: Str) -> List<Keywords> {
+  spelled_out = split(subject)
+  other = without_symbols(subject) else return [spelled_out]
+  if other == spelled_out or other.runs.is_empty() { [spelled_out] } else { [spelled_out, other] }
+}
+
+// Returns none if the text has no symbol that could be spelled out.
+fn without_symbols(text: Str) -> Keywords? {
+  var plain = "", has_symbol = false
+  for c in text.chars {
+    is_symbol = Int(c) > 0x7f and kind_of(c) is :punctuation
+    if is_symbol { has_symbol = true }
+    plain.push_char(if is_symbol { Char(mark) } else { c })
+  }
+
+  if has_symbol { split(plain) } else { none }
+}
+
+fn split(text: Str) -> Keywords {
   var spaced = "", previous = Kind.space, is_marked = false
   for typed in text.chars {
     for c in unicode.nfkd(unicode.fold_full(unicode.nfkd("{typed}"))).chars {

@@ -1,6 +1,8 @@
 import ./vocabulary { Vocabulary }
 
-fn finds(subject: Str, text: Str) -> Bool { Vocabulary(Keywords(text)).finds(Keywords(subject)) }
+fn finds(subject: Str, text: Str) -> Bool {
+  spellings(subject).any(spelling => Vocabulary(Keywords(text)).finds(spelling))
+}
 
 test "a subject is found however it was typed" {
   expect finds("acme", "  ACME's invoices")
@@ -24,3 +26,4 @@ test "a subject is found among any other words" (before: Text, subject: Text, af
 
 expect Keywords("?! -").runs.is_empty()
 expect Keywords("(Wal-Mart's C-12)").runs.keys() == ["wal.mart.s", "c", "12"]
+expect Keywords("Acme™ C-12").runs.keys() == ["acmetm", "c", "12", "acme"]

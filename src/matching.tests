@@ -112,6 +112,28 @@ test "that goes for every punctuation mark, and for what people type in place of
   }
 }
 
+// NOTES.md's punctuation, of the characters that Unicode can also spell as letters or digits.
+fn is_spelled_symbol(c: Char) -> Bool {
+  label = unicode.category(c).label
+  (label.starts_with("S") or label is "No" | "Nl" | "Lm") and unicode.nfkd("{c}") != "{c}"
+}
+
+test "and for every symbol that can be spelled out, as ™ can" {
+  for code in 0..0x20000 {
+    symbol = Char.of(u32(code)) else continue
+    if not is_spelled_symbol(symbol) { continue }
+    expect is_held("Acme", "Acme{symbol}") and is_held("Acme{symbol}", "Acme")
+    expect is_held("OBrien", "O{symbol}Brien") and is_held("O{symbol}Brien", "OBrien")
+  }
+}
+
+test "such a symbol still matches its spelling" {
+  (symbol, spelled) =
+    each(("Acme™", "AcmeTM"), ("Henry Ⅷ", "Henry VIII"), ("CO₂", "CO2"), ("™", "TM"))
+  expect is_held(symbol, spelled) and is_held(spelled, symbol)
+  expect not is_held(symbol, "Globex")
+}
+
 test "no kind of space joins two words" {
   space = each(' ', '\t', '\n', '\u{a0}', '\u{2009}', '\u{3000}')
   expect not is_held("Walmart", "Wal{space}Mart") and not is_held("Wal{space}Mart", "Walmart")

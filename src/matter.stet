@@ -14,12 +14,23 @@ pub type Matter {
 }
 
 pub Matter is store.Row {
-  version = 2
-  fn upgrade(take old: MatterV1) -> Matter { Matter(old.title, old.kind, old.ended_on) }
+  version = 3
+  fn upgrade(take old: MatterV2) -> Matter { Matter(old.title, old.kind, old.ended_on) }
 }
 
 pub fn Matter.new(title: Title, kind: MatterKind, ended_on: Date? = none) -> Matter {
   Matter { title, kind, ended_on, keywords: Keywords(title) }
+}
+
+// Version 2 split text differently, so its keywords are dropped and made again.
+data MatterV2 { title: Title, kind: MatterKind, ended_on: Date? }
+
+pub MatterV2 is store.Row {
+  version = 2
+  removed = ["keywords"]
+  fn upgrade(take old: MatterV1) -> MatterV2 {
+    MatterV2 { title: old.title, kind: old.kind, ended_on: old.ended_on }
+  }
 }
 
 data MatterV1 { title: Title, kind: MatterKind, ended_on: Date? }

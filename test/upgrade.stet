@@ -1,24 +1,29 @@
-// Starts the built server on data that the first release saved.
+// Starts the built server on data that each earlier release saved.
 //
-// That has holds on "Walmart", "Sun-Trust" and "OBrien". Box "walmart" has a file about "Wal-Mart",
-// "suntrust" one about "SunTrust", "obrien" one on the contract "O’Brien's lease", and "globex" one
-// about "Globex". All four were `cleared`, and each has a twin, such as "walmart-gone", that was
-// destroyed. certificates.txt is what that release replied for the twins.
+// Each has three holds that it wrongly let a box past, and a box "globex" that no hold is about.
+// All four were `cleared`, and each has a twin, such as "globex-gone", that was destroyed.
+// certificates.txt is what that release replied for the twins.
 import exec
 import io
 import json { Json }
 import ./built { Review, signed_in, start }
 
-const saved = embed "saved_by_version_1/data/"
-const certificates: Str = embed "saved_by_version_1/certificates.txt"
-const held_boxes: List<Text> = ["walmart", "suntrust", "obrien"]
+// The holds are on "Walmart", "Sun-Trust" and "OBrien". The files are about "Wal-Mart" and
+// "SunTrust", and on the contract "O’Brien's lease".
+const saved_1 = embed "saved_by_version_1/data/"
+const certificates_1: Str = embed "saved_by_version_1/certificates.txt"
+
+// The holds are on "Acme", "Initech™" and "Umbrella". The files are about "Acme™" and "Initech",
+// and on the contract "Umbrella℠ lease".
+const saved_2 = embed "saved_by_version_2/data/"
+const certificates_2: Str = embed "saved_by_version_2/certificates.txt"
 
 data Listed { id: Text = "", code: Text = "" }
 data Matter { ended_on: Text }
 data Matters is Json { items: List<Matter> }
 data Page is Json { items: List<Listed> }
 
-fn check_records() {
+fn check_records(held_boxes: List<Text>, certificates: Str) {
   officer = signed_in("/login", "olga")
   holds = officer.get_json<Page>("/holds").items
   for index, box in held_boxes {
@@ -39,14 +44,20 @@ fn check_records() {
   }
 }
 
-fn main() {
+fn check_upgrade(saved: [(Str, [u8])], held_boxes: List<Text>, certificates: Str) {
+  io.remove_tree("data")
   io.make_folders("data")
   for (name, bytes) in saved { io.save("data/{name}", bytes) }
 
   // The second start reads whatever the first one wrote.
   for _ in 0..2 {
     server = start()
-    check_records()
+    check_records(held_boxes, certificates)
     _ = exec.stop(server, :kill, 0s)
   }
+}
+
+fn main() {
+  check_upgrade(saved_1, ["walmart", "suntrust", "obrien"], certificates_1)
+  check_upgrade(saved_2, ["acme", "initech", "umbrella"], certificates_2)
 }
