@@ -2,7 +2,7 @@
 import json { Json }
 import time { Date }
 import server/store
-import ./keywords { Keywords }
+import ./keywords { Keywords, has_run }
 import ./labels { Code, Subject, Title }
 
 pub const max_files_in_box = 1_000
@@ -33,13 +33,40 @@ pub type File {
 
 pub File is store.Row {
   version = 3
-  fn upgrade(take old: FileV2) -> File { File(old.box, old.description) }
+  fn upgrade(take old: FileV2) -> File {
+    claim result.box == old.box and result.description == old.description
+    claim result.is_true_to_text()
+
+    File(old.box, old.description)
+  }
 }
 
 pub fn File.new(box: Code, description: Description) -> File {
-  Description { title, subjects, matter, .. } = description
-  keywords = Keywords("{title} {subjects.join(" ")} {matter.map(code => "{code}") else ""}")
+  claim result.box == box and result.description == description and result.is_true_to_text()
+
+  var keywords = Keywords(description.title)
+  for done, subject in description.subjects {
+    invariant every run: Text {
+      keywords.runs.has(run)
+        == (has_run(description.title, run)
+          or any earlier in description.subjects[..done] { has_run(earlier, run) })
+    }
+
+    keywords.add_all(Keywords(subject))
+  }
+
+  if description.matter is some(code) { keywords.add_all(Keywords(code)) }
   File { box, description, keywords }
+}
+
+pub spec fn File.is_true_to_text(self) -> Bool {
+  every run: Text { @keywords.runs.has(run) == @description.has_run(run) }
+}
+
+pub spec fn Description.has_run(self, run: Text) -> Bool {
+  has_run(@title, run)
+    or (any subject in @subjects { has_run(subject, run) })
+    or (@matter is some(code) and has_run(code, run))
 }
 
 // Whether the two differ at most in which box they're in.

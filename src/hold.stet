@@ -3,7 +3,7 @@ import json { Json }
 import time { Date }
 import server/store
 import ./file { Description }
-import ./keywords { Keywords, more_words_mention_more, spellings }
+import ./keywords { Keywords, is_spelling_of, more_words_mention_more, spellings }
 import ./labels { Code, Subject, Title }
 import ./person { Stamp }
 import ./vocabulary { Vocabulary }
@@ -39,11 +39,17 @@ pub type Hold {
 pub Hold is store.Row {
   version = 3
   fn upgrade(take old: HoldV2) -> Hold {
+    claim result.scope == old.scope and result.released == old.released
+    claim result.is_true_to_text()
+
     Hold { ..Hold(old.title, old.scope, old.placed), released: old.released }
   }
 }
 
 pub fn Hold.new(title: Title, scope: Scope, placed: Stamp) -> Hold {
+  claim result.title == title and result.scope == scope and result.placed == placed
+  claim result.released is none and result.is_true_to_text()
+
   Hold {
     title,
     scope,
@@ -51,6 +57,19 @@ pub fn Hold.new(title: Title, scope: Scope, placed: Stamp) -> Hold {
     placed,
     released: none,
   }
+}
+
+// It looks for each spelling of each of its subjects, and for nothing else.
+pub spec fn Hold.is_true_to_text(self) -> Bool {
+  (@keywords.size == 0) == (@scope.subjects.size == 0)
+    and (every sought in @keywords {
+      any subject in @scope.subjects { is_spelling_of(subject, sought) }
+    })
+    and every subject in @scope.subjects {
+      spellings(subject) returns _ and every spelling in spellings(subject) {
+        any sought in @keywords { identical(sought, spelling) }
+      }
+    }
 }
 
 pub fn Hold.release(self, stamp: Stamp) -> Hold { Hold { ..self, released: stamp } }

@@ -24,9 +24,20 @@ pub fn Keywords.new(text: Str) -> Keywords {
   keywords
 }
 
+// Claims take splitting as given, and use these two to say which texts were split.
+pub spec fn has_run(text: Str, run: Text) -> Bool {
+  Keywords(text) returns _ and Keywords(text).runs.has(run)
+}
+
+pub spec fn is_spelling_of(subject: Str, spelling: Keywords) -> Bool {
+  spellings(subject) returns _ and any one in spellings(subject) { identical(one, spelling) }
+}
+
 // A symbol such as ™ is punctuation, but it also folds to letters. So "Acme™" has two spellings,
 // "acmetm" and "acme", and a hold on it looks for either.
 pub fn spellings(subject: Str) -> List<Keywords> {
+  claim result.size > 0
+
   spelled_out = split(subject)
   other = without_symbols(subject) else return [spelled_out]
   if other == spelled_out or other.runs.is_empty() { [spelled_out] } else { [spelled_out, other] }
@@ -70,7 +81,13 @@ fn split(text: Str) -> Keywords {
   Keywords { runs }
 }
 
-pub fn Keywords.add_all(edit self, more: Keywords) { @runs.add_all(more.runs) }
+pub fn Keywords.add_all(edit self, more: Keywords) {
+  claim every run: Text {
+    @runs.has(run) == ((old @runs).has(run) or more.runs.has(run))
+  }
+
+  @runs.add_all(more.runs)
+}
 
 // The rule: the subject can be read so that each of its words is here. A Vocabulary works it out.
 pub spec fn Keywords.mentions(self, subject: Keywords) -> Bool {

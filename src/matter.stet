@@ -1,7 +1,7 @@
 // The contracts and cases that files relate to.
 import time { Date }
 import server/store
-import ./keywords { Keywords }
+import ./keywords { Keywords, has_run }
 import ./labels { Title }
 import ./retention { MatterKind }
 
@@ -15,11 +15,22 @@ pub type Matter {
 
 pub Matter is store.Row {
   version = 3
-  fn upgrade(take old: MatterV2) -> Matter { Matter(old.title, old.kind, old.ended_on) }
+  fn upgrade(take old: MatterV2) -> Matter {
+    claim result.title == old.title and result.ended_on == old.ended_on
+    claim result.is_true_to_text()
+
+    Matter(old.title, old.kind, old.ended_on)
+  }
 }
 
 pub fn Matter.new(title: Title, kind: MatterKind, ended_on: Date? = none) -> Matter {
+  claim result.title == title and result.ended_on == ended_on and result.is_true_to_text()
+
   Matter { title, kind, ended_on, keywords: Keywords(title) }
+}
+
+pub spec fn Matter.is_true_to_text(self) -> Bool {
+  every run: Text { @keywords.runs.has(run) == has_run(@title, run) }
 }
 
 // Version 2 split text differently, so its keywords are dropped and made again.

@@ -251,6 +251,11 @@ pub State is saved_state.Stored {
     kept_final = tx.keeps_rule("a destruction is final", destructions_are_final(before, after))
     proved require kept_final
 
+    // Splitting text again would slow a change down, so this one is only proved.
+    if not tx.skips_proof {
+      proved require if before.is_true_to_text() { after.is_true_to_text() }
+    }
+
     // A request may break this one, and gets 409.
     tx.guard_rule(
       "a box has at most 1,000 files",

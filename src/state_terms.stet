@@ -70,3 +70,18 @@ pub proof fn a_box_is_blocked_just_when_a_file_must_stay(state: State, box: Str,
     }
   }
 }
+
+// Each row's saved keywords are those of its own text.
+spec fn State.is_true_to_text(self) -> Bool {
+  (every code: Text {
+    if @files.row(code) is some(file) { file.is_true_to_text() }
+  })
+    and (every code: Text {
+      if @matters.row(code) is some(matter) { matter.is_true_to_text() }
+    })
+    and every id: Text {
+      if @holds.row(id) is some(hold) { hold.is_true_to_text() }
+    }
+}
+
+pub proof fn a_new_store_is_true_to_text() { claim State {}.is_true_to_text() }
