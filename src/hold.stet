@@ -85,11 +85,31 @@ pub fn Hold.covers(self, about: Description, vocabulary: Vocabulary) -> Bool {
 }
 
 pub spec fn Hold.has_in_scope(self, about: Description, keywords: Keywords) -> Bool {
-  @matches_dates_and_department(about)
+  @scope.shares_a_day_with(about)
+    and @scope.takes_in(about.department)
     and (@keywords.size == 0 or any subject in @keywords { keywords.mentions(subject) })
 }
 
+pub spec fn Scope.shares_a_day_with(self, about: Description) -> Bool {
+  opaque
+  any day: Date { about.first_date <= day <= about.last_date and @has_day(day) }
+}
+
+pub spec fn Scope.has_day(self, day: Date) -> Bool { (@from else day) <= day <= (@to else day) }
+
+pub spec fn Scope.takes_in(self, department: Str) -> Bool {
+  @departments.size == 0 or any listed in @departments { listed == department }
+}
+
 fn Hold.matches_dates_and_department(self, about: Description) -> Bool {
+  claim result == (@scope.shares_a_day_with(about) and @scope.takes_in(about.department))
+
+  // If any day is shared, one of these is.
+  prove if @scope.has_day(about.first_date) { @scope.shares_a_day_with(about) }
+  prove if @scope.from is some(from) and about.first_date <= from <= about.last_date {
+    @scope.has_day(from) and @scope.shares_a_day_with(about)
+  }
+
   if @scope.from is some(from) and about.last_date < from { return false }
   if @scope.to is some(to) and to < about.first_date { return false }
   @scope.departments.is_empty() or @scope.departments.has(about.department)
@@ -136,6 +156,16 @@ pub proof fn no_file_in_scope_is_missed(
   require hold.keywords.size == 0 or any subject in hold.keywords { keywords.mentions(subject) }
 
   claim hold.has_in_scope(about, keywords)
+}
+
+// A hold leaves alone what's wholly before or after its dates, or in another department, whatever
+// the file is about.
+pub proof fn no_file_outside_scope_is_held(hold: Hold, about: Description, keywords: Keywords) {
+  require (hold.scope.from is some(from) and about.last_date < from)
+    or (hold.scope.to is some(to) and to < about.first_date)
+    or (hold.scope.departments.size > 0 and not hold.scope.departments.has(about.department))
+
+  claim not hold.has_in_scope(about, keywords)
 }
 
 pub proof fn more_words_stay_in_scope(hold: Hold, fewer: Keywords, more: Keywords) {
