@@ -20,6 +20,23 @@ pub proof fn punctuation_hides_no_name(file: Keywords, subject: Keywords) {
   }
 }
 
+pub proof fn a_text_mentions_itself(file: Keywords, text: Str) {
+  require Keywords(text) returns _ and spellings(text) returns _
+  require every run: Text {
+    if has_run(text, run) { file.runs.has(run) }
+  }
+
+  claim any spelling in spellings(text) { file.mentions(spelling) }
+
+  spec spelled_out = spellings(text)[0]
+  prove every run in spelled_out.runs { has_run(text, run) }
+  prove every run in spelled_out.runs { file.has_reading([], run.bytes) } by {
+    a_run_finds_itself(file, run)
+  }
+
+  prove file.mentions(spelled_out)
+}
+
 pub proof fn a_run_finds_itself(file: Keywords, run: Str) {
   claim if file.runs.has(run) { file.has_reading([], run.bytes) }
 

@@ -1,5 +1,5 @@
 // The stored data, and the rules that every change to it has to pass.
-part state_rules, state_terms
+part state_rules, state_terms, state_proofs
 
 import time { Date }
 import server/saved_state { Tx }
@@ -12,7 +12,7 @@ import ./labels { Code, Title }
 import ./matter { Matter }
 import ./person { Person, Role, administrator_rank }
 import ./retention { Schedule, is_old_enough }
-import ./keywords { Keywords }
+import ./keywords { Keywords, a_text_mentions_itself, has_run, spellings }
 import ./vocabulary { Vocabulary }
 
 pub data BoxIndexes { storeroom: store.Index<Text> }

@@ -63,14 +63,6 @@ spec fn State.may_be_destroyed(self, box: Str, today: Date) -> Bool {
   }
 }
 
-pub proof fn a_box_is_blocked_just_when_a_file_must_stay(state: State, box: Str, today: Date) {
-  claim if state.dossier(box) returns dossier {
-    if dossier.status(today) returns status {
-      (status is not :blocked) == state.may_be_destroyed(box, today)
-    }
-  }
-}
-
 // Each row's saved keywords are those of its own text.
 spec fn State.is_true_to_text(self) -> Bool {
   (every code: Text {
@@ -84,4 +76,10 @@ spec fn State.is_true_to_text(self) -> Bool {
     }
 }
 
-pub proof fn a_new_store_is_true_to_text() { claim State {}.is_true_to_text() }
+// Whether the run is in the file's title, its subjects, or its matter's code or title.
+spec fn State.is_written_of(self, file: File, run: Text) -> Bool {
+  file.description.has_run(run)
+    or (file.description.matter is some(code)
+      and @matters.row(code) is some(matter)
+      and has_run(matter.title, run))
+}

@@ -1,0 +1,62 @@
+// What follows from the claims on State, in the terms of NOTES.md's rules.
+part of state
+
+pub proof fn a_box_is_blocked_just_when_a_file_must_stay(state: State, box: Str, today: Date) {
+  claim if state.dossier(box) returns dossier {
+    if dossier.status(today) returns status {
+      (status is not :blocked) == state.may_be_destroyed(box, today)
+    }
+  }
+}
+
+// `State.rules` proves that every change keeps this true.
+pub proof fn a_new_store_is_true_to_text() { claim State {}.is_true_to_text() }
+
+// Matching goes by what the officer and counsel wrote, though the code only reads saved keywords.
+pub proof fn holds_go_by_the_text(state: State, code: Text, file: File, hold_id: Text, hold: Hold) {
+  require state.is_true_to_text() and state.keywords_of(file) returns _
+  require identical(state.files.row(code), some(file))
+    and identical(state.holds.row(hold_id), some(hold))
+
+  spec words = state.keywords_of(file)
+  claim every run: Text { words.runs.has(run) == state.is_written_of(file, run) }
+  claim state.is_in_scope(file, hold)
+    == (hold.scope.shares_a_day_with(file.description)
+      and hold.scope.takes_in(file.description.department)
+      and (hold.scope.subjects.size == 0 or any subject in hold.scope.subjects {
+        any spelling in spellings(subject) { words.mentions(spelling) }
+      }))
+}
+
+// However text is split, a box can't go while a hold names one of its files in the file's own
+// words.
+pub proof fn a_hold_stops_the_file_that_it_quotes(
+  state: State,
+  code: Text,
+  file: File,
+  hold_id: Text,
+  hold: Hold,
+  quoted: Text,
+  today: Date,
+) {
+  require state.is_true_to_text() and state.keywords_of(file) returns _
+  require identical(state.files.row(code), some(file))
+    and identical(state.holds.row(hold_id), some(hold))
+
+  spec about = file.description
+
+  require hold.released is none
+    and hold.scope.shares_a_day_with(about)
+    and hold.scope.takes_in(about.department)
+  require any subject in hold.scope.subjects { subject == quoted }
+  require about.title == quoted
+    or (any subject in about.subjects { subject == quoted })
+    or (about.matter is some(matter)
+      and (matter == quoted or state.matters.row(matter)?.title == quoted))
+  require Keywords(quoted) returns _
+
+  claim not state.may_be_destroyed(file.box, today)
+
+  holds_go_by_the_text(state, code, file, hold_id, hold)
+  a_text_mentions_itself(state.keywords_of(file), quoted)
+}
