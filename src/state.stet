@@ -91,6 +91,10 @@ pub fn State.contents(self, box: Str) -> List<Item> {
 
   codes = @files.all_with_key(it => it.box, box).keys()
   holds = @holds_to_check(codes)
+  prove every code in codes {
+    @files.row(code) is some(file) and @has_holds_of(file, holds)
+  }
+
   codes.map(code => @item(code, holds))
 }
 
@@ -141,6 +145,11 @@ fn State.file(self, code: Str) -> File {
 }
 
 fn State.item(self, code: Str, holds: [(Text, Hold)]) -> Item {
+  claim result.code == code
+  claim if @files.row(code) is some(file) and @has_holds_of(file, holds) {
+    @is_true_to_register(result)
+  }
+
   file = @file(code)
   about = file.description
   (held_by, released_from) = @covering(file, holds)
@@ -156,8 +165,17 @@ fn State.item(self, code: Str, holds: [(Text, Hold)]) -> Item {
 
 // The ids of the holds that cover the file: those in force, and those that have been released.
 fn State.covering(self, file: File, holds: [(Text, Hold)]) -> (List<Text>, List<Text>) {
-  claim (result.0.size > 0)
-    == any entry in holds { entry.1.released is none and @is_in_scope(file, entry.1) }
+  claim every id: Text {
+    result.0.has(id) == any entry in holds {
+      entry.0 == id and entry.1.released is none and @is_in_scope(file, entry.1)
+    }
+  }
+
+  claim every id: Text {
+    result.1.has(id) == any entry in holds {
+      entry.0 == id and entry.1.released is not none and @is_in_scope(file, entry.1)
+    }
+  }
 
   if holds.is_empty() { return ([], []) }
 
@@ -170,7 +188,9 @@ fn State.covering(self, file: File, holds: [(Text, Hold)]) -> (List<Text>, List<
 }
 
 fn ids_where(holds: [(Text, Hold)], is_wanted: pure fn(Hold) -> Bool) -> List<Text> {
-  claim (result.size > 0) == any entry in holds { is_wanted(entry.1) }
+  claim every id: Text {
+    result.has(id) == any entry in holds { entry.0 == id and is_wanted(entry.1) }
+  }
 
   holds.filter_map(((id, hold)) => if is_wanted(hold) { some(id) } else { none })
 }

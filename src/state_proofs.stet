@@ -60,3 +60,42 @@ pub proof fn a_hold_stops_the_file_that_it_quotes(
   holds_go_by_the_text(state, code, file, hold_id, hold)
   a_text_mentions_itself(state.keywords_of(file), quoted)
 }
+
+// A signature counts only if what was signed names each released hold on the box. That goes too for
+// one that was given under an earlier rule of matching.
+pub proof fn signers_saw_each_release(state: State, box: Str, code: Text, hold_id: Text) {
+  require state.files.row(code) is some(file)
+    and file.box == box
+    and state.is_released_from(file, hold_id)
+
+  claim if state.dossier(box) returns dossier {
+    if dossier.signatures.size > 0 {
+      state.signed.row(box) is some(signed)
+        and any item in signed.contents { item.released_from.has(hold_id) }
+    }
+  }
+}
+
+// A signature that was given before a hold's release doesn't count after it, if the hold covers any
+// file in the box. Anything else may have happened between `then` and `now`, and the hold may have
+// been placed before the signature or since.
+pub proof fn a_release_needs_fresh_signatures(
+  then: State,
+  now: State,
+  box: Str,
+  code: Text,
+  hold_id: Text,
+) {
+  require then.holds.row(hold_id)?.released is none
+  require now.files.row(code) is some(file)
+    and file.box == box
+    and now.is_released_from(file, hold_id)
+
+  claim if then.contents(box) returns seen {
+    if now.dossier(box) returns dossier {
+      if now.signed.row(box)?.contents == seen { dossier.signatures.size == 0 }
+    }
+  }
+
+  signers_saw_each_release(now, box, code, hold_id)
+}

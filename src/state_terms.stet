@@ -35,10 +35,30 @@ spec fn State.stands_in_for(self, narrowed: Hold, hold: Hold, codes: [Text]) -> 
   }
 }
 
+// As far as this file goes, the list does for the whole table of holds.
+spec fn State.has_holds_of(self, file: File, holds: [(Text, Hold)]) -> Bool {
+  (every entry in holds {
+    @holds.row(entry.0) is some(hold)
+      and entry.1.released == hold.released
+      and @is_in_scope(file, entry.1) == @is_in_scope(file, hold)
+  })
+    and every id: Text {
+      if @holds.row(id) is some(hold) and @is_in_scope(file, hold) {
+        any entry in holds { entry.0 == id }
+      }
+    }
+}
+
 spec fn State.is_held(self, file: File) -> Bool {
-  any id: Text {
-    @holds.row(id) is some(hold) and hold.released is none and @is_in_scope(file, hold)
-  }
+  any id: Text { @is_held_by(file, id) }
+}
+
+spec fn State.is_held_by(self, file: File, hold_id: Text) -> Bool {
+  @holds.row(hold_id) is some(hold) and hold.released is none and @is_in_scope(file, hold)
+}
+
+spec fn State.is_released_from(self, file: File, hold_id: Text) -> Bool {
+  @holds.row(hold_id) is some(hold) and hold.released is not none and @is_in_scope(file, hold)
 }
 
 spec fn State.event_date(self, file: File) -> Date? {
@@ -51,6 +71,8 @@ spec fn State.is_true_to_register(self, item: Item) -> Bool {
     and @schedules.row(file.description.schedule) == item.schedule
     and item.matter_ended_on == @event_date(file)
     and (item.held_by.size > 0) == @is_held(file)
+    and (every id: Text { item.held_by.has(id) == @is_held_by(file, id) })
+    and every id: Text { item.released_from.has(id) == @is_released_from(file, id) }
 }
 
 spec fn State.may_be_destroyed(self, box: Str, today: Date) -> Bool {
