@@ -236,9 +236,21 @@ pub State is saved_state.Stored {
     )
     proved require kept_roles
 
+    kept_keeper = tx.keeps_rule(
+      "only the officer keeps the register",
+      register_is_kept_by_officer(before, after, tx),
+    )
+    proved require kept_keeper
+
     kept_register =
       tx.keeps_rule("no file drops off the register", files_stay_registered(before, after))
     proved require kept_register
+
+    kept_endings = tx.keeps_rule(
+      "a matter's end isn't recorded before its day",
+      endings_have_come(before, after, tx),
+    )
+    proved require kept_endings
 
     kept_holds = tx.keeps_rule(
       "only counsel places a hold, and it changes only by their releasing it",
@@ -270,6 +282,10 @@ pub State is saved_state.Stored {
 
     kept_final = tx.keeps_rule("a destruction is final", destructions_are_final(before, after))
     proved require kept_final
+
+    kept_references =
+      tx.keeps_rule("all that a file names is registered", references_are_registered(before, after))
+    proved require kept_references
 
     // Splitting text again would slow a change down, so this one is only proved.
     if not tx.skips_proof {

@@ -1,7 +1,8 @@
 // These tests break each rule in `State.rules` on purpose. The routes never do, so nothing else
 // would notice if a rule were weakened or removed.
 import ./hold { Scope }
-import ./samples { about, day, expired, hold_on, stamp }
+import ./samples { about, day, expired, hold_on, stamp, young }
+import ./file { Description }
 
 // Returns the name of the first rule that `user_id` would break by this edit.
 fn broken_rule(before: State, user_id: Str, make_edit: fn(edit State)) -> Text? {
@@ -21,15 +22,60 @@ test "only the administrator gives and takes roles" {
 fn stocked() -> State {
   var state = State {}
   state.people.put("cora", Person { name: "cora", role: :counsel })
+  state.people.put("olga", Person { name: "olga", role: :officer })
+  state.departments.put("finance", "Finance")
   state.schedules.put("invoices", Schedule {
     title: "Invoices",
     period: :years(7),
     start: :last_date,
   })
 
-  state.boxes.put("b1", RecordsBox { storeroom: "cellar" })
+  for box in ["b1", "b2"] { state.boxes.put(box, RecordsBox { storeroom: "cellar" }) }
   state.files.put("f1", File("b1", expired()))
   state
+}
+
+fn keep_records(edit state: State, which: Int) {
+  match which {
+    0 => state.departments.put("hr", "Personnel")
+    1 => _ = state.schedules.update("invoices", schedule => { schedule.period = :years(0) })
+    2 => state.matters.put("k1", Matter("Lease", :contract, day("2012-01-01")))
+    3 => state.files.put("f1", File("b1", young()))
+    4 => state.files.put("f1", File("b2", expired()))
+    5 => state.boxes.put("b1", RecordsBox { storeroom: "attic" })
+    else => state.boxes.remove("b2")
+  }
+}
+
+test "only the officer keeps the register" {
+  which = each(0..7)
+  expect broken_rule(stocked(), "olga", state => keep_records(edit state, which)) is none
+  for other in ["cora", "nobody", ""] {
+    expect broken_rule(stocked(), other, state => keep_records(edit state, which))
+      == "only the officer keeps the register"
+  }
+}
+
+test "all that a file names is registered" {
+  broken = broken_rule(stocked(), "olga", state => match each(0..7) {
+    0 => state.files.put("f1", File("b3", expired()))
+    1 => state.files.put("f1", File("b1", Description { ..expired(), department: "hr" }))
+    2 => state.files.put("f1", File("b1", Description { ..expired(), schedule: "bills" }))
+    3 => state.files.put("f2", File("b1", Description { ..expired(), matter: "k1" }))
+    4 => state.departments.remove("finance")
+    5 => state.schedules.remove("invoices")
+    else => state.boxes.remove("b1")
+  })
+
+  expect broken == "all that a file names is registered"
+}
+
+test "a matter's end isn't recorded before its day" {
+  (today, tomorrow) =
+    (Matter("Lease", :contract, day("2027-03-01")), Matter("Lease", :contract, day("2027-03-02")))
+  expect broken_rule(stocked(), "olga", state => state.matters.put("k1", today)) is none
+  expect broken_rule(stocked(), "olga", state => state.matters.put("k1", tomorrow))
+    == "a matter's end isn't recorded before its day"
 }
 
 test "no file drops off the register" {
@@ -89,7 +135,7 @@ test "no edit takes a file out of a hold" {
 
 test "a matter keeps the keywords that its files are held by" {
   rule = "a matter keeps the keywords that its files are held by"
-  var state = State {}
+  var state = stocked()
   state.matters.put("k1", Matter("Acme lease", :contract))
   ended = Matter("Acme lease", :contract, day("2012-01-01"))
   expect broken_rule(state, "olga", after => after.matters.put("k1", ended)) is none

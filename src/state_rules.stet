@@ -5,8 +5,47 @@ fn roles_are_set_by_administrator(before: State, after: State, tx: Tx) -> Bool {
   after.people.all_changes(before.people, (_, _, _) => tx.role >= administrator_rank)
 }
 
+// The one exception is that a box leaves its storeroom as it gets its certificate.
+fn register_is_kept_by_officer(before: State, after: State, tx: Tx) -> Bool {
+  is_officer = before.role_of(tx.user_id) == :officer
+  after.departments.all_changes(before.departments, (_, _, _) => is_officer)
+    and after.schedules.all_changes(before.schedules, (_, _, _) => is_officer)
+    and after.matters.all_changes(before.matters, (_, _, _) => is_officer)
+    and after.files.all_changes(before.files, (_, _, _) => is_officer)
+    and after.boxes.all_changes(
+      before.boxes,
+      (code, _, box) => is_officer or (box is none and after.is_destroyed(code)),
+    )
+}
+
 fn files_stay_registered(before: State, after: State) -> Bool {
   after.files.all_changes(before.files, (_, _, file) => file is not none)
+}
+
+// `matters_keep_their_keywords` stops a matter from being removed.
+fn references_are_registered(before: State, after: State) -> Bool {
+  after.files.all_new_values(before.files, file => file.box, box => after.boxes.has(box))
+    and after.files.all_new_values(
+      before.files,
+      file => file.description,
+      about => {
+        if about.matter is some(code) and not after.matters.has(code) { return false }
+        after.departments.has(about.department) and after.schedules.has(about.schedule)
+      },
+    )
+    and after.departments.all_changes(before.departments, (_, _, title) => title is not none)
+    and after.schedules.all_changes(before.schedules, (_, _, schedule) => schedule is not none)
+    and after.boxes.all_changes(before.boxes, (code, _, box) => {
+      box is not none or after.is_destroyed(code) or after.file_count(code) == 0
+    })
+}
+
+fn endings_have_come(before: State, after: State, tx: Tx) -> Bool {
+  after.matters.all_new_values(
+    before.matters,
+    matter => matter.ended_on,
+    ended_on => (ended_on else return true) <= time.date(tx.now),
+  )
 }
 
 fn holds_are_managed_by_counsel(before: State, after: State, tx: Tx) -> Bool {
