@@ -10,7 +10,7 @@ import ./file { File, RecordsBox, max_files_in_box }
 import ./hold { Hold, more_words_stay_in_scope }
 import ./labels { Code, Title }
 import ./matter { Matter }
-import ./person { Person, Role, administrator_rank }
+import ./person { Person, Role, Stamp, administrator_rank }
 import ./retention { Schedule, is_old_enough }
 import ./keywords { Keywords, a_text_mentions_itself, has_run, spellings }
 import ./vocabulary { Vocabulary }
@@ -273,6 +273,10 @@ pub State is saved_state.Stored {
       signatures_are_sound(before, after, tx),
     )
     proved require kept_signatures
+
+    kept_order =
+      tx.keeps_rule("witnesses sign after the last approval", witnesses_sign_last(before, after))
+    proved require kept_order
 
     kept_certificates = tx.keeps_rule(
       "a certificate is for exactly what was cleared and witnessed",

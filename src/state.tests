@@ -97,6 +97,10 @@ fn signature(user_id: Str, role: Role) -> Signature {
   Signature { user_id, role, stamp: stamp(user_id) }
 }
 
+fn false_stamps(name: Str) -> List<Stamp> {
+  [stamp("someone else"), Stamp { name, at: Moment.epoch() }]
+}
+
 test "people sign only as themselves, and only for a box whose files may all go" {
   rule = "people sign only as themselves, and only for a box whose files may all go"
   var state = stocked()
@@ -105,6 +109,14 @@ test "people sign only as themselves, and only for a box whose files may all go"
   expect broken_rule(state, "cora", after => after.signed.put("b1", by_cora)) is none
   expect broken_rule(state, "olga", after => after.signed.put("b1", by_cora)) == rule
   expect broken_rule(state, "cora", after => after.signed.put("b1", as_witness)) == rule
+  for wrong in false_stamps("cora") {
+    forged = Dossier {
+      ..by_cora,
+      signatures: [Signature { ..by_cora.signatures[0], stamp: wrong }],
+    }
+
+    expect broken_rule(state, "cora", after => after.signed.put("b1", forged)) == rule
+  }
 
   state.holds.put("h1", acme_hold())
   held = Dossier { ..by_cora, contents: state.contents("b1") }
@@ -124,6 +136,15 @@ test "only counsel places a hold, and it changes only by their releasing it" {
   expect broken_rule(held, "olga", state => state.holds.put("h2", acme_hold())) == rule
   expect broken_rule(held, "cora", state => state.holds.put("h1", hold_on(Scope {}))) == rule
   expect broken_rule(held, "cora", state => state.holds.remove("h1")) == rule
+
+  expect broken_rule(held, "cora", state => state.holds.put("h2", acme_hold())) is none
+  expect broken_rule(held, "cora", state => state.holds.put("h2", released)) == rule
+  for wrong in false_stamps("cora") {
+    expect broken_rule(held, "cora", state => state.holds.put("h2", Hold("Audit", Scope {}, wrong)))
+      == rule
+    expect broken_rule(held, "cora", state => state.holds.put("h1", acme_hold().release(wrong)))
+      == rule
+  }
 }
 
 test "no edit takes a file out of a hold" {
@@ -166,26 +187,62 @@ fn at_the_shredder() -> (State, Certificate) {
   )
 }
 
+fn shred(edit state: State, certificate: Certificate) {
+  state.certificates.put("b1", certificate)
+  state.boxes.remove("b1")
+}
+
+// The rule that `signer` breaks by saving these signatures for box "b1", when it has the `earlier`
+// ones. Each is given by its place on the certificate.
+fn broken_by_signing(signer: Str, earlier: [Int], saved: [Int]) -> Text? {
+  var (state, certificate) = at_the_shredder()
+  Dossier { contents, signatures } = certificate.dossier
+  state.signed.put("b1", Dossier { contents, signatures: earlier.map(at => signatures[at]) })
+  dossier = Dossier { contents, signatures: saved.map(at => signatures[at]) }
+  broken_rule(state, signer, after => after.signed.put("b1", dossier))
+}
+
+test "witnesses sign after the last approval" {
+  rule = "witnesses sign after the last approval"
+  expect broken_by_signing("walt", [0, 1], [0, 1, 2]) is none
+  expect broken_by_signing("walt", [0], [0, 2]) == rule
+  expect broken_by_signing("cora", [0, 2], [0, 1]) is none
+  expect broken_by_signing("cora", [0, 2], [0, 2, 1]) == rule
+}
+
+test "so an approval never completes a certificate" {
+  var (state, certificate) = at_the_shredder()
+  var dossier = certificate.dossier
+  dossier.signatures.retain(signature => signature.user_id != "cora")
+  state.signed.put("b1", dossier)
+  expect broken_rule(state, "cora", after => shred(edit after, certificate))
+    == "a certificate is for exactly what was cleared and witnessed"
+}
+
 test "a certificate is for exactly what was cleared and witnessed" {
   var (state, certificate) = at_the_shredder()
-  expect broken_rule(state, "wanda", after => after.certificates.put("b1", certificate)) is none
-  match each(0..6) {
+  expect broken_rule(state, "wanda", after => shred(edit after, certificate)) is none
+  match each(0..8) {
     0 => state.holds.put("h1", acme_hold())
     1 => state.files.put("f2", File("b1", expired()))
     2 => state.signed.remove("b1")
     3 => state.people.remove("cora")
     4 => certificate.destroyed_at = Moment.epoch()
+    5 => certificate.storeroom = "attic"
+    6 => certificate.dossier.signatures[each(0..4)].stamp = false_stamps("wanda")[each(0..2)]
     else => _ = certificate.dossier.signatures.remove(each(0..4))
   }
 
-  expect broken_rule(state, "wanda", after => after.certificates.put("b1", certificate))
+  expect broken_rule(state, "wanda", after => shred(edit after, certificate))
     == "a certificate is for exactly what was cleared and witnessed"
 }
 
 test "a destruction is final" {
   var (state, certificate) = at_the_shredder()
-  state.certificates.put("b1", certificate)
-  state.boxes.remove("b1")
+  expect broken_rule(state, "wanda", after => after.certificates.put("b1", certificate))
+    == "a destruction is final"
+
+  shred(edit state, certificate)
   broken = broken_rule(state, "olga", after => match each(0..4) {
     0 => after.certificates.remove("b1")
     1 => after.boxes.put("b1", RecordsBox { storeroom: "cellar" })

@@ -51,8 +51,12 @@ fn endings_have_come(before: State, after: State, tx: Tx) -> Bool {
 fn holds_are_managed_by_counsel(before: State, after: State, tx: Tx) -> Bool {
   after.holds.all_changes(before.holds, (_, old_hold, new_hold) => {
     if before.role_of(tx.user_id) != :counsel { return false }
-    hold = old_hold else return true
-    hold.is_active() and new_hold?.released is some(stamp) and new_hold == hold.release(stamp)
+    saved = new_hold else return false
+    hold = old_hold else return saved.is_active() and is_callers_stamp(saved.placed, before, tx)
+    hold.is_active()
+      and saved.released is some(stamp)
+      and is_callers_stamp(stamp, before, tx)
+      and saved == hold.release(stamp)
   })
 }
 
@@ -96,6 +100,20 @@ fn signatures_are_sound(before: State, after: State, tx: Tx) -> Bool {
   })
 }
 
+// A witness signs only once all have approved, and no witness's signature outlasts a later
+// approval.
+fn witnesses_sign_last(before: State, after: State) -> Bool {
+  after.signed.all_changes(before.signed, (box, _, row) => {
+    dossier = row else return true
+    earlier = before.signatures_for(box, dossier.contents)
+    dossier.signatures.all(signature => {
+      if earlier.has(signature) { return true }
+      if signature.role is :witness { return dossier.missing_approvals().is_empty() }
+      dossier.signatures.all(other => other.role is not :witness)
+    })
+  })
+}
+
 fn certificates_are_earned(before: State, after: State, tx: Tx) -> Bool {
   after.certificates.all_changes(before.certificates, (box, _, certificate) => {
     is_earned(certificate else return true, box, before, tx)
@@ -111,9 +129,11 @@ fn is_earned(certificate: Certificate, box: Str, state: State, tx: Tx) -> Bool {
       and certificate.dossier.is_witnessed()
   }
 
-  Certificate { dossier, destroyed_at, .. } = certificate
+  Certificate { storeroom, destroyed_at, dossier } = certificate
   earlier = state.dossier(box)
-  destroyed_at == tx.now
+  state.boxes.get(box)?.storeroom == storeroom
+    and destroyed_at == tx.now
+    and state.role_of(tx.user_id) == :witness
     and dossier.contents == earlier.contents
     and dossier.status(time.date(tx.now)) is :destroyed
     and dossier.signatures.all(
@@ -123,6 +143,7 @@ fn is_earned(certificate: Certificate, box: Str, state: State, tx: Tx) -> Bool {
 
 fn destructions_are_final(before: State, after: State) -> Bool {
   after.certificates.all_old_rows(before.certificates, _ => false)
+    and after.certificates.all_changes(before.certificates, (box, _, _) => not after.boxes.has(box))
     and after.boxes.all_changes(
       before.boxes,
       (code, _, box) => box is none or not after.is_destroyed(code),
@@ -136,7 +157,13 @@ fn destructions_are_final(before: State, after: State) -> Bool {
 }
 
 fn is_callers(signature: Signature, state: State, tx: Tx) -> Bool {
-  signature.user_id == tx.user_id and state.role_of(tx.user_id) == signature.role
+  signature.user_id == tx.user_id
+    and state.role_of(tx.user_id) == signature.role
+    and is_callers_stamp(signature.stamp, state, tx)
+}
+
+fn is_callers_stamp(stamp: Stamp, state: State, tx: Tx) -> Bool {
+  state.people.get(tx.user_id)?.name == stamp.name and stamp.at == tx.now
 }
 
 fn boxes_have_room(before: State, after: State) -> Bool {
