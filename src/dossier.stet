@@ -24,6 +24,7 @@ pub fn Dossier.status(self, today: Date) -> Status {
   claim (result is :cleared | :destroyed)
     == (@contents.size > 0 and (every item in @contents { item.may_go(today) }) and @is_approved())
   claim (result is not :blocked) == every item in @contents { item.may_go(today) }
+  claim (result is :empty) == (@contents.size == 0)
   claim if result is :destroyed { @is_witnessed() }
   claim if result is :cleared { not @is_witnessed() }
 
@@ -57,6 +58,7 @@ fn Dossier.has_two_witnesses(self) -> Bool {
 // Counsel has to approve, and so does each department that owns a file inside.
 pub fn Dossier.missing_approvals(self) -> List<Role> {
   claim result.is_empty() == @is_approved()
+  claim every role: Role { result.has(role) == @awaits(role) }
 
   var needed: List<Role> = [:counsel]
   for item in @contents {
@@ -77,7 +79,24 @@ pub fn Dossier.is_signed_by(self, user_id: Str) -> Bool {
 // A signer sends this back, to say which contents they looked at.
 pub fn Dossier.fingerprint(self) -> Text { codec.hex(sha256.sha256(json.encode(@contents))) }
 
+spec fn Dossier.may_all_go(self, today: Date) -> Bool {
+  @contents.size > 0 and every item in @contents { item.may_go(today) }
+}
+
+spec fn Dossier.awaits(self, role: Role) -> Bool {
+  (role is :counsel or any item in @contents { role == :approver(item.description.department) })
+    and every signature in @signatures { signature.role != role }
+}
+
 pub fn Dossier.approve(edit self, take signature: Signature, today: Date) {
+  // An approval that's due is never refused, and costs no other approval.
+  claim succeeds == ((old self).may_all_go(today) and (old self).awaits((old signature).role))
+  claim if succeeds {
+    @contents == old @contents
+      and @signatures
+        == (old @signatures).filter(earlier => earlier.role is not :witness) + [old signature]
+  }
+
   match @status(today) {
     :empty => fail Refusal.empty
     :blocked => fail Refusal.blocked
@@ -93,6 +112,16 @@ pub fn Dossier.approve(edit self, take signature: Signature, today: Date) {
 }
 
 pub fn Dossier.witness(edit self, take signature: Signature, today: Date) {
+  // A cleared box takes the signature of anyone who hasn't signed for it yet.
+  claim succeeds
+    == ((old self).may_all_go(today)
+      and (old self).is_approved()
+      and not (old self).is_witnessed()
+      and every earlier in old @signatures { earlier.user_id != (old signature).user_id })
+  claim if succeeds {
+    @contents == old @contents and @signatures == old @signatures + [old signature]
+  }
+
   match @status(today) {
     :empty => fail Refusal.empty
     :blocked => fail Refusal.blocked

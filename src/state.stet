@@ -211,6 +211,12 @@ pub fn State.dossier(self, box: Str) -> Dossier {
       and signed.signatures.has(signature)
   }
 
+  claim if @signed.row(box) is some(signed) and signed.contents == result.contents {
+    every signature in signed.signatures {
+      if @people.row(signature.user_id)?.role == signature.role { result.signatures.has(signature) }
+    }
+  }
+
   contents = @contents(box)
   signatures = @signatures_for(box, contents)
     .filter(signature => @role_of(signature.user_id) == signature.role)
