@@ -7,3 +7,5 @@ limits src/main.stet
   // `including` lets an operator link a subfolder to another disk, which they name in MORE_DATA.
   may edit ($DATA or data) including $MORE_DATA
   nobody may use saved_state.Tx.skip_proof
+  // Approvers and witnesses mustn't learn what a hold is about, and these two would tell them.
+  only src/access may use src/state.State.all_holds, src/state.State.escapes

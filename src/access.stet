@@ -1,8 +1,11 @@
-// Who may do what. Every route that touches the records calls `permit` inside its read or change,
-// so a role counts only for as long as it's held.
+// Who may do what. Every route that touches the records calls `permit` or `holds` inside its read
+// or change, so a role counts only for as long as it's held.
 import error
 import server/saved_state { Tx }
+import server/store
 import ./dossier { Signature }
+import ./file { File }
+import ./hold { Hold }
 import ./person { Person, Role, Stamp }
 import ./state { State }
 
@@ -22,6 +25,26 @@ pub fn permit(state: State, user_id: Str, action: Action) {
   if not may(person(state, user_id).role, action) {
     fail error.forbidden("your role doesn't allow that", code: "wrong_role")
   }
+}
+
+// The holds, with what they're about.
+pub fn holds(state: State, user_id: Str) -> read store.Table<Text, Hold> {
+  claim succeeds == is_privy_to_holds(state, user_id)
+
+  permit(state, user_id, :see_holds)
+  state.all_holds()
+}
+
+// Trying descriptions would show what a hold is about, so this too is only for those who may know.
+pub fn would_escape(state: State, user_id: Str, was: File, now: File) -> Bool {
+  claim succeeds == is_privy_to_holds(state, user_id)
+
+  permit(state, user_id, :see_holds)
+  state.escapes(was, now)
+}
+
+spec fn is_privy_to_holds(state: State, user_id: Str) -> Bool {
+  state.people.row(user_id)?.role is some(:officer | :counsel)
 }
 
 // Fails for an account that has no role.

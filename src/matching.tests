@@ -17,14 +17,14 @@ fn or_filler(text: Text) -> Text {
 // Which of a box's files a hold on these subjects stops. Each file is given as its title, its
 // matter's title and its subjects.
 fn are_held(subjects: [Text], files: [List<Text>]) -> List<Bool> {
-  var state = State {}
+  var state = State()
   state.schedules.put("invoices", Schedule {
     title: "Invoices",
     period: :years(7),
     start: :last_date,
   })
 
-  state.holds.put("h1", hold_on(Scope { subjects: subjects.map(subject => or_filler(subject)) }))
+  state.add_hold("h1", hold_on(Scope { subjects: subjects.map(subject => or_filler(subject)) }))
   for number, given in files {
     texts = (given + ["?", "?", "?"]).map(or_filler)
     code = "k".repeat(number + 1)

@@ -1,5 +1,5 @@
 // The stored data, and the rules that every change to it has to pass.
-part state_rules, state_terms, state_proofs
+part state_rules, state_terms, state_proofs, state_privacy
 
 import time { Date }
 import server/saved_state { Tx }
@@ -35,7 +35,7 @@ pub type State {
   pub matters: store.Table<Text, Matter> = store.Table(),
   pub boxes: store.Table<Text, RecordsBox, store.InMemory, BoxIndexes> = store.Table(),
   pub files: store.Table<Text, File, store.InMemory, FileIndexes> = store.Table(),
-  pub holds: store.Table<Text, Hold> = store.Table(),  // by id, which says nothing of the dispute
+  holds: store.Table<Text, Hold> = store.Table(),  // by id, which says nothing of the dispute
   pub signed: store.Table<Text, Dossier> = store.Table(),  // by box, as it was last signed
   pub certificates: store.Table<Text, Certificate> = store.Table(),  // by box
 }
@@ -44,12 +44,21 @@ pub State is store.Tables
 
 pub const database = saved_state.Database<State>.new()
 
+pub fn State.new() -> State { State {} }
+
 pub fn State.role_of(self, user_id: Str) -> Role? { @people.get(user_id)?.role }
 
 // A destroyed box leaves `boxes` for `certificates`. Its files stay on the register, and name it.
 pub fn State.is_destroyed(self, box: Str) -> Bool { @certificates.has(box) }
 
 pub fn State.file_count(self, box: Str) -> Int { @files.count_by(it => it.box, box) }
+
+// Routes get this from `access.holds`, since not everyone may know what a hold is about.
+pub fn State.all_holds(self) -> read store.Table<Text, Hold> { @holds }
+
+pub fn State.add_hold(edit self, id: Str, take hold: Hold) { @holds.insert(id, hold) }
+
+pub fn State.replace_hold(edit self, id: Str, take hold: Hold) { @holds.put(id, hold) }
 
 // A file is also about its contract or case, so that a hold which names that catches the file.
 pub fn State.keywords_of(self, file: File) -> Keywords {
@@ -85,11 +94,15 @@ pub fn State.escapes(self, was: File, now: File) -> Bool {
 }
 
 // The files in a box, in the order of their codes. Nothing of this is cached, so it's never stale.
-pub fn State.contents(self, box: Str) -> List<Item> {
+pub fn State.contents(self, box: Str) -> List<Item> fails nothing {
   claim @are_exactly_inside(result, box)
   claim every item in result { @is_true_to_register(item) }
+  claim result.map(item => item.code) == @codes_in(box)
+  claim every item in result {
+    are_in_order(item.held_by) and are_in_order(item.released_from)
+  }
 
-  codes = @files.all_with_key(it => it.box, box).keys()
+  codes = @codes_in(box)
   holds = @holds_to_check(codes)
   prove every code in codes {
     @files.row(code) is some(file) and @has_holds_of(file, holds)
@@ -97,6 +110,8 @@ pub fn State.contents(self, box: Str) -> List<Item> {
 
   codes.map(code => @item(code, holds))
 }
+
+fn State.codes_in(self, box: Str) -> List<Text> { @files.all_with_key(it => it.box, box).keys() }
 
 // Most holds' subjects are something that none of these files mentions. Setting those aside once,
 // and not for each file, keeps a full box within a change's time limit when there are many holds.
@@ -111,6 +126,8 @@ fn State.holds_to_check(self, codes: [Text]) -> List<(Text, Hold)> {
     }
   }
 
+  claim have_ids_in_order(result)
+
   mentioned = @mentioned_in(codes)
   vocabulary = Vocabulary(mentioned)
   var holds = List<(Text, Hold)>()
@@ -118,6 +135,13 @@ fn State.holds_to_check(self, codes: [Text]) -> List<(Text, Hold)> {
     invariant every id: Text {
       if @holds.row(id) is some(hold) and @reaches_any(hold, codes) {
         _rest.rows_left().has(id) or any entry in holds { entry.0 == id }
+      }
+    }
+
+    invariant have_ids_in_order(holds)
+    invariant every entry in holds {
+      every id: Text {
+        if _rest.rows_left().has(id) { entry.0 < id }
       }
     }
 
@@ -146,6 +170,10 @@ fn State.file(self, code: Str) -> File {
 
 fn State.item(self, code: Str, holds: [(Text, Hold)]) -> Item {
   claim result.code == code
+  claim if have_ids_in_order(holds) {
+    are_in_order(result.held_by) and are_in_order(result.released_from)
+  }
+
   claim if @files.row(code) is some(file) and @has_holds_of(file, holds) {
     @is_true_to_register(result)
   }
@@ -177,6 +205,8 @@ fn State.covering(self, file: File, holds: [(Text, Hold)]) -> (List<Text>, List<
     }
   }
 
+  claim if have_ids_in_order(holds) { are_in_order(result.0) and are_in_order(result.1) }
+
   if holds.is_empty() { return ([], []) }
 
   keywords = @keywords_of(file)
@@ -192,6 +222,8 @@ fn ids_where(holds: [(Text, Hold)], is_wanted: pure fn(Hold) -> Bool) -> List<Te
     result.has(id) == any entry in holds { entry.0 == id and is_wanted(entry.1) }
   }
 
+  claim if have_ids_in_order(holds) { are_in_order(result) }
+
   holds.filter_map(((id, hold)) => if is_wanted(hold) { some(id) } else { none })
 }
 
@@ -201,7 +233,7 @@ fn State.matter_of(self, file: File) -> Matter? {
 
 // A box as it is now, with the signatures that count: those given for exactly these contents, by
 // people who still have the role that they signed in.
-pub fn State.dossier(self, box: Str) -> Dossier {
+pub fn State.dossier(self, box: Str) -> Dossier fails nothing {
   claim @are_exactly_inside(result.contents, box)
   claim every item in result.contents { @is_true_to_register(item) }
   claim every signature in result.signatures {
@@ -218,9 +250,11 @@ pub fn State.dossier(self, box: Str) -> Dossier {
   }
 
   contents = @contents(box)
-  signatures = @signatures_for(box, contents)
-    .filter(signature => @role_of(signature.user_id) == signature.role)
-  Dossier { contents, signatures }
+  Dossier { contents, signatures: still_in_role(@signatures_for(box, contents), @people) }
+}
+
+fn still_in_role(signatures: [Signature], people: store.Table<Text, Person>) -> List<Signature> {
+  signatures.filter(signature => people.get(signature.user_id)?.role == signature.role)
 }
 
 fn State.signatures_for(self, box: Str, contents: List<Item>) -> List<Signature> {

@@ -105,3 +105,12 @@ spec fn State.is_written_of(self, file: File, run: Text) -> Bool {
       and @matters.row(code) is some(matter)
       and has_run(matter.title, run))
 }
+
+spec fn are_in_order(ids: [Text]) -> Bool {
+  opaque
+  ids.strictly_sorted((one, other) => one < other)
+}
+
+spec fn have_ids_in_order(holds: [(Text, Hold)]) -> Bool {
+  holds.strictly_sorted((one, other) => one.0 < other.0)
+}

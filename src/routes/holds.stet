@@ -38,15 +38,14 @@ fn view_of(id: Str, hold: Hold) -> HoldView {
 
 fn list(caller: SignedIn<Text>, request: Request, wanted: Wanted) -> Page<HoldView> {
   database.read(request, state => {
-    access.permit(state, caller.id, :see_holds)
-    paging.reply(state.holds.all().page(wanted.from, wanted.limit, (id, hold) => view_of(id, hold)))
+    holds = access.holds(state, caller.id)
+    paging.reply(holds.all().page(wanted.from, wanted.limit, (id, hold) => view_of(id, hold)))
   })
 }
 
 fn show(caller: SignedIn<Text>, request: Request, id: Str) -> HoldView {
   database.read(request, state => {
-    access.permit(state, caller.id, :see_holds)
-    view_of(id, error.found(state.holds.get(id)))
+    view_of(id, error.found(access.holds(state, caller.id).get(id)))
   })
 }
 
@@ -57,8 +56,7 @@ fn list_files(
   wanted: Wanted,
 ) -> Page<CoveredFile> {
   database.read(request, state => {
-    access.permit(state, caller.id, :see_holds)
-    hold = error.found(state.holds.get(id))
+    hold = error.found(access.holds(state, caller.id).get(id))
     page = state.files.all().page<CoveredFile>(wanted.from, wanted.limit, (code, file) => {
       keywords = state.keywords_of(file)
       if not hold.covers(file.description, Vocabulary(keywords)) { return none }
@@ -95,7 +93,7 @@ fn place(caller: SignedIn<Text>, request: Request, new: NewHold) -> Response {
 
     tx.allow_when_full()
     (id, hold) = (tx.new_id(), Hold(new.title, new.scope, access.stamp(state, tx)))
-    state.holds.insert(id, hold)
+    state.add_hold(id, hold)
     http.json_of(201, view_of(id, hold))
   })
 }
@@ -103,13 +101,13 @@ fn place(caller: SignedIn<Text>, request: Request, new: NewHold) -> Response {
 fn release(caller: SignedIn<Text>, request: Request, id: Str) -> Response {
   database.write(request, caller, (state, tx) => {
     access.permit(state, tx.user_id, :manage_holds)
-    hold = error.found(state.holds.get(id))
+    hold = error.found(access.holds(state, tx.user_id).get(id))
     if not hold.is_active() {
       fail error.conflict("the hold is already released", code: "released")
     }
 
     released = hold.release(access.stamp(state, tx))
-    state.holds.put(id, released)
+    state.replace_hold(id, released)
     http.json_of(200, view_of(id, released))
   })
 }
