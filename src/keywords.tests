@@ -1,3 +1,5 @@
+import codec
+import sha256
 import ./vocabulary { Vocabulary }
 
 fn finds(subject: Str, text: Str) -> Bool {
@@ -27,3 +29,16 @@ test "a subject is found among any other words" (before: Text, subject: Text, af
 expect Keywords("?! -").runs.is_empty()
 expect Keywords("(Wal-Mart's C-12)").runs.keys() == ["wal.mart.s", "c", "12"]
 expect Keywords("Acme™ C-12").runs.keys() == ["acmetm", "c", "12", "acme"]
+
+// Saved keywords go stale if splitting changes, as it may with a new version of Unicode. So if this
+// fails, give File, Matter and Hold a new version, and check that no file leaves a hold.
+test "text splits as it did when version 3 of the rows was saved" {
+  var all = ""
+  for code in 0..0x20000 {
+    c = Char.of(u32(code)) else continue
+    for spelling in spellings("a{c}b 1{c}2") { all.add(spelling.runs.keys().join(" ") + "\n") }
+  }
+
+  expect codec.hex(sha256.sha256(all))
+    == "878f45e6111fef987b3a706c0746f15b2acf53ff30fbb8c90cab1893c69d105e"
+}
