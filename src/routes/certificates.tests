@@ -40,6 +40,24 @@ test "the certificate lists the files that were inside at the end" {
   })
 }
 
+test "it says where the box was, and why each file could go" {
+  with_office(office => {
+    office.add_contract("lease")
+    expect office.officer.put("/matters/lease/end", `{"ended_on":"2012-01-01"}`).status() == 200
+    office.pack("b1", [on_contract("lease")])
+    expect office.officer.patch("/boxes/b1", `{"storeroom":"attic"}`).status() == 200
+    office.destroy("b1")
+
+    certificate = office.officer.get("/certificates/b1")
+    expect certificate.text_at("box") == "b1" and certificate.text_at("storeroom") == "attic"
+    expect certificate.text_at("destroyed_at") == certificate.text_at("signatures.3.at")
+    expect certificate.json_at("files.0.schedule")
+      == `{"title":"Contracts","period":{"years":6},"start":"contract_end"}`
+    expect certificate.text_at("files.0.matter_ended_on") == "2012-01-01"
+    expect certificate.text_at("files.0.retention.through") == "2018-01-01"
+  })
+}
+
 test "a hold, a reopened contract or a longer period stops a box even after its first witness" {
   with_office(office => {
     office.add_contract("lease")
