@@ -104,8 +104,10 @@ pub spec fn Scope.takes_in(self, department: Str) -> Bool {
 fn Hold.matches_dates_and_department(self, about: Description) -> Bool {
   claim result == (@scope.shares_a_day_with(about) and @scope.takes_in(about.department))
 
-  // If any day is shared, one of these is.
+  // If the two overlap, they share the file's first day,
   prove if @scope.has_day(about.first_date) { @scope.shares_a_day_with(about) }
+
+  // or else the hold's.
   prove if @scope.from is some(from) and about.first_date <= from <= about.last_date {
     @scope.has_day(from) and @scope.shares_a_day_with(about)
   }

@@ -29,12 +29,9 @@ pub proof fn a_text_mentions_itself(file: Keywords, text: Str) {
   claim any spelling in spellings(text) { file.mentions(spelling) }
 
   spec spelled_out = spellings(text)[0]
-  prove every run in spelled_out.runs { has_run(text, run) }
   prove every run in spelled_out.runs { file.has_reading([], run.bytes) } by {
     a_run_finds_itself(file, run)
   }
-
-  prove file.mentions(spelled_out)
 }
 
 pub proof fn a_run_finds_itself(file: Keywords, run: Str) {

@@ -22,9 +22,6 @@ pub proof fn contents_hide_what_holds_are_about(one: State, other: State, box: S
   claim one.contents(box) == other.contents(box)
 
   spec (a, b) = (one.contents(box), other.contents(box))
-  prove one.codes_in(box) == other.codes_in(box)
-  prove a.size == b.size
-  prove every i in 0..a.size { a[i].code == b[i].code }
   prove every i in 0..a.size { a[i] == b[i] } by { items_look_alike(one, other, a[i], b[i]) }
 }
 
@@ -42,6 +39,7 @@ proof fn same_ids(a: List<Text>, b: List<Text>) {
   require are_in_order(a) and are_in_order(b) and every id: Text { a.has(id) == b.has(id) }
   claim a == b
 
+  // The order of the ids could give something away too, if it weren't fixed.
   same_members_sorted(a, b, (one, other) => one < other)
 }
 

@@ -57,7 +57,6 @@ pub proof fn a_hold_stops_the_file_that_it_quotes(
 
   claim not state.may_be_destroyed(file.box, today)
 
-  holds_go_by_the_text(state, code, file, hold_id, hold)
   a_text_mentions_itself(state.keywords_of(file), quoted)
 }
 
