@@ -45,14 +45,18 @@ pub fn spellings(subject: Str) -> List<Keywords> {
 
 // Returns none if the text has no symbol that could be spelled out.
 fn without_symbols(text: Str) -> Keywords? {
-  var plain = "", has_symbol = false
+  if not text.chars.any(is_spelled_symbol) { return none }
+
+  var plain = ""
   for c in text.chars {
-    is_symbol = Int(c) > 0x7f and kind_of(c) is :punctuation
-    if is_symbol { has_symbol = true }
-    plain.push_char(if is_symbol { Char(mark) } else { c })
+    plain.push_char(if is_spelled_symbol(c) { Char(mark) } else { c })
   }
 
-  if has_symbol { split(plain) } else { none }
+  split(plain)
+}
+
+fn is_spelled_symbol(c: Char) -> Bool {
+  Int(c) > 0x7f and kind_of(c) is :punctuation and unicode.nfkd("{c}") != "{c}"
 }
 
 fn split(text: Str) -> Keywords {
