@@ -1,5 +1,8 @@
 # Notes
 
+## Open question
+- Should numerals such as Ⅷ and ② count as symbols? They do now, so a hold on "Henry Ⅷ" stops every file about a Henry. That errs toward keeping files, and a hold on "Henry VIII" finds "Henry Ⅷ" without the others.
+
 ## Rules that must always hold
 1. A box is never approved or destroyed while any file inside is held, too young or awaiting its starting event.
 2. A new hold stops even a fully approved box, and only counsel can free a file from it. No change to how holds are matched takes a file out of one.
@@ -8,6 +11,7 @@
 5. A certificate is permanent. Nobody changes it, its box or its files, and no file ever drops off the register.
 6. The files that we suggest moving are just those that keep their box from going.
 7. A file never escapes a hold because one of them has punctuation in a name where the other has none.
+8. Approvers and witnesses see that a file is held, and the hold's id, but never what the hold is about.
 
 ## Other rules
 - A box is destroyed at the second witness's signature. A hold that arrives between the two witnesses still stops it, so both should sign at the shredder, as the box goes in.
@@ -21,7 +25,6 @@
 - Punctuation is any character that isn't a letter, a digit or a space, so it includes symbols such as &, + and ™. One that can be spelled out also matches that spelling, so "Acme™" matches both "Acme" and "AcmeTM". Letters and digits never share a word, so "C1234" is "C-1234".
 - Each word of a subject is looked for by itself, so one mark in a file may be read both ways: "Walmart Mart" finds "Wal-Mart".
 - A signature or a correction that takes over 10 s to match the holds gets 422, and nothing is saved. That takes several of the largest holds, with subjects that are all in the box and that all nearly match each of its files. Split such a box.
-- Approvers and witnesses see that a file is held, and the hold's id, but not what the hold is about.
 - A signature counts only while the box's files, their descriptions, schedules and event dates are exactly as signed, and its signer has the same role. If a change is undone before anyone signs again, it counts again.
 - A box that a hold has stopped needs fresh approvals after the release. So does one that was signed for before a released hold matched it, under an earlier rule of matching.
 - Approvals come in any order, and both witnesses sign after the last one. Each person has one role, so a witness is never also an approver or the officer.

@@ -45,7 +45,7 @@ call $olga GET /certificates/b1
 
 ## Placing a hold
 
-A hold's subject finds a file if each of its words is in the file, in any order, case or accents. In both of them, each punctuation mark may be read as a break between words, or as if it weren't there. So "U.S. Steel" finds "US Steel", "Walmart" finds "Wal-Mart", and "Wal-Mart" finds "Walmart" and "Wal Mart".
+A hold's subject finds a file if each of its words is in the file, in any order, case or accents. In both of them, each punctuation mark may be read as a break between words, or as if it weren't there. So "U.S. Steel" finds "US Steel", "Walmart" finds "Wal-Mart", and "Wal-Mart" finds "Walmart" and "Wal Mart". A symbol counts as punctuation too, so "Acme" finds "Acme™", and the other way round.
 
 **A space is always a break, and words match whole.** So "Walmart" doesn't find "Wal Mart", nor "invoice" "invoices". List each such variant as a subject of the hold.
 
@@ -87,14 +87,28 @@ A list comes as `items` and `next`. Pass `next` as `?from=` for the following pa
 
 **Proved** for every route, taking the store's word for what it does with rows:
 - Nobody signs for a box, and it gets no certificate, while a file inside is covered by a hold in force, too young or awaiting its event. That goes by the records at that moment, whatever was approved before.
-- A hold covers each file that shares a day with its dates, is in one of its departments and has each word of one of its subjects, under some reading of the punctuation. So a name is found however differently the two are punctuated. Telling letters, punctuation and spaces apart is only tested, as is folding case and accents.
-- Only counsel places or releases a hold, and no edit takes a file out of one that's in force.
-- A certificate has the signatures of counsel, each owning department and two different witnesses' accounts, all given for exactly its contents.
+- A hold covers just the files that share a day with its dates, are in one of its departments and have each word of one of its subjects, under some reading of the punctuation. So a name is found however differently the two are punctuated. The words are those of the file's title and subjects and its matter's code and title, as they now read, in new data and in upgraded data. Splitting a text into words is only tested. That includes telling letters, punctuation and spaces apart, and folding case, accents and symbols such as ™.
+- Only counsel places or releases a hold, under their own name and at that time, and no edit takes a file out of one that's in force.
+- Once a hold is released, no earlier signature counts for a box while it has a file that the hold covers.
+- Only the officer changes departments, schedules, matters, boxes and files, except that a box leaves its storeroom with its certificate. Whatever a file is made to name is registered, and stays so until its box is destroyed.
+- People sign only in their own role, under the name that was saved with it, and at that time. A witness signs only after every approval, and a later approval ends that signature.
+- A certificate has the signatures of counsel, each owning department and two different witnesses' accounts, all given for exactly its contents. It has the time that it was made, and its box's storeroom.
 - The saved certificate lists each file that was in the box, once, and no other. It never changes, nor do its files, and no file drops off the register.
+
+The rules on stored data are also checked at each change, before it's saved. That a row's saved words are those of its text is only proved.
+
+**Proved** of the functions that the routes call. That each route passes them the right values, and sends what they return, is only tested.
+- A signature that's due is taken. A saved one counts while the box's contents and the signer's role are as they were.
 - The moves worked out for a box are all of the files that stop it, and no others.
+- A box's contents and signatures show which holds cover each file, and don't otherwise depend on what a hold is about. The only other ways to read a hold refuse all but the officer and counsel. This says nothing of how long a reply takes.
 
-The rules on stored data are also checked at each change, before it's saved.
+**Only tested:**
+- That requests and replies carry the right values, including the certificate's JSON. The server is compared with a plain model, through corrections, moves, holds, changes of role and period, passing days and crashes.
+- That every route gives approvers and witnesses the same replies under two holds that cover the same files, and who else may read what.
+- Finding a storeroom's boxes, the packing groups and fingerprints.
+- Reading an earlier release's data.
+- Races, crashes and disk failures.
 
-**Only tested:** that requests and replies carry the right values, including the certificate's JSON; who may read what, and that only the officer keeps the register; finding a storeroom's boxes, and the packing groups; fingerprints; upgrading an earlier release's data; and races, crashes and disk failures.
+**Checked at each change, and not proved:** that a box has at most 1,000 files.
 
 **Taken on trust:** the server's clock, that the officer registers what's really in a box, and that the administrator gives each person one account.
