@@ -169,3 +169,16 @@ test "a held file's punctuation may be corrected, and it stays held" {
     expect refused.status() == 409 and refused.text_at("error") == "held"
   })
 }
+
+// A zero-width space and a soft hyphen, as text that's pasted from a web page or a PDF often has.
+test "an invisible character in a name hides no file from a hold" {
+  (held, filed) = each(
+    ("Acme", "Acme\u{200b}Corp"),
+    ("Acme\u{200b}Corp", "Acme Corp"),
+    ("Wal Mart", "Wal\u{ad}Mart"),
+    ("Walmart", "Wal\u{ad}Mart"),
+  )
+  with_office(office => {
+    expect status_under_hold(office, held, papers_about(filed)) == "blocked"
+  })
+}
