@@ -98,12 +98,19 @@ test "no file escapes because a name is punctuated differently" (name: Name) {
   expect is_held(subject, title)
 }
 
-test "that goes for every punctuation mark, and for what people type in place of one" {
-  var marks = "`´ʼʻ+=|$®".char_list()
-  for code in 0..0x20000 {
-    if Char.of(u32(code)) is some(c) and unicode.category(c).label.starts_with("P") {
-      marks.push(c)
-    }
+// NOTES.md's punctuation is whatever isn't a letter, an accent on one, a digit or a space.
+fn is_punctuation(c: Char) -> Bool {
+  unicode.is_default_ignorable(c)
+    or not (c.is_space()
+      or unicode.category(c).label is "Lu" | "Ll" | "Lt" | "Lo" | "Mn" | "Mc" | "Me" | "Nd")
+}
+
+test "that goes for every character that isn't a letter, a digit or a space" {
+  // The first two stand for the private and the unassigned ones, which are most of Unicode.
+  var marks = "\u{e000}\u{378}".char_list()
+  for code in 0..=0x10ffff {
+    c = Char.of(u32(code)) else continue
+    if unicode.category(c).label is not "Co" | "Cn" and is_punctuation(c) { marks.push(c) }
   }
 
   for mark in marks {
