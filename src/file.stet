@@ -32,8 +32,8 @@ pub type File {
 }
 
 pub File is store.Row {
-  version = 3
-  fn upgrade(take old: FileV2) -> File {
+  version = 4
+  fn upgrade(take old: FileV3) -> File {
     claim result.box == old.box and result.description == old.description
     claim result.is_true_to_text()
 
@@ -75,6 +75,14 @@ pub fn File.is_described_as(self, other: File) -> Bool {
 }
 
 // The earlier versions split text differently, so their keywords are dropped and made again.
+data FileV3 { box: Code, description: Description }
+
+pub FileV3 is store.Row {
+  version = 3
+  removed = ["keywords"]
+  fn upgrade(take old: FileV2) -> FileV3 { FileV3 { box: old.box, description: old.description } }
+}
+
 data FileV2 { box: Code, description: Description }
 
 pub FileV2 is store.Row {

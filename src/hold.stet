@@ -37,8 +37,8 @@ pub type Hold {
 }
 
 pub Hold is store.Row {
-  version = 3
-  fn upgrade(take old: HoldV2) -> Hold {
+  version = 4
+  fn upgrade(take old: HoldV3) -> Hold {
     claim result.scope == old.scope and result.released == old.released
     claim result.is_true_to_text()
 
@@ -184,6 +184,16 @@ pub proof fn more_words_stay_in_scope(hold: Hold, fewer: Keywords, more: Keyword
 }
 
 // The earlier versions split text differently, so their keywords are dropped and made again.
+data HoldV3 { title: Title, scope: Scope, placed: Stamp, released: Stamp? }
+
+pub HoldV3 is store.Row {
+  version = 3
+  removed = ["keywords"]
+  fn upgrade(take old: HoldV2) -> HoldV3 {
+    HoldV3 { title: old.title, scope: old.scope, placed: old.placed, released: old.released }
+  }
+}
+
 data HoldV2 { title: Title, scope: Scope, placed: Stamp, released: Stamp? }
 
 pub HoldV2 is store.Row {

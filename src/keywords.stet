@@ -66,7 +66,7 @@ fn split(text: Str) -> Keywords {
       // A mark such as ´ comes apart into a space and an accent, but nobody typed a space.
       kind = if c == ' ' and kind_of(typed) is :punctuation { :punctuation } else { kind_of(c) }
       if kind is :punctuation { is_marked = true }
-      if kind is :punctuation | :ignored { continue }
+      if kind is :punctuation | :accent { continue }
 
       if kind != previous or kind is :whole_word | :space {
         spaced.push(' ')
@@ -128,12 +128,13 @@ pub spec fn begins_with_word(tail: [u8], word: [u8]) -> Bool {
 }
 
 // Letters and digits never share a word, so "C1234" and "C-1234" have the same two.
-type Kind = letter | digit | whole_word | space | punctuation | ignored
+type Kind = letter | digit | whole_word | space | punctuation | accent
 
 fn kind_of(c: Char) -> Kind {
-  if unicode.is_default_ignorable(c) { return :ignored }
+  // A zero-width space or a soft hyphen can't be seen, but it may be all that parts two words.
+  if unicode.is_default_ignorable(c) { return :punctuation }
   match unicode.category(c) {
-    :nonspacing_mark | :spacing_mark | :enclosing_mark => :ignored
+    :nonspacing_mark | :spacing_mark | :enclosing_mark => :accent
     :decimal_number => :digit
     :other_letter if is_written_without_spaces(c) => :whole_word
     :lowercase_letter | :uppercase_letter | :titlecase_letter | :other_letter => :letter

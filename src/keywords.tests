@@ -32,13 +32,13 @@ expect Keywords("Acme™ C-12").runs.keys() == ["acmetm", "c", "12", "acme"]
 
 // Saved keywords go stale if splitting changes, as it may with a new version of Unicode. So if this
 // fails, give File, Matter and Hold a new version, and check that no file leaves a hold.
-test "text splits as it did when version 3 of the rows was saved" {
+test "text splits as it did when version 4 of the rows was saved" {
   var all = ""
-  for code in 0..0x20000 {
+  for code in 0..=0x10ffff {
     c = Char.of(u32(code)) else continue
     for spelling in spellings("a{c}b 1{c}2") { all.add(spelling.runs.keys().join(" ") + "\n") }
   }
 
   expect codec.hex(sha256.sha256(all))
-    == "878f45e6111fef987b3a706c0746f15b2acf53ff30fbb8c90cab1893c69d105e"
+    == "b7e3b18727227bdc1c01be3d441ebca0681224077228f4e983e14815ef2cb6ef"
 }

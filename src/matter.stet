@@ -14,8 +14,8 @@ pub type Matter {
 }
 
 pub Matter is store.Row {
-  version = 3
-  fn upgrade(take old: MatterV2) -> Matter {
+  version = 4
+  fn upgrade(take old: MatterV3) -> Matter {
     claim result.title == old.title and result.ended_on == old.ended_on
     claim result.is_true_to_text()
 
@@ -33,7 +33,17 @@ pub spec fn Matter.is_true_to_text(self) -> Bool {
   every run: Text { @keywords.runs.has(run) == has_run(@title, run) }
 }
 
-// Version 2 split text differently, so its keywords are dropped and made again.
+// Versions 2 and 3 split text differently, so their keywords are dropped and made again.
+data MatterV3 { title: Title, kind: MatterKind, ended_on: Date? }
+
+pub MatterV3 is store.Row {
+  version = 3
+  removed = ["keywords"]
+  fn upgrade(take old: MatterV2) -> MatterV3 {
+    MatterV3 { title: old.title, kind: old.kind, ended_on: old.ended_on }
+  }
+}
+
 data MatterV2 { title: Title, kind: MatterKind, ended_on: Date? }
 
 pub MatterV2 is store.Row {
