@@ -182,3 +182,15 @@ test "an invisible character in a name hides no file from a hold" {
     expect status_under_hold(office, held, papers_about(filed)) == "blocked"
   })
 }
+
+test "a symbol matches its spelling, whatever is written next to it" {
+  (held, filed) = each(
+    ("Rocky IV", "Rocky Ⅳ™"),
+    ("Rocky IV", "RockyⅣ"),
+    ("XboxII", "Xbox™Ⅱ"),
+    ("Acme™ RockyⅣ", "Acme RockyIV"),
+  )
+  with_office(office => {
+    expect status_under_hold(office, held, papers_about(filed)) == "blocked"
+  })
+}
