@@ -51,37 +51,93 @@ fn draw_text(edit rng: random.Rng, max_size: Int) -> Text {
   List.filled_by(size, _ => "{Char(characters[rng.below(characters.size)])}").join("")
 }
 
-// The words of each way to read the text. Letters and digits never share a word.
-fn readings(text: Str) -> List<List<Text>> {
+const numerals = "Ⅽ¹"
+const signs = "ⓐⓑ℀"
+
+// Puts up to four of those symbols anywhere in the text.
+fn with_symbols(edit rng: random.Rng, text: Str, symbols: Str) -> Text {
+  choices = symbols.char_list()
+  var characters = text.char_list()
+  for _ in 0..rng.below(5) {
+    characters.insert(rng.below(characters.size + 1), choices[rng.below(choices.size)])
+  }
+
+  characters.map(c => "{c}").join("")
+}
+
+// A symbol is a mark, or else its spelling between two marks. Either all of a text's symbols are
+// spelled out, or just its numerals, or none.
+fn spelled_forms(text: Str) -> List<Text> {
+  numerals_spelled = text.replace("Ⅽ", "-c-").replace("¹", "-1-")
+  [
+    numerals_spelled.replace("ⓐ", "-a-").replace("ⓑ", "-b-").replace("℀", "-a-c-"),
+    numerals_spelled,
+    "{text}",
+  ]
+}
+
+fn ways_to_read(text: Str) -> List<Text> {
   var ways: List<Text> = [""]
   for c in text.chars {
     choices: List<Text> = match c {
-      '.' | '-' => [" ", ""]
+      'a' | 'b' | 'c' | ' ' => ["{c}"]
       '1' => ["<1>"]
-      else => ["{c}"]
+      else => [" ", ""]
     }
 
-    ways = ways.flat_map(start => choices.map(choice => start + choice))
+    ways = Set.of(ways.flat_map(start => choices.map(choice => start + choice))).keys()
   }
 
-  ways.map(one => {
+  ways
+}
+
+// The words of each way to read the text. Letters and digits never share a word.
+fn readings(text: Str) -> List<List<Text>> {
+  Set.of(spelled_forms(text)).keys().flat_map(form => ways_to_read(form)).map(one => {
     spaced = one.replace("><", "").replace("<", " ").replace(">", " ")
     spaced.words().map(word => "{word}")
   })
 }
 
+// A reading with no words counts only if the subject has no other.
 fn should_be_held(subjects: [Text], words: Set<Text>) -> Bool {
-  subjects.any(subject => readings(subject).any(reading => reading.all(word => words.has(word))))
+  subjects.any(subject => {
+    worded = readings(subject).filter(reading => not reading.is_empty())
+    worded.is_empty() or worded.any(reading => reading.all(word => words.has(word)))
+  })
+}
+
+fn words_of(file: [Text]) -> Set<Text> {
+  Set.of(file.flat_map(text => readings(text).flat_map(all => all)))
 }
 
 test "a file is held just when it has each word of some reading of a subject" (seed: u64) {
   var rng = random.new(seed)
   files = [1, 3, 19].map(count => List.filled_by(count, _ => draw_text(edit rng, 12)))
-  words = files.map(file => Set.of(file.flat_map(text => readings(text).flat_map(all => all))))
+  words = files.map(file => words_of(file))
   for _ in 0..10 {
     subjects = List.filled_by(1 + rng.below(2), _ => draw_text(edit rng, 10))
     expect are_held(subjects, files) == words.map(found => should_be_held(subjects, found))
   }
+}
+
+test "that goes for texts with symbols too" (seed: u64) {
+  var rng = random.new(seed)
+  files = List.filled_by(4, _ => with_symbols(edit rng, draw_text(edit rng, 4), numerals + signs))
+  words = files.map(title => words_of([title]))
+  for _ in 0..10 {
+    subject = with_symbols(edit rng, draw_text(edit rng, 3), numerals + signs)
+    expect are_held([subject], files.map(title => [title]))
+      == words.map(found => should_be_held([subject], found))
+  }
+}
+
+test "no file escapes because signs are added to a name, however it's written" (seed: u64) {
+  var rng = random.new(seed)
+  name = with_symbols(edit rng, "a" + draw_text(edit rng, 8), numerals)
+  spelled = name.replace("Ⅽ", "c").replace("¹", "1")
+  (one, other) = (with_symbols(edit rng, name, signs), with_symbols(edit rng, spelled, signs))
+  expect is_held(one, other) and is_held(other, one)
 }
 
 // A character of a name, and whether the hold and the file each have punctuation after it.
