@@ -22,7 +22,8 @@
 - A changed period, or a reopened matter, applies at once to every file that's still kept. A matter's end can't be recorded before its day.
 - A hold has to match by subject, department and dates together. A part that's left out matches everything, so an empty scope stops every box. It also covers files that are registered later.
 - A hold's subject matches if each of its words is somewhere in the file's title, its subjects, or its matter's code or title. Case, accents and order don't count. README.md says how punctuation and spaces do.
-- Punctuation is any character that isn't a letter, a digit or a space, so it includes symbols such as &, + and ™, and invisible ones such as a zero-width space or a soft hyphen. One that can be spelled out also matches that spelling, so "Acme™" matches both "Acme" and "AcmeTM". Letters and digits never share a word, so "C1234" is "C-1234".
+- Punctuation is any character that isn't a letter, a digit or a space, so it includes symbols such as &, + and ™, and invisible ones such as a zero-width space or a soft hyphen. Letters and digits never share a word, so "C1234" is "C-1234".
+- A symbol that Unicode spells with letters or digits, such as ™, Ⅳ or ², also matches that spelling, joined to its neighbours or apart. So "Acme™" matches "Acme", "AcmeTM" and "Acme TM". A text is read with all such symbols spelled out, with only its numerals, or with none. & isn't spelled "and".
 - Each word of a subject is looked for by itself, so one mark in a file may be read both ways: "Walmart Mart" finds "Wal-Mart".
 - A signature or a correction that takes over 10 s to match the holds gets 422, and nothing is saved. That takes several of the largest holds, with subjects that are all in the box and that all nearly match each of its files. Split such a box.
 - A signature counts only while the box's files, their descriptions, schedules and event dates are exactly as signed, and its signer has the same role. If a change is undone before anyone signs again, it counts again.

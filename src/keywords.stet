@@ -19,8 +19,13 @@ pub Keywords is Equal
 
 // The words of all the text's spellings.
 pub fn Keywords.new(text: Str) -> Keywords {
-  var keywords = split(text)
-  if without_symbols(text) is some(other) { keywords.add_all(other) }
+  claim spellings(text) returns _
+  claim every run: Text {
+    result.runs.has(run) == any spelling in spellings(text) { spelling.runs.has(run) }
+  }
+
+  var keywords = Keywords { runs: Set() }
+  for spelling in spellings(text) { keywords.add_all(spelling) }
   keywords
 }
 
@@ -33,27 +38,34 @@ pub spec fn is_spelling_of(subject: Str, spelling: Keywords) -> Bool {
   spellings(subject) returns _ and any one in spellings(subject) { identical(one, spelling) }
 }
 
-// A symbol such as ™ is punctuation, but it also folds to letters. So "Acme™" has two spellings,
-// "acmetm" and "acme", and a hold on it looks for either.
+// A symbol such as ™ is punctuation, but it also folds to letters. So "RockyⅣ™" has the spellings
+// "rocky.iv.tm", "rocky.iv" and "rocky", and a hold on it looks for any of them. Reading each
+// symbol by itself would take 2^n spellings, which is too many for the largest boxes.
 pub fn spellings(subject: Str) -> List<Keywords> {
   claim result.size > 0
 
-  spelled_out = split(subject)
-  other = without_symbols(subject) else return [spelled_out]
-  if other == spelled_out or other.runs.is_empty() { [spelled_out] } else { [spelled_out, other] }
-}
+  var found: List<Keywords> = [split(subject)]
+  if not subject.chars.any(is_spelled_symbol) { return found }
 
-// Returns none if the text has no symbol that could be spelled out.
-fn without_symbols(text: Str) -> Keywords? {
-  if not text.chars.any(is_spelled_symbol) { return none }
-
-  var plain = ""
-  for c in text.chars {
-    plain.push_char(if is_spelled_symbol(c) { Char(mark) } else { c })
+  for keeps_numerals in [true, false] {
+    other = split(without_symbols(subject, keeps_numerals))
+    if not other.runs.is_empty() { _ = found.push_unique(other) }
   }
 
-  split(plain)
+  found
 }
+
+fn without_symbols(text: Str, keeps_numerals: Bool) -> Text {
+  var plain = ""
+  for c in text.chars {
+    is_kept = not is_spelled_symbol(c) or (keeps_numerals and is_numeral(c))
+    plain.push_char(if is_kept { c } else { Char(mark) })
+  }
+
+  plain
+}
+
+fn is_numeral(c: Char) -> Bool { unicode.category(c) is :letter_number | :other_number }
 
 fn is_spelled_symbol(c: Char) -> Bool {
   Int(c) > 0x7f and kind_of(c) is :punctuation and unicode.nfkd("{c}") != "{c}"
@@ -62,9 +74,12 @@ fn is_spelled_symbol(c: Char) -> Bool {
 fn split(text: Str) -> Keywords {
   var spaced = "", previous = Kind.space, is_marked = false
   for typed in text.chars {
+    // A symbol that's spelled out has a mark on each side, since it may still be a break.
+    is_punctuation = kind_of(typed) is :punctuation
+    if is_punctuation { is_marked = true }
     for c in unicode.nfkd(unicode.fold_full(unicode.nfkd("{typed}"))).chars {
       // A mark such as ´ comes apart into a space and an accent, but nobody typed a space.
-      kind = if c == ' ' and kind_of(typed) is :punctuation { :punctuation } else { kind_of(c) }
+      kind = if c == ' ' and is_punctuation { :punctuation } else { kind_of(c) }
       if kind is :punctuation { is_marked = true }
       if kind is :punctuation | :accent { continue }
 
@@ -78,6 +93,8 @@ fn split(text: Str) -> Keywords {
       previous = kind
       is_marked = false
     }
+
+    if is_punctuation { is_marked = true }
   }
 
   var runs = Set<Text>()

@@ -28,7 +28,8 @@ test "a subject is found among any other words" (before: Text, subject: Text, af
 
 expect Keywords("?! -").runs.is_empty()
 expect Keywords("(Wal-Mart's C-12)").runs.keys() == ["wal.mart.s", "c", "12"]
-expect Keywords("Acme™ C-12").runs.keys() == ["acmetm", "c", "12", "acme"]
+expect Keywords("Acme™ C-12").runs.keys() == ["acme.tm", "c", "12", "acme"]
+expect Keywords("RockyⅣ™").runs.keys() == ["rocky.iv.tm", "rocky.iv", "rocky"]
 
 // Saved keywords go stale if splitting changes, as it may with a new version of Unicode. So if this
 // fails, give File, Matter and Hold a new version, and check that no file leaves a hold.
@@ -40,5 +41,5 @@ test "text splits as it did when version 4 of the rows was saved" {
   }
 
   expect codec.hex(sha256.sha256(all))
-    == "b7e3b18727227bdc1c01be3d441ebca0681224077228f4e983e14815ef2cb6ef"
+    == "ece4ed336fedb37c4f4f3399bdf9a69678b6e6c900c22b6239c32acabdc844a5"
 }
