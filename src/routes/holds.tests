@@ -194,3 +194,10 @@ test "a symbol matches its spelling, whatever is written next to it" {
     expect status_under_hold(office, held, papers_about(filed)) == "blocked"
   })
 }
+
+test "a stroke or a hook on a letter is an accent, which doesn't count" {
+  (held, filed) = each(("Ruotta", "Ruoŧŧa"), ("Ƙarfi", "Karfi"), ("Moller Maersk", "Møller-Mærsk"))
+  with_office(office => {
+    expect status_under_hold(office, held, papers_about(filed)) == "blocked"
+  })
+}
