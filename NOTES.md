@@ -21,7 +21,7 @@
 - A file is kept through the last day of its period, and may go the day after. Days are in UTC. A period that would end on a day that its month lacks ends on that month's last day.
 - A changed period, or a reopened matter, applies at once to every file that's still kept. A matter's end can't be recorded before its day.
 - A hold has to match by subject, department and dates together. A part that's left out matches everything, so an empty scope stops every box. It also covers files that are registered later.
-- A hold's subject matches if each of its words is somewhere in the file's title, its subjects, or its matter's code or title. Case, accents and order don't count. README.md says how punctuation and spaces do.
+- A hold's subject matches if each of its words is somewhere in the file's title, its subjects, or its matter's code or title. Case, accents and order don't count, and letters such as ø, ƙ and æ match o, k and ae. README.md says how punctuation and spaces do.
 - Punctuation is any character that isn't a letter, a digit or a space, so it includes symbols such as &, + and ™, and invisible ones such as a zero-width space or a soft hyphen. Letters and digits never share a word, so "C1234" is "C-1234".
 - A symbol that Unicode spells with letters or digits, such as ™, Ⅳ or ², also matches that spelling, joined to its neighbours or apart. So "Acme™" matches "Acme", "AcmeTM" and "Acme TM". A text is read with all such symbols spelled out, with only its numerals, or with none. & isn't spelled "and".
 - Each word of a subject is looked for by itself, so one mark in a file may be read both ways: "Walmart Mart" finds "Wal-Mart".

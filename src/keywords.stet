@@ -5,6 +5,7 @@
 // all three.
 part keywords_proofs
 
+import text_search
 import unicode
 import server/store
 
@@ -89,7 +90,8 @@ fn split(text: Str) -> Keywords {
         spaced.push(mark)
       }
 
-      if kind is not :space { spaced.push_char(plain_letter(c)) }
+      // Unicode doesn't take ø, ƙ or æ apart, but people type them as o, k and ae.
+      if kind is not :space { spaced.add(text_search.fold("{c}")) }
       previous = kind
       is_marked = false
     }
@@ -161,16 +163,4 @@ fn kind_of(c: Char) -> Kind {
 
 fn is_written_without_spaces(c: Char) -> Bool {
   unicode.script(c) is :han | :hiragana | :katakana | :thai | :lao | :khmer | :myanmar
-}
-
-// Unicode doesn't take these apart into a letter and an accent, but people type them as if it did.
-fn plain_letter(c: Char) -> Char {
-  match c {
-    'ø' => 'o'
-    'ł' => 'l'
-    'đ' => 'd'
-    'ħ' => 'h'
-    'ı' => 'i'
-    else => c
-  }
 }

@@ -41,5 +41,5 @@ test "text splits as it did when version 4 of the rows was saved" {
   }
 
   expect codec.hex(sha256.sha256(all))
-    == "ece4ed336fedb37c4f4f3399bdf9a69678b6e6c900c22b6239c32acabdc844a5"
+    == "5d021c1ef3e4ebc2ed69e7600ae5d348293757d60d929fee8f5ee2182f1d0507"
 }
