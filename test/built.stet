@@ -48,8 +48,8 @@ pub fn appointed(admin: web.Client, name: Str, role: Str) -> web.Client {
   client
 }
 
-// Looks at box "b1", and signs for it.
-pub fn sign(client: web.Client, action: Str) {
-  fingerprint = client.get_json<Review>("/boxes/b1").fingerprint
-  send(client, "POST", "/boxes/b1/{action}", json.object().put("fingerprint", fingerprint).finish())
+// Looks at the box, and signs for it.
+pub fn sign(client: web.Client, action: Str, box: Str = "b1") {
+  fingerprint = client.get_json<Review>("/boxes/{box}").fingerprint
+  send(client, "POST", "/boxes/{box}/{action}", json.object().put("fingerprint", fingerprint).finish())
 }

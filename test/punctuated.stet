@@ -21,23 +21,31 @@ fn dotted(edit rng: Rng, letters: Str, size: Int) -> Text {
   List.filled_by(size / 2, _ => "{Char(letters[rng.below(letters.size)])}.").join("")
 }
 
-fn description(edit rng: Rng, letters: Str) -> Text {
+// A title and 20 subjects, each of which is `spare` bytes short of its limit.
+fn texts(edit rng: Rng, letters: Str, spare: Int = 0) -> List<Text> {
+  List.filled_by(
+    21,
+    index => dotted(edit rng, letters, (if index == 0 { 400 } else { 120 }) - spare),
+  )
+}
+
+fn description(written: List<Text>) -> Text {
   json.object()
-    .put("title", dotted(edit rng, letters, 400))
+    .put("title", written[0])
     .put("department", "finance")
-    .put("subjects", List.filled_by(20, _ => dotted(edit rng, letters, 120)))
+    .put("subjects", copy written[1..])
     .put("first_date", "2001-01-01")
     .put("last_date", "2001-12-31")
     .put("schedule", "bills")
     .finish()
 }
 
-fn add_file(officer: web.Client, code: Str, description: Str) {
+fn add_file(officer: web.Client, box: Str, code: Str, written: List<Text>) {
   send(
     officer,
     "POST",
     "/files",
-    `{"box":"b1","code":"` + code + `","description":` + description + "}",
+    `{"box":"` + box + `","code":"` + code + `","description":` + description(written) + "}",
   )
 }
 
@@ -50,6 +58,22 @@ fn place(counsel: web.Client, subjects: List<Text>) -> Text {
 // Each of these misses only by its last word, though the box has all of that word's letters.
 fn near_misses(edit rng: Rng, count: Int) -> List<Text> {
   List.filled_by(count, index => dotted(edit rng, alphabets[index % 3], 108) + "yyyyyyyyyyyy")
+}
+
+// Fills a box with sets of 17 files, whose texts differ only in their last letter.
+fn pack_copies(edit rng: Rng, officer: web.Client, box: Str) {
+  send(
+    officer,
+    "POST",
+    "/boxes",
+    json.object().put("code", box).put("storeroom", "cellar").finish(),
+  )
+  var originals = List<Text>()
+  for number in 0..files_in_box {
+    if number % 17 == 0 { originals = texts(edit rng, alphabets[2], spare: 2) }
+    last = Char(alphabets[2][number % 17])
+    add_file(officer, box, "{box}-{number}", originals.map(text => "{text}{last}"))
+  }
 }
 
 fn main() {
@@ -66,9 +90,9 @@ fn main() {
     `{"code":"bills","title":"Bills","period":{"years":7},"start":"last_date"}`,
   )
   send(officer, "POST", "/boxes", `{"code":"b1","storeroom":"cellar"}`)
-  add_file(officer, "needle", description(edit rng, "z"))
+  add_file(officer, "b1", "needle", texts(edit rng, "z"))
   for number in 1..files_in_box {
-    add_file(officer, "f{number}", description(edit rng, alphabets[number % 3]))
+    add_file(officer, "b1", "f{number}", texts(edit rng, alphabets[number % 3]))
   }
 
   for _ in 1..hold_count { _ = place(counsel, near_misses(edit rng, 100)) }
@@ -78,11 +102,15 @@ fn main() {
     panic("the hold lists the wrong files")
   }
 
-  send(officer, "PUT", "/files/f1/description", description(edit rng, "ab"))
+  send(officer, "PUT", "/files/f1/description", description(texts(edit rng, "ab")))
   send(counsel, "POST", "/holds/{id}/release", "")
   sign(appointed(admin, "fay", `{"approver":"finance"}`), "approve")
   sign(counsel, "approve")
   for name in ["walt", "wanda"] { sign(appointed(admin, name, `"witness"`), "witness") }
   _ = officer.get("/certificates/b1")
+
+  pack_copies(edit rng, officer, "copies")
+  sign(counsel, "approve", "copies")
+  _ = officer.get("/storerooms/cellar/suggestions")
   _ = exec.stop(server, :kill, 0s)
 }
