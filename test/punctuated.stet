@@ -60,19 +60,27 @@ fn near_misses(edit rng: Rng, count: Int) -> List<Text> {
   List.filled_by(count, index => dotted(edit rng, alphabets[index % 3], 108) + "yyyyyyyyyyyy")
 }
 
-// Fills a box with sets of 17 files, whose texts differ only in their last letter.
-fn pack_copies(edit rng: Rng, officer: web.Client, box: Str) {
+// How many files are nearly alike, and the symbols in each of their texts. Symbols give a text up
+// to three spellings, which are nearly alike too.
+const likenesses: List<(Int, Text)> = [(17, ""), (6, "Ⅳ™"), (1, "Ⅳ™"), (200, "Ⅳ™")]
+
+// Fills a box with sets of files whose texts differ only in their last two letters.
+fn pack_copies(edit rng: Rng, officer: web.Client, box: Str, copies: Int, symbols: Str) {
   send(
     officer,
     "POST",
     "/boxes",
     json.object().put("code", box).put("storeroom", "cellar").finish(),
   )
+  letters = alphabets[2]
   var originals = List<Text>()
   for number in 0..files_in_box {
-    if number % 17 == 0 { originals = texts(edit rng, alphabets[2], spare: 2) }
-    last = Char(alphabets[2][number % 17])
-    add_file(officer, box, "{box}-{number}", originals.map(text => "{text}{last}"))
+    if number % copies == 0 {
+      originals = texts(edit rng, letters, spare: 2 + symbols.size)
+    }
+
+    last = "{Char(letters[number / 25 % 25])}{Char(letters[number % 25])}"
+    add_file(officer, box, "{box}-{number}", originals.map(text => "{text}{symbols}{last}"))
   }
 }
 
@@ -109,8 +117,11 @@ fn main() {
   for name in ["walt", "wanda"] { sign(appointed(admin, name, `"witness"`), "witness") }
   _ = officer.get("/certificates/b1")
 
-  pack_copies(edit rng, officer, "copies")
-  sign(counsel, "approve", "copies")
+  for (copies, symbols) in likenesses {
+    pack_copies(edit rng, officer, "copies-{copies}", copies, symbols)
+    sign(counsel, "approve", "copies-{copies}")
+  }
+
   _ = officer.get("/storerooms/cellar/suggestions")
   _ = exec.stop(server, :kill, 0s)
 }
