@@ -103,6 +103,32 @@ pub fn State.contents(self, box: Str) -> List<Item> fails nothing {
   }
 
   codes = @codes_in(box)
+  var items = List<Item>()
+  while items.size < codes.size {
+    invariant items.size <= codes.size
+    invariant every i in 0..items.size { items[i].code == codes[i] }
+    invariant every item in items { @is_true_to_register(item) }
+    invariant every item in items {
+      are_in_order(item.held_by) and are_in_order(item.released_from)
+    }
+
+    items.append(@items(codes[items.size..].first_items(files_in_batch)))
+  }
+
+  items
+}
+
+// The vocabulary of a full box can outgrow a request's memory, if it's full of punctuation. But
+// each batch takes a pass over the holds, so they shouldn't be small either.
+const files_in_batch = 250
+
+fn State.items(self, codes: [Text]) -> List<Item> {
+  claim result.size == codes.size and every i in 0..codes.size { result[i].code == codes[i] }
+  claim every item in result { @is_true_to_register(item) }
+  claim every item in result {
+    are_in_order(item.held_by) and are_in_order(item.released_from)
+  }
+
   holds = @holds_to_check(codes)
   prove every code in codes {
     @files.row(code) is some(file) and @has_holds_of(file, holds)

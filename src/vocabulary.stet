@@ -101,13 +101,21 @@ type Tail = [u8]
 // The ways that a word can go on. A fork has a child for each of the bytes that can come next.
 type Node = leaf(List<Tail>) | fork(ends_word: Bool, bytes: List<u8>, children: List<Node>)
 
-// This only affects speed.
+// These only affect speed and memory. Tails that go on alike get a larger leaf, since copies of one
+// text would otherwise take a fork for each letter of each tail.
 const max_tails_in_leaf = 16
+const max_alike_in_leaf = 256
+
+fn fit_in_leaf(tails: [Tail]) -> Bool {
+  if tails.size <= max_tails_in_leaf { return true }
+  next = past_marks(tails[0]).first()
+  tails.size <= max_alike_in_leaf and tails.all(tail => past_marks(tail).first() == next)
+}
 
 fn Node.new(take tails: List<Tail>) -> Node {
   claim every word: [u8] { result.has(word) == any_begins_with(old tails, word) }
 
-  if tails.size <= max_tails_in_leaf { return :leaf(tails) }
+  if fit_in_leaf(tails) { return :leaf(tails) }
 
   var ends_word = false, bytes = List<u8>(), groups = List<List<Tail>>()
   for done, tail in take tails {

@@ -51,5 +51,10 @@ pub fn appointed(admin: web.Client, name: Str, role: Str) -> web.Client {
 // Looks at the box, and signs for it.
 pub fn sign(client: web.Client, action: Str, box: Str = "b1") {
   fingerprint = client.get_json<Review>("/boxes/{box}").fingerprint
-  send(client, "POST", "/boxes/{box}/{action}", json.object().put("fingerprint", fingerprint).finish())
+  send(
+    client,
+    "POST",
+    "/boxes/{box}/{action}",
+    json.object().put("fingerprint", fingerprint).finish(),
+  )
 }
