@@ -48,7 +48,7 @@ pub spec fn Dossier.is_witnessed(self) -> Bool {
   }
 }
 
-fn Dossier.has_two_witnesses(self) -> Bool {
+pub fn Dossier.has_two_witnesses(self) -> Bool {
   claim result == @is_witnessed()
 
   first = @signatures.first_where(signature => signature.role is :witness) else return false

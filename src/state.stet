@@ -344,6 +344,12 @@ pub State is saved_state.Stored {
       tx.keeps_rule("witnesses sign after the last approval", witnesses_sign_last(before, after))
     proved require kept_order
 
+    kept_second_witness = tx.keeps_rule(
+      "the second witness's signature is saved only on a certificate",
+      second_witnesses_make_certificates(before, after),
+    )
+    proved require kept_second_witness
+
     kept_certificates = tx.keeps_rule(
       "a certificate is for exactly what was cleared and witnessed",
       certificates_are_earned(before, after, tx),

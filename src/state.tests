@@ -219,6 +219,11 @@ test "so an approval never completes a certificate" {
     == "a certificate is for exactly what was cleared and witnessed"
 }
 
+test "the second witness's signature is saved only on a certificate" {
+  expect broken_by_signing("wanda", [0, 1, 2], [0, 1, 2, 3])
+    == "the second witness's signature is saved only on a certificate"
+}
+
 test "a certificate is for exactly what was cleared and witnessed" {
   var (state, certificate) = at_the_shredder()
   expect broken_rule(state, "wanda", after => shred(edit after, certificate)) is none

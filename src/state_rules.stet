@@ -114,6 +114,15 @@ fn witnesses_sign_last(before: State, after: State) -> Bool {
   })
 }
 
+// Otherwise a box could be called destroyed, and be shredded, with no certificate.
+fn second_witnesses_make_certificates(before: State, after: State) -> Bool {
+  after.signed.all_changes(before.signed, (box, _, row) => {
+    dossier = row else return true
+    earlier = before.signatures_for(box, dossier.contents)
+    dossier.signatures.all(signature => earlier.has(signature)) or not dossier.has_two_witnesses()
+  })
+}
+
 fn certificates_are_earned(before: State, after: State, tx: Tx) -> Bool {
   after.certificates.all_changes(before.certificates, (box, _, certificate) => {
     is_earned(certificate else return true, box, before, tx)
