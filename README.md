@@ -91,7 +91,7 @@ A list comes as `items` and `next`. Pass `next` as `?from=` for the following pa
 - Only counsel places or releases a hold, under their own name and at that time, and no edit takes a file out of one that's in force.
 - Once a hold is released, no earlier signature counts for a box while it has a file that the hold covers.
 - Only the officer changes departments, schedules, matters, boxes and files, except that a box leaves its storeroom with its certificate. Whatever a file is made to name is registered, and stays so until its box is destroyed.
-- People sign only in their own role, under the name that was saved with it, and at that time. A witness signs only after every approval, and a later approval ends that signature.
+- People sign only in their own role, under the name that was saved with it, and at that time. A witness signs only while every approval counts, and a later approval ends that signature.
 - A second witness's signature is saved only on a certificate.
 - A certificate has the signatures of counsel, each owning department and two different witnesses' accounts, all given for exactly its contents. It has the time that it was made, and its box's storeroom.
 - The saved certificate lists each file that was in the box, once, and no other. It never changes, nor do its files, and no file drops off the register.

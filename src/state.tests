@@ -219,6 +219,16 @@ test "so an approval never completes a certificate" {
     == "a certificate is for exactly what was cleared and witnessed"
 }
 
+test "nobody signs beside someone who has lost their role" {
+  var (state, certificate) = at_the_shredder()
+  Dossier { contents, signatures } = certificate.dossier
+  state.signed.put("b1", Dossier { contents, signatures: signatures[..2] })
+  state.people.remove("cora")
+  witnessed = Dossier { contents, signatures: signatures[..3] }
+  expect broken_rule(state, "walt", after => after.signed.put("b1", witnessed))
+    == "people sign only as themselves, and only for a box whose files may all go"
+}
+
 test "the second witness's signature is saved only on a certificate" {
   expect broken_by_signing("wanda", [0, 1, 2], [0, 1, 2, 3])
     == "the second witness's signature is saved only on a certificate"

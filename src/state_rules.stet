@@ -95,6 +95,7 @@ fn signatures_are_sound(before: State, after: State, tx: Tx) -> Bool {
     if signatures.all(signature => earlier.has(signature)) { return true }
 
     signatures.all(signature => earlier.has(signature) or is_callers(signature, before, tx))
+      and signatures.all(signature => before.role_of(signature.user_id) == signature.role)
       and contents == before.contents(box)
       and contents.all(item => item.may_go(time.date(tx.now)))
   })
