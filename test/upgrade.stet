@@ -18,6 +18,11 @@ const certificates_1: Str = embed "saved_by_version_1/certificates.txt"
 const saved_2 = embed "saved_by_version_2/data/"
 const certificates_2: Str = embed "saved_by_version_2/certificates.txt"
 
+// The holds are on "Acme", "Ƙarfi" and "Rocky IV". The files are about "Acme Corp", with a
+// zero-width space, and "Karfi", and on the contract "Rocky Ⅳ™ lease".
+const saved_3 = embed "saved_by_version_3/data/"
+const certificates_3: Str = embed "saved_by_version_3/certificates.txt"
+
 data Listed { id: Text = "", code: Text = "" }
 data Matter { ended_on: Text }
 data Matters is Json { items: List<Matter> }
@@ -60,4 +65,5 @@ fn check_upgrade(saved: [(Str, [u8])], held_boxes: List<Text>, certificates: Str
 fn main() {
   check_upgrade(saved_1, ["walmart", "suntrust", "obrien"], certificates_1)
   check_upgrade(saved_2, ["acme", "initech", "umbrella"], certificates_2)
+  check_upgrade(saved_3, ["acme", "karfi", "rocky"], certificates_3)
 }
