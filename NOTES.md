@@ -1,6 +1,11 @@
 # Notes
 
-## Open question
+## Open questions
+- Should a hold find more spellings of a name? Today "Johnson and Johnson" misses "Johnson & Johnson", "Mueller" misses "Müller", "Macy's" misses "Macy", "C-12" misses "C-0012", and "Θράκη" misses "Θρᾴκη", so those files can be shredded. Counsel has to list each variant. Matching them would also stop more files that no dispute is about.
+- Is this exception to rule 7 acceptable? "Acme™ Pro℠" misses "AcmeTM Pro", since one sign would have to be spelled out, joined to its word, and the other left out. The same goes for two numerals, or a sign that's spelled out beside a numeral that isn't. Reading each symbol by itself made the largest boxes too slow.
+- Should holds or texts have tighter limits, so that every box is answered in time? A full box that's made to nearly match five of the largest holds can't be signed, or two if both are full of symbols. Releasing those holds doesn't help, and each try keeps other writes, including a new hold, waiting for 10 s. A read is given up after 30 s, which a storeroom's suggestions would reach at about 10,000 boxes with nothing to suggest, among 35,000 subjects of holds.
+- Should signatures end for good once anything changes? Today they count again if the change is undone, even if a held file passed through the box meanwhile, or the signer was dismissed and given the role back.
+- Should an administrator be removable, and a password resettable? A new `ADMIN_NAME` adds a second administrator, but the first stays one. Someone who forgets their password has to join under a new name.
 - Should numerals such as Ⅷ and ② count as symbols? They do now, so a hold on "Henry Ⅷ" stops every file about a Henry. That errs toward keeping files, and a hold on "Henry VIII" finds "Henry Ⅷ" without the others.
 
 ## Rules that must always hold
@@ -21,13 +26,13 @@
 - A file is kept through the last day of its period, and may go the day after. Days are in UTC. A period that would end on a day that its month lacks ends on that month's last day.
 - A changed period, or a reopened matter, applies at once to every file that's still kept. A matter's end can't be recorded before its day.
 - A hold has to match by subject, department and dates together. A part that's left out matches everything, so an empty scope stops every box. It also covers files that are registered later.
-- A hold's subject matches if each of its words is somewhere in the file's title, its subjects, or its matter's code or title. Case, accents and order don't count, and letters such as ø, ƙ and æ match o, k and ae. README.md says how punctuation and spaces do.
+- A hold's subject matches if each of its words is somewhere in the file's title, its subjects, or its matter's code or title. Case, accents and order don't count, and characters such as ø, ƙ, æ and ٣ match o, k, ae and 3. README.md says how punctuation and spaces do.
 - Punctuation is any character that isn't a letter, a digit or a space, so it includes symbols such as &, + and ™, and invisible ones such as a zero-width space or a soft hyphen. Letters and digits never share a word, so "C1234" is "C-1234".
-- A symbol that Unicode spells with letters or digits, such as ™, Ⅳ or ², also matches that spelling, joined to its neighbours or apart. So "Acme™" matches "Acme", "AcmeTM" and "Acme TM". A text is read with all such symbols spelled out, with only its numerals, or with none. & isn't spelled "and".
+- A symbol that Unicode spells with letters or digits, such as ™, Ⅳ or ², also matches that spelling, joined to its neighbours or apart. So "Acme™" matches "Acme", "AcmeTM" and "Acme TM". A text is read with all such symbols spelled out, with only its numerals, or with none.
 - Each word of a subject is looked for by itself, so one mark in a file may be read both ways: "Walmart Mart" finds "Wal-Mart".
-- A signature or a correction that takes over 10 s to match the holds gets 422, and nothing is saved. That takes several of the largest holds, with subjects that are all in the box and that all nearly match each of its files. Split such a box.
+- A signature or a correction that takes over 10 s to match the holds gets 422, and nothing is saved. Split such a box.
 - A signature counts only while the box's files, their descriptions, schedules and event dates are exactly as signed, and its signer has the same role. If a change is undone before anyone signs again, it counts again.
-- A box that a hold has stopped needs fresh approvals after the release. So does one that was signed for before a released hold matched it, under an earlier rule of matching.
+- After a release, a box that has a file which the hold covered needs fresh approvals. That includes one that was signed for before a released hold matched it, under an earlier rule of matching.
 - Approvals come in any order, and both witnesses sign after the last one. Each person has one role, so a witness is never also an approver or the officer.
 - A destroyed box leaves its storeroom. Asking for it, reusing its code or changing its files gets 410.
 - A file can't be deleted. Move one that's lost, or was entered by mistake, to a box that's kept for those.

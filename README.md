@@ -47,7 +47,7 @@ call $olga GET /certificates/b1
 
 A hold's subject finds a file if each of its words is in the file, in any order, case or accents. In both of them, each punctuation mark may be read as a break between words, or as if it weren't there. So "U.S. Steel" finds "US Steel", "Walmart" finds "Wal-Mart", and "Wal-Mart" finds "Walmart" and "Wal Mart". A symbol counts as punctuation too, so "Acme" finds "Acme™", and the other way round.
 
-**A space is always a break, and words match whole.** So "Walmart" doesn't find "Wal Mart", nor "invoice" "invoices". List each such variant as a subject of the hold.
+**A space is always a break, and words match whole.** So "Walmart" doesn't find "Wal Mart", nor "invoice" "invoices". Every word has to be there, so "Johnson and Johnson" doesn't find "Johnson & Johnson", nor "Macy's" "Macy". List each such variant as a subject of the hold.
 
 ## Routes
 
@@ -87,7 +87,7 @@ A list comes as `items` and `next`. Pass `next` as `?from=` for the following pa
 
 **Proved** for every route, taking the store's word for what it does with rows:
 - Nobody signs for a box, and it gets no certificate, while a file inside is covered by a hold in force, too young or awaiting its event. That goes by the records at that moment, whatever was approved before.
-- A hold covers just the files that share a day with its dates, are in one of its departments and have each word of one of its subjects, under some reading of the punctuation. So a name is found however differently the two are punctuated. The words are those of the file's title and subjects and its matter's code and title, as they now read, in new data and in upgraded data. Splitting a text into words is only tested. That includes telling letters, punctuation and spaces apart, and folding case, accents and symbols such as ™.
+- A hold covers just the files that share a day with its dates, are in one of its departments and have each word of one of its subjects, under some reading of the punctuation. The words are those of the file's title and subjects and its matter's code and title, as they now read, in new data and in upgraded data. A name is found wherever the two put their punctuation marks. Splitting a text into words and marks is only tested. That includes telling letters, punctuation and spaces apart, folding case and accents, and the ways to spell out symbols such as ™, which NOTES.md limits.
 - Only counsel places or releases a hold, under their own name and at that time, and no edit takes a file out of one that's in force.
 - Once a hold is released, no earlier signature counts for a box while it has a file that the hold covers.
 - Only the officer changes departments, schedules, matters, boxes and files, except that a box leaves its storeroom with its certificate. Whatever a file is made to name is registered, and stays so until its box is destroyed.
@@ -106,6 +106,8 @@ The rules on stored data are also checked at each change, before it's saved. Tha
 **Only tested:**
 - That requests and replies carry the right values, including the certificate's JSON. The server is compared with a plain model, through corrections, moves, holds, changes of role and period, passing days and crashes.
 - That every route gives approvers and witnesses the same replies under two holds that cover the same files, and who else may read what.
+- That a file's matter is the kind, contract or case, that its schedule waits for.
+- That the largest boxes are answered within a request's time and memory. NOTES.md has the exceptions.
 - Finding a storeroom's boxes, the packing groups and fingerprints.
 - Reading an earlier release's data.
 - Races, crashes and disk failures.
