@@ -1,5 +1,6 @@
 // What the scripts share for running the built server.
 import exec
+import io
 import json { Json }
 import settings
 import web
@@ -11,16 +12,14 @@ pub data Review { status: Text, fingerprint: Text }
 pub Review is Json
 
 // Starts the server, and waits until it says that it's ready.
-pub fn start() -> exec.Child {
+pub fn start(administrator: Literal? = "root") -> exec.Child {
   program = settings.program("PROGRAM") else panic("PROGRAM isn't set")
-  options = exec.Start {
-    output: :pipe,
-    error: :inherit,
-    overrides: exec.any_environment(),
-    settings: [
-      exec.EnvVar { name: "ADMIN_NAME", value: "root" },
+  var options = exec.Start { output: :pipe, error: :inherit, overrides: exec.any_environment() }
+  if administrator is some(name) {
+    options.settings = [
+      exec.EnvVar { name: "ADMIN_NAME", value: "{name}" },
       exec.EnvVar { name: "ADMIN_PASSWORD", value: password },
-    ],
+    ]
   }
 
   :started(server) = exec.start(program, options) else panic("the server didn't start")
@@ -35,6 +34,13 @@ pub fn signed_in(path: Url, name: Str) -> web.Client {
   login = json.object().put("name", name).put("password", password)
   client.auth = web.bearer_from_secret(client.post_json<Session>(path, login.finish()).token, url)
   client
+}
+
+// Replaces the server's data with these files.
+pub fn restore(saved: [(Str, [u8])]) {
+  io.remove_tree("data")
+  io.make_folders("data")
+  for (name, bytes) in saved { io.save("data/{name}", bytes) }
 }
 
 pub fn send(client: web.Client, method: Str, path: Url, body: Str) {

@@ -4,9 +4,8 @@
 // All four were `cleared`, and each has a twin, such as "globex-gone", that was destroyed.
 // certificates.txt is what that release replied for the twins.
 import exec
-import io
 import json { Json }
-import ./built { Review, signed_in, start }
+import ./built { Review, restore, signed_in, start }
 
 // The holds are on "Walmart", "Sun-Trust" and "OBrien". The files are about "Wal-Mart" and
 // "SunTrust", and on the contract "O’Brien's lease".
@@ -50,9 +49,7 @@ fn check_records(held_boxes: List<Text>, certificates: Str) {
 }
 
 fn check_upgrade(saved: [(Str, [u8])], held_boxes: List<Text>, certificates: Str) {
-  io.remove_tree("data")
-  io.make_folders("data")
-  for (name, bytes) in saved { io.save("data/{name}", bytes) }
+  restore(saved)
 
   // The second start reads whatever the first one wrote.
   for _ in 0..2 {
