@@ -5,7 +5,7 @@
 - Is this exception to rule 7 acceptable? "Acme™ Pro℠" misses "AcmeTM Pro", since one sign would have to be spelled out, joined to its word, and the other left out. The same goes for two numerals, or a sign that's spelled out beside a numeral that isn't. Reading each symbol by itself made the largest boxes too slow.
 - Should holds or texts have tighter limits, so that every box is answered in time? A full box that's made to nearly match five of the largest holds can't be signed, or two if both are full of symbols. Releasing those holds doesn't help, and each try keeps other writes, including a new hold, waiting for 10 s. A read is given up after 30 s, which a storeroom's suggestions would reach at about 10,000 boxes with nothing to suggest, among 35,000 subjects of holds.
 - Should signatures end for good once anything changes? Today they count again if the change is undone, even if a held file passed through the box meanwhile, or the signer was dismissed and given the role back.
-- Should an administrator be removable, and a password resettable? A new `ADMIN_NAME` adds a second administrator, but the first stays one. Someone who forgets their password has to join under a new name.
+- Should a password be resettable? Someone who forgets theirs has to join under a new name.
 - Should numerals such as Ⅷ and ② count as symbols? They do now, so a hold on "Henry Ⅷ" stops every file about a Henry. That errs toward keeping files, and a hold on "Henry VIII" finds "Henry Ⅷ" without the others.
 
 ## Rules that must always hold
@@ -17,8 +17,12 @@
 6. The files that we suggest moving are just those that keep their box from going.
 7. A file never escapes a hold because one of them has punctuation in a name where the other has none.
 8. Approvers and witnesses see that a file is held, and the hold's id, but never what the hold is about.
+9. Someone who has been replaced as administrator never gives or takes a role again.
+10. No start, even one that's killed part-way, leaves the service without an administrator if it had one.
 
 ## Other rules
+- A start whose `ADMIN_NAME` is an administrator's, in capitals or not, makes them the only one, whatever `ADMIN_PASSWORD` is. If that can't be saved, as on a full disk, the service doesn't start.
+- A replaced administrator's tokens still work, as an ordinary account's.
 - A box is destroyed at the second witness's signature. A hold that arrives between the two witnesses still stops it, so both should sign at the shredder, as the box goes in.
 - A held file may be moved out, so that its box can go. The hold follows the file, and stops the box that it's put in.
 - Each department with a file inside has to approve.

@@ -7,7 +7,7 @@ An HTTP service that clears boxes of old records for shredding. It works out how
     stet build
     ADMIN_NAME=root ADMIN_PASSWORD='a long passphrase' tmp/main
 
-It listens on `HOST` and `PORT` (127.0.0.1:8080), and keeps its data in the folder `DATA` (data/). Anyone may join, but sees nothing until the administrator gives them a role. Data from an earlier release is upgraded as it's read, and that release can't open it afterward, so take a backup first.
+It listens on `HOST` and `PORT` (127.0.0.1:8080), and keeps its data in the folder `DATA` (data/). Anyone may join, but sees nothing until the administrator gives them a role. **Check a name with its owner before you give it a role,** since anyone may join under one that only looks like another, such as "ｆａｙ" for "fay". Data from an earlier release is upgraded as it's read, and that release can't open it afterward, so take a backup first.
 
 This takes one box from the cellar to its certificate:
 
@@ -42,6 +42,18 @@ sign() { call $1 POST /boxes/b1/$2 "{\"fingerprint\":\"$(call $1 GET /boxes/b1 |
 sign $fay approve; sign $cora approve; sign $walt witness; sign $wanda witness
 call $olga GET /certificates/b1
 ```
+
+## Replacing the administrator
+
+Stop the service, and start it on the same data with a name that nobody has joined under:
+
+    ADMIN_NAME=ruth ADMIN_PASSWORD='another long passphrase' tmp/main
+
+Ruth is then the only administrator, and the old one's name can never be an administrator's again. **Log in as her, and check that `GET /people` works.** If the name was already an ordinary member's or a replaced administrator's, or the password is refused, the service logs a warning and starts with nobody replaced. A start with no name replaces nobody either.
+
+Then read that list. The roles that the old administrator gave out stay, including any that they gave themselves, until she takes them with `DELETE /people/:name`. Their account stays too, so nobody else can join under their name, and signatures, holds and certificates don't change.
+
+Data from an earlier release may have several administrators. They all stay until a start names one of them or adds a new one. **So check `ADMIN_NAME` before you upgrade:** whoever it names becomes the only one.
 
 ## Placing a hold
 
@@ -109,6 +121,7 @@ The rules on stored data are also checked at each change, before it's saved. Tha
 - That a file's matter is the kind, contract or case, that its schedule waits for.
 - That the largest boxes are answered within a request's time and memory. NOTES.md has the exceptions.
 - Finding a storeroom's boxes, the packing groups and fingerprints.
+- That a start replaces the right administrators, all at once or not at all, and always leaves one. The server is compared with a plain model through sequences of starts, and a start is broken at each of its writes.
 - Reading an earlier release's data.
 - Races, crashes and disk failures.
 

@@ -102,3 +102,18 @@ test "signatures and certificates outlast the administrator, even their own" {
     expect paths.map(path => office.officer.get(path).body) == before
   })
 }
+
+test "an administrator is found however many people joined before them" {
+  var tx = saved_state.fake_tx("", Moment.epoch())
+  for number in 0..2_001 {
+    _ = members.add_account(edit tx, "person-{number}", members.no_password(), database)
+  }
+
+  everyone = tx.members.list().items
+  ids = [0, 999, 1_000, 2_000].map(place => everyone[place].id)
+  for id in ids {
+    members.set_role(edit tx, id, administrator_rank, members.allowed_by_app(), database)
+  }
+
+  expect administrator_ids(tx.members) == ids
+}

@@ -8,6 +8,7 @@ import server/config
 import server/http
 import server/members
 import server/saved_state
+import ./administrator
 import ./person { administrator_rank }
 import ./routes/accounts
 import ./routes/boxes
@@ -54,7 +55,7 @@ pub fn main() {
   // Check the settings first, since opening the data may upgrade it, and that can't be undone.
   http_config.validate(host)
   with saved_state.Store = database.open() {
-    members.add_admin_from_env("ADMIN_NAME", "ADMIN_PASSWORD", database, administrator_rank)
+    administrator.install()
     cores.each(config.core_count(port), _ => {
       http.serve(
         host,

@@ -2,7 +2,9 @@
 // are, which is written from NOTES.md. After each step, they have to agree on what everyone may do.
 import server/members
 import server/saved_state
-import server/scenarios { TestClient, anonymous, as_user, kill, power_loss, set_disk_fault, start }
+import server/scenarios {
+  TestClient, anonymous, as_user, checkpoint, kill, power_loss, set_disk_fault, start,
+}
 import ./main as service
 import ./person { administrator_rank }
 import ./scenes { log_in, sign_up }
@@ -160,5 +162,16 @@ test "the service starts on a full disk when there's nobody to replace" {
     set_disk_fault(:full)
     start_with(each("root", "ruth", ""))
     expect root.get("/people").status() == 200
+  })
+}
+
+test "the service doesn't start if it can't save that someone is replaced" {
+  scenarios.run(main, () => {
+    for who in [Who.root, :ruth] { start_with("", who.password(), earlier_name: who.name) }
+    kill()
+    set_disk_fault(each(:full, :error))
+    since = checkpoint()
+    start_with("ruth")
+    expect since.exit_codes() == [1]
   })
 }
