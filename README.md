@@ -102,13 +102,14 @@ A list comes as `items` and `next`. Pass `next` as `?from=` for the following pa
 - A hold covers just the files that share a day with its dates, are in one of its departments and have each word of one of its subjects, under some reading of the punctuation. The words are those of the file's title and subjects and its matter's code and title, as they now read, in new data and in upgraded data. A name is found wherever the two put their punctuation marks. Splitting a text into words and marks is only tested. That includes telling letters, punctuation and spaces apart, folding case and accents, and the ways to spell out symbols such as ™, which NOTES.md limits.
 - Only counsel places or releases a hold, under their own name and at that time, and no edit takes a file out of one that's in force.
 - Once a hold is released, no earlier signature counts for a box while it has a file that the hold covers.
+- Only an administrator gives or takes a role, and the service never promotes an existing account to administrator. That the accounts library doesn't either, when a start gives it an old name, is only tested.
 - Only the officer changes departments, schedules, matters, boxes and files, except that a box leaves its storeroom with its certificate. Whatever a file is made to name is registered, and stays so until its box is destroyed.
 - People sign only in their own role, under the name that was saved with it, and at that time. A witness signs only while every approval counts, and a later approval ends that signature.
 - A second witness's signature is saved only on a certificate.
 - A certificate has the signatures of counsel, each owning department and two different witnesses' accounts, all given for exactly its contents. It has the time that it was made, and its box's storeroom.
 - The saved certificate lists each file that was in the box, once, and no other. It never changes, nor do its files, and no file drops off the register.
 
-The rules on stored data are also checked at each change, before it's saved. That a row's saved words are those of its text is only proved.
+The rules on stored data are also checked at each change, before it's saved. That a row's saved words are those of its text, and that no account is promoted, are only proved.
 
 **Proved** of the functions that the routes call. That each route passes them the right values, and sends what they return, is only tested.
 - A signature that's due is taken. A saved one counts while the box's contents and the signer's role are as they were.

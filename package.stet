@@ -9,3 +9,7 @@ limits src/main.stet
   nobody may use saved_state.Tx.skip_proof
   // Approvers and witnesses mustn't learn what a hold is about, and these two would tell them.
   only src/access may use src/state.State.all_holds, src/state.State.escapes
+  // Only a start adds an administrator, or changes one's account.
+  only src/administrator may use members.add_admin_from_env, members.add_admin_from_env_with
+  only src/administrator may use members.allowed_by_app, members.set_role
+  only src/main may use src/administrator.stet

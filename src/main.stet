@@ -23,6 +23,9 @@ import ./routes/signing
 import ./routes/storerooms
 import ./state { database }
 
+// An account is an administrator's from when it's added or never, so nobody gets that rank back.
+claim before members.set_role(_, _, rank, _, _) { rank < administrator_rank }
+
 fn add_routes(edit router: http.Router<Text>) {
   accounts.add_routes(edit router)
   people.add_routes(edit router)
