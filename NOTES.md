@@ -1,12 +1,7 @@
 # Notes
 
 ## Open questions
-- Should a hold find more spellings of a name? Today "Johnson and Johnson" misses "Johnson & Johnson", "Mueller" misses "Müller", "Macy's" misses "Macy", "C-12" misses "C-0012", and "Θράκη" misses "Θρᾴκη", so those files can be shredded. Counsel has to list each variant. Matching them would also stop more files that no dispute is about.
-- Is this exception to rule 7 acceptable? "Acme™ Pro℠" misses "AcmeTM Pro", since one sign would have to be spelled out, joined to its word, and the other left out. The same goes for two numerals, or a sign that's spelled out beside a numeral that isn't. Reading each symbol by itself made the largest boxes too slow.
-- Should holds or texts have tighter limits, so that every box is answered in time? A full box that's made to nearly match five of the largest holds can't be signed, or two if both are full of symbols. Releasing those holds doesn't help, and each try keeps other writes, including a new hold, waiting for 10 s. A read is given up after 30 s, which a storeroom's suggestions would reach at about 10,000 boxes with nothing to suggest, among 35,000 subjects of holds.
-- Should signatures end for good once anything changes? Today they count again if the change is undone, even if a held file passed through the box meanwhile, or the signer was dismissed and given the role back.
-- Should a password be resettable? Someone who forgets theirs has to join under a new name.
-- Should numerals such as Ⅷ and ② count as symbols? They do now, so a hold on "Henry Ⅷ" stops every file about a Henry. That errs toward keeping files, and a hold on "Henry VIII" finds "Henry Ⅷ" without the others.
+None.
 
 ## Rules that must always hold
 1. A box is never approved or destroyed while any file inside is held, too young or awaiting its starting event.
@@ -15,7 +10,7 @@
 4. The certificate lists exactly the files inside at destruction.
 5. A certificate is permanent. Nobody changes it, its box or its files, and no file ever drops off the register.
 6. The files that we suggest moving are just those that keep their box from going.
-7. A file never escapes a hold because one of them has punctuation in a name where the other has none.
+7. A file never escapes a hold because one of them has punctuation in a name where the other has none. The one accepted exception is a name whose symbols would have to be read in different ways: "Acme™ Pro℠" misses "AcmeTM Pro", since one sign would be spelled out, joined to its word, and the other left out. The same goes for two numerals, or a sign that's spelled out beside a numeral that isn't.
 8. Approvers and witnesses see that a file is held, and the hold's id, but never what the hold is about.
 9. Someone who has been replaced as administrator never gives or takes a role again.
 10. No start, even one that's killed part-way, leaves the service without an administrator if it had one.
@@ -23,6 +18,7 @@
 ## Other rules
 - A start whose `ADMIN_NAME` is an administrator's, in capitals or not, makes them the only one, whatever `ADMIN_PASSWORD` is. If that can't be saved, as on a full disk, the service doesn't start.
 - A replaced administrator's tokens still work, as an ordinary account's.
+- Nobody can reset a password, since whoever could might sign as someone else. Someone who forgets theirs has to join under a new name.
 - A box is destroyed at the second witness's signature. A hold that arrives between the two witnesses still stops it, so both should sign at the shredder, as the box goes in.
 - A held file may be moved out, so that its box can go. The hold follows the file, and stops the box that it's put in.
 - Each department with a file inside has to approve.
@@ -31,11 +27,12 @@
 - A changed period, or a reopened matter, applies at once to every file that's still kept. A matter's end can't be recorded before its day.
 - A hold has to match by subject, department and dates together. A part that's left out matches everything, so an empty scope stops every box. It also covers files that are registered later.
 - A hold's subject matches if each of its words is somewhere in the file's title, its subjects, or its matter's code or title. Case, accents and order don't count, and characters such as ø, ƙ, æ and ٣ match o, k, ae and 3. README.md says how punctuation and spaces do.
-- Punctuation is any character that isn't a letter, a digit or a space, so it includes symbols such as &, + and ™, and invisible ones such as a zero-width space or a soft hyphen. Letters and digits never share a word, so "C1234" is "C-1234".
+- Punctuation is any character that isn't a letter, a digit or a space, so it includes symbols such as &, + and ™, and invisible ones such as a zero-width space or a soft hyphen. Numerals such as Ⅷ and ② are symbols too, so a hold on "Henry Ⅷ" stops every file about a Henry, while one on "Henry VIII" finds "Henry Ⅷ" without the others. Letters and digits never share a word, so "C1234" is "C-1234".
 - A symbol that Unicode spells with letters or digits, such as ™, Ⅳ or ², also matches that spelling, joined to its neighbours or apart. So "Acme™" matches "Acme", "AcmeTM" and "Acme TM". A text is read with all such symbols spelled out, with only its numerals, or with none.
 - Each word of a subject is looked for by itself, so one mark in a file may be read both ways: "Walmart Mart" finds "Wal-Mart".
-- A signature or a correction that takes over 10 s to match the holds gets 422, and nothing is saved. Split such a box.
-- A signature counts only while the box's files, their descriptions, schedules and event dates are exactly as signed, and its signer has the same role. If a change is undone before anyone signs again, it counts again.
+- A signature or a correction that takes over 10 s to match the holds gets 422, and nothing is saved. Split such a box. It takes a full box that's made to nearly match five of the largest holds, or two if both are full of symbols. Releasing those holds doesn't help, and each try keeps other writes, including a new hold, waiting for 10 s.
+- A read is given up after 30 s. A storeroom's suggestions would reach that at about 10,000 boxes with nothing to suggest, among 35,000 subjects of holds.
+- A signature counts only while the box's files, their descriptions, schedules and event dates are exactly as signed, and its signer has the same role. If a change is undone before anyone signs again, it counts again, since it's still for exactly those files. That's so even if a held file passed through the box meanwhile, or the signer was dismissed and given the role back.
 - After a release, a box that has a file which the hold covered needs fresh approvals. That includes one that was signed for before a released hold matched it, under an earlier rule of matching.
 - Approvals come in any order, and both witnesses sign after the last one. Each person has one role, so a witness is never also an approver or the officer.
 - A destroyed box leaves its storeroom. Asking for it, reusing its code or changing its files gets 410.

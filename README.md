@@ -59,7 +59,7 @@ Data from an earlier release may have several administrators. They all stay unti
 
 A hold's subject finds a file if each of its words is in the file, in any order, case or accents. In both of them, each punctuation mark may be read as a break between words, or as if it weren't there. So "U.S. Steel" finds "US Steel", "Walmart" finds "Wal-Mart", and "Wal-Mart" finds "Walmart" and "Wal Mart". A symbol counts as punctuation too, so "Acme" finds "Acme™", and the other way round.
 
-**A space is always a break, and words match whole.** So "Walmart" doesn't find "Wal Mart", nor "invoice" "invoices". Every word has to be there, so "Johnson and Johnson" doesn't find "Johnson & Johnson", nor "Macy's" "Macy". List each such variant as a subject of the hold.
+**A space is always a break, and words match whole.** So "Walmart" doesn't find "Wal Mart", nor "invoice" "invoices". Every word has to be there, so "Johnson and Johnson" doesn't find "Johnson & Johnson", nor "Macy's" "Macy". No other spellings are tried, so "Mueller" doesn't find "Müller", nor "C-12" "C-0012", nor "Θράκη" "Θρᾴκη". List each such variant as a subject of the hold.
 
 ## Routes
 
