@@ -122,7 +122,7 @@ The rules on stored data are also checked at each change, before it's saved. Tha
 - That a file's matter is the kind, contract or case, that its schedule waits for.
 - That the largest boxes are answered within a request's time and memory. NOTES.md has the exceptions.
 - Finding a storeroom's boxes, the packing groups and fingerprints.
-- That a start replaces the right administrators, all at once or not at all, and always leaves one. The server is compared with a plain model through sequences of starts, and a start is broken at each of its writes.
+- That a start replaces the right administrators, all at once or not at all, and always leaves one. The server is compared with a plain model through sequences of starts, and a simulation breaks starts with kills, power cuts and disk failures.
 - Reading an earlier release's data.
 - Races, crashes and disk failures.
 
