@@ -14,6 +14,9 @@ None.
 8. Approvers and witnesses see that a file is held, and the hold's id, but never what the hold is about.
 9. Someone who has been replaced as administrator never gives or takes a role again.
 10. No start, even one that's killed part-way, leaves the service without an administrator if it had one.
+11. A batch is destroyed whole or not at all, even in a crash, and its certificate lists exactly the boxes that both witnesses signed for.
+12. A batch never destroys a box that has a file which must be kept, or that lacks an approval.
+13. A box is never in two open batches.
 
 ## Other rules
 - A start whose `ADMIN_NAME` is an administrator's, in capitals or not, makes them the only one, whatever `ADMIN_PASSWORD` is. If that can't be saved, as on a full disk, the service doesn't start.
@@ -36,6 +39,12 @@ None.
 - After a release, a box that has a file which the hold covered needs fresh approvals. That includes one that was signed for before a released hold matched it, under an earlier rule of matching.
 - Approvals come in any order, and both witnesses sign after the last one. Each person has one role, so a witness is never also an approver or the officer.
 - A destroyed box leaves its storeroom. Asking for it, reusing its code or changing its files gets 410.
+- A batch stops at the first box that would take it past 500 boxes or 10,000 files, even if a later one would fit.
+- A box in an open batch refuses any move to it, even of a file that's already there, and any relocation, even to where it is.
+- Approvals belong to the box, whether they were given alone or through a batch. A witness's signature for a batch belongs to the batch, and never counts for a box alone. Joining a batch ends a box's own witness signature for good.
+- A batch's witness counts only while its fingerprint and their role are as signed. As with a box, they count again if a change is undone before anyone signs again. A later approval of any of its boxes, even alone, ends their signature for good.
+- Withdrawing from a batch, as from a box, also reaches the signatures that don't count at the moment.
+- A destroyed batch reads as it did on its last day, and keeps its code: making another under it gets 409 `taken`.
 - A file can't be deleted. Move one that's lost, or was entered by mistake, to a box that's kept for those.
 - Storerooms aren't registered, so an unknown one is just empty.
 - A code is up to 64 of a-z, 0-9, - and _. A title has up to 400 bytes, a subject 120, and a period 1,000 years. A box has up to 1,000 files, a file 1 to 20 subjects, and a hold up to 100 subjects and 100 departments.
