@@ -1,0 +1,2 @@
+
+2043023779 13695 35 2 5168
