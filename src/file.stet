@@ -7,7 +7,8 @@ import ./labels { Code, Subject, Title }
 
 pub const max_files_in_box = 1_000
 
-pub data RecordsBox { storeroom: Code }
+// `batch` is the open batch that it's in.
+pub data RecordsBox { storeroom: Code, batch: Code? = none }
 
 pub type FileSubjects = List<Subject> where 1 <= it.size <= 20
 

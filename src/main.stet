@@ -11,6 +11,7 @@ import server/saved_state
 import ./administrator
 import ./person { administrator_rank }
 import ./routes/accounts
+import ./routes/batches
 import ./routes/boxes
 import ./routes/certificates
 import ./routes/departments
@@ -38,6 +39,7 @@ fn add_routes(edit router: http.Router<Text>) {
   signing.add_routes(edit router)
   certificates.add_routes(edit router)
   storerooms.add_routes(edit router)
+  batches.add_routes(edit router)
   router.health("/healthz", () => true)
 }
 

@@ -2,7 +2,7 @@
 // and calls none of the service's code. They have to agree on each reply, and then on every box.
 import json
 import server/scenarios { Reply, TestClient, kill, start, wait }
-import ./scenes { Office, appointed, reviewed, with_office }
+import ./scenes { Office, appointed, column, reviewed, with_office }
 
 type Crate = left | right
 type Paper = bills | payroll | rent | receipts
@@ -333,11 +333,6 @@ fn Model.follow(edit self, cast: Cast, step: Step) {
       start([])
     }
   }
-}
-
-// One field of each item of a list in the reply.
-fn column(reply: Reply, list: Str, field: Str) -> List<Text> {
-  List.filled_by(reply.int_at("{list}.size"), index => reply.text_at("{list}.{index}.{field}"))
 }
 
 fn Model.compare_box(self, officer: TestClient, crate: Crate) {

@@ -112,6 +112,14 @@ pub fn Office.place_hold(self, scope: Scope) -> Text {
 
 pub fn Office.release(self, hold_id: Str) -> Reply { @counsel.post("/holds/{hold_id}/release", "") }
 
+// One field of each item of a list in the reply.
+pub fn column(reply: Reply, list: Str, field: Str) -> List<Text> {
+  List.filled_by(reply.int_at("{list}.size"), index => reply.text_at("{list}.{index}.{field}"))
+}
+
+// Such as "409 taken".
+pub fn refusal(reply: Reply) -> Text { "{reply.status()} {reply.text_at("error")}" }
+
 // The body that says that this client has looked at the box as it is now.
 pub fn reviewed(client: TestClient, box: Str) -> Text {
   json.object().put("fingerprint", client.get("/boxes/{box}").text_at("fingerprint")).finish()
@@ -128,6 +136,8 @@ pub fn sign(client: TestClient, action: Str, box: Str) -> Text {
 }
 
 pub fn Office.status(self, box: Str) -> Text { @officer.get("/boxes/{box}").text_at("status") }
+
+pub fn Office.batch(self, code: Str) -> Reply { @officer.get("/batches/{code}") }
 
 // Gets both approvals for a box of Finance's files.
 pub fn Office.clear(self, box: Str) {

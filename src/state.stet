@@ -1,9 +1,10 @@
 // The stored data, and the rules that every change to it has to pass.
-part state_rules, state_terms, state_proofs, state_privacy
+part state_batches, state_rules, state_terms, state_proofs, state_privacy
 
 import time { Date }
 import server/saved_state { Tx }
 import server/store
+import ./batch { Batch, BatchDossier, BatchedBox, max_boxes_in_batch, max_files_in_batch }
 import ./contents { Item }
 import ./dossier { Certificate, Dossier, Signature }
 import ./file { File, RecordsBox, max_files_in_box }
@@ -15,10 +16,13 @@ import ./retention { Schedule, is_old_enough }
 import ./keywords { Keywords, a_text_mentions_itself, has_run, spellings }
 import ./vocabulary { Vocabulary }
 
-pub data BoxIndexes { storeroom: store.Index<Text> }
+pub data BoxIndexes { storeroom: store.Index<Text>, batch: store.Index<Text> }
 
 pub BoxIndexes is store.Indexes<Text, RecordsBox> {
-  fn add_keys(edit self, _code: Text, box: RecordsBox) { @storeroom.add(box.storeroom) }
+  fn add_keys(edit self, _code: Text, box: RecordsBox) {
+    @storeroom.add(box.storeroom)
+    if box.batch is some(batch) { @batch.add(batch) }
+  }
 }
 
 pub data FileIndexes { box: store.Index<Text> }
@@ -38,6 +42,7 @@ pub type State {
   holds: store.Table<Text, Hold> = store.Table(),  // by id, which says nothing of the dispute
   pub signed: store.Table<Text, Dossier> = store.Table(),  // by box, as it was last signed
   pub certificates: store.Table<Text, Certificate> = store.Table(),  // by box
+  pub batches: store.Table<Text, Batch> = store.Table(),
 }
 
 pub State is store.Tables
@@ -112,15 +117,15 @@ pub fn State.contents(self, box: Str) -> List<Item> fails nothing {
       are_in_order(item.held_by) and are_in_order(item.released_from)
     }
 
-    items.append(@items(codes[items.size..].first_items(files_in_batch)))
+    items.append(@items(codes[items.size..].first_items(files_at_once)))
   }
 
   items
 }
 
 // The vocabulary of a full box can outgrow a request's memory, if it's full of punctuation. But
-// each batch takes a pass over the holds, so they shouldn't be small either.
-const files_in_batch = 250
+// each group of files takes a pass over the holds, so they shouldn't be small either.
+const files_at_once = 250
 
 fn State.items(self, codes: [Text]) -> List<Item> {
   claim result.size == codes.size and every i in 0..codes.size { result[i].code == codes[i] }

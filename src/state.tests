@@ -43,12 +43,13 @@ fn keep_records(edit state: State, which: Int) {
     3 => state.files.put("f1", File("b1", young()))
     4 => state.files.put("f1", File("b2", expired()))
     5 => state.boxes.put("b1", RecordsBox { storeroom: "attic" })
+    6 => state.batches.put("jan", Batch { storeroom: "cellar" })
     else => state.boxes.remove("b2")
   }
 }
 
 test "only the officer keeps the register" {
-  which = each(0..7)
+  which = each(0..8)
   expect broken_rule(stocked(), "olga", state => keep_records(edit state, which)) is none
   for other in ["cora", "nobody", ""] {
     expect broken_rule(stocked(), other, state => keep_records(edit state, which))

@@ -12,6 +12,7 @@ fn register_is_kept_by_officer(before: State, after: State, tx: Tx) -> Bool {
     and after.schedules.all_changes(before.schedules, (_, _, _) => is_officer)
     and after.matters.all_changes(before.matters, (_, _, _) => is_officer)
     and after.files.all_changes(before.files, (_, _, _) => is_officer)
+    and after.batches.all_changes(before.batches, (_, _, _) => is_officer)
     and after.boxes.all_changes(
       before.boxes,
       (code, _, box) => is_officer or (box is none and after.is_destroyed(code)),

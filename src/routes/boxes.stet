@@ -41,6 +41,7 @@ pub fn SignatureView.new(signature: Signature) -> SignatureView {
 data BoxView is Json {
   code: Text,
   storeroom: Text,
+  batch: Code?,
   status: Status,
   fingerprint: Text,
   missing_approvals: List<Role>,
@@ -74,6 +75,7 @@ fn view_of(state: State, code: Str, today: Date) -> BoxView {
   BoxView {
     code,
     storeroom: box.storeroom,
+    batch: box.batch,
     status: dossier.status(today),
     fingerprint: dossier.fingerprint(),
     missing_approvals: dossier.missing_approvals(),

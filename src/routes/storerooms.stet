@@ -1,11 +1,11 @@
 // What's left in a storeroom, and the least work that would let more of it go.
 import json { Json }
-import time
+import time { Date }
 import server/http { Request, SignedIn }
 import server/verbs { Verbs }
 import ../access
 import ../advice { Move }
-import ../dossier { Status }
+import ../dossier { Dossier, Status }
 import ../file { max_files_in_box }
 import ../labels { Code }
 import ../person { Role }
@@ -17,12 +17,24 @@ pub fn add_routes(edit router: http.Router<Text>) {
   router.read("GET /storerooms/:storeroom/suggestions", suggest)
 }
 
-data BoxSummary is Json {
+pub data BoxSummary {
   code: Text,
   status: Status,
   file_count: Int,
   files_to_keep: Int,
   missing_approvals: List<Role>,
+}
+
+pub BoxSummary is Json
+
+pub fn BoxSummary.new(code: Str, dossier: Dossier, today: Date) -> BoxSummary {
+  BoxSummary {
+    code,
+    status: dossier.status(today),
+    file_count: dossier.contents.size,
+    files_to_keep: dossier.contents.count(item => not item.may_go(today)),
+    missing_approvals: dossier.missing_approvals(),
+  }
 }
 
 fn list_boxes(
@@ -36,14 +48,7 @@ fn list_boxes(
     access.permit(state, caller.id, :see_records)
     boxes = state.boxes.all_with_key(it => it.storeroom, storeroom)
     page = boxes.page(wanted.from, wanted.limit, (code, _) => {
-      dossier = state.dossier(code)
-      BoxSummary {
-        code,
-        status: dossier.status(today),
-        file_count: dossier.contents.size,
-        files_to_keep: dossier.contents.count(item => not item.may_go(today)),
-        missing_approvals: dossier.missing_approvals(),
-      }
+      BoxSummary(code, state.dossier(code), today)
     })
 
     paging.reply(page)

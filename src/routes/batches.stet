@@ -1,0 +1,88 @@
+// Making a batch of a storeroom's boxes, and reading it.
+import error
+import json { Json }
+import time
+import server/http { Request, Response, SignedIn }
+import server/verbs { Verbs }
+import ../access
+import ../batch { Batch, BatchDossier }
+import ../dossier { Status }
+import ../hold { time_to_match }
+import ../labels { Code }
+import ../person { Role }
+import ../state { database }
+import ./paging { Page, Wanted }
+import ./refusals
+import ./storerooms { BoxSummary }
+
+pub fn add_routes(edit router: http.Router<Text>) {
+  router.with(http.Options { cpu: time_to_match }, group => group.write("POST /batches", make))
+  router.read("GET /batches", list)
+  router.read("GET /batches/:code", show)
+}
+
+data NewBatch is Json { code: Code, storeroom: Code }
+data Summary is Json { code: Text, storeroom: Text, status: Status }
+
+data BatchView is Json {
+  code: Text,
+  storeroom: Text,
+  status: Status,
+  fingerprint: Text,
+  missing_approvals: List<Role>,
+  boxes: List<BoxSummary>,
+}
+
+fn view_of(code: Str, batch: Batch, dossier: BatchDossier) -> BatchView {
+  BatchView {
+    code,
+    storeroom: batch.storeroom,
+    status: dossier.status(),
+    fingerprint: dossier.fingerprint(),
+    missing_approvals: dossier.missing_approvals(),
+    boxes: dossier.boxes.map(box => BoxSummary(box.code, box.dossier, dossier.today)),
+  }
+}
+
+fn make(caller: SignedIn<Text>, request: Request, new: NewBatch) -> Response {
+  database.write(request, caller, (state, tx) => {
+    access.permit(state, tx.user_id, :keep_records)
+    if state.batches.has(new.code) { fail refusals.code_taken() }
+    today = time.date(tx.now)
+    boxes = state.gather(new.storeroom, today)
+    if boxes.is_empty() {
+      fail error.conflict("the storeroom has no box that a batch could take", code: "empty")
+    }
+
+    batch = Batch { storeroom: new.storeroom }
+    state.batches.insert(new.code, batch)
+    for box in boxes { state.set_batch(box.code, new.code) }
+
+    http.json_of(201, view_of(new.code, batch, BatchDossier { today, boxes }))
+  })
+}
+
+fn list(caller: SignedIn<Text>, request: Request, wanted: Wanted) -> Page<Summary> {
+  today = time.date(Clock.now())
+  database.read(request, state => {
+    access.permit(state, caller.id, :see_records)
+    page = state.batches.all().page(wanted.from, wanted.limit, (code, batch) => {
+      Summary {
+        code,
+        storeroom: batch.storeroom,
+        status: state.batch_dossier(code, today).status(),
+      }
+    })
+
+    paging.reply(page)
+  })
+}
+
+fn show(caller: SignedIn<Text>, request: Request, code: Code) -> BatchView {
+  today = time.date(Clock.now())
+  database.read(request, state => {
+    access.permit(state, caller.id, :see_records)
+    batch = error.found(state.batches.get(code))
+    view_of(code, batch, state.batch_dossier(code, today))
+  })
+}

@@ -1,0 +1,73 @@
+import server/scenarios
+import ../cellar { make_batch, with_cellar }
+import ../hold { Scope }
+import ../samples { about, expired }
+import ../scenes { column, refusal, sign }
+
+with scenarios
+
+test "a batch takes the storeroom's boxes that may go, and that no other batch has" {
+  with_cellar((office, _) => {
+    expect sign(office.finance, "approve", "b1") == "awaiting_approval"
+    expect refusal(make_batch(office.counsel, "jan")) == "403 wrong_role"
+    made = make_batch(office.officer, "jan")
+    expect made.status() == 201 and made.body == office.batch("jan").body
+    expect made.text_at("status") == "awaiting_approval"
+    expect made.json_at("missing_approvals")
+      == `["counsel",{"approver":"finance"},{"approver":"hr"}]`
+    expect made.json_at("boxes")
+      == office.hr.get("/storerooms/cellar/boxes?limit=3").json_at("items")
+    expect office.hr.get("/boxes/b1").text_at("batch") == "jan"
+    expect not office.hr.get("/boxes/b4").body.contains("batch")
+
+    expect refusal(make_batch(office.officer, "feb")) == "409 empty"
+    expect refusal(make_batch(office.officer, "feb", "attic")) == "409 empty"
+    expect office.batch("feb").status() == 404
+    office.pack("b0", [expired()])
+    expect refusal(make_batch(office.officer, "jan")) == "409 taken"
+    expect column(make_batch(office.officer, "feb"), "boxes", "code") == ["b0"]
+
+    first = office.hr.get("/batches?limit=1")
+    expect first.json_at("items")
+      == `[{"code":"feb","storeroom":"cellar","status":"awaiting_approval"}]`
+    expect column(office.hr.get("/batches?from={first.text_at("next")}"), "items", "code")
+      == ["jan"]
+  })
+}
+
+test "a batch is cleared when all of its boxes are, and blocked when any is blocked or empty" {
+  with_cellar((office, _) => {
+    expect make_batch(office.officer, "jan").status() == 201
+    office.clear("b1")
+    for box in ["b2", "b3"] {
+      expect sign(office.hr, "approve", box) == "awaiting_approval"
+    }
+
+    expect sign(office.counsel, "approve", "b2") == "awaiting_approval"
+    expect office.batch("jan").json_at("missing_approvals") == `["counsel",{"approver":"finance"}]`
+    expect sign(office.finance, "approve", "b2") == "cleared"
+    expect office.batch("jan").text_at("status") == "awaiting_approval"
+    expect sign(office.counsel, "approve", "b3") == "cleared"
+    expect office.batch("jan").text_at("status") == "cleared"
+
+    if each(false, true) {
+      _ = office.place_hold(Scope { subjects: ["Globex"] })
+    } else {
+      expect office.move(["f4"], "keep").status() == 204
+    }
+
+    expect office.batch("jan").text_at("status") == "blocked"
+  })
+}
+
+test "a batch's fingerprint follows its boxes' fingerprints, and not their signatures" {
+  with_cellar((office, _) => {
+    seen = make_batch(office.officer, "jan").text_at("fingerprint")
+    office.clear("b1")
+    expect office.batch("jan").text_at("fingerprint") == seen
+    expect office.correct("f2", about("Umbrella")).status() == 200
+    expect office.batch("jan").text_at("fingerprint") != seen
+    expect office.correct("f2", about("Globex")).status() == 200
+    expect office.batch("jan").text_at("fingerprint") == seen
+  })
+}

@@ -1,0 +1,34 @@
+// Which boxes are in a batch, and where it stands.
+part of state
+
+// The boxes that a new batch would take.
+pub fn State.gather(self, storeroom: Str, today: Date) -> List<BatchedBox> {
+  var gathered = List<BatchedBox>(), file_count = 0
+  for row in @boxes.all_with_key(it => it.storeroom, storeroom) {
+    if gathered.size == max_boxes_in_batch { break }
+    if row.value().batch is not none { continue }
+    dossier = @dossier(row.key())
+    if dossier.status(today) is not :awaiting_approval | :cleared { continue }
+    if dossier.contents.size > max_files_in_batch - file_count { break }
+
+    file_count += dossier.contents.size
+    gathered.push(BatchedBox { code: row.key(), dossier })
+  }
+
+  gathered
+}
+
+// In the order of their codes.
+pub fn State.boxes_in(self, batch: Str) -> List<Text> {
+  @boxes.all_with_key(it => it.batch, batch).keys()
+}
+
+pub fn State.batch_dossier(self, batch: Str, today: Date) -> BatchDossier {
+  boxes = @boxes_in(batch).map(code => BatchedBox { code, dossier: @dossier(code) })
+  BatchDossier { today, boxes }
+}
+
+// Puts a box in a batch, or with none takes it out of one.
+pub fn State.set_batch(edit self, box: Str, batch: Code?) {
+  if not @boxes.update(box, row => { row.batch = batch }) { panic("a batch's box is registered") }
+}
