@@ -4,6 +4,7 @@ import tasks
 import server/access_test { Customer }
 import server/request_search
 import server/scenarios { as_user }
+import ./cellar { make_batch }
 import ./hold { Scope }
 import ./samples { about, expired, on_contract, young }
 import ./scenes { Office, appointed, log_in, reviewed, sign, sign_up, with_office }
@@ -106,6 +107,8 @@ fn stock_cellar(office: Office, name: Str) {
   office.pack("{name}-cleared", [on_contract("{name}-lease")])
   office.pack("{name}-gone", [expired()])
   office.pack("{name}-empty", [])
+  office.pack("{name}-spare", [])
+  expect office.officer.delete("/boxes/{name}-spare").status() == 204
   expect office.correct("{name}-mixed-0", about(name)).status() == 200
   expect office.move(["{name}-mixed-0"], "{name}-mixed").status() == 204
   _ = office.place_hold(Scope { subjects: ["Globex"] })
@@ -116,11 +119,22 @@ fn stock_cellar(office: Office, name: Str) {
   office.destroy("{name}-gone")
 }
 
+// The same for batches.
+fn stock_annex(office: Office, name: Str) {
+  (annex, batch) = ("{name}-annex", "{name}-open")
+  for box in ["first", "second"] { office.pack("{name}-{box}", [expired()], annex) }
+  expect make_batch(office.officer, batch, annex).status() == 201
+  expect office.officer.delete("/batches/{batch}").status() == 204
+  expect make_batch(office.officer, batch, annex).status() == 201
+  expect office.officer.delete("/batches/{batch}/boxes/{name}-second").status() == 204
+}
+
 // One organization uses the server, so a "customer" is the same office with more boxes. The next
 // two tests find each route by themselves.
 fn set_up_boxes(name: Str) -> Customer {
   office = scenes.log_in_office()
   stock_cellar(office, name)
+  stock_annex(office, name)
 
   Office { admin, officer, finance, counsel, witnesses, .. } = office
   change = json.object()

@@ -84,9 +84,9 @@ pub fn Office.add_contract(self, code: Str) {
   expect @officer.post("/matters", body.finish()).status() == 201
 }
 
-// Puts a new box in the cellar. The files of box "b1" get the codes "b1-0", "b1-1" and so on.
-pub fn Office.pack(self, box: Str, files: [Description]) {
-  body = json.object().put("code", box).put("storeroom", "cellar")
+// Puts a new box in a storeroom. The files of box "b1" get the codes "b1-0", "b1-1" and so on.
+pub fn Office.pack(self, box: Str, files: [Description], storeroom: Str = "cellar") {
+  body = json.object().put("code", box).put("storeroom", storeroom)
   expect @officer.post("/boxes", body.finish()).status() == 201
   for index, file in files { expect @add_file("{box}-{index}", box, file).status() == 201 }
 }

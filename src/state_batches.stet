@@ -28,7 +28,23 @@ pub fn State.batch_dossier(self, batch: Str, today: Date) -> BatchDossier {
   BatchDossier { today, boxes }
 }
 
-// Puts a box in a batch, or with none takes it out of one.
-pub fn State.set_batch(edit self, box: Str, batch: Code?) {
+// Joining a batch ends a box's own witness signature, even one that doesn't count at the moment.
+pub fn State.join_batch(edit self, box: Str, batch: Code) {
+  @set_batch(box, batch)
+  var signed = @signed.get(box) else return
+  if signed.signatures.all(signature => signature.role is not :witness) { return }
+
+  signed.signatures.retain(signature => signature.role is not :witness)
+  @signed.put(box, signed)
+}
+
+pub fn State.leave_batch(edit self, box: Str) { @set_batch(box, none) }
+
+pub fn State.cancel_batch(edit self, batch: Str) {
+  for box in @boxes_in(batch) { @leave_batch(box) }
+  @batches.remove(batch)
+}
+
+fn State.set_batch(edit self, box: Str, batch: Code?) {
   if not @boxes.update(box, row => { row.batch = batch }) { panic("a batch's box is registered") }
 }

@@ -1,4 +1,4 @@
-// Making a batch of a storeroom's boxes, and reading it.
+// Making a batch of a storeroom's boxes, reading it and changing it.
 import error
 import json { Json }
 import time
@@ -10,7 +10,7 @@ import ../dossier { Status }
 import ../hold { time_to_match }
 import ../labels { Code }
 import ../person { Role }
-import ../state { database }
+import ../state { database, State }
 import ./paging { Page, Wanted }
 import ./refusals
 import ./storerooms { BoxSummary }
@@ -19,6 +19,8 @@ pub fn add_routes(edit router: http.Router<Text>) {
   router.with(http.Options { cpu: time_to_match }, group => group.write("POST /batches", make))
   router.read("GET /batches", list)
   router.read("GET /batches/:code", show)
+  router.write("DELETE /batches/:code", cancel)
+  router.write("DELETE /batches/:code/boxes/:box", take_out)
 }
 
 data NewBatch is Json { code: Code, storeroom: Code }
@@ -32,6 +34,8 @@ data BatchView is Json {
   missing_approvals: List<Role>,
   boxes: List<BoxSummary>,
 }
+
+pub fn find_open(state: State, code: Str) -> Batch { error.found(state.batches.get(code)) }
 
 fn view_of(code: Str, batch: Batch, dossier: BatchDossier) -> BatchView {
   BatchView {
@@ -56,7 +60,7 @@ fn make(caller: SignedIn<Text>, request: Request, new: NewBatch) -> Response {
 
     batch = Batch { storeroom: new.storeroom }
     state.batches.insert(new.code, batch)
-    for box in boxes { state.set_batch(box.code, new.code) }
+    for box in boxes { state.join_batch(box.code, new.code) }
 
     http.json_of(201, view_of(new.code, batch, BatchDossier { today, boxes }))
   })
@@ -84,5 +88,26 @@ fn show(caller: SignedIn<Text>, request: Request, code: Code) -> BatchView {
     access.permit(state, caller.id, :see_records)
     batch = error.found(state.batches.get(code))
     view_of(code, batch, state.batch_dossier(code, today))
+  })
+}
+
+fn cancel(caller: SignedIn<Text>, request: Request, code: Code) -> Response {
+  database.write(request, caller, (state, tx) => {
+    access.permit(state, tx.user_id, :keep_records)
+    _ = find_open(state, code)
+    state.cancel_batch(code)
+    http.empty(204)
+  })
+}
+
+fn take_out(caller: SignedIn<Text>, request: Request, code: Code, box: Code) -> Response {
+  database.write(request, caller, (state, tx) => {
+    access.permit(state, tx.user_id, :keep_records)
+    _ = find_open(state, code)
+    if state.boxes.get(box)?.batch != code { fail error.not_found() }
+
+    state.leave_batch(box)
+    if state.boxes_in(code).is_empty() { state.cancel_batch(code) }
+    http.empty(204)
   })
 }

@@ -2,7 +2,7 @@ import server/scenarios
 import ../cellar { make_batch, with_cellar }
 import ../hold { Scope }
 import ../samples { about, expired }
-import ../scenes { column, refusal, sign }
+import ../scenes { column, refusal, reviewed, sign }
 
 with scenarios
 
@@ -69,5 +69,66 @@ test "a batch's fingerprint follows its boxes' fingerprints, and not their signa
     expect office.batch("jan").text_at("fingerprint") != seen
     expect office.correct("f2", about("Globex")).status() == 200
     expect office.batch("jan").text_at("fingerprint") == seen
+  })
+}
+
+test "a box in a batch takes no more files, and can't be relocated, discarded or witnessed alone" {
+  with_cellar((office, _) => {
+    office.clear("b1")
+    expect make_batch(office.officer, "jan").status() == 201
+    expect office.move(["f4"], "keep").status() == 204
+    for reply in [
+      office.move(["f5"], "b1"),
+      office.move(["f2"], "b1"),
+      office.add_file("late", "b1", expired()),
+      office.officer.patch("/boxes/b1", `{"storeroom":"attic"}`),
+      office.officer.delete("/boxes/b1"),
+      office.officer.delete("/boxes/b3"),
+      office.witnesses[0].post("/boxes/b1/witness", reviewed(office.officer, "b1")),
+    ] {
+      expect refusal(reply) == "409 in_batch"
+    }
+  })
+}
+
+test "the officer takes boxes out of a batch, and taking out the last one cancels it" {
+  with_cellar((office, _) => {
+    seen = make_batch(office.officer, "jan").text_at("fingerprint")
+    office.pack("b6", [expired()])
+    expect make_batch(office.officer, "feb").status() == 201
+    for box in ["b4", "b6", "b7"] {
+      expect office.officer.delete("/batches/jan/boxes/{box}").status() == 404
+    }
+
+    expect office.counsel.delete("/batches/jan/boxes/b2").status() == 403
+    expect office.officer.delete("/batches/jan/boxes/b2").status() == 204
+    expect column(office.batch("jan"), "boxes", "code") == ["b1", "b3"]
+    expect office.batch("jan").text_at("fingerprint") != seen
+    expect office.move(["f5"], "b2").status() == 204
+
+    for box in ["b1", "b3"] {
+      expect office.officer.delete("/batches/jan/boxes/{box}").status() == 204
+    }
+
+    expect office.batch("jan").status() == 404
+    expect column(make_batch(office.officer, "jan"), "boxes", "code") == ["b1", "b3"]
+  })
+}
+
+test "cancelling a batch frees its code and its boxes, which keep their approvals but no witness" {
+  with_cellar((office, _) => {
+    office.clear("b1")
+    expect sign(office.witnesses[0], "witness", "b1") == "cleared"
+
+    // Walt's signature doesn't count as the box joins, and mustn't come back with his role.
+    expect office.admin.delete("/people/walt").status() == 204
+    expect make_batch(office.officer, "jan").status() == 201
+    expect office.admin.put("/people/walt", `{"role":"witness"}`).status() == 200
+
+    expect office.counsel.delete("/batches/jan").status() == 403
+    expect office.officer.delete("/batches/jan").status() == 204
+    expect office.officer.delete("/batches/jan").status() == 404
+    expect column(office.officer.get("/boxes/b1"), "signatures", "name") == ["fay", "cora"]
+    expect column(make_batch(office.officer, "jan"), "boxes", "code") == ["b1", "b2", "b3"]
   })
 }

@@ -55,6 +55,16 @@ pub fn find(state: State, code: Str) -> RecordsBox? {
   state.boxes.get(code)
 }
 
+// The same, but it also fails for a box that's in an open batch.
+pub fn find_unbatched(state: State, code: Str) -> RecordsBox? {
+  box = find(state, code)
+  if box?.batch is not none {
+    fail error.conflict("the box is in a batch", code: "in_batch")
+  }
+
+  box
+}
+
 pub fn check_not_destroyed(state: State, code: Str) {
   if state.is_destroyed(code) {
     fail error.new(410, "the box has been destroyed, and has a certificate", code: "destroyed")
@@ -104,7 +114,7 @@ fn register(caller: SignedIn<Text>, request: Request, new: Placement) -> Respons
 fn relocate(caller: SignedIn<Text>, request: Request, code: Code, to: Relocation) -> Response {
   database.write(request, caller, (state, tx) => {
     access.permit(state, tx.user_id, :keep_records)
-    _ = error.found(find(state, code))
+    _ = error.found(find_unbatched(state, code))
     state.boxes.put(code, RecordsBox { storeroom: to.storeroom })
     http.json_of(200, Placement { code, storeroom: to.storeroom })
   })
@@ -114,7 +124,7 @@ fn relocate(caller: SignedIn<Text>, request: Request, code: Code, to: Relocation
 fn discard(caller: SignedIn<Text>, request: Request, code: Code) -> Response {
   database.write(request, caller, (state, tx) => {
     access.permit(state, tx.user_id, :keep_records)
-    _ = error.found(find(state, code))
+    _ = error.found(find_unbatched(state, code))
     if state.file_count(code) > 0 {
       fail error.conflict("the box has files in it", code: "not_empty")
     }

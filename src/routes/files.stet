@@ -38,7 +38,7 @@ fn register(caller: SignedIn<Text>, request: Request, new: NewFile) -> Response 
   database.write(request, caller, (state, tx) => {
     access.permit(state, tx.user_id, :keep_records)
     if state.files.has(new.code) { fail refusals.code_taken() }
-    if boxes.find(state, new.box) is none { fail refusals.unknown("box") }
+    if boxes.find_unbatched(state, new.box) is none { fail refusals.unknown("box") }
     file = checked_file(state, new.box, new.description, field_prefix: "description.")
     state.files.insert(new.code, file)
     http.json_of(201, view_of(state, new.code, file))
@@ -76,7 +76,7 @@ fn correct(
 fn move(caller: SignedIn<Text>, request: Request, wanted: Move) -> Response {
   database.write(request, caller, (state, tx) => {
     access.permit(state, tx.user_id, :keep_records)
-    if boxes.find(state, wanted.to) is none { fail refusals.unknown("to") }
+    if boxes.find_unbatched(state, wanted.to) is none { fail refusals.unknown("to") }
     for index, code in wanted.files {
       var file = state.files.get(code) else fail refusals.unknown("files[{index}]")
       boxes.check_not_destroyed(state, file.box)

@@ -43,7 +43,7 @@ fn approve(caller: SignedIn<Text>, request: Request, code: Code, reviewed: Revie
 fn witness(caller: SignedIn<Text>, request: Request, code: Code, reviewed: Reviewed) -> Response {
   database.write(request, caller, (state, tx) => {
     access.permit(state, tx.user_id, :witness)
-    box = error.found(boxes.find(state, code))
+    box = error.found(boxes.find_unbatched(state, code))
     today = time.date(tx.now)
     var dossier = dossier_to_sign(state, code, reviewed)
     signature = access.signature(state, tx)
