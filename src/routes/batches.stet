@@ -1,5 +1,6 @@
 // Making a batch of a storeroom's boxes, reading it and changing it.
 import error
+import format
 import json { Json }
 import time
 import server/http { Request, Response, SignedIn }
@@ -11,6 +12,7 @@ import ../hold { time_to_match }
 import ../labels { Code }
 import ../person { Role }
 import ../state { database, State }
+import ./boxes { ItemView }
 import ./paging { Page, Wanted }
 import ./refusals
 import ./storerooms { BoxSummary }
@@ -19,12 +21,14 @@ pub fn add_routes(edit router: http.Router<Text>) {
   router.with(http.Options { cpu: time_to_match }, group => group.write("POST /batches", make))
   router.read("GET /batches", list)
   router.read("GET /batches/:code", show)
+  router.read("GET /batches/:code/files", list_files)
   router.write("DELETE /batches/:code", cancel)
   router.write("DELETE /batches/:code/boxes/:box", take_out)
 }
 
 data NewBatch is Json { code: Code, storeroom: Code }
 data Summary is Json { code: Text, storeroom: Text, status: Status }
+data BatchedFile is Json { box: Text, file: format.Flat<ItemView> }
 
 data BatchView is Json {
   code: Text,
@@ -88,6 +92,38 @@ fn show(caller: SignedIn<Text>, request: Request, code: Code) -> BatchView {
     access.permit(state, caller.id, :see_records)
     batch = error.found(state.batches.get(code))
     view_of(code, batch, state.batch_dossier(code, today))
+  })
+}
+
+// The files come box by box. A cursor such as "b2.f3" names the first file of its page, so that
+// only that page's boxes have to be matched against the holds.
+fn list_files(
+  caller: SignedIn<Text>,
+  request: Request,
+  code: Code,
+  wanted: Wanted,
+) -> Page<BatchedFile> {
+  today = time.date(Clock.now())
+  (from_box, from_file) = if wanted.from.cut('.') is (box, some(file)) {
+    (box, file)
+  } else {
+    ("", "")
+  }
+
+  database.read(request, state => {
+    access.permit(state, caller.id, :see_records)
+    _ = error.found(state.batches.get(code))
+    var items = List<BatchedFile>()
+    for box in state.boxes_in(code) {
+      if box < from_box { continue }
+      for item in state.contents(box) {
+        if box == from_box and item.code < from_file { continue }
+        if items.size == wanted.limit { return Page { items, next: "{box}.{item.code}" } }
+        items.push(BatchedFile { box, file: format.Flat(ItemView(item, today)) })
+      }
+    }
+
+    Page { items, next: none }
   })
 }
 

@@ -132,3 +132,34 @@ test "cancelling a batch frees its code and its boxes, which keep their approval
     expect column(make_batch(office.officer, "jan"), "boxes", "code") == ["b1", "b2", "b3"]
   })
 }
+
+test "a batch lists each file as its box shows it, with that box" {
+  with_cellar((office, _) => {
+    expect make_batch(office.officer, "jan").status() == 201
+    _ = office.place_hold(Scope { subjects: ["Initech"] })
+    files = office.hr.get("/batches/jan/files")
+    expect column(files, "items", "code") == ["f1", "f2", "f3", "f4"]
+    expect column(files, "items", "box") == ["b1", "b2", "b2", "b3"]
+    expect files.json_at("items.2")
+      == `{"box":"b2",` + office.hr.get("/boxes/b2").json_at("files.1")[1..]
+    expect office.hr.get("/batches/jan/files?from=nonsense").body == files.body
+    expect office.hr.get("/batches/feb/files").status() == 404
+  })
+}
+
+test "its pages miss no file and repeat none, even if a box is taken out between them" {
+  with_cellar((office, _) => {
+    expect office.add_file("a", "b3", expired()).status() == 201
+    expect make_batch(office.officer, "jan").status() == 201
+    path = "/batches/jan/files?limit={each(1..=6)}"
+    var page = office.hr.get(path), listed = column(page, "items", "code")
+    expect office.officer.delete("/batches/jan/boxes/b1").status() == 204
+    while page.json_at("next") != "null" {
+      page = office.hr.get("{path}&from={page.text_at("next")}")
+      expect page.int_at("items.size") > 0
+      listed += column(page, "items", "code")
+    }
+
+    expect listed == ["f1", "f2", "f3", "a", "f4"]
+  })
+}

@@ -5,7 +5,7 @@ import time { Date }
 import server/http { Request, Response, SignedIn }
 import server/verbs { Verbs }
 import ../access
-import ../contents { Obstacle }
+import ../contents { Item, Obstacle }
 import ../dossier { Signature, Status }
 import ../file { Description, RecordsBox }
 import ../labels { Code }
@@ -24,12 +24,24 @@ pub fn add_routes(edit router: http.Router<Text>) {
 data Placement is Json { code: Code, storeroom: Code }
 data Relocation is Json { storeroom: Code }
 
-data ItemView is Json {
+pub data ItemView {
   code: Text,
   description: Description,
   retention: Retention,
   released_from: List<Text>,
   obstacles: List<Obstacle>,
+}
+
+pub ItemView is Json
+
+pub fn ItemView.new(item: Item, today: Date) -> ItemView {
+  ItemView {
+    code: item.code,
+    description: item.description,
+    retention: item.retention(),
+    released_from: item.released_from,
+    obstacles: item.obstacles(today),
+  }
 }
 
 pub data SignatureView { name: Text, role: Role, at: Moment }
@@ -74,14 +86,6 @@ pub fn check_not_destroyed(state: State, code: Str) {
 fn view_of(state: State, code: Str, today: Date) -> BoxView {
   box = error.found(find(state, code))
   dossier = state.dossier(code)
-  files = dossier.contents.map(item => ItemView {
-    code: item.code,
-    description: item.description,
-    retention: item.retention(),
-    released_from: item.released_from,
-    obstacles: item.obstacles(today),
-  })
-
   BoxView {
     code,
     storeroom: box.storeroom,
@@ -90,7 +94,7 @@ fn view_of(state: State, code: Str, today: Date) -> BoxView {
     fingerprint: dossier.fingerprint(),
     missing_approvals: dossier.missing_approvals(),
     signatures: dossier.signatures.map(SignatureView.new),
-    files,
+    files: dossier.contents.map(item => ItemView(item, today)),
   }
 }
 
