@@ -22,6 +22,8 @@ pub data BatchDossier { today: Date, boxes: List<BatchedBox> }
 pub data Seal { box: Text, fingerprint: Text }
 Seal is Json
 
+pub type Refusal = blocked | not_owner | already_signed
+
 pub fn BatchDossier.status(self) -> Status {
   statuses = @boxes.map(box => box.dossier.status(@today))
   if statuses.any(status => status is :empty | :blocked) { return :blocked }
@@ -40,3 +42,10 @@ pub fn BatchDossier.seals(self) -> List<Seal> {
 
 // A signer sends this back, to say which boxes and contents they looked at.
 pub fn BatchDossier.fingerprint(self) -> Text { codec.hex(sha256.sha256(json.encode(@seals()))) }
+
+// Why the batch wouldn't take a signature in that role, or none if it would.
+pub fn BatchDossier.refusal(self, role: Role) -> Refusal? {
+  if @status() is :blocked { return :blocked }
+  if @missing_approvals().has(role) { return none }
+  if @boxes.any(box => box.dossier.is_signed_as(role)) { :already_signed } else { :not_owner }
+}

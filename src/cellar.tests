@@ -3,7 +3,7 @@ import json
 import server/scenarios { Reply, TestClient }
 import ./file { Description }
 import ./samples { about }
-import ./scenes { Office, appointed, with_office }
+import ./scenes { Office, appointed, column, refusal, with_office }
 
 const deeds_schedule = `{"code":"deeds","title":"Deeds","period":"permanent","start":"last_date"}`
 
@@ -34,4 +34,20 @@ pub fn with_cellar(scene: fn(Office, TestClient)) {
 
 pub fn make_batch(client: TestClient, code: Str, storeroom: Str = "cellar") -> Reply {
   client.post("/batches", json.object().put("code", code).put("storeroom", storeroom).finish())
+}
+
+// The body that says that this client has looked at the batch as it is now.
+pub fn reviewed_batch(client: TestClient, batch: Str) -> Text {
+  json.object().put("fingerprint", client.get("/batches/{batch}").text_at("fingerprint")).finish()
+}
+
+// Looks at the batch and signs for it. Returns its new status, or else such as "409 blocked".
+pub fn sign_batch(client: TestClient, action: Str, batch: Str) -> Text {
+  reply = client.post("/batches/{batch}/{action}", reviewed_batch(client, batch))
+  if reply.status() == 200 { reply.text_at("status") } else { refusal(reply) }
+}
+
+// Whose signatures count for the box.
+pub fn signers(office: Office, box: Str) -> List<Text> {
+  column(office.officer.get("/boxes/{box}"), "signatures", "name")
 }

@@ -68,7 +68,7 @@ pub fn Dossier.missing_approvals(self) -> List<Role> {
   needed.filter(role => not @is_signed_as(role))
 }
 
-fn Dossier.is_signed_as(self, role: Role) -> Bool {
+pub fn Dossier.is_signed_as(self, role: Role) -> Bool {
   @signatures.any(signature => signature.role == role)
 }
 

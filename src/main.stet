@@ -11,6 +11,7 @@ import server/saved_state
 import ./administrator
 import ./person { administrator_rank }
 import ./routes/accounts
+import ./routes/batch_signing
 import ./routes/batches
 import ./routes/boxes
 import ./routes/certificates
@@ -40,6 +41,7 @@ fn add_routes(edit router: http.Router<Text>) {
   certificates.add_routes(edit router)
   storerooms.add_routes(edit router)
   batches.add_routes(edit router)
+  batch_signing.add_routes(edit router)
   router.health("/healthz", () => true)
 }
 

@@ -4,7 +4,7 @@ import tasks
 import server/access_test { Customer }
 import server/request_search
 import server/scenarios { as_user }
-import ./cellar { make_batch }
+import ./cellar { make_batch, sign_batch }
 import ./hold { Scope }
 import ./samples { about, expired, on_contract, young }
 import ./scenes { Office, appointed, log_in, reviewed, sign, sign_up, with_office }
@@ -127,6 +127,9 @@ fn stock_annex(office: Office, name: Str) {
   expect office.officer.delete("/batches/{batch}").status() == 204
   expect make_batch(office.officer, batch, annex).status() == 201
   expect office.officer.delete("/batches/{batch}/boxes/{name}-second").status() == 204
+  expect sign_batch(office.counsel, "approve", batch) == "awaiting_approval"
+  expect office.counsel.delete("/batches/{batch}/signature").status() == 204
+  expect sign_batch(office.finance, "approve", batch) == "awaiting_approval"
 }
 
 // One organization uses the server, so a "customer" is the same office with more boxes. The next
@@ -146,6 +149,8 @@ fn set_up_boxes(name: Str) -> Customer {
   expect admin.delete("/people/{name}-dismissed").status() == 204
 
   writes_except = "POST PUT PATCH DELETE /* except /join /login /logout /password"
+  approving = "/boxes/:code/approve /batches/:code/approve"
+  withdrawing = "/boxes/:code/signature /batches/:code/signature"
   everything = "/* except /join /login /logout /password /healthz"
   Customer {
     people: [admin, officer, counsel, finance, witnesses[0], newcomer, dismissed],
@@ -156,11 +161,12 @@ fn set_up_boxes(name: Str) -> Customer {
       (officer, "/people/*"),
       (officer, "POST /holds/*"),
       (officer, "/boxes/:code/approve"),
+      (officer, "/batches/:code/approve"),
       (officer, "/boxes/:code/witness"),
-      (counsel, "{writes_except} /holds/* /boxes/:code/approve /boxes/:code/signature"),
-      (finance, "{writes_except} /boxes/:code/approve /boxes/:code/signature"),
+      (counsel, "{writes_except} /holds/* {approving} {withdrawing}"),
+      (finance, "{writes_except} {approving} {withdrawing}"),
       (finance, "/holds/*"),
-      (witnesses[0], "{writes_except} /boxes/:code/witness /boxes/:code/signature"),
+      (witnesses[0], "{writes_except} /boxes/:code/witness {withdrawing}"),
       (witnesses[0], "/holds/*"),
     ],
   }

@@ -296,6 +296,17 @@ fn State.signatures_for(self, box: Str, contents: List<Item>) -> List<Signature>
   }
 }
 
+// Returns false if they haven't signed for the box. It also reaches a signature that doesn't count
+// at the moment, so that it can't count again.
+pub fn State.withdraw(edit self, box: Str, user_id: Str) -> Bool {
+  var dossier = @signed.get(box) else return false
+  if not dossier.is_signed_by(user_id) { return false }
+
+  dossier.signatures.retain(signature => signature.user_id != user_id)
+  @signed.put(box, dossier)
+  true
+}
+
 pub State is saved_state.Stored {
   keeps_members = true
 

@@ -20,8 +20,11 @@ pub fn add_routes(edit router: http.Router<Text>) {
   router.write("DELETE /boxes/:code/signature", withdraw)
 }
 
-data Reviewed is Json { fingerprint: Text }
-data Signed is Json { status: Status }
+pub data Reviewed { fingerprint: Text }
+pub Reviewed is Json
+
+pub data Signed { status: Status }
+pub Signed is Json
 
 fn approve(caller: SignedIn<Text>, request: Request, code: Code, reviewed: Reviewed) -> Response {
   database.write(request, caller, (state, tx) => {
@@ -63,16 +66,11 @@ fn witness(caller: SignedIn<Text>, request: Request, code: Code, reviewed: Revie
   })
 }
 
-// This also reaches a signature that doesn't count at the moment, so that it can't count again.
 fn withdraw(caller: SignedIn<Text>, request: Request, code: Code) -> Response {
   database.write(request, caller, (state, tx) => {
     access.permit(state, tx.user_id, :see_records)
     _ = error.found(boxes.find(state, code))
-    var dossier = error.found(state.signed.get(code))
-    if not dossier.is_signed_by(tx.user_id) { fail error.not_found() }
-
-    dossier.signatures.retain(signature => signature.user_id != tx.user_id)
-    state.signed.put(code, dossier)
+    if not state.withdraw(code, tx.user_id) { fail error.not_found() }
     http.empty(204)
   })
 }

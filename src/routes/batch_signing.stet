@@ -1,0 +1,74 @@
+// Signing for a batch.
+import error { Error }
+import time
+import server/http { Request, Response, SignedIn }
+import server/saved_state { Tx }
+import server/verbs { Verbs }
+import ../access
+import ../batch { BatchDossier, Refusal }
+import ../hold { time_to_match }
+import ../labels { Code }
+import ../state { database, State }
+import ./batches
+import ./signing { Reviewed, Signed }
+
+pub fn add_routes(edit router: http.Router<Text>) {
+  router.with(http.Options { cpu: time_to_match }, group => {
+    group.write("POST /batches/:code/approve", approve)
+    group.write("DELETE /batches/:code/signature", withdraw)
+  })
+}
+
+fn approve(caller: SignedIn<Text>, request: Request, code: Code, reviewed: Reviewed) -> Response {
+  database.write(request, caller, (state, tx) => {
+    access.permit(state, tx.user_id, :approve)
+    _ = batches.find_open(state, code)
+    var dossier = dossier_to_sign(state, tx, code, reviewed)
+    signature = access.signature(state, tx)
+    for edit box in dossier.boxes {
+      if not box.dossier.missing_approvals().has(signature.role) { continue }
+      box.dossier.approve(signature, dossier.today) catch _ {
+        panic("an approval that's due is taken")
+      }
+
+      state.signed.put(box.code, box.dossier)
+    }
+
+    http.json_of(200, Signed { status: dossier.status() })
+  })
+}
+
+fn withdraw(caller: SignedIn<Text>, request: Request, code: Code) -> Response {
+  database.write(request, caller, (state, tx) => {
+    access.permit(state, tx.user_id, :see_records)
+    _ = batches.find_open(state, code)
+    var had_signed = false
+    for box in state.boxes_in(code) {
+      if state.withdraw(box, tx.user_id) { had_signed = true }
+    }
+
+    if not had_signed { fail error.not_found() }
+    http.empty(204)
+  })
+}
+
+// Fails unless the batch is as the caller saw it, and would take their signature.
+fn dossier_to_sign(state: State, tx: Tx, code: Str, reviewed: Reviewed) -> BatchDossier {
+  dossier = state.batch_dossier(code, time.date(tx.now))
+  if dossier.fingerprint() != reviewed.fingerprint {
+    fail error.conflict("the batch has changed since you looked at it", code: "changed")
+  }
+
+  role = access.person(state, tx.user_id).role
+  if dossier.refusal(role) is some(refusal) { fail explain(refusal) }
+  dossier
+}
+
+fn explain(refusal: Refusal) -> Error {
+  match refusal {
+    :blocked => error.conflict("a box in the batch is blocked or empty", code: "blocked")
+    :not_owner => error.forbidden("your department owns nothing in the batch", code: "not_owner")
+    :already_signed =>
+      error.conflict("that signature has already been given", code: "already_signed")
+  }
+}
