@@ -3,7 +3,7 @@ import codec
 import json { Json }
 import sha256
 import time { Date }
-import ./dossier { Dossier, Status }
+import ./dossier { Dossier, Signature, Status }
 import ./labels { Code }
 import ./person { Role }
 
@@ -15,19 +15,26 @@ pub data Batch { storeroom: Code }
 
 pub data BatchedBox { code: Text, dossier: Dossier }
 
-// A batch as it stands on one day. Its boxes are in the order of their codes.
-pub data BatchDossier { today: Date, boxes: List<BatchedBox> }
+// A batch as it stands on one day, with the witnesses who count. Its boxes are in order of code.
+pub data BatchDossier { today: Date, boxes: List<BatchedBox>, witnesses: List<Signature> = [] }
 
 // Says which box somebody looked at, and what was in it.
 pub data Seal { box: Text, fingerprint: Text }
 Seal is Json
 
-pub type Refusal = blocked | not_owner | already_signed
+// The second witness's signature is saved only on certificates.
+pub data FirstWitness { signature: Signature, seals: List<Seal> }
+
+// What was in each box is on that box's own certificate.
+pub data BatchCertificate { destroyed_at: Moment, witnesses: List<Signature>, boxes: List<Text> }
+
+pub type Refusal = blocked | not_owner | not_cleared | already_signed
 
 pub fn BatchDossier.status(self) -> Status {
   statuses = @boxes.map(box => box.dossier.status(@today))
   if statuses.any(status => status is :empty | :blocked) { return :blocked }
-  if statuses.has(:awaiting_approval) { :awaiting_approval } else { :cleared }
+  if statuses.has(:awaiting_approval) { return :awaiting_approval }
+  if @witnesses.size < 2 { :cleared } else { :destroyed }
 }
 
 // Counsel comes first, as for a box.
@@ -36,16 +43,25 @@ pub fn BatchDossier.missing_approvals(self) -> List<Role> {
   missing.keys().sorted_by(role => role is not :counsel)
 }
 
-pub fn BatchDossier.seals(self) -> List<Seal> {
-  @boxes.map(box => Seal { box: box.code, fingerprint: box.dossier.fingerprint() })
+pub fn Seal.new(box: Str, dossier: Dossier) -> Seal {
+  Seal { box, fingerprint: dossier.fingerprint() }
 }
+
+pub fn BatchDossier.seals(self) -> List<Seal> { @boxes.map(box => Seal(box.code, box.dossier)) }
 
 // A signer sends this back, to say which boxes and contents they looked at.
 pub fn BatchDossier.fingerprint(self) -> Text { codec.hex(sha256.sha256(json.encode(@seals()))) }
 
-// Why the batch wouldn't take a signature in that role, or none if it would.
-pub fn BatchDossier.refusal(self, role: Role) -> Refusal? {
-  if @status() is :blocked { return :blocked }
+// Why the batch wouldn't take that person's signature, or none if it would.
+pub fn BatchDossier.refusal(self, user_id: Str, role: Role) -> Refusal? {
+  status = @status()
+  if status is :blocked { return :blocked }
+  if role is :witness {
+    if status is :awaiting_approval { return :not_cleared }
+    if @witnesses.any(witness => witness.user_id == user_id) { return :already_signed }
+    return none
+  }
+
   if @missing_approvals().has(role) { return none }
   if @boxes.any(box => box.dossier.is_signed_as(role)) { :already_signed } else { :not_owner }
 }

@@ -51,3 +51,17 @@ pub fn sign_batch(client: TestClient, action: Str, batch: Str) -> Text {
 pub fn signers(office: Office, box: Str) -> List<Text> {
   column(office.officer.get("/boxes/{box}"), "signatures", "name")
 }
+
+// Makes the batch "jan" of b1 to b3, and gets its approvals.
+pub fn clear_jan(office: Office) {
+  expect make_batch(office.officer, "jan").status() == 201
+  for client in [office.finance, office.hr] {
+    expect sign_batch(client, "approve", "jan") == "awaiting_approval"
+  }
+
+  expect sign_batch(office.counsel, "approve", "jan") == "cleared"
+}
+
+pub fn witnesses(office: Office, batch: Str) -> List<Text> {
+  column(office.batch(batch), "witnesses", "name")
+}

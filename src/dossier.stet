@@ -13,7 +13,12 @@ pub data Signature { user_id: Text, role: Role, stamp: Stamp }
 pub data Dossier { contents: List<Item>, signatures: List<Signature> }
 
 // It has its own copy of everything, so that later changes to a schedule or a role don't reach it.
-pub data Certificate { storeroom: Code, destroyed_at: Moment, dossier: Dossier }
+pub data Certificate {
+  storeroom: Code,
+  destroyed_at: Moment,
+  dossier: Dossier,
+  batch: Code? = none,
+}
 
 pub type Status = empty | blocked | awaiting_approval | cleared | destroyed
 pub Status is Json

@@ -130,6 +130,12 @@ fn stock_annex(office: Office, name: Str) {
   expect sign_batch(office.counsel, "approve", batch) == "awaiting_approval"
   expect office.counsel.delete("/batches/{batch}/signature").status() == 204
   expect sign_batch(office.finance, "approve", batch) == "awaiting_approval"
+
+  shredded = "{name}-shredded"
+  office.clear("{name}-second")
+  expect make_batch(office.officer, shredded, annex).status() == 201
+  expect sign_batch(office.witnesses[0], "witness", shredded) == "cleared"
+  expect sign_batch(office.witnesses[1], "witness", shredded) == "destroyed"
 }
 
 // One organization uses the server, so a "customer" is the same office with more boxes. The next
@@ -150,6 +156,7 @@ fn set_up_boxes(name: Str) -> Customer {
 
   writes_except = "POST PUT PATCH DELETE /* except /join /login /logout /password"
   approving = "/boxes/:code/approve /batches/:code/approve"
+  witnessing = "/boxes/:code/witness /batches/:code/witness"
   withdrawing = "/boxes/:code/signature /batches/:code/signature"
   everything = "/* except /join /login /logout /password /healthz"
   Customer {
@@ -163,10 +170,11 @@ fn set_up_boxes(name: Str) -> Customer {
       (officer, "/boxes/:code/approve"),
       (officer, "/batches/:code/approve"),
       (officer, "/boxes/:code/witness"),
+      (officer, "/batches/:code/witness"),
       (counsel, "{writes_except} /holds/* {approving} {withdrawing}"),
       (finance, "{writes_except} {approving} {withdrawing}"),
       (finance, "/holds/*"),
-      (witnesses[0], "{writes_except} /boxes/:code/witness {withdrawing}"),
+      (witnesses[0], "{writes_except} {witnessing} {withdrawing}"),
       (witnesses[0], "/holds/*"),
     ],
   }

@@ -4,7 +4,10 @@ part state_batches, state_rules, state_terms, state_proofs, state_privacy
 import time { Date }
 import server/saved_state { Tx }
 import server/store
-import ./batch { Batch, BatchDossier, BatchedBox, max_boxes_in_batch, max_files_in_batch }
+import ./batch {
+  Batch, BatchCertificate, BatchDossier, BatchedBox, FirstWitness, Seal, max_boxes_in_batch,
+  max_files_in_batch,
+}
 import ./contents { Item }
 import ./dossier { Certificate, Dossier, Signature }
 import ./file { File, RecordsBox, max_files_in_box }
@@ -42,7 +45,9 @@ pub type State {
   holds: store.Table<Text, Hold> = store.Table(),  // by id, which says nothing of the dispute
   pub signed: store.Table<Text, Dossier> = store.Table(),  // by box, as it was last signed
   pub certificates: store.Table<Text, Certificate> = store.Table(),  // by box
-  pub batches: store.Table<Text, Batch> = store.Table(),
+  pub batches: store.Table<Text, Batch> = store.Table(),  // open or destroyed
+  pub witnessed: store.Table<Text, FirstWitness> = store.Table(),  // by batch
+  pub batch_certificates: store.Table<Text, BatchCertificate> = store.Table(),  // by batch
 }
 
 pub State is store.Tables
@@ -294,6 +299,19 @@ fn State.signatures_for(self, box: Str, contents: List<Item>) -> List<Signature>
   } else {
     []
   }
+}
+
+// An approval ends the witness's signature on the box's batch, as it does on the box.
+pub fn State.save_approval(edit self, box: Str, take dossier: Dossier) {
+  @signed.put(box, dossier)
+  if @boxes.get(box)?.batch is some(batch) { @witnessed.remove(batch) }
+}
+
+pub fn State.destroy(edit self, box: Str, take dossier: Dossier, destroyed_at: Moment) {
+  RecordsBox { storeroom, batch } = @boxes.get(box) else panic("a box is only destroyed once")
+  @certificates.insert(box, Certificate { storeroom, destroyed_at, dossier, batch })
+  @boxes.remove(box)
+  @signed.remove(box)
 }
 
 // Returns false if they haven't signed for the box. It also reaches a signature that doesn't count

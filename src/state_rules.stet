@@ -140,16 +140,24 @@ fn is_earned(certificate: Certificate, box: Str, state: State, tx: Tx) -> Bool {
       and certificate.dossier.is_witnessed()
   }
 
-  Certificate { storeroom, destroyed_at, dossier } = certificate
+  Certificate { storeroom, destroyed_at, dossier, batch } = certificate
   earlier = state.dossier(box)
-  state.boxes.get(box)?.storeroom == storeroom
+  state.boxes.get(box) == RecordsBox { storeroom, batch }
     and destroyed_at == tx.now
     and state.role_of(tx.user_id) == :witness
     and dossier.contents == earlier.contents
     and dossier.status(time.date(tx.now)) is :destroyed
-    and dossier.signatures.all(
-      signature => earlier.signatures.has(signature) or is_callers(signature, state, tx)
-    )
+    and dossier.signatures.all(signature => {
+      earlier.signatures.has(signature)
+        or is_callers(signature, state, tx)
+        or (batch is some(code) and was_given_for(signature, code, Seal(box, dossier), state))
+    })
+}
+
+fn was_given_for(signature: Signature, batch: Str, seal: Seal, state: State) -> Bool {
+  state.first_witness(batch) is some(first)
+    and first.signature == signature
+    and first.seals.has(seal)
 }
 
 fn destructions_are_final(before: State, after: State) -> Bool {

@@ -5,7 +5,7 @@ import server/http { Request, Response, SignedIn }
 import server/saved_state { Tx }
 import server/verbs { Verbs }
 import ../access
-import ../batch { BatchDossier, Refusal }
+import ../batch { BatchDossier, FirstWitness, Refusal }
 import ../hold { time_to_match }
 import ../labels { Code }
 import ../state { database, State }
@@ -15,6 +15,7 @@ import ./signing { Reviewed, Signed }
 pub fn add_routes(edit router: http.Router<Text>) {
   router.with(http.Options { cpu: time_to_match }, group => {
     group.write("POST /batches/:code/approve", approve)
+    group.write("POST /batches/:code/witness", witness)
     group.write("DELETE /batches/:code/signature", withdraw)
   })
 }
@@ -22,7 +23,7 @@ pub fn add_routes(edit router: http.Router<Text>) {
 fn approve(caller: SignedIn<Text>, request: Request, code: Code, reviewed: Reviewed) -> Response {
   database.write(request, caller, (state, tx) => {
     access.permit(state, tx.user_id, :approve)
-    _ = batches.find_open(state, code)
+    batches.check_open(state, code)
     var dossier = dossier_to_sign(state, tx, code, reviewed)
     signature = access.signature(state, tx)
     for edit box in dossier.boxes {
@@ -31,18 +32,39 @@ fn approve(caller: SignedIn<Text>, request: Request, code: Code, reviewed: Revie
         panic("an approval that's due is taken")
       }
 
-      state.signed.put(box.code, box.dossier)
+      state.save_approval(box.code, box.dossier)
     }
 
     http.json_of(200, Signed { status: dossier.status() })
   })
 }
 
+// The second witness's signature and all of the certificates are one change.
+fn witness(caller: SignedIn<Text>, request: Request, code: Code, reviewed: Reviewed) -> Response {
+  database.write(request, caller, (state, tx) => {
+    access.permit(state, tx.user_id, :witness)
+    batches.check_open(state, code)
+    var dossier = dossier_to_sign(state, tx, code, reviewed)
+    signature = access.signature(state, tx)
+    dossier.witnesses.push(signature)
+
+    status = dossier.status()
+    if status is :destroyed {
+      state.destroy_batch(code, dossier, tx.now)
+    } else {
+      state.witnessed.put(code, FirstWitness { signature, seals: dossier.seals() })
+    }
+
+    http.json_of(200, Signed { status })
+  })
+}
+
 fn withdraw(caller: SignedIn<Text>, request: Request, code: Code) -> Response {
   database.write(request, caller, (state, tx) => {
     access.permit(state, tx.user_id, :see_records)
-    _ = batches.find_open(state, code)
-    var had_signed = false
+    batches.check_open(state, code)
+    var had_signed = state.witnessed.get(code)?.signature.user_id == tx.user_id
+    if had_signed { state.witnessed.remove(code) }
     for box in state.boxes_in(code) {
       if state.withdraw(box, tx.user_id) { had_signed = true }
     }
@@ -60,7 +82,7 @@ fn dossier_to_sign(state: State, tx: Tx, code: Str, reviewed: Reviewed) -> Batch
   }
 
   role = access.person(state, tx.user_id).role
-  if dossier.refusal(role) is some(refusal) { fail explain(refusal) }
+  if dossier.refusal(tx.user_id, role) is some(refusal) { fail explain(refusal) }
   dossier
 }
 
@@ -68,6 +90,7 @@ fn explain(refusal: Refusal) -> Error {
   match refusal {
     :blocked => error.conflict("a box in the batch is blocked or empty", code: "blocked")
     :not_owner => error.forbidden("your department owns nothing in the batch", code: "not_owner")
+    :not_cleared => error.conflict("a box in the batch lacks an approval", code: "not_cleared")
     :already_signed =>
       error.conflict("that signature has already been given", code: "already_signed")
   }

@@ -1,8 +1,10 @@
-import server/scenarios
-import ../cellar { make_batch, reviewed_batch, sign_batch, signers, with_cellar }
+import server/scenarios { power_loss, start }
+import ../cellar {
+  clear_jan, make_batch, reviewed_batch, sign_batch, signers, with_cellar, witnesses,
+}
 import ../hold { Scope }
 import ../samples { about }
-import ../scenes { refusal, sign }
+import ../scenes { column, refusal, sign }
 
 with scenarios
 
@@ -71,5 +73,87 @@ test "withdrawing from a batch reaches each of its boxes, and nobody else's sign
     expect signers(office, "b1") == ["fay"] and signers(office, "b2").is_empty()
     expect signers(office, "b3") == ["cora"]
     expect office.counsel.delete("/batches/jan/signature").status() == 404
+  })
+}
+
+test "two different witnesses destroy all of a cleared batch's boxes at one moment" {
+  with_cellar((office, _) => {
+    clear_jan(office)
+    expect sign_batch(office.counsel, "witness", "jan") == "403 wrong_role"
+    expect sign_batch(office.witnesses[0], "witness", "jan") == "cleared"
+    expect sign_batch(office.witnesses[0], "witness", "jan") == "409 already_signed"
+    expect witnesses(office, "jan") == ["walt"] and signers(office, "b1") == ["fay", "cora"]
+    expect office.hr.get("/certificates").int_at("items.size") == 0
+    expect sign_batch(office.witnesses[1], "witness", "jan") == "destroyed"
+
+    certificates = office.hr.get("/certificates")
+    expect column(certificates, "items", "box") == ["b1", "b2", "b3"]
+    at = office.batch("jan").text_at("witnesses.1.at")
+    expect column(certificates, "items", "destroyed_at") == [at, at, at]
+    b3 = office.hr.get("/certificates/b3")
+    expect b3.text_at("batch") == "jan" and b3.text_at("storeroom") == "cellar"
+    expect column(b3, "signatures", "name") == ["hal", "cora", "walt", "wanda"]
+  })
+}
+
+test "a later approval of any of its boxes ends a batch's witness signature, even one given alone" {
+  with_cellar((office, _) => {
+    clear_jan(office)
+    expect sign_batch(office.witnesses[0], "witness", "jan") == "cleared"
+    expect office.hr.delete("/boxes/b3/signature").status() == 204
+    expect sign_batch(office.witnesses[1], "witness", "jan") == "409 not_cleared"
+    expect sign(office.hr, "approve", "b3") == "cleared"
+    expect sign_batch(office.witnesses[1], "witness", "jan") == "cleared"
+  })
+}
+
+test "a batch's witness counts only while its fingerprint and their role are as signed" {
+  with_cellar((office, _) => {
+    clear_jan(office)
+    expect sign_batch(office.witnesses[0], "witness", "jan") == "cleared"
+    expect office.correct("f2", about("Umbrella")).status() == 200
+    expect witnesses(office, "jan").is_empty()
+    expect office.correct("f2", about("Globex")).status() == 200
+    expect witnesses(office, "jan") == ["walt"]
+    ended = match each(0..3) {
+      0 => office.admin.delete("/people/walt")
+      1 => office.officer.delete("/batches/jan/boxes/b2")
+      else => office.witnesses[0].delete("/batches/jan/signature")
+    }
+
+    expect ended.status() == 204
+    expect sign_batch(office.witnesses[1], "witness", "jan") == "cleared"
+    expect witnesses(office, "jan") == ["wanda"]
+  })
+}
+
+test "a destroyed batch can still be read, and never changes" {
+  with_cellar((office, _) => {
+    clear_jan(office)
+    (seen, files) = (reviewed_batch(office.hr, "jan"), office.hr.get("/batches/jan/files").body)
+    for witness in office.witnesses[..2] { _ = sign_batch(witness, "witness", "jan") }
+    destroyed = office.batch("jan")
+    expect column(destroyed, "boxes", "status") == ["destroyed", "destroyed", "destroyed"]
+    expect reviewed_batch(office.hr, "jan") == seen
+
+    for reply in [
+      office.counsel.post("/batches/jan/approve", seen),
+      office.witnesses[2].post("/batches/jan/witness", seen),
+      office.witnesses[0].delete("/batches/jan/signature"),
+      office.officer.delete("/batches/jan/boxes/b1"),
+      office.officer.delete("/batches/jan"),
+    ] {
+      expect refusal(reply) == "410 destroyed"
+    }
+
+    expect refusal(make_batch(office.officer, "jan")) == "409 taken"
+    expect office.officer.patch("/schedules/invoices", `{"period":"permanent"}`).status() == 200
+    _ = office.place_hold(Scope {})
+    expect office.admin.delete("/people/walt").status() == 204
+    power_loss()
+    start([])
+    expect office.batch("jan").body == destroyed.body
+    expect office.hr.get("/batches/jan/files").body == files
+    expect office.hr.get("/batches").text_at("items.0.status") == "destroyed"
   })
 }

@@ -12,7 +12,7 @@ import ../hold { time_to_match }
 import ../labels { Code }
 import ../person { Role }
 import ../state { database, State }
-import ./boxes { ItemView }
+import ./boxes { ItemView, SignatureView }
 import ./paging { Page, Wanted }
 import ./refusals
 import ./storerooms { BoxSummary }
@@ -36,10 +36,16 @@ data BatchView is Json {
   status: Status,
   fingerprint: Text,
   missing_approvals: List<Role>,
+  witnesses: List<SignatureView>,
   boxes: List<BoxSummary>,
 }
 
-pub fn find_open(state: State, code: Str) -> Batch { error.found(state.batches.get(code)) }
+pub fn check_open(state: State, code: Str) {
+  if not state.batches.has(code) { fail error.not_found() }
+  if state.batch_certificates.has(code) {
+    fail error.new(410, "the batch has been destroyed, and has a certificate", code: "destroyed")
+  }
+}
 
 fn view_of(code: Str, batch: Batch, dossier: BatchDossier) -> BatchView {
   BatchView {
@@ -48,6 +54,7 @@ fn view_of(code: Str, batch: Batch, dossier: BatchDossier) -> BatchView {
     status: dossier.status(),
     fingerprint: dossier.fingerprint(),
     missing_approvals: dossier.missing_approvals(),
+    witnesses: dossier.witnesses.map(SignatureView.new),
     boxes: dossier.boxes.map(box => BoxSummary(box.code, box.dossier, dossier.today)),
   }
 }
@@ -75,11 +82,14 @@ fn list(caller: SignedIn<Text>, request: Request, wanted: Wanted) -> Page<Summar
   database.read(request, state => {
     access.permit(state, caller.id, :see_records)
     page = state.batches.all().page(wanted.from, wanted.limit, (code, batch) => {
-      Summary {
-        code,
-        storeroom: batch.storeroom,
-        status: state.batch_dossier(code, today).status(),
+      is_destroyed = state.batch_certificates.has(code)
+      status: Status = if is_destroyed {
+        :destroyed
+      } else {
+        state.batch_dossier(code, today).status()
       }
+
+      Summary { code, storeroom: batch.storeroom, status }
     })
 
     paging.reply(page)
@@ -91,7 +101,10 @@ fn show(caller: SignedIn<Text>, request: Request, code: Code) -> BatchView {
   database.read(request, state => {
     access.permit(state, caller.id, :see_records)
     batch = error.found(state.batches.get(code))
-    view_of(code, batch, state.batch_dossier(code, today))
+    view_of(code, batch, match state.batch_certificates.get(code) {
+      some(certificate) => state.final_dossier(certificate)
+      none => state.batch_dossier(code, today)
+    })
   })
 }
 
@@ -103,7 +116,7 @@ fn list_files(
   code: Code,
   wanted: Wanted,
 ) -> Page<BatchedFile> {
-  today = time.date(Clock.now())
+  now = Clock.now()
   (from_box, from_file) = if wanted.from.cut('.') is (box, some(file)) {
     (box, file)
   } else {
@@ -113,13 +126,21 @@ fn list_files(
   database.read(request, state => {
     access.permit(state, caller.id, :see_records)
     _ = error.found(state.batches.get(code))
+    certificate = state.batch_certificates.get(code)
+    day = time.date(certificate?.destroyed_at else now)
     var items = List<BatchedFile>()
-    for box in state.boxes_in(code) {
+    for box in certificate?.boxes else state.boxes_in(code) {
       if box < from_box { continue }
-      for item in state.contents(box) {
+      contents = if certificate is none {
+        state.contents(box)
+      } else {
+        state.certified(box).contents
+      }
+
+      for item in contents {
         if box == from_box and item.code < from_file { continue }
         if items.size == wanted.limit { return Page { items, next: "{box}.{item.code}" } }
-        items.push(BatchedFile { box, file: format.Flat(ItemView(item, today)) })
+        items.push(BatchedFile { box, file: format.Flat(ItemView(item, day)) })
       }
     }
 
@@ -130,7 +151,7 @@ fn list_files(
 fn cancel(caller: SignedIn<Text>, request: Request, code: Code) -> Response {
   database.write(request, caller, (state, tx) => {
     access.permit(state, tx.user_id, :keep_records)
-    _ = find_open(state, code)
+    check_open(state, code)
     state.cancel_batch(code)
     http.empty(204)
   })
@@ -139,7 +160,7 @@ fn cancel(caller: SignedIn<Text>, request: Request, code: Code) -> Response {
 fn take_out(caller: SignedIn<Text>, request: Request, code: Code, box: Code) -> Response {
   database.write(request, caller, (state, tx) => {
     access.permit(state, tx.user_id, :keep_records)
-    _ = find_open(state, code)
+    check_open(state, code)
     if state.boxes.get(box)?.batch != code { fail error.not_found() }
 
     state.leave_batch(box)

@@ -30,6 +30,7 @@ data DestroyedFile {
 data CertificateView is Json {
   box: Text,
   storeroom: Text,
+  batch: Code?,
   destroyed_at: Moment,
   signatures: List<SignatureView>,
   files: List<DestroyedFile>,
@@ -55,6 +56,7 @@ fn show(caller: SignedIn<Text>, request: Request, box: Code) -> CertificateView 
     CertificateView {
       box,
       storeroom: certificate.storeroom,
+      batch: certificate.batch,
       destroyed_at: certificate.destroyed_at,
       signatures: certificate.dossier.signatures.map(SignatureView.new),
       files: certificate.dossier.contents.map(item => DestroyedFile {

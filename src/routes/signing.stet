@@ -5,7 +5,7 @@ import time
 import server/http { Request, Response, SignedIn }
 import server/verbs { Verbs }
 import ../access
-import ../dossier { Certificate, Dossier, Refusal, Status }
+import ../dossier { Dossier, Refusal, Status }
 import ../hold { time_to_match }
 import ../labels { Code }
 import ../state { database, State }
@@ -36,7 +36,7 @@ fn approve(caller: SignedIn<Text>, request: Request, code: Code, reviewed: Revie
     dossier.approve(signature, today) catch Refusal(refusal) { fail explain(refusal) }
 
     status = dossier.status(today)
-    state.signed.put(code, dossier)
+    state.save_approval(code, dossier)
     http.json_of(200, Signed { status })
   })
 }
@@ -46,7 +46,7 @@ fn approve(caller: SignedIn<Text>, request: Request, code: Code, reviewed: Revie
 fn witness(caller: SignedIn<Text>, request: Request, code: Code, reviewed: Reviewed) -> Response {
   database.write(request, caller, (state, tx) => {
     access.permit(state, tx.user_id, :witness)
-    box = error.found(boxes.find_unbatched(state, code))
+    _ = error.found(boxes.find_unbatched(state, code))
     today = time.date(tx.now)
     var dossier = dossier_to_sign(state, code, reviewed)
     signature = access.signature(state, tx)
@@ -54,10 +54,7 @@ fn witness(caller: SignedIn<Text>, request: Request, code: Code, reviewed: Revie
 
     status = dossier.status(today)
     if status is :destroyed {
-      certificate = Certificate { storeroom: box.storeroom, destroyed_at: tx.now, dossier }
-      state.certificates.insert(code, certificate)
-      state.boxes.remove(code)
-      state.signed.remove(code)
+      state.destroy(code, dossier, tx.now)
     } else {
       state.signed.put(code, dossier)
     }
