@@ -133,6 +133,8 @@ test "a destroyed batch can still be read, and never changes" {
     (seen, files) = (reviewed_batch(office.hr, "jan"), office.hr.get("/batches/jan/files").body)
     for witness in office.witnesses[..2] { _ = sign_batch(witness, "witness", "jan") }
     destroyed = office.batch("jan")
+    certificate = office.hr.get("/batches/jan/certificate")
+    expect column(certificate, "boxes", "file_count") == ["1", "2", "1"]
     expect column(destroyed, "boxes", "status") == ["destroyed", "destroyed", "destroyed"]
     expect reviewed_batch(office.hr, "jan") == seen
 
@@ -154,6 +156,7 @@ test "a destroyed batch can still be read, and never changes" {
     start([])
     expect office.batch("jan").body == destroyed.body
     expect office.hr.get("/batches/jan/files").body == files
+    expect office.hr.get("/batches/jan/certificate").body == certificate.body
     expect office.hr.get("/batches").text_at("items.0.status") == "destroyed"
   })
 }

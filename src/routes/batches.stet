@@ -13,7 +13,7 @@ import ../labels { Code }
 import ../person { Role }
 import ../state { database, State }
 import ./boxes { ItemView, SignatureView }
-import ./paging { Page, Wanted }
+import ./paging { Page, PageSize, Wanted }
 import ./refusals
 import ./storerooms { BoxSummary }
 
@@ -77,19 +77,26 @@ fn make(caller: SignedIn<Text>, request: Request, new: NewBatch) -> Response {
   })
 }
 
-fn list(caller: SignedIn<Text>, request: Request, wanted: Wanted) -> Page<Summary> {
+type Awaited = me
+data Filter is http.Query { awaiting: Awaited?, from: Text = "", limit: PageSize = 50 }
+
+fn list(caller: SignedIn<Text>, request: Request, filter: Filter) -> Page<Summary> {
   today = time.date(Clock.now())
   database.read(request, state => {
     access.permit(state, caller.id, :see_records)
-    page = state.batches.all().page(wanted.from, wanted.limit, (code, batch) => {
-      is_destroyed = state.batch_certificates.has(code)
-      status: Status = if is_destroyed {
-        :destroyed
-      } else {
-        state.batch_dossier(code, today).status()
+    role = access.person(state, caller.id).role
+    page = state.batches.all().page<Summary>(filter.from, filter.limit, (code, batch) => {
+      if state.batch_certificates.has(code) {
+        if filter.awaiting is not none { return none }
+        return Summary { code, storeroom: batch.storeroom, status: :destroyed }
       }
 
-      Summary { code, storeroom: batch.storeroom, status }
+      dossier = state.batch_dossier(code, today)
+      if filter.awaiting is not none and dossier.refusal(caller.id, role) is not none {
+        return none
+      }
+
+      Summary { code, storeroom: batch.storeroom, status: dossier.status() }
     })
 
     paging.reply(page)

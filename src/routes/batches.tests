@@ -1,5 +1,6 @@
 import server/scenarios
 import ../cellar { make_batch, with_cellar }
+import ../file { Description }
 import ../hold { Scope }
 import ../samples { about, expired }
 import ../scenes { column, refusal, reviewed, sign }
@@ -161,5 +162,21 @@ test "its pages miss no file and repeat none, even if a box is taken out between
     }
 
     expect listed == ["f1", "f2", "f3", "a", "f4"]
+  })
+}
+
+test "the batches that await the caller come in pages, and nobody can ask for another's" {
+  with_cellar((office, _) => {
+    for_hr = Description { ..expired(), department: "hr" }
+    for number, file in [for_hr, expired(), for_hr] {
+      office.pack("a{number}", [file], "attic")
+      expect make_batch(office.officer, "n{number}", "attic").status() == 201
+    }
+
+    first = office.hr.get("/batches?awaiting=me&limit=1")
+    second = office.hr.get("/batches?awaiting=me&limit=1&from={first.text_at("next")}")
+    expect column(first, "items", "code") == ["n0"] and column(second, "items", "code") == ["n2"]
+    expect second.json_at("next") == "null"
+    expect office.hr.get("/batches?awaiting=fay").status() == 400
   })
 }

@@ -15,6 +15,7 @@ import ./paging { Page, Wanted }
 pub fn add_routes(edit router: http.Router<Text>) {
   router.read("GET /certificates", list)
   router.read("GET /certificates/:box", show)
+  router.read("GET /batches/:code/certificate", show_for_batch)
 }
 
 data Summary is Json { box: Text, destroyed_at: Moment, file_count: Int }
@@ -34,6 +35,16 @@ data CertificateView is Json {
   destroyed_at: Moment,
   signatures: List<SignatureView>,
   files: List<DestroyedFile>,
+}
+
+data DestroyedBox { code: Text, file_count: Int }
+
+data BatchCertificateView is Json {
+  batch: Text,
+  storeroom: Text,
+  destroyed_at: Moment,
+  witnesses: List<SignatureView>,
+  boxes: List<DestroyedBox>,
 }
 
 fn list(caller: SignedIn<Text>, request: Request, wanted: Wanted) -> Page<Summary> {
@@ -65,6 +76,24 @@ fn show(caller: SignedIn<Text>, request: Request, box: Code) -> CertificateView 
         schedule: item.schedule,
         matter_ended_on: item.matter_ended_on,
         retention: item.retention(),
+      }),
+    }
+  })
+}
+
+fn show_for_batch(caller: SignedIn<Text>, request: Request, code: Code) -> BatchCertificateView {
+  database.read(request, state => {
+    access.permit(state, caller.id, :see_records)
+    batch = error.found(state.batches.get(code))
+    certificate = error.found(state.batch_certificates.get(code))
+    BatchCertificateView {
+      batch: code,
+      storeroom: batch.storeroom,
+      destroyed_at: certificate.destroyed_at,
+      witnesses: certificate.witnesses.map(SignatureView.new),
+      boxes: certificate.boxes.map(box => DestroyedBox {
+        code: box,
+        file_count: state.certified(box).contents.size,
       }),
     }
   })
