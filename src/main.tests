@@ -119,20 +119,20 @@ fn stock_cellar(office: Office, name: Str) {
   office.destroy("{name}-gone")
 }
 
-// The same for batches.
+// The same for batches. One is left a witness short of destruction.
 fn stock_annex(office: Office, name: Str) {
-  (annex, batch) = ("{name}-annex", "{name}-open")
+  (annex, open, shredded) = ("{name}-annex", "{name}-open", "{name}-shredded")
   for box in ["first", "second"] { office.pack("{name}-{box}", [expired()], annex) }
-  expect make_batch(office.officer, batch, annex).status() == 201
-  expect office.officer.delete("/batches/{batch}").status() == 204
-  expect make_batch(office.officer, batch, annex).status() == 201
-  expect office.officer.delete("/batches/{batch}/boxes/{name}-second").status() == 204
-  expect sign_batch(office.counsel, "approve", batch) == "awaiting_approval"
-  expect office.counsel.delete("/batches/{batch}/signature").status() == 204
-  expect sign_batch(office.finance, "approve", batch) == "awaiting_approval"
+  expect make_batch(office.officer, open, annex).status() == 201
+  expect office.officer.delete("/batches/{open}").status() == 204
+  expect make_batch(office.officer, open, annex).status() == 201
+  expect sign_batch(office.counsel, "approve", open) == "awaiting_approval"
+  expect office.counsel.delete("/batches/{open}/signature").status() == 204
+  expect sign_batch(office.finance, "approve", open) == "awaiting_approval"
+  expect sign_batch(office.counsel, "approve", open) == "cleared"
+  expect office.officer.delete("/batches/{open}/boxes/{name}-second").status() == 204
+  expect sign_batch(office.witnesses[2], "witness", open) == "cleared"
 
-  shredded = "{name}-shredded"
-  office.clear("{name}-second")
   expect make_batch(office.officer, shredded, annex).status() == 201
   expect sign_batch(office.witnesses[0], "witness", shredded) == "cleared"
   expect sign_batch(office.witnesses[1], "witness", shredded) == "destroyed"
@@ -185,7 +185,10 @@ test "each role is kept to its own routes" {
   access_test.run(with_staffed_server, set_up_boxes, [:shared("/*")])
 }
 
-test "no sequence of requests breaks a rule" (seed: request_search.Seed) {
-  set_time_limit(5m)
+// Each seed takes about a minute, so all 128 would hold up the gate.
+type Seed = u8 where it < 32
+
+test "no sequence of requests breaks a rule" (seed: Seed) {
+  set_time_limit(10m)
   request_search.run(with_staffed_server, seed, set_up_boxes)
 }

@@ -4,6 +4,7 @@
 import json
 import server/scenarios { Reply }
 import server/two_worlds
+import ./cellar { make_batch, reviewed_batch, sign_batch }
 import ./hold { Scope }
 import ./samples { about, day, expired, young }
 import ./scenes { Office, log_in_office, reviewed, sign, with_office }
@@ -24,6 +25,8 @@ test "approvers and witnesses can't tell what a hold is about" {
     office.pack("b1", [expired(), about("Globex and Initech")])
     office.pack("b2", [expired(), young()])
     office.clear("b1")
+    for box in ["b3", "b4"] { office.pack(box, [about("Globex and Initech")], "annex") }
+    expect make_batch(office.officer, "jan", "annex").status() == 201
 
     outsiders = [office.finance, office.witnesses[0]]
     other_scope = Scope {
@@ -51,8 +54,11 @@ test "approvers and witnesses can't tell what a hold is about" {
       )
       _ = client.post("/moves", `{"files":["b1-1"],"to":"b2"}`)
       _ = client.delete("/boxes/b1/signature")
+      _ = client.delete("/batches/jan/signature")
+      _ = client.delete("/batches/jan/boxes/b4")
       for action in ["approve", "witness"] {
         _ = client.post("/boxes/b1/{action}", reviewed(client, "b1"))
+        _ = client.post("/batches/jan/{action}", reviewed_batch(client, "jan"))
       }
     }
 
@@ -60,6 +66,9 @@ test "approvers and witnesses can't tell what a hold is about" {
       expect sign(office.counsel, "approve", "b1") == "cleared"
       expect sign(office.witnesses[0], "witness", "b1") == "cleared"
       expect sign(office.witnesses[1], "witness", "b1") == "destroyed"
+      expect sign_batch(office.counsel, "approve", "jan") == "cleared"
+      expect sign_batch(office.witnesses[0], "witness", "jan") == "cleared"
+      expect sign_batch(office.witnesses[1], "witness", "jan") == "destroyed"
     }
 
     worlds.also_get(["/holds/{id}", "/holds/{id}/files", "/storerooms/cellar/suggestions"])
