@@ -1,5 +1,5 @@
 // The stored data, and the rules that every change to it has to pass.
-part state_batches, state_rules, state_terms, state_proofs, state_privacy
+part state_batches, state_rules, state_batch_rules, state_terms, state_proofs, state_privacy
 
 import time { Date }
 import server/saved_state { Tx }
@@ -396,6 +396,38 @@ pub State is saved_state.Stored {
     kept_references =
       tx.keeps_rule("all that a file names is registered", references_are_registered(before, after))
     proved require kept_references
+
+    kept_one_batch =
+      tx.keeps_rule("a box is in one open batch at most", boxes_keep_to_one_batch(before, after))
+    proved require kept_one_batch
+
+    kept_batch_closed =
+      tx.keeps_rule("a box in a batch takes no more files", batches_take_no_files(before, after))
+    proved require kept_batch_closed
+
+    kept_cancelling = tx.keeps_rule(
+      "a batch is never edited, and a cancelled one leaves nothing behind",
+      cancelled_batches_leave_nothing(before, after),
+    )
+    proved require kept_cancelling
+
+    kept_first_witness = tx.keeps_rule(
+      "a first witness signs only as themselves, for exactly a cleared batch",
+      first_witnesses_are_sound(before, after, tx),
+    )
+    proved require kept_first_witness
+
+    kept_batch_order = tx.keeps_rule(
+      "a box in a batch takes only approvals, which end the batch's witness",
+      approvals_end_batch_witnesses(before, after),
+    )
+    proved require kept_batch_order
+
+    kept_whole = tx.keeps_rule(
+      "a batch is destroyed whole, as both witnesses signed for it",
+      batches_are_destroyed_whole(before, after, tx),
+    )
+    proved require kept_whole
 
     // Splitting text again would slow a change down, so this one is only proved.
     if not tx.skips_proof {

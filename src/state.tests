@@ -268,3 +268,142 @@ test "a destruction is final" {
 
   expect broken == "a destruction is final"
 }
+
+// Batch "jan" has boxes "b1" and "b2". Both are approved, and Walt has witnessed the batch.
+fn batched() -> State {
+  var (state, certificate) = at_the_shredder()
+  state.files.put("f2", File("b2", expired()))
+  state.boxes.put("b3", RecordsBox { storeroom: "cellar" })
+  state.batches.put("jan", Batch { storeroom: "cellar" })
+  for box in ["b1", "b2"] {
+    signatures = copy certificate.dossier.signatures[..2]
+    state.signed.put(box, Dossier { contents: state.contents(box), signatures })
+    state.join_batch(box, "jan")
+  }
+
+  state.witnessed.put("jan", signed_for_jan(state, "walt"))
+  state
+}
+
+fn jan(state: State) -> BatchDossier { state.batch_dossier("jan", day("2027-03-01")) }
+
+fn signed_for_jan(state: State, name: Str) -> FirstWitness {
+  FirstWitness { signature: signature(name, :witness), seals: jan(state).seals() }
+}
+
+fn shred_jan(edit state: State, boxes: [BatchedBox]) {
+  witnesses: List<Signature> = [signature("walt", :witness), signature("wanda", :witness)]
+  dossier = BatchDossier { today: day("2027-03-01"), boxes, witnesses }
+  state.destroy_batch("jan", dossier, day("2027-03-01").start_of_day())
+}
+
+test "a box is in one open batch at most" {
+  broken = broken_rule(batched(), "olga", state => {
+    state.batches.put("feb", Batch { storeroom: "cellar" })
+    match each(0..5) {
+      0 => state.join_batch("b1", "feb")
+      1 => state.join_batch("b3", "jan")
+      2 => state.join_batch("b3", "mar")
+      3 => state.boxes.put("b3", RecordsBox { storeroom: "attic", batch: "feb" })
+      else => state.boxes.put("b1", RecordsBox { storeroom: "attic" })
+    }
+  })
+
+  expect broken == "a box is in one open batch at most"
+}
+
+test "a box in a batch takes no more files" {
+  file = each("f2", "f3")
+  expect broken_rule(batched(), "olga", state => state.files.put(file, File("b3", expired())))
+    is none
+  expect broken_rule(batched(), "olga", state => state.files.put(file, File("b1", expired())))
+    == "a box in a batch takes no more files"
+}
+
+test "a batch is never edited, and a cancelled one leaves nothing behind" {
+  before = batched()
+  expect broken_rule(before, "olga", state => state.cancel_batch("jan")) is none
+  broken = broken_rule(before, "olga", state => {
+    state.cancel_batch("jan")
+    match each(0..3) {
+      0 => state.batches.put("jan", Batch { storeroom: "attic" })
+      1 => state.join_batch("b1", "jan")
+      else => state.witnessed.put("jan", signed_for_jan(before, "walt"))
+    }
+  })
+
+  expect broken == "a batch is never edited, and a cancelled one leaves nothing behind"
+}
+
+test "a first witness signs only as themselves, for exactly a cleared batch" {
+  var state = batched(), first = signed_for_jan(state, "wanda")
+  state.witnessed.remove("jan")
+  expect broken_rule(state, "wanda", after => after.witnessed.put("jan", first)) is none
+  match each(0..6) {
+    0 => first.signature = signature("walt", :witness)
+    1 => first.signature.stamp = false_stamps("wanda")[each(0..2)]
+    2 => first.seals.truncate(1)
+    3 => state.signed.remove("b2")
+    4 => state.holds.put("h1", acme_hold())
+    else => state.witnessed.put("jan", signed_for_jan(state, "walt"))
+  }
+
+  expect broken_rule(state, "wanda", after => after.witnessed.put("jan", first))
+    == "a first witness signs only as themselves, for exactly a cleared batch"
+}
+
+test "a box in a batch takes only approvals, which end the batch's witness" {
+  rule = "a box in a batch takes only approvals, which end the batch's witness"
+  var state = batched()
+  approved = state.dossier("b1")
+  witnessed = Dossier {
+    ..approved,
+    signatures: approved.signatures + [signature("wanda", :witness)],
+  }
+
+  expect broken_rule(state, "wanda", after => after.save_approval("b1", witnessed)) == rule
+
+  expect state.withdraw("b1", "cora")
+  expect broken_rule(state, "cora", after => after.save_approval("b1", approved)) is none
+  expect broken_rule(state, "cora", after => after.signed.put("b1", approved)) == rule
+}
+
+test "a batch destroys no box that must be kept, lacks an approval or wasn't witnessed" {
+  var state = batched()
+  match each(0..4) {
+    0 => {
+      state.holds.put("h1", acme_hold())
+      state.witnessed.put("jan", signed_for_jan(state, "walt"))
+    }
+    1 => state.signed.remove("b2")
+    2 => state.people.remove("walt")
+    else => _ = state.witnessed.update("jan", first => { first.seals[1].fingerprint = "other" })
+  }
+
+  expect broken_rule(state, "wanda", after => shred_jan(edit after, jan(state).boxes))
+    == "a certificate is for exactly what was cleared and witnessed"
+}
+
+test "a batch is destroyed whole, as both witnesses signed for it" {
+  rule = "a batch is destroyed whole, as both witnesses signed for it"
+  var state = batched()
+  boxes = jan(state).boxes
+  expect broken_rule(state, "wanda", after => shred_jan(edit after, boxes)) is none
+  expect broken_rule(state, "wanda", after => shred_jan(edit after, boxes[..1])) == rule
+  expect broken_rule(state, "wanda", after => {
+    shred_jan(edit after, boxes[..1])
+    _ = after.batch_certificates.update("jan", certificate => certificate.boxes.push("b2"))
+  }) == rule
+
+  expect broken_rule(state, "wanda", after => {
+    shred_jan(edit after, boxes[..1])
+    after.batch_certificates.remove("jan")
+  }) == "a box is in one open batch at most"
+
+  // Walt signed for both boxes.
+  state.leave_batch("b2")
+  expect broken_rule(state, "wanda", after => shred_jan(edit after, boxes[..1])) == rule
+
+  shred_jan(edit state, boxes[..1])
+  expect broken_rule(state, "wanda", after => after.batch_certificates.remove("jan")) == rule
+}
