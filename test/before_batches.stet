@@ -2,7 +2,7 @@
 import exec
 import json { Json }
 import web
-import ./built { restore, sign, signed_in, start }
+import ./built { Review, restore, send, sign, signed_in, start }
 
 // Boxes "b1" and "b2" have their approvals and Walt's signature. Box "gone" was destroyed, and
 // certificate.txt is what that release replied for it.
@@ -29,5 +29,15 @@ fn main() {
 
   sign(wanda, "witness", "b1")
   check_certificate(wanda, "b1", none, ["fay", "cora", "walt", "wanda"])
+
+  // A batch keeps the old approvals, and ends the old witness signature.
+  made =
+    signed_in("/login", "olga").post_json<Review>("/batches", `{"code":"jan","storeroom":"cellar"}`)
+  seen = json.object().put("fingerprint", made.fingerprint).finish()
+  for name in ["wanda", "walt"] {
+    send(signed_in("/login", name), "POST", "/batches/jan/witness", seen)
+  }
+
+  check_certificate(wanda, "b2", "jan", ["fay", "cora", "wanda", "walt"])
   _ = exec.stop(server, :kill, 0s)
 }

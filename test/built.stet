@@ -2,6 +2,7 @@
 import exec
 import io
 import json { Json }
+import random { Rng }
 import settings
 import web
 
@@ -52,6 +53,14 @@ pub fn appointed(admin: web.Client, name: Str, role: Str) -> web.Client {
   client = signed_in("/join", name)
   send(admin, "PUT", "/people/{name}", `{"role":` + role + "}")
   client
+}
+
+// Few letters make the most readings look alike, and many make the most different words.
+pub const alphabets: List<Text> = ["a", "ab", "abcdefghijklmnopqrstuvwxy"]
+
+// `size` bytes, such as "a.b.b.a.".
+pub fn dotted(edit rng: Rng, letters: Str, size: Int) -> Text {
+  List.filled_by(size / 2, _ => "{Char(letters[rng.below(letters.size)])}.").join("")
 }
 
 // Looks at the box, and signs for it.

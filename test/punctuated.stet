@@ -4,22 +4,14 @@ import exec
 import json { Json }
 import random { Rng }
 import web
-import ./built { Review, appointed, send, sign, signed_in, start }
+import ./built { Review, alphabets, appointed, dotted, send, sign, signed_in, start }
 
 const files_in_box = 1_000
 const hold_count = 100
 
-// Few letters make the most readings look alike, and many make the most different words.
-const alphabets: List<Text> = ["a", "ab", "abcdefghijklmnopqrstuvwxy"]
-
 data Placed is Json { id: Text }
 data Listed { code: Text }
 data Page is Json { items: List<Listed> }
-
-// `size` bytes, such as "a.b.b.a.".
-fn dotted(edit rng: Rng, letters: Str, size: Int) -> Text {
-  List.filled_by(size / 2, _ => "{Char(letters[rng.below(letters.size)])}.").join("")
-}
 
 // A title and 20 subjects, each of which is `spare` bytes short of its limit.
 fn texts(edit rng: Rng, letters: Str, spare: Int = 0) -> List<Text> {

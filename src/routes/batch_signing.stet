@@ -5,15 +5,14 @@ import server/http { Request, Response, SignedIn }
 import server/saved_state { Tx }
 import server/verbs { Verbs }
 import ../access
-import ../batch { BatchDossier, FirstWitness, Refusal }
-import ../hold { time_to_match }
+import ../batch { BatchDossier, FirstWitness, Refusal, time_to_match_batch }
 import ../labels { Code }
 import ../state { database, State }
 import ./batches
 import ./signing { Reviewed, Signed }
 
 pub fn add_routes(edit router: http.Router<Text>) {
-  router.with(http.Options { cpu: time_to_match }, group => {
+  router.with(http.Options { cpu: time_to_match_batch }, group => {
     group.write("POST /batches/:code/approve", approve)
     group.write("POST /batches/:code/witness", witness)
     group.write("DELETE /batches/:code/signature", withdraw)

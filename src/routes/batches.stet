@@ -6,9 +6,8 @@ import time
 import server/http { Request, Response, SignedIn }
 import server/verbs { Verbs }
 import ../access
-import ../batch { Batch, BatchDossier }
+import ../batch { Batch, BatchDossier, time_to_match_batch }
 import ../dossier { Status }
-import ../hold { time_to_match }
 import ../labels { Code }
 import ../person { Role }
 import ../state { database, State }
@@ -18,7 +17,10 @@ import ./refusals
 import ./storerooms { BoxSummary }
 
 pub fn add_routes(edit router: http.Router<Text>) {
-  router.with(http.Options { cpu: time_to_match }, group => group.write("POST /batches", make))
+  router.with(
+    http.Options { cpu: time_to_match_batch },
+    group => group.write("POST /batches", make),
+  )
   router.read("GET /batches", list)
   router.read("GET /batches/:code", show)
   router.read("GET /batches/:code/files", list_files)

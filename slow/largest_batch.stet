@@ -1,0 +1,74 @@
+// Takes the slowest batch that we know of through the built server: ten full boxes of the largest
+// files, among many of the largest holds, with a punctuation mark after every letter.
+//
+// It takes a few minutes, so the gate leaves it out. After `stet build`, run it in an empty folder,
+// with PROGRAM set to tmp/main's full path, PORT to a free port and URL to that port's address.
+import exec
+import json { Json }
+import random
+import /test/built { Review, alphabets, appointed, dotted, send, signed_in, start }
+
+data Listed { file_count: Int }
+data Certificate is Json { boxes: List<Listed> }
+
+fn main() {
+  var rng = random.new(1)
+  server = start()
+  admin = signed_in("/login", "root")
+  (officer, counsel) =
+    (appointed(admin, "olga", `"officer"`), appointed(admin, "cora", `"counsel"`))
+  send(officer, "POST", "/departments", `{"code":"finance","title":"Finance"}`)
+  send(
+    officer,
+    "POST",
+    "/schedules",
+    `{"code":"bills","title":"Bills","period":{"years":7},"start":"last_date"}`,
+  )
+  for number in 0..10_000 {
+    (box, letters) = ("b{number / 1_000}", alphabets[number % 3])
+    if number % 1_000 == 0 {
+      send(
+        officer,
+        "POST",
+        "/boxes",
+        json.object().put("code", box).put("storeroom", "cellar").finish(),
+      )
+    }
+
+    description = json.object()
+      .put("title", dotted(edit rng, letters, 400))
+      .put("department", "finance")
+      .put("subjects", List.filled_by(20, _ => dotted(edit rng, letters, 120)))
+      .put("first_date", "2001-01-01")
+      .put("last_date", "2001-12-31")
+      .put("schedule", "bills")
+    file = json.object().put("code", number.zero_pad(64)).put("box", box)
+    send(officer, "POST", "/files", file.object("description", description).finish())
+  }
+
+  for _ in 0..100 {
+    subjects = List.filled_by(100, at => dotted(edit rng, alphabets[at % 3], 108) + "yyyyyyyyyyyy")
+    scope = json.object().put("subjects", subjects)
+    send(
+      counsel,
+      "POST",
+      "/holds",
+      json.object().put("title", "Lawsuit").object("scope", scope).finish(),
+    )
+  }
+
+  made = officer.post_json<Review>("/batches", `{"code":"jan","storeroom":"cellar"}`)
+  seen = json.object().put("fingerprint", made.fingerprint).finish()
+  send(appointed(admin, "fay", `{"approver":"finance"}`), "POST", "/batches/jan/approve", seen)
+  send(counsel, "POST", "/batches/jan/approve", seen)
+  for name in ["walt", "wanda"] {
+    send(appointed(admin, name, `"witness"`), "POST", "/batches/jan/witness", seen)
+  }
+
+  boxes = officer.get_json<Certificate>("/batches/jan/certificate").boxes
+  if boxes.map(box => box.file_count) != List.filled(10, 1_000) {
+    panic("the certificate is wrong")
+  }
+
+  _ = exec.stop(server, :kill, 0s)
+}
