@@ -35,6 +35,12 @@ pub data BatchCertificate { destroyed_at: Moment, witnesses: List<Signature>, bo
 pub type Refusal = blocked | not_owner | not_cleared | already_signed
 
 pub fn BatchDossier.status(self) -> Status {
+  claim (result is not :blocked) == every box in @boxes { box.dossier.may_all_go(@today) }
+  claim (result is :cleared | :destroyed)
+    == every box in @boxes { box.dossier.may_all_go(@today) and box.dossier.is_approved() }
+  claim result is not :empty
+  claim if result is :cleared | :destroyed { (result is :destroyed) == (@witnesses.size >= 2) }
+
   statuses = @boxes.map(box => box.dossier.status(@today))
   if statuses.any(status => status is :empty | :blocked) { return :blocked }
   if statuses.has(:awaiting_approval) { return :awaiting_approval }
@@ -43,6 +49,10 @@ pub fn BatchDossier.status(self) -> Status {
 
 // Counsel comes first, as for a box.
 pub fn BatchDossier.missing_approvals(self) -> List<Role> {
+  claim every role: Role {
+    result.has(role) == any box in @boxes { box.dossier.awaits(role) }
+  }
+
   missing = Set.of(@boxes.flat_map(box => box.dossier.missing_approvals()))
   missing.keys().sorted_by(role => role is not :counsel)
 }
@@ -58,6 +68,8 @@ pub fn BatchDossier.fingerprint(self) -> Text { codec.hex(sha256.sha256(json.enc
 
 // Why the batch wouldn't take that person's signature, or none if it would.
 pub fn BatchDossier.refusal(self, user_id: Str, role: Role) -> Refusal? {
+  claim (result is none) == @is_due(user_id, role)
+
   status = @status()
   if status is :blocked { return :blocked }
   if role is :witness {
@@ -68,4 +80,14 @@ pub fn BatchDossier.refusal(self, user_id: Str, role: Role) -> Refusal? {
 
   if @missing_approvals().has(role) { return none }
   if @boxes.any(box => box.dossier.is_signed_as(role)) { :already_signed } else { :not_owner }
+}
+
+spec fn BatchDossier.is_due(self, user_id: Str, role: Role) -> Bool {
+  (every box in @boxes { box.dossier.may_all_go(@today) })
+    and if role is :witness {
+      (every box in @boxes { box.dossier.is_approved() })
+        and every witness in @witnesses { witness.user_id != user_id }
+    } else {
+      any box in @boxes { box.dossier.awaits(role) }
+    }
 }

@@ -84,11 +84,11 @@ pub fn Dossier.is_signed_by(self, user_id: Str) -> Bool {
 // A signer sends this back, to say which contents they looked at.
 pub fn Dossier.fingerprint(self) -> Text { codec.hex(sha256.sha256(json.encode(@contents))) }
 
-spec fn Dossier.may_all_go(self, today: Date) -> Bool {
+pub spec fn Dossier.may_all_go(self, today: Date) -> Bool {
   @contents.size > 0 and every item in @contents { item.may_go(today) }
 }
 
-spec fn Dossier.awaits(self, role: Role) -> Bool {
+pub spec fn Dossier.awaits(self, role: Role) -> Bool {
   (role is :counsel or any item in @contents { role == :approver(item.description.department) })
     and every signature in @signatures { signature.role != role }
 }

@@ -1,5 +1,11 @@
 // The stored data, and the rules that every change to it has to pass.
-part state_batches, state_rules, state_batch_rules, state_terms, state_proofs, state_privacy
+part state_batches
+part state_rules
+part state_batch_rules
+part state_terms
+part state_batch_terms
+part state_proofs
+part state_privacy
 
 import time { Date }
 import server/saved_state { Tx }
@@ -270,7 +276,7 @@ fn State.matter_of(self, file: File) -> Matter? {
 // A box as it is now, with the signatures that count: those given for exactly these contents, by
 // people who still have the role that they signed in.
 pub fn State.dossier(self, box: Str) -> Dossier fails nothing {
-  claim @are_exactly_inside(result.contents, box)
+  claim @are_exactly_inside(result.contents, box) and result.contents == @contents(box)
   claim every item in result.contents { @is_true_to_register(item) }
   claim every signature in result.signatures {
     @people.row(signature.user_id)?.role == signature.role

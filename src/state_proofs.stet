@@ -98,3 +98,24 @@ pub proof fn a_release_needs_fresh_signatures(
 
   signers_saw_each_release(now, box, code, hold_id)
 }
+
+// Whatever has happened since its approvals, no witness is asked to sign for a batch that has a
+// file which must be kept.
+pub proof fn a_batch_that_awaits_a_witness_may_all_go(
+  state: State,
+  batch: Str,
+  box: Text,
+  user_id: Str,
+  today: Date,
+) {
+  require state.is_in(box, batch)
+  claim if state.batch_dossier(batch, today) returns dossier {
+    if dossier.refusal(user_id, :witness) returns refusal {
+      if refusal is none { state.may_be_destroyed(box, today) }
+    }
+  }
+
+  prove if state.dossier(box) returns own {
+    if own.may_all_go(today) { state.may_be_destroyed(box, today) }
+  }
+}

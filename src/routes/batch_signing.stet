@@ -23,18 +23,11 @@ fn approve(caller: SignedIn<Text>, request: Request, code: Code, reviewed: Revie
   database.write(request, caller, (state, tx) => {
     access.permit(state, tx.user_id, :approve)
     batches.check_open(state, code)
-    var dossier = dossier_to_sign(state, tx, code, reviewed)
-    signature = access.signature(state, tx)
-    for edit box in dossier.boxes {
-      if not box.dossier.missing_approvals().has(signature.role) { continue }
-      box.dossier.approve(signature, dossier.today) catch _ {
-        panic("an approval that's due is taken")
-      }
+    dossier = dossier_to_sign(state, tx, code, reviewed)
+    state.approve_batch(dossier, access.signature(state, tx))
 
-      state.save_approval(box.code, box.dossier)
-    }
-
-    http.json_of(200, Signed { status: dossier.status() })
+    was_last = dossier.missing_approvals().size == 1
+    http.json_of(200, Signed { status: if was_last { :cleared } else { :awaiting_approval } })
   })
 }
 
@@ -62,13 +55,7 @@ fn withdraw(caller: SignedIn<Text>, request: Request, code: Code) -> Response {
   database.write(request, caller, (state, tx) => {
     access.permit(state, tx.user_id, :see_records)
     batches.check_open(state, code)
-    var had_signed = state.witnessed.get(code)?.signature.user_id == tx.user_id
-    if had_signed { state.witnessed.remove(code) }
-    for box in state.boxes_in(code) {
-      if state.withdraw(box, tx.user_id) { had_signed = true }
-    }
-
-    if not had_signed { fail error.not_found() }
+    if not state.withdraw_from_batch(code, tx.user_id) { fail error.not_found() }
     http.empty(204)
   })
 }

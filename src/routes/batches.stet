@@ -73,8 +73,7 @@ fn make(caller: SignedIn<Text>, request: Request, new: NewBatch) -> Response {
 
     batch = Batch { storeroom: new.storeroom }
     state.batches.insert(new.code, batch)
-    for box in boxes { state.join_batch(box.code, new.code) }
-
+    state.fill_batch(new.code, boxes)
     http.json_of(201, view_of(new.code, batch, BatchDossier { today, boxes }))
   })
 }
