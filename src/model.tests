@@ -1,10 +1,13 @@
 // Runs steps on the real server and on a plain model, which is written from SPEC.md and NOTES.md
-// and calls none of the service's code. They have to agree on each reply, and then on every box.
+// and calls none of the service's code. They have to agree on each reply, and then on every box and
+// batch.
 import json
 import server/scenarios { Reply, TestClient, kill, start, wait }
+import ./cellar { make_batch, reviewed_batch }
 import ./scenes { Office, appointed, column, reviewed, with_office }
 
 type Crate = left | right
+type Lot = jan | feb
 type Paper = bills | payroll | rent | receipts
 type Department = finance | hr
 type Topic = acme | globex
@@ -62,6 +65,12 @@ type Step =
   | sign(Signer, Crate)
   | sign_up_to(Signer, Crate)  // everyone up to them in turn, so that short runs get far
   | withdraw(Signer, Crate)
+  | make(Lot)
+  | take_out(Lot, Crate)
+  | cancel(Lot)
+  | sign_lot(Signer, Lot)
+  | sign_lot_up_to(Signer, Lot)
+  | withdraw_from_lot(Signer, Lot)
   | next_day
   | crash
 
@@ -73,6 +82,16 @@ data Sight { paper: Paper, about: About, term: Term?, lease_end: LeaseEnd?, hold
 data Signed { signer: Signer, post: Post, day: Text }
 data ModelBox { signed_for: List<Sight> = [], signed: List<Signed> = [], is_gone: Bool = false }
 
+// What a signer sees of a batch.
+type LotSight = List<(Crate, List<Sight>)>
+
+data ModelBatch {
+  crates: List<Crate>,
+  signed_for: LotSight = [],
+  witnesses: List<Signed> = [],
+  is_gone: Bool = false,
+}
+
 // Each list is in the order of the cases that it's by.
 data Model {
   places: List<Crate> = [:left, :left, :left, :right],
@@ -83,6 +102,7 @@ data Model {
     About { topic: :acme, department: :finance, span: :in_2020 },
   ],
   boxes: List<ModelBox> = [ModelBox {}, ModelBox {}],
+  batches: List<ModelBatch?> = [none, none],
   posts: List<Post> = [:for_finance, :for_hr, :counsel, :witness, :witness],
   holds: List<ModelHold> = [],
   lease_end: LeaseEnd = :in_2012,
@@ -173,6 +193,7 @@ fn Model.sign(edit self, signer: Signer, crate: Crate) -> Text {
   (post, status) = (@posts[Int(signer)], @status(crate))
   var signed = @signed(crate)
   if post is :dismissed { return "no_role" }
+  if post is :witness and @open_lot(crate) is not none { return "in_batch" }
   if status is "destroyed" | "empty" | "blocked" { return status }
   if post is :witness {
     if status != "cleared" { return "not_cleared" }
@@ -181,6 +202,9 @@ fn Model.sign(edit self, signer: Signer, crate: Crate) -> Text {
     if signed.any(earlier => earlier.post == post) { return "already_signed" }
     if not @awaits(post, crate) { return "not_owner" }
     signed.retain(earlier => earlier.post is not :witness)
+    if @open_lot(crate) is some(lot) and edit @batches[Int(lot)] is some(batch) {
+      batch.witnesses = []
+    }
   }
 
   signed.push(Signed { signer, post, day: @today() })
@@ -198,6 +222,7 @@ fn Model.withdraw(edit self, signer: Signer, crate: Crate) -> Text {
 }
 
 fn Model.move(edit self, paper: Paper, to: Crate) -> Text {
+  if @open_lot(to) is not none { return "in_batch" }
   if @boxes[Int(@places[Int(paper)])].is_gone or @boxes[Int(to)].is_gone { return "destroyed" }
   @places[Int(paper)] = to
   "ok"
@@ -212,6 +237,109 @@ fn Model.correct(edit self, paper: Paper, now: About) -> Text {
 
   @abouts[Int(paper)] = now
   "ok"
+}
+
+fn Model.lot(self, crate: Crate) -> Lot? {
+  Lot.all.first_where(lot => @batches[Int(lot)] is some(batch) and batch.crates.has(crate))
+}
+
+fn Model.open_lot(self, crate: Crate) -> Lot? {
+  if @boxes[Int(crate)].is_gone { none } else { @lot(crate) }
+}
+
+fn Model.lot_sight(self, batch: ModelBatch) -> LotSight {
+  batch.crates.map(crate => (crate, @sights(crate)))
+}
+
+// The witnesses who count.
+fn Model.witnesses(self, batch: ModelBatch) -> List<Signed> {
+  if batch.is_gone { return batch.witnesses }
+  if batch.signed_for != @lot_sight(batch) { return [] }
+  batch.witnesses.filter(signed => @posts[Int(signed.signer)] is :witness)
+}
+
+fn Model.lot_status(self, batch: ModelBatch) -> Text {
+  if batch.is_gone { return "destroyed" }
+  if batch.crates.any(crate => @status(crate) is "blocked" | "empty") { return "blocked" }
+  if batch.crates.all(crate => @status(crate) == "cleared") {
+    "cleared"
+  } else {
+    "awaiting_approval"
+  }
+}
+
+// This and the next four also return the code of the refusal, or else "ok".
+fn Model.make(edit self, lot: Lot) -> Text {
+  if @batches[Int(lot)] is not none { return "taken" }
+  crates = Crate.all.filter(
+    crate => @status(crate) is "awaiting_approval" | "cleared" and @lot(crate) is none
+  )
+  if crates.is_empty() { return "empty" }
+  for crate in crates {
+    @boxes[Int(crate)].signed.retain(signed => signed.post is not :witness)
+  }
+
+  @batches[Int(lot)] = ModelBatch { crates }
+  "ok"
+}
+
+fn Model.cancel(edit self, lot: Lot) -> Text {
+  if (@batches[Int(lot)] else return "not_found").is_gone { return "destroyed" }
+  @batches[Int(lot)] = none
+  "ok"
+}
+
+fn Model.take_out(edit self, lot: Lot, crate: Crate) -> Text {
+  edit batch = @batches[Int(lot)] else return "not_found"
+  if batch.is_gone { return "destroyed" }
+  _ = batch.crates.remove(batch.crates.find(crate) else return "not_found")
+  if batch.crates.is_empty() { @cancel(lot) } else { "ok" }
+}
+
+fn Model.sign_lot(edit self, signer: Signer, lot: Lot) -> Text {
+  post = @posts[Int(signer)]
+  if post is :dismissed { return "no_role" }
+  batch = copy (@batches[Int(lot)] else return "not_found")
+  status = @lot_status(batch)
+  if status is "destroyed" | "blocked" { return status }
+  if post is not :witness {
+    var outcomes = List<Text>()
+    for crate in batch.crates { outcomes.push(@sign(signer, crate)) }
+    if outcomes.has("ok") { return "ok" }
+    return if outcomes.has("already_signed") { "already_signed" } else { "not_owner" }
+  }
+
+  if status != "cleared" { return "not_cleared" }
+  if @witnesses(batch).any(earlier => earlier.signer == signer) { return "already_signed" }
+  witnesses = @witnesses(batch) + [Signed { signer, post, day: @today() }]
+  is_gone = witnesses.size == 2
+  @batches[Int(lot)] = ModelBatch { ..batch, signed_for: @lot_sight(batch), witnesses, is_gone }
+  if is_gone {
+    for crate in batch.crates {
+      signed = @signed(crate) + witnesses
+      @boxes[Int(crate)] = ModelBox { signed_for: @sights(crate), signed, is_gone }
+    }
+  }
+
+  "ok"
+}
+
+fn Model.withdraw_from_lot(edit self, signer: Signer, lot: Lot) -> Text {
+  if @posts[Int(signer)] is :dismissed { return "no_role" }
+  edit batch = @batches[Int(lot)] else return "not_found"
+  if batch.is_gone { return "destroyed" }
+  var had_signed = batch.witnesses.any(signed => signed.signer == signer)
+  batch.witnesses.retain(signed => signed.signer != signer)
+  for crate in copy batch.crates {
+    if @withdraw(signer, crate) == "ok" { had_signed = true }
+  }
+
+  if had_signed { "ok" } else { "not_found" }
+}
+
+fn Model.would_take(self, signer: Signer, lot: Lot) -> Bool {
+  var trial = copy self
+  trial.sign_lot(signer, lot) == "ok"
 }
 
 fn About.corrected(self, correction: Correction) -> About {
@@ -324,6 +452,32 @@ fn Model.follow(edit self, cast: Cast, step: Step) {
       reply = cast.signers[Int(signer)].delete("/boxes/{crate.name}/signature")
       expect outcome(reply) == @withdraw(signer, crate)
     }
+    :make(lot) => expect outcome(make_batch(officer, lot.name)) == @make(lot)
+    :take_out(lot, crate) => expect outcome(
+      officer.delete("/batches/{lot.name}/boxes/{crate.name}")
+    ) == @take_out(lot, crate)
+    :cancel(lot) => expect outcome(officer.delete("/batches/{lot.name}")) == @cancel(lot)
+    :sign_lot(signer, lot) => {
+      seen = if @batches[Int(lot)] is none {
+        `{"fingerprint":""}`
+      } else {
+        reviewed_batch(officer, lot.name)
+      }
+
+      action = if @posts[Int(signer)] is :witness { "witness" } else { "approve" }
+      reply = cast.signers[Int(signer)].post("/batches/{lot.name}/{action}", seen)
+      expect outcome(reply) == @sign_lot(signer, lot)
+      if reply.status() == 200 and @batches[Int(lot)] is some(batch) {
+        expect reply.text_at("status") == @lot_status(batch)
+      }
+    }
+    :sign_lot_up_to(last, lot) => for signer in Signer.all[..=Int(last)] {
+      @follow(cast, :sign_lot(signer, lot))
+    }
+    :withdraw_from_lot(signer, lot) => {
+      reply = cast.signers[Int(signer)].delete("/batches/{lot.name}/signature")
+      expect outcome(reply) == @withdraw_from_lot(signer, lot)
+    }
     :next_day => {
       wait(24h)
       @days_passed += 1
@@ -344,6 +498,11 @@ fn Model.compare_box(self, officer: TestClient, crate: Crate) {
 
   listing = if is_gone { certificate } else { box }
   expect listing.text_at("storeroom") == "cellar"
+  match @lot(crate) {
+    some(lot) => expect listing.text_at("batch") == lot.name
+    none => expect not listing.body.contains(`"batch"`)
+  }
+
   expect column(listing, "files", "code") == @sights(crate).map(sight => "{sight.paper.name}")
   for index, sight in @sights(crate) {
     expect listing.json_at("files.{index}.description") == sight.about.described()
@@ -378,6 +537,46 @@ fn Model.compare_storeroom(self, officer: TestClient) {
   }
 }
 
+fn Model.compare_batch(self, officer: TestClient, lot: Lot, batch: ModelBatch) {
+  (shown, certificate) =
+    (officer.get("/batches/{lot.name}"), officer.get("/batches/{lot.name}/certificate"))
+  expect shown.text_at("status") == @lot_status(batch)
+  expect column(shown, "boxes", "status") == batch.crates.map(crate => @status(crate))
+  missing = List.filled_by(
+    shown.int_at("missing_approvals.size"),
+    at => shown.json_at("missing_approvals.{at}"),
+  )
+  awaited = Post.all.filter(post => batch.crates.any(crate => @awaits(post, crate)))
+  expect missing.sorted() == awaited.map(post => "{post.role}").sorted()
+  expect column(officer.get("/batches/{lot.name}/files"), "items", "code")
+    == batch.crates.flat_map(crate => @sights(crate).map(sight => "{sight.paper.name}"))
+
+  expect certificate.status() == if batch.is_gone { 200 } else { 404 }
+  listing = if batch.is_gone { certificate } else { shown }
+  expect column(listing, "witnesses", "name") == @witnesses(batch).map(it => "{it.signer.name}")
+  expect column(listing, "boxes", "code") == batch.crates.map(crate => "{crate.name}")
+  expect column(listing, "boxes", "file_count")
+    == batch.crates.map(crate => "{@sights(crate).size}")
+}
+
+fn Model.compare_batches(self, cast: Cast) {
+  lots = Lot.all.filter(lot => @batches[Int(lot)] is not none).sorted_by(lot => lot.name)
+  listed = cast.office.officer.get("/batches")
+  expect column(listed, "items", "code") == lots.map(lot => "{lot.name}")
+  if lots.is_empty() { return }
+
+  for index, lot in lots {
+    batch = @batches[Int(lot)] else panic("only the batches that were made are listed")
+    expect listed.text_at("items.{index}.status") == @lot_status(batch)
+    @compare_batch(cast.office.officer, lot, batch)
+  }
+
+  for signer in Signer.all.filter(signer => @posts[Int(signer)] is not :dismissed) {
+    expect column(cast.signers[Int(signer)].get("/batches?awaiting=me"), "items", "code")
+      == lots.filter(lot => @would_take(signer, lot)).map(lot => "{lot.name}")
+  }
+}
+
 fn Model.compare_holds(self, officer: TestClient) {
   for hold in @holds {
     covered = Paper.all.filter(paper => covers(hold.dispute, @abouts[Int(paper)]))
@@ -386,7 +585,16 @@ fn Model.compare_holds(self, officer: TestClient) {
   }
 }
 
-// At the end everyone tries to sign for each box, which shows whether it can really go.
+// At the end everyone tries to sign for each batch and box, which shows whether it can really go.
+const last_steps: List<Step> = [
+  :sign_lot(:wanda, :jan),
+  :sign_lot_up_to(:wanda, :jan),
+  :sign_lot_up_to(:wanda, :feb),
+  :sign(:wanda, :left),
+  :sign_up_to(:wanda, :left),
+  :sign_up_to(:wanda, :right),
+]
+
 fn play(steps: List<Step>) {
   with_office(office => {
     signers = [office.finance, office.hr, office.counsel, office.witnesses[0], office.witnesses[1]]
@@ -403,11 +611,11 @@ fn play(steps: List<Step>) {
       expect office.officer.post("/files", file.finish()).status() == 201
     }
 
-    for step in steps
-        + [:sign(:wanda, :left), :sign_up_to(:wanda, :left), :sign_up_to(:wanda, :right)] {
+    for step in steps + last_steps {
       model.follow(cast, step)
       for crate in Crate.all { model.compare_box(office.officer, crate) }
       model.compare_storeroom(office.officer)
+      model.compare_batches(cast)
     }
 
     model.compare_holds(office.officer)
@@ -417,6 +625,13 @@ fn play(steps: List<Step>) {
 type Steps = List<Step> where it.size <= 24
 
 test "the server agrees with a plain model" (steps: Steps) with scenarios { play(steps) }
+
+// The right-hand box comes of age on the next day, and can then join the batch too.
+const batch_at_shredder: List<Step> = [:next_day, :make(:jan), :sign_lot_up_to(:walt, :jan)]
+
+test "it agrees after a batch has its first witness" (steps: Steps) with scenarios {
+  play(batch_at_shredder + steps)
+}
 
 // Each kind of change to a box, and what would undo it.
 const upsets: List<(Step, Step)> = [
@@ -446,4 +661,28 @@ test "it agrees when any two things happen between the witnesses" with scenarios
   set_time_limit(5m)
   (first, second) = (upsets[each(0..upsets.size)], upsets[each(0..upsets.size)])
   play([:sign_up_to(:walt, :left), first.0, second.0, first.1, second.1])
+}
+
+const batch_upsets: List<(Step, Step)> = [
+  (:move(:bills, :right), :sign(:cora, :left)),
+  (:correct(:bills, :topic(:acme)), :correct(:bills, :topic(:globex))),
+  (:place(:on_globex), :release_oldest),
+  (:set_term(:one_year), :set_term(:seven_years)),
+  (:appoint(:fay, :witness), :appoint(:fay, :for_finance)),
+  (:appoint(:walt, :counsel), :appoint(:walt, :witness)),
+  (:withdraw(:hal, :left), :sign(:hal, :left)),
+  (:withdraw_from_lot(:cora, :jan), :sign_lot(:cora, :jan)),
+  (:withdraw_from_lot(:walt, :jan), :sign_lot(:walt, :jan)),
+  (:take_out(:jan, :right), :make(:feb)),
+  (:take_out(:jan, :left), :sign(:walt, :left)),
+  (:cancel(:jan), :make(:jan)),
+  (:sign_lot(:fay, :jan), :sign_lot(:walt, :jan)),
+  (:next_day, :crash),
+]
+
+test "it agrees when any two things happen between a batch's witnesses" with scenarios {
+  set_time_limit(5m)
+  (first, second) =
+    (batch_upsets[each(0..batch_upsets.size)], batch_upsets[each(0..batch_upsets.size)])
+  play(batch_at_shredder + [first.0, second.0, first.1, second.1])
 }
