@@ -43,6 +43,33 @@ sign $fay approve; sign $cora approve; sign $walt witness; sign $wanda witness
 call $olga GET /certificates/b1
 ```
 
+## Clearing a storeroom as one batch
+
+A batch is one list of boxes that each person signs once. This goes on from the commands above:
+
+```sh
+for n in 2 3 4; do
+  call $olga POST /boxes '{"code":"b'$n'","storeroom":"cellar"}'
+  call $olga POST /files '{"code":"acme-201'$n'","box":"b'$n'","description":{"title":"Invoices",
+    "department":"finance","subjects":["acme"],"schedule":"invoices",
+    "first_date":"201'$n'-01-01","last_date":"201'$n'-12-31"}}'
+done
+
+call $olga POST /batches '{"code":"jan","storeroom":"cellar"}'    # It takes b2, b3 and b4.
+call $olga DELETE /batches/jan/boxes/b4                           # That one can wait.
+call $fay GET '/batches?awaiting=me'
+call $fay GET /batches/jan/files
+
+sign_jan() { call $1 POST /batches/jan/$2 "{\"fingerprint\":\"$(call $1 GET /batches/jan | field fingerprint)\"}"; }
+sign_jan $fay approve; sign_jan $cora approve; sign_jan $walt witness; sign_jan $wanda witness
+call $olga GET /batches/jan/certificate
+call $olga GET /certificates/b2
+```
+
+A batch takes the boxes that are awaiting approval or cleared and are in no other batch, in order of code, up to 500 boxes or 10,000 files. Make another for the rest. While a box is in a batch, it takes no more files, and can't be relocated, discarded or witnessed alone (409 `in_batch`).
+
+Holds, corrections and moving files out work as ever, and **one blocked or empty box blocks the whole batch.** Take that box out. The others keep their approvals, but a witness who has signed has to sign again.
+
 ## Replacing the administrator
 
 Stop the service, and start it on the same data with a name that nobody has joined under:
@@ -81,16 +108,26 @@ A hold's subject finds a file if each of its words is in the file, in any order,
 | | `POST /files` | `code`, `box`, `description` as above, with a `matter` if its schedule waits for one |
 | | `PUT /files/:code/description` | The corrected description |
 | | `POST /moves` | `files`, `to` |
+| | `POST /batches` | `code`, `storeroom`. The reply is the batch |
+| | `DELETE /batches/:code/boxes/:box` | Takes the box out. Taking out the last one cancels the batch |
+| | `DELETE /batches/:code` | Cancels it, which frees its boxes and its code |
 | Counsel | `POST /holds` | `title`, and a `scope` with any of `subjects`, `departments`, `from` and `to`. See [Placing a hold](#placing-a-hold) |
 | | `POST /holds/:id/release` | |
 | Officer, counsel | `GET /holds`, `/holds/:id`, `/holds/:id/files` | The holds, and the files in each one's scope |
 | Approver, counsel | `POST /boxes/:code/approve` | The `fingerprint` of the box as they saw it |
-| Witness | `POST /boxes/:code/witness` | The same. The second witness makes the certificate |
+| | `POST /batches/:code/approve` | The batch's `fingerprint`. It approves each box that needs their role's approval |
+| Witness | `POST /boxes/:code/witness` | The box's `fingerprint`. The second witness makes the certificate |
+| | `POST /batches/:code/witness` | The batch's `fingerprint`. The second witness makes all of its certificates |
 | A signer | `DELETE /boxes/:code/signature` | Withdraws their own signature |
-| Any role | `GET /boxes/:code` | Its `status` (`empty`, `blocked`, `awaiting_approval` or `cleared`), signatures, `fingerprint` and each file's `obstacles` |
+| | `DELETE /batches/:code/signature` | The same, from the batch and all of its boxes |
+| Any role | `GET /boxes/:code` | Its `status` (`empty`, `blocked`, `awaiting_approval` or `cleared`), signatures, `fingerprint`, each file's `obstacles`, and its `batch` if it's in one |
 | | `GET /storerooms/:storeroom/boxes` | What's left there |
 | | `GET /storerooms/:storeroom/suggestions` | The boxes that up to `?max_moves=3` moves would free. Files with the same `pack_with` belong together |
-| | `GET /certificates`, `/certificates/:box` | |
+| | `GET /batches` | Each one's `code`, `storeroom` and `status`. With `?awaiting=me`, just those that would take the caller's signature now |
+| | `GET /batches/:code` | Its `status` (`blocked`, `awaiting_approval`, `cleared` or `destroyed`), `fingerprint`, `missing_approvals`, `witnesses` and `boxes` |
+| | `GET /batches/:code/files` | Each file with its `box`, box by box |
+| | `GET /batches/:code/certificate` | Its `storeroom`, `destroyed_at`, `witnesses`, and `boxes` with each one's `code` and `file_count` |
+| | `GET /certificates`, `/certificates/:box` | A box's certificate names its `batch`, if it had one |
 | | `GET /me`, `/departments`, `/schedules`, `/matters`, `/files/:code` | |
 
 A list comes as `items` and `next`. Pass `next` as `?from=` for the following page, and `?limit=` for up to 200 items. A refusal has an `error` code and a `message`. A write that repeats an `Idempotency-Key` header isn't done twice.
@@ -103,28 +140,33 @@ A list comes as `items` and `next`. Pass `next` as `?from=` for the following pa
 - Only counsel places or releases a hold, under their own name and at that time, and no edit takes a file out of one that's in force.
 - Once a hold is released, no earlier signature counts for a box while it has a file that the hold covers.
 - Only an administrator gives or takes a role, and the service never promotes an existing account to administrator. That the accounts library doesn't either, when a start gives it an old name, is only tested.
-- Only the officer changes departments, schedules, matters, boxes and files, except that a box leaves its storeroom with its certificate. Whatever a file is made to name is registered, and stays so until its box is destroyed.
+- Only the officer changes departments, schedules, matters, boxes and files, and makes or cancels batches, except that a box leaves its storeroom with its certificate. Whatever a file is made to name is registered, and stays so until its box is destroyed.
 - People sign only in their own role, under the name that was saved with it, and at that time. A witness signs only while every approval counts, and a later approval ends that signature.
 - A second witness's signature is saved only on a certificate.
-- A certificate has the signatures of counsel, each owning department and two different witnesses' accounts, all given for exactly its contents. It has the time that it was made, and its box's storeroom.
+- A certificate has the signatures of counsel, each owning department and two different witnesses' accounts, all given for exactly its contents, or by a batch's first witness for the same fingerprint. It has the time that it was made, and its box's storeroom.
 - The saved certificate lists each file that was in the box, once, and no other. It never changes, nor do its files, and no file drops off the register.
+- All of that holds for each box of a batch too. So a batch never destroys a box that has a file which must be kept, or that lacks an approval.
+- All of a batch's boxes get their certificates in the change that saves the batch's own, or none do. That one lists exactly the boxes that are in the batch, which are those that its first witness signed for, and it never changes. That the second witness sent the fingerprint of those boxes is only tested.
+- A box is in one open batch at most, and joins it only as it's made. Until it leaves, it takes no files, stays in its storeroom, and can't be discarded or witnessed alone.
 
 The rules on stored data are also checked at each change, before it's saved. That a row's saved words are those of its text, and that no account is promoted, are only proved.
 
 **Proved** of the functions that the routes call. That each route passes them the right values, and sends what they return, is only tested.
 - A signature that's due is taken. A saved one counts while the box's contents and the signer's role are as they were.
+- A batch takes a signature just when it's due, and is blocked just when one of its boxes is blocked or empty. A new one has at most 500 boxes and 10,000 files.
 - The moves worked out for a box are all of the files that stop it, and no others.
 - A box's contents and signatures show which holds cover each file, and don't otherwise depend on what a hold is about. The only other ways to read a hold refuse all but the officer and counsel. This says nothing of how long a reply takes.
 
 **Only tested:**
-- That requests and replies carry the right values, including the certificate's JSON. The server is compared with a plain model, through corrections, moves, holds, changes of role and period, passing days and crashes.
+- That requests and replies carry the right values, including the certificate's JSON. The server is compared with a plain model, through batches, corrections, moves, holds, changes of role and period, passing days and crashes.
 - That every route gives approvers and witnesses the same replies under two holds that cover the same files, and who else may read what.
 - That a file's matter is the kind, contract or case, that its schedule waits for.
-- That the largest boxes are answered within a request's time and memory. NOTES.md has the exceptions.
+- That the largest boxes and batches are answered within a request's time and memory. NOTES.md has the exceptions. The slowest batch is in slow/, which the gate doesn't run.
+- That a new batch takes every box that it should and no other, that joining ends a box's own witness signature, and that an approval of a batch reaches every box that needs it.
 - Finding a storeroom's boxes, the packing groups and fingerprints.
 - That a start replaces the right administrators, all at once or not at all, and always leaves one. The server is compared with a plain model through sequences of starts, and a simulation breaks starts with kills, power cuts and disk failures.
 - Reading an earlier release's data.
-- Races, crashes and disk failures.
+- Races, crashes and disk failures, including that a crash never leaves part of a batch destroyed.
 
 **Checked at each change, and not proved:** that a box has at most 1,000 files.
 
