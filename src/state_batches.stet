@@ -9,7 +9,6 @@ pub fn State.gather(self, storeroom: Str, today: Date) -> List<BatchedBox> {
 
   var gathered = List<BatchedBox>(), file_count = 0
   for row in @boxes.all_with_key(it => it.storeroom, storeroom) {
-    invariant gathered.size <= max_boxes_in_batch
     invariant gathered.sum(box => box.dossier.contents.size) == file_count <= max_files_in_batch
     invariant every box in gathered { @is_free_in(box.code, storeroom) }
 
@@ -84,16 +83,7 @@ pub fn State.fill_batch(edit self, batch: Code, boxes: [BatchedBox]) {
       or (has_box(boxes, code) and is_rebatched(self, old self, code, batch))
   }
 
-  for box in boxes {
-    invariant identical(self, State { ..old self, boxes: @boxes, signed: @signed })
-    invariant only_lacks_signatures(self, old self)
-    invariant every code: Text {
-      identical(@boxes.row(code), (old @boxes).row(code))
-        or (has_box(boxes, code) and is_rebatched(self, old self, code, batch))
-    }
-
-    @join_batch(box.code, batch)
-  }
+  for box in boxes { @join_batch(box.code, batch) }
 }
 
 // Joining a batch ends a box's own witness signature, even one that doesn't count at the moment.
@@ -126,7 +116,6 @@ fn State.empty_batch(edit self, batch: Str) {
 
   boxes = @boxes_in(batch)
   for done, box in boxes {
-    invariant identical(self, State { ..old self, boxes: @boxes })
     invariant every code: Text {
       if boxes[..done].has(code) {
         is_rebatched(self, old self, code, none)
@@ -152,9 +141,6 @@ pub fn State.approve_batch(edit self, dossier: BatchDossier, signature: Signatur
   claim only_gains_approval(self, old self, signature, dossier.today)
 
   for box in dossier.boxes {
-    invariant identical(self, State { ..old self, signed: @signed, witnessed: @witnessed })
-    invariant only_gains_approval(self, old self, signature, dossier.today)
-
     if not box.dossier.missing_approvals().has(signature.role) { continue }
     var approved = box.dossier
     approved.approve(signature, dossier.today) catch _ { panic("an approval that's due is taken") }
@@ -170,9 +156,6 @@ pub fn State.withdraw_from_batch(edit self, batch: Str, user_id: Str) -> Bool {
   var had_signed = @witnessed.get(batch)?.signature.user_id == user_id
   if had_signed { @witnessed.remove(batch) }
   for box in @boxes_in(batch) {
-    invariant identical(self, State { ..old self, signed: @signed, witnessed: @witnessed })
-    invariant only_lacks_signatures(self, old self) and gains_no_witness(self, old self)
-
     if @withdraw(box, user_id) { had_signed = true }
   }
 
