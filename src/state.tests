@@ -339,12 +339,16 @@ test "a first witness signs only as themselves, for exactly a cleared batch" {
   var state = batched(), first = signed_for_jan(state, "wanda")
   state.witnessed.remove("jan")
   expect broken_rule(state, "wanda", after => after.witnessed.put("jan", first)) is none
-  match each(0..6) {
+  match each(0..7) {
     0 => first.signature = signature("walt", :witness)
     1 => first.signature.stamp = false_stamps("wanda")[each(0..2)]
     2 => first.seals.truncate(1)
     3 => state.signed.remove("b2")
     4 => state.holds.put("h1", acme_hold())
+    5 => {
+      state.cancel_batch("jan")
+      first.seals = []
+    }
     else => state.witnessed.put("jan", signed_for_jan(state, "walt"))
   }
 

@@ -40,7 +40,8 @@ fn first_witnesses_are_sound(before: State, after: State, tx: Tx) -> Bool {
   after.witnessed.all_changes(before.witnessed, (batch, _, row) => {
     FirstWitness { signature, seals } = row else return true
     dossier = before.batch_dossier(batch, time.date(tx.now))
-    signature.role is :witness
+    is_open(batch, before)
+      and signature.role is :witness
       and is_callers(signature, before, tx)
       and dossier.status() is :cleared
       and dossier.witnesses.is_empty()
@@ -66,7 +67,8 @@ fn batches_are_destroyed_whole(before: State, after: State, tx: Tx) -> Bool {
     BatchCertificate { destroyed_at, witnesses, boxes } = certificate
     first = before.first_witness(batch) else return false
     [one, other] = witnesses else return false
-    one == first.signature
+    is_open(batch, before)
+      and one == first.signature
       and other.role is :witness
       and other.user_id != one.user_id
       and is_callers(other, before, tx)
@@ -80,4 +82,8 @@ fn batches_are_destroyed_whole(before: State, after: State, tx: Tx) -> Bool {
           and own.dossier.signatures.has(other)
       })
   })
+}
+
+fn is_open(batch: Str, state: State) -> Bool {
+  state.batches.has(batch) and not state.batch_certificates.has(batch)
 }
