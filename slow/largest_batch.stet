@@ -1,15 +1,20 @@
 // Takes the slowest batch that we know of through the built server: ten full boxes of the largest
 // files, among many of the largest holds, with a punctuation mark after every letter.
 //
-// It takes a few minutes, so the gate leaves it out. After `stet build`, run it in an empty folder,
-// with PROGRAM set to tmp/main's full path, PORT to a free port and URL to that port's address.
+// It takes a minute or so, so the gate leaves it out. After `stet build`, run it in an empty
+// folder, with PROGRAM set to tmp/main's full path, PORT to a free port and URL to that port's
+// address.
 import exec
 import json { Json }
 import random
+import web
 import /test/built { Review, alphabets, appointed, dotted, send, signed_in, start }
 
 data Listed { file_count: Int }
 data Certificate is Json { boxes: List<Listed> }
+
+// It waits as long as the server may take over a batch.
+fn patient(client: web.Client) -> web.Client { web.Client { ..client, timeout: 30s } }
 
 fn main() {
   var rng = random.new(1)
@@ -57,12 +62,14 @@ fn main() {
     )
   }
 
-  made = officer.post_json<Review>("/batches", `{"code":"jan","storeroom":"cellar"}`)
+  made = patient(officer).post_json<Review>("/batches", `{"code":"jan","storeroom":"cellar"}`)
   seen = json.object().put("fingerprint", made.fingerprint).finish()
-  send(appointed(admin, "fay", `{"approver":"finance"}`), "POST", "/batches/jan/approve", seen)
-  send(counsel, "POST", "/batches/jan/approve", seen)
+  for client in [appointed(admin, "fay", `{"approver":"finance"}`), counsel] {
+    send(patient(client), "POST", "/batches/jan/approve", seen)
+  }
+
   for name in ["walt", "wanda"] {
-    send(appointed(admin, name, `"witness"`), "POST", "/batches/jan/witness", seen)
+    send(patient(appointed(admin, name, `"witness"`)), "POST", "/batches/jan/witness", seen)
   }
 
   boxes = officer.get_json<Certificate>("/batches/jan/certificate").boxes
