@@ -1,11 +1,12 @@
 # Notes
 
 ## Open questions
-None.
+- Should counsel be able to let a title's correction through, without releasing a hold? The ticket has a good title always get 200, but rule 2 outranks it. So a correction that would take any file out of a hold in force gets 409 `held`. Counsel can place a hold that also finds the new title, and then release the old one.
+- Should a file that's already destroyed count for that? It does today, since a hold's list of files is how counsel learns that something it covers was shredded.
 
 ## Rules that must always hold
 1. A box is never approved or destroyed while any file inside is held, too young or awaiting its starting event.
-2. A new hold stops even a fully approved box, and only counsel can free a file from it. No change to how holds are matched takes a file out of one.
+2. A new hold stops even a fully approved box, and only counsel can free a file from it. No change to how holds are matched takes a file out of one, nor does a correction to a file or to its matter's title.
 3. Nothing is destroyed unless counsel and each owning department approved exactly those files, and two different witnesses signed.
 4. The certificate lists exactly the files inside at destruction.
 5. A certificate is permanent. Nobody changes it, its box or its files, and no file ever drops off the register.
@@ -17,6 +18,8 @@ None.
 11. A batch is destroyed whole or not at all, even in a crash, and its certificate lists exactly the boxes that both witnesses signed for.
 12. A batch never destroys a box that has a file which must be kept, or that lacks an approval.
 13. A box is never in two open batches.
+14. Only the officer corrects a matter's title.
+15. Correcting a title never changes a matter's code, kind or end, or how long its files are kept under their schedules.
 
 ## Other rules
 - A start whose `ADMIN_NAME` is an administrator's, in capitals or not, makes them the only one, whatever `ADMIN_PASSWORD` is. If that can't be saved, as on a full disk, the service doesn't start.
@@ -28,6 +31,7 @@ None.
 - A period that waits for an event runs from the later of that event and the file's last paper.
 - A file is kept through the last day of its period, and may go the day after. Days are in UTC. A period that would end on a day that its month lacks ends on that month's last day.
 - A changed period, or a reopened matter, applies at once to every file that's still kept. A matter's end can't be recorded before its day.
+- A corrected title applies at once to every file that names the matter, even in an open batch, and for released holds too. A title isn't part of what's signed, so a box or batch keeps its fingerprint and signatures unless the holds on its files change.
 - A hold has to match by subject, department and dates together. A part that's left out matches everything, so an empty scope stops every box. It also covers files that are registered later.
 - A hold's subject matches if each of its words is somewhere in the file's title, its subjects, or its matter's code or title. Case, accents and order don't count, and characters such as ø, ƙ, æ and ٣ match o, k, ae and 3. README.md says how punctuation and spaces do.
 - Punctuation is any character that isn't a letter, a digit or a space, so it includes symbols such as &, + and ™, and invisible ones such as a zero-width space or a soft hyphen. Numerals such as Ⅷ and ② are symbols too, so a hold on "Henry Ⅷ" stops every file about a Henry, while one on "Henry VIII" finds "Henry Ⅷ" without the others. Letters and digits never share a word, so "C1234" is "C-1234".
@@ -37,7 +41,7 @@ None.
 - Making or signing a batch gets 422 after 30 s, and keeps other writes waiting meanwhile. Signing 10,000 of the largest files, full of punctuation, among 100 of the largest holds takes 10 to 20 s. A signature that would save over 64 MiB gets 413, as when each of 10,000 files is under 200 released holds. Nothing is saved either way, so take some boxes out. Making one also looks at each blocked box that it passes over, so if there are too many, relocate some first.
 - A read is given up after 30 s. A list of batches would reach that at three of those slowest batches, or some 300 ordinary full ones that are open. A storeroom's suggestions would reach it at about 10,000 boxes with nothing to suggest, among 35,000 subjects of holds.
 - A signature counts only while the box's files, their descriptions, schedules and event dates are exactly as signed, and its signer has the same role. If a change is undone before anyone signs again, it counts again, since it's still for exactly those files. That's so even if a held file passed through the box meanwhile, or the signer was dismissed and given the role back.
-- After a release, a box that has a file which the hold covered needs fresh approvals. That includes one that was signed for before a released hold matched it, under an earlier rule of matching.
+- After a release, a box that has a file which the hold covered needs fresh approvals. That includes one that was signed for before a released hold matched it, under an earlier rule of matching. Correcting a title so that the released hold no longer finds the file doesn't bring the old signatures back: it ends them for good, with that of the batch's witness.
 - Approvals come in any order, and both witnesses sign after the last one. Each person has one role, so a witness is never also an approver or the officer.
 - A destroyed box leaves its storeroom. Asking for it, reusing its code or changing its files gets 410.
 - A batch stops at the first box that would take it past 500 boxes or 10,000 files, even if a later one would fit.
