@@ -102,6 +102,7 @@ A hold's subject finds a file if each of its words is in the file, in any order,
 | | `POST /schedules` | `code`, `title`, `period` (`{"years":N}`, `{"months":N}` or `"permanent"`), `start` (`last_date`, `contract_end` or `case_close`) |
 | | `PATCH /schedules/:code` | `period` |
 | | `POST /matters` | `code`, `title`, `kind` (`contract` or `case`) |
+| | `PATCH /matters/:code` | The corrected `title`. It gets 409 `held` if that would take a file out of a hold in force |
 | | `PUT /matters/:code/end` | `ended_on`. `DELETE` reopens the matter |
 | | `POST /boxes` | `code`, `storeroom` |
 | | `PATCH /boxes/:code` | `storeroom`. `DELETE` discards an empty box |

@@ -7,8 +7,9 @@ limits src/main.stet
   // `including` lets an operator link a subfolder to another disk, which they name in MORE_DATA.
   may edit ($DATA or data) including $MORE_DATA
   nobody may use saved_state.Tx.skip_proof
-  // Approvers and witnesses mustn't learn what a hold is about, and these two would tell them.
+  // Approvers and witnesses mustn't learn what a hold is about, and these would tell them.
   only src/access may use src/state.State.all_holds, src/state.State.escapes
+  only src/access may use src/state.State.frees_a_file
   // Only a start adds an administrator, or changes one's account.
   only src/administrator may use members.add_admin_from_env, members.add_admin_from_env_with
   only src/administrator may use members.allowed_by_app, members.set_role

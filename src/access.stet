@@ -7,6 +7,7 @@ import ./dossier { Signature }
 import ./file { File }
 import ./hold { Hold }
 import ./person { Person, Role, Stamp }
+import ./retitling { Retitling }
 import ./state { State }
 
 pub type Action = see_records | keep_records | see_holds | manage_holds | approve | witness
@@ -41,6 +42,14 @@ pub fn would_escape(state: State, user_id: Str, was: File, now: File) -> Bool {
 
   permit(state, user_id, :see_holds)
   state.escapes(was, now)
+}
+
+// The same goes for trying titles.
+pub fn would_free_a_file(state: State, user_id: Str, matter: Str, retitling: Retitling) -> Bool {
+  claim succeeds == is_privy_to_holds(state, user_id)
+
+  permit(state, user_id, :see_holds)
+  state.frees_a_file(matter, retitling)
 }
 
 spec fn is_privy_to_holds(state: State, user_id: Str) -> Bool {

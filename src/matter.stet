@@ -1,6 +1,7 @@
 // The contracts and cases that files relate to.
 import time { Date }
 import server/store
+import ./file { File }
 import ./keywords { Keywords, has_run }
 import ./labels { Title }
 import ./retention { MatterKind }
@@ -27,6 +28,21 @@ pub fn Matter.new(title: Title, kind: MatterKind, ended_on: Date? = none) -> Mat
   claim result.title == title and result.ended_on == ended_on and result.is_true_to_text()
 
   Matter { title, kind, ended_on, keywords: Keywords(title) }
+}
+
+pub fn Matter.is_titled_as(self, other: Matter) -> Bool {
+  @title == other.title and @keywords == other.keywords
+}
+
+// All that a file which names this matter is about.
+pub fn Matter.keywords_with(self, file: File) -> Keywords {
+  claim every run: Text {
+    result.runs.has(run) == (file.keywords.runs.has(run) or @keywords.runs.has(run))
+  }
+
+  var keywords = file.keywords
+  keywords.add_all(@keywords)
+  keywords
 }
 
 pub spec fn Matter.is_true_to_text(self) -> Bool {

@@ -79,9 +79,13 @@ pub fn log_in_office() -> Office {
   }
 }
 
-pub fn Office.add_contract(self, code: Str) {
-  body = json.object().put("code", code).put("title", "A contract").put("kind", "contract")
+pub fn Office.add_contract(self, code: Str, title: Str = "A contract") {
+  body = json.object().put("code", code).put("title", title).put("kind", "contract")
   expect @officer.post("/matters", body.finish()).status() == 201
+}
+
+pub fn Office.retitle(self, matter: Str, title: Str) -> Reply {
+  @officer.patch("/matters/{matter}", json.object().put("title", title).finish())
 }
 
 // Puts a new box in a storeroom. The files of box "b1" get the codes "b1-0", "b1-1" and so on.

@@ -1,5 +1,6 @@
 // The stored data, and the rules that every change to it has to pass.
 part state_batches
+part state_titles
 part state_rules
 part state_batch_rules
 part state_terms
@@ -22,6 +23,7 @@ import ./labels { Code, Title }
 import ./matter { Matter }
 import ./person { Person, Role, Stamp, administrator_rank }
 import ./retention { Schedule, is_old_enough }
+import ./retitling { Retitling }
 import ./keywords { Keywords, a_text_mentions_itself, has_run, spellings }
 import ./vocabulary { Vocabulary }
 
@@ -34,10 +36,13 @@ pub BoxIndexes is store.Indexes<Text, RecordsBox> {
   }
 }
 
-pub data FileIndexes { box: store.Index<Text> }
+pub data FileIndexes { box: store.Index<Text>, matter: store.Index<Text> }
 
 pub FileIndexes is store.Indexes<Text, File> {
-  fn add_keys(edit self, _code: Text, file: File) { @box.add(file.box) }
+  fn add_keys(edit self, _code: Text, file: File) {
+    @box.add(file.box)
+    if file.description.matter is some(matter) { @matter.add(matter) }
+  }
 }
 
 // A row's key is its code, unless a comment says otherwise.
@@ -86,9 +91,7 @@ pub fn State.keywords_of(self, file: File) -> Keywords {
           and matter.keywords.runs.has(run)))
   }
 
-  var keywords = file.keywords
-  if @matter_of(file) is some(matter) { keywords.add_all(matter.keywords) }
-  keywords
+  if @matter_of(file) is some(matter) { matter.keywords_with(file) } else { file.keywords }
 }
 
 // Whether changing a file from `was` to `now` would take it out of a hold that's in force.
@@ -369,10 +372,16 @@ pub State is saved_state.Stored {
     proved require kept_held_files
 
     kept_matters = tx.keeps_rule(
-      "a matter keeps the keywords that its files are held by",
-      matters_keep_their_keywords(before, after),
+      "a matter stays registered, and correcting its title changes no file's retention",
+      titles_are_corrected_alone(before, after),
     )
     proved require kept_matters
+
+    kept_held_matters = tx.keeps_rule(
+      "no corrected title takes a file out of a hold",
+      retitled_files_stay_held(before, after),
+    )
+    proved require kept_held_matters
 
     kept_signatures = tx.keeps_rule(
       "people sign only as themselves, and only for a box whose files may all go",

@@ -155,15 +155,58 @@ test "no edit takes a file out of a hold" {
     == "no edit takes a file out of a hold"
 }
 
-test "a matter keeps the keywords that its files are held by" {
-  rule = "a matter keeps the keywords that its files are held by"
+// File "f1" names the contract "k1", whose title is all that hold "h1" finds it by.
+fn held_by_title() -> State {
   var state = stocked()
-  state.matters.put("k1", Matter("Acme lease", :contract))
-  ended = Matter("Acme lease", :contract, day("2012-01-01"))
-  expect broken_rule(state, "olga", after => after.matters.put("k1", ended)) is none
-  expect broken_rule(state, "olga", after => after.matters.put("k1", Matter("Lease", :contract)))
-    == rule
-  expect broken_rule(state, "olga", after => after.matters.remove("k1")) == rule
+  state.matters.put("k1", Matter("Globex lease", :contract))
+  state.matters.put("k2", Matter("Cleaning", :contract))
+  state.files.put("f1", File("b1", Description { ..expired(), matter: "k1" }))
+  state.holds.put("h1", hold_on(Scope { subjects: ["Globex"] }))
+  state
+}
+
+test "only the officer corrects a title" {
+  corrected = Matter("Globex rent", :contract)
+  expect broken_rule(held_by_title(), "olga", state => state.matters.put("k1", corrected)) is none
+  expect broken_rule(held_by_title(), "cora", state => state.matters.put("k1", corrected))
+    == "only the officer keeps the register"
+}
+
+test "a matter stays registered, and correcting its title changes no file's retention" {
+  ended = Matter("Globex lease", :contract, day("2012-01-01"))
+  expect broken_rule(held_by_title(), "olga", state => state.matters.put("k1", ended)) is none
+  broken = broken_rule(held_by_title(), "olga", state => {
+    state.matters.put("k1", Matter("Globex rent", :contract))
+    match each(0..6) {
+      0 => state.matters.remove("k1")
+      1 => state.matters.put("k1", Matter("Globex rent", :case))
+      2 => state.matters.put("k1", Matter("Globex rent", :contract, day("2012-01-01")))
+      3 => state.matters.put("k2", Matter("Cleaning", :contract, day("2012-01-01")))
+      4 => _ = state.schedules.update("invoices", schedule => { schedule.period = :years(0) })
+      else => state.files.put("f1", File("b1", Description { ..young(), matter: "k1" }))
+    }
+  })
+
+  expect broken == "a matter stays registered, and correcting its title changes no file's retention"
+}
+
+test "no corrected title takes a file out of a hold" {
+  var state = held_by_title()
+  corrected = Matter("Lease", :contract)
+  expect broken_rule(state, "olga", after => after.matters.put("k1", corrected))
+    == "no corrected title takes a file out of a hold"
+
+  // The held file comes after a whole group of files that the hold doesn't reach.
+  state.holds.put("h1", hold_on(Scope { subjects: ["Globex Acme"] }))
+  for number in 0..files_at_once {
+    state.files.put("e{number}", File("b2", Description { ..about("Rent"), matter: "k1" }))
+  }
+
+  expect broken_rule(state, "olga", after => after.matters.put("k1", corrected))
+    == "no corrected title takes a file out of a hold"
+
+  state.files.remove("f1")
+  expect broken_rule(state, "olga", after => after.matters.put("k1", corrected)) is none
 }
 
 // Box "b1" lacks only Wanda's signature, and the certificate is the one that she would complete.

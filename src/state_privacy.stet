@@ -1,7 +1,8 @@
 // Proves that a box shows which holds cover its files, and nothing of what they're about.
 //
 // The table of holds is private, so `contents` and `dossier` are all that most routes can learn of
-// it. package.stet keeps the other two ways in, `all_holds` and `escapes`, for access.stet.
+// it. package.stet keeps the other ways in, `all_holds`, `escapes` and `frees_a_file`, for
+// access.stet.
 part of state
 
 // The two differ only in what their holds are about: each hold covers the same files in both.

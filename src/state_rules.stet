@@ -23,7 +23,7 @@ fn files_stay_registered(before: State, after: State) -> Bool {
   after.files.all_changes(before.files, (_, _, file) => file is not none)
 }
 
-// `matters_keep_their_keywords` stops a matter from being removed.
+// `titles_are_corrected_alone` stops a matter from being removed.
 fn references_are_registered(before: State, after: State) -> Bool {
   after.files.all_new_values(before.files, file => file.box, box => after.boxes.has(box))
     and after.files.all_new_values(
@@ -83,9 +83,26 @@ pub proof fn an_allowed_edit_keeps_every_hold(state: State, was: File, now: File
   }
 }
 
-fn matters_keep_their_keywords(before: State, after: State) -> Bool {
-  after.matters.all_changes(before.matters, (_, was, now) => {
-    was is none or was?.keywords == now?.keywords
+// No file may change along with a title, since the two edits could free it where neither would
+// alone.
+fn titles_are_corrected_alone(before: State, after: State) -> Bool {
+  after.matters.all_changes(before.matters, (code, old_matter, new_matter) => {
+    was = old_matter else return true
+    now = new_matter else return false
+    if now.kind != was.kind { return false }
+    if now.is_titled_as(was) { return true }
+
+    now.ended_on == was.ended_on
+      and after.matters.all_changes(before.matters, (other, _, _) => other == code)
+      and after.schedules.all_changes(before.schedules, (_, _, _) => false)
+      and after.files.all_changes(before.files, (_, _, _) => false)
+  })
+}
+
+fn retitled_files_stay_held(before: State, after: State) -> Bool {
+  after.matters.all_changes(before.matters, (code, old_matter, new_matter) => {
+    (some(was), some(now)) = (old_matter, new_matter) else return true
+    now.is_titled_as(was) or not before.frees_a_file(code, Retitling { was, now })
   })
 }
 

@@ -5,9 +5,11 @@ import time { Date }
 import server/http { Request, Response, SignedIn }
 import server/verbs { Verbs }
 import ../access
+import ../batch { time_to_match_batch }
 import ../labels { Code, Title }
 import ../matter { Matter }
 import ../retention { MatterKind }
+import ../retitling { Retitling }
 import ../state { database }
 import ./paging { Page, Wanted }
 import ./refusals
@@ -17,9 +19,15 @@ pub fn add_routes(edit router: http.Router<Text>) {
   router.write("POST /matters", register)
   router.write("PUT /matters/:code/end", record_end)
   router.write("DELETE /matters/:code/end", reopen)
+
+  // A matter can have as many files as a batch, or more.
+  router.with(http.Options { cpu: time_to_match_batch }, group => {
+    group.write("PATCH /matters/:code", correct)
+  })
 }
 
 data NewMatter is Json { code: Code, title: Title, kind: MatterKind }
+data Correction is Json { title: Title }
 data Ending is Json { ended_on: Date }
 data MatterView is Json { code: Text, title: Text, kind: MatterKind, ended_on: Date? }
 
@@ -43,6 +51,22 @@ fn register(caller: SignedIn<Text>, request: Request, new: NewMatter) -> Respons
     matter = Matter(new.title, new.kind)
     state.matters.insert(new.code, matter)
     http.json_of(201, view_of(new.code, matter))
+  })
+}
+
+fn correct(caller: SignedIn<Text>, request: Request, code: Code, wanted: Correction) -> Response {
+  database.write(request, caller, (state, tx) => {
+    access.permit(state, tx.user_id, :keep_records)
+    was = error.found(state.matters.get(code))
+    if wanted.title == was.title { return http.json_of(200, view_of(code, was)) }
+
+    now = Matter(wanted.title, was.kind, was.ended_on)
+    if access.would_free_a_file(state, tx.user_id, code, Retitling { was, now }) {
+      fail error.conflict("that would take a file out of a legal hold", code: "held")
+    }
+
+    state.matters.put(code, now)
+    http.json_of(200, view_of(code, now))
   })
 }
 
