@@ -1,7 +1,7 @@
 // Correcting a matter's title, through the server.
 import json
-import server/scenarios { kill, start }
-import ./cellar { make_batch, sign_batch, witnesses }
+import server/scenarios { kill, start, wait }
+import ./cellar { make_batch, sign_batch, signers, witnesses }
 import ./file { Description }
 import ./hold { Scope }
 import ./labels { Code }
@@ -168,5 +168,51 @@ test "a hold on the old title stops no correction unless it covers a file" {
     _ = office.place_hold(Scope { subjects: ["Tribunl"] })
     expect office.retitle("c1", "Globex lease").status() == 200
     expect office.retitle("k1", "Tribunal").status() == 200
+  })
+}
+
+test "hiding a released hold by a new title doesn't bring back the signatures from before it" {
+  meanwhile = each("nothing", "moved", "corrected")
+  with_typos(office => {
+    for box in ["b1", "b2"] { office.clear(box) }
+    expect sign(office.witnesses[0], "witness", "b1") == "cleared"
+    expect office.release(office.place_hold(Scope { subjects: ["Glboex"] })).status() == 200
+
+    office.pack("keep", [], "vault")
+    if meanwhile == "moved" { expect office.move(["f1"], "keep").status() == 204 }
+    if meanwhile == "corrected" { expect office.correct("f1", letters("c2")).status() == 200 }
+    expect office.retitle("c1", "Globex lease").status() == 200
+    expect office.move(["f1"], "b1").status() == 204
+    expect office.correct("f1", letters("c1")).status() == 200
+
+    expect signers(office, "b1").is_empty() and signers(office, "b2") == ["fay", "cora"]
+    expect sign(office.witnesses[1], "witness", "b1") == "not_cleared"
+    office.destroy("b1")
+  })
+}
+
+test "nor does it bring back a batch's witness" {
+  with_typos(office => {
+    for box in ["b1", "b2"] { office.clear(box) }
+    expect make_batch(office.officer, "jan").status() == 201
+    expect sign_batch(office.witnesses[0], "witness", "jan") == "cleared"
+    expect office.release(office.place_hold(Scope { subjects: ["Glboex"] })).status() == 200
+
+    expect office.retitle("c1", "Globex lease").status() == 200
+    expect witnesses(office, "jan").is_empty() and signers(office, "b2") == ["fay", "cora"]
+    expect sign_batch(office.witnesses[1], "witness", "jan") == "409 not_cleared"
+  })
+}
+
+test "signatures from after a release count again if a correction is undone" {
+  subject = each("Glboex", "Globex")
+  with_typos(office => {
+    expect office.release(office.place_hold(Scope { subjects: [subject] })).status() == 200
+    wait(1s)
+    office.clear("b1")
+    expect office.retitle("c1", "Globex lease").status() == 200
+    expect office.status("b1") == "awaiting_approval"
+    expect office.retitle("c1", "Glboex lease").status() == 200
+    expect office.status("b1") == "cleared"
   })
 }

@@ -60,13 +60,13 @@ fn correct(caller: SignedIn<Text>, request: Request, code: Code, wanted: Correct
     was = error.found(state.matters.get(code))
     if wanted.title == was.title { return http.json_of(200, view_of(code, was)) }
 
-    now = Matter(wanted.title, was.kind, was.ended_on)
-    if access.would_free_a_file(state, tx.user_id, code, Retitling { was, now }) {
+    retitling = Retitling { was, now: Matter(wanted.title, was.kind, was.ended_on) }
+    if access.would_free_a_file(state, tx.user_id, code, retitling) {
       fail error.conflict("that would take a file out of a legal hold", code: "held")
     }
 
-    state.matters.put(code, now)
-    http.json_of(200, view_of(code, now))
+    state.retitle(code, retitling)
+    http.json_of(200, view_of(code, retitling.now))
   })
 }
 
