@@ -34,6 +34,13 @@ table LeaseEnd | day: Str? {
   in_2021      | "2021-03-02"
 }
 
+// A file on the lease is also about the topic in the lease's title.
+table LeaseTitle | text: Str      | topic: Topic? {
+  misspelled     | "Glboex lease" | none
+  with_globex    | "Globex lease" | :globex
+  with_acme      | "Acme lease"   | :acme
+}
+
 table Post    | role: Str {
   for_finance | `{"approver":"finance"}`
   for_hr      | `{"approver":"hr"}`
@@ -60,6 +67,7 @@ type Step =
   | place(Dispute)
   | release_oldest
   | end_lease(LeaseEnd)
+  | retitle(LeaseTitle)
   | set_term(Term)
   | appoint(Signer, Post)
   | sign(Signer, Crate)
@@ -79,7 +87,8 @@ data ModelHold { id: Text, dispute: Dispute, is_released: Bool = false }
 // What a signer sees of one file.
 data Sight { paper: Paper, about: About, term: Term?, lease_end: LeaseEnd?, holds: List<ModelHold> }
 
-data Signed { signer: Signer, post: Post, day: Text }
+// `releases` is how many holds had been released by then.
+data Signed { signer: Signer, post: Post, day: Text, releases: Int }
 data ModelBox { signed_for: List<Sight> = [], signed: List<Signed> = [], is_gone: Bool = false }
 
 // What a signer sees of a batch.
@@ -106,14 +115,21 @@ data Model {
   posts: List<Post> = [:for_finance, :for_hr, :counsel, :witness, :witness],
   holds: List<ModelHold> = [],
   lease_end: LeaseEnd = :in_2012,
+  lease_title: LeaseTitle = :misspelled,
   term: Term = :seven_years,
   days_passed: Int = 0,
 }
 
 fn Model.today(self) -> Text { "2027-03-{(1 + @days_passed).zero_pad(2)}" }
 
-fn covers(dispute: Dispute, about: About) -> Bool {
-  (dispute.topic else about.topic) == about.topic
+fn Model.signature(self, signer: Signer) -> Signed {
+  releases = @holds.count(hold => hold.is_released)
+  Signed { signer, post: @posts[Int(signer)], day: @today(), releases }
+}
+
+fn covers(dispute: Dispute, about: About, title: LeaseTitle) -> Bool {
+  topic = dispute.topic else about.topic
+  (topic == about.topic or (about.is_on_lease and title.topic == topic))
     and (dispute.department else about.department) == about.department
     and (dispute.from else "0000") <= about.span.last
     and about.span.first <= (dispute.to else "9999")
@@ -131,7 +147,7 @@ fn Model.sights(self, crate: Crate) -> List<Sight> {
         about,
         term: if about.is_on_lease { none } else { some(@term) },
         lease_end: if about.is_on_lease { some(@lease_end) } else { none },
-        holds: @holds.filter(hold => covers(hold.dispute, about)),
+        holds: @holds.filter(hold => covers(hold.dispute, about, @lease_title)),
       }
     })
 }
@@ -188,7 +204,7 @@ fn Model.status(self, crate: Crate) -> Text {
   if Post.all.any(post => @awaits(post, crate)) { "awaiting_approval" } else { "cleared" }
 }
 
-// This and the next three return the code of the refusal, or else "ok".
+// This and the next four return the code of the refusal, or else "ok".
 fn Model.sign(edit self, signer: Signer, crate: Crate) -> Text {
   (post, status) = (@posts[Int(signer)], @status(crate))
   var signed = @signed(crate)
@@ -207,7 +223,7 @@ fn Model.sign(edit self, signer: Signer, crate: Crate) -> Text {
     }
   }
 
-  signed.push(Signed { signer, post, day: @today() })
+  signed.push(@signature(signer))
   is_gone = signed.count(each_one => each_one.post is :witness) == 2
   @boxes[Int(crate)] = ModelBox { signed_for: @sights(crate), signed, is_gone }
   "ok"
@@ -232,10 +248,38 @@ fn Model.correct(edit self, paper: Paper, now: About) -> Text {
   if @boxes[Int(@places[Int(paper)])].is_gone { return "destroyed" }
   for hold in @holds {
     if hold.is_released { continue }
-    if covers(hold.dispute, @abouts[Int(paper)]) and not covers(hold.dispute, now) { return "held" }
+    was_covered = covers(hold.dispute, @abouts[Int(paper)], @lease_title)
+    if was_covered and not covers(hold.dispute, now, @lease_title) { return "held" }
   }
 
   @abouts[Int(paper)] = now
+  "ok"
+}
+
+fn Model.loses(self, hold: ModelHold, about: About, title: LeaseTitle) -> Bool {
+  covers(hold.dispute, about, @lease_title) and not covers(hold.dispute, about, title)
+}
+
+fn Model.retitle(edit self, title: LeaseTitle) -> Text {
+  for hold in @holds {
+    if not hold.is_released and @abouts.any(about => @loses(hold, about, title)) { return "held" }
+  }
+
+  for crate in Crate.all {
+    box = @boxes[Int(crate)]
+    first = box.signed.first() else continue
+    hides_a_release = @holds[first.releases..].any(hold => {
+      hold.is_released and box.signed_for.any(sight => @loses(hold, sight.about, title))
+    })
+
+    if box.is_gone or not hides_a_release { continue }
+    @boxes[Int(crate)] = ModelBox {}
+    if @open_lot(crate) is some(lot) and edit @batches[Int(lot)] is some(batch) {
+      batch.witnesses = []
+    }
+  }
+
+  @lease_title = title
   "ok"
 }
 
@@ -311,7 +355,7 @@ fn Model.sign_lot(edit self, signer: Signer, lot: Lot) -> Text {
 
   if status != "cleared" { return "not_cleared" }
   if @witnesses(batch).any(earlier => earlier.signer == signer) { return "already_signed" }
-  witnesses = @witnesses(batch) + [Signed { signer, post, day: @today() }]
+  witnesses = @witnesses(batch) + [@signature(signer)]
   is_gone = witnesses.size == 2
   @batches[Int(lot)] = ModelBatch { ..batch, signed_for: @lot_sight(batch), witnesses, is_gone }
   if is_gone {
@@ -406,6 +450,7 @@ fn Model.follow(edit self, cast: Cast, step: Step) {
     :release_oldest => if edit @holds.first_where(hold => not hold.is_released) is some(oldest) {
       expect cast.carl.post("/holds/{oldest.id}/release", "").status() == 200
       oldest.is_released = true
+      wait(1s)  // Simulated time could otherwise stamp the next signature with the same moment.
     }
     :end_lease(end) => {
       reply = match end.day {
@@ -416,6 +461,7 @@ fn Model.follow(edit self, cast: Cast, step: Step) {
       expect reply.status() == 200
       @lease_end = end
     }
+    :retitle(title) => expect outcome(cast.office.retitle("lease", title.text)) == @retitle(title)
     :set_term(term) => {
       period = if term.years is some(years) { "\{\"years\":{years}}" } else { `"permanent"` }
       expect officer.patch("/schedules/invoices", `{"period":` + period + "}").status() == 200
@@ -578,8 +624,9 @@ fn Model.compare_batches(self, cast: Cast) {
 }
 
 fn Model.compare_holds(self, officer: TestClient) {
+  expect officer.get("/matters").text_at("items.0.title") == @lease_title.text
   for hold in @holds {
-    covered = Paper.all.filter(paper => covers(hold.dispute, @abouts[Int(paper)]))
+    covered = Paper.all.filter(paper => covers(hold.dispute, @abouts[Int(paper)], @lease_title))
     expect column(officer.get("/holds/{hold.id}/files"), "items", "code")
       == covered.map(paper => "{paper.name}").sorted()
   }
@@ -600,7 +647,7 @@ fn play(steps: List<Step>) {
     signers = [office.finance, office.hr, office.counsel, office.witnesses[0], office.witnesses[1]]
     cast = Cast { office, carl: appointed(office.admin, "carl", `"counsel"`), signers }
     var model = Model {}
-    office.add_contract("lease")
+    office.add_contract("lease", model.lease_title.text)
     model.follow(cast, :end_lease(model.lease_end))
     for crate in Crate.all { office.pack(crate.name, []) }
     for paper in Paper.all {
@@ -647,6 +694,7 @@ const upsets: List<(Step, Step)> = [
   (:place(:in_between), :release_oldest),
   (:end_lease(:running), :end_lease(:in_2012)),
   (:end_lease(:in_2021), :next_day),
+  (:retitle(:with_globex), :retitle(:misspelled)),
   (:set_term(:one_year), :set_term(:seven_years)),
   (:set_term(:permanent), :set_term(:seven_years)),
   (:appoint(:fay, :counsel), :appoint(:fay, :for_finance)),
@@ -667,6 +715,7 @@ const batch_upsets: List<(Step, Step)> = [
   (:move(:bills, :right), :sign(:cora, :left)),
   (:correct(:bills, :topic(:acme)), :correct(:bills, :topic(:globex))),
   (:place(:on_globex), :release_oldest),
+  (:retitle(:with_globex), :retitle(:misspelled)),
   (:set_term(:one_year), :set_term(:seven_years)),
   (:appoint(:fay, :witness), :appoint(:fay, :for_finance)),
   (:appoint(:walt, :counsel), :appoint(:walt, :witness)),
@@ -685,4 +734,28 @@ test "it agrees when any two things happen between a batch's witnesses" with sce
   (first, second) =
     (batch_upsets[each(0..batch_upsets.size)], batch_upsets[each(0..batch_upsets.size)])
   play(batch_at_shredder + [first.0, second.0, first.1, second.1])
+}
+
+// Here the lease's title is all that a hold on Globex can find the left-hand box by.
+const titled_for_globex: List<Step> = [:correct(:bills, :topic(:acme)), :retitle(:with_globex)]
+
+const title_steps: List<Step> = [
+  :retitle(:with_globex),
+  :retitle(:misspelled),
+  :release_oldest,
+  :sign_up_to(:wanda, :left),
+  :sign_lot_up_to(:walt, :jan),
+]
+
+test "it agrees when a hold finds a signed box only by a title" with scenarios {
+  set_time_limit(5m)
+  signing: List<Step> = if each(false, true) {
+    batch_at_shredder
+  } else {
+    [:sign_up_to(:walt, :left)]
+  }
+
+  var steps = titled_for_globex + signing + [:place(:on_globex)]
+  for _ in 0..3 { steps.push(title_steps[each(0..title_steps.size)]) }
+  play(steps)
 }

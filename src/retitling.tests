@@ -1,5 +1,6 @@
 // Correcting a matter's title, through the server.
 import json
+import tasks
 import server/scenarios { kill, start, wait }
 import ./cellar { make_batch, sign_batch, signers, witnesses }
 import ./file { Description }
@@ -214,5 +215,47 @@ test "signatures from after a release count again if a correction is undone" {
     expect office.status("b1") == "awaiting_approval"
     expect office.retitle("c1", "Glboex lease").status() == 200
     expect office.status("b1") == "cleared"
+  })
+}
+
+test "a correction that races a hold on the old title never takes a file out of it" {
+  with_typos(office => {
+    outcomes = simulate(only: [], () => tasks.map_index(2, racer => if racer == 0 {
+      office.retitle("c1", "Globex lease").status() == 409
+    } else {
+      office.covered(office.place_hold(Scope { subjects: ["Glboex"] })) == ["f1"]
+    }))
+
+    is_held = office.status("b1") == "blocked"
+    expect outcomes == [is_held, is_held]
+  })
+}
+
+test "once the officer has seen a correction block a box, the last witness can't destroy it" {
+  with_typos(office => {
+    office.clear("b1")
+    expect sign(office.witnesses[0], "witness", "b1") == "cleared"
+    id = office.place_hold(Scope { subjects: ["Globex"] })
+    seen = reviewed(office.officer, "b1")
+    outcomes = simulate(only: [], () => tasks.map_index(2, racer => if racer == 0 {
+      office.witnesses[1].post("/boxes/b1/witness", seen).status() == 200
+    } else {
+      expect office.retitle("c1", "Globex lease").status() == 200
+      office.officer.get("/holds/{id}/files").json_at("items.0.is_destroyed") == "true"
+    }))
+
+    is_destroyed = office.officer.get("/certificates/b1").status() == 200
+    expect outcomes == [is_destroyed, is_destroyed]
+  })
+}
+
+test "whatever fails, a title and the holds on its files change together" {
+  set_time_limit(2m)
+  with_typos(office => {
+    _ = office.place_hold(Scope { subjects: ["Globex"] })
+    reply = simulate(() => office.retitle("c1", "Globex lease"))
+    is_corrected = office.titles()[0] == "Globex lease"
+    if reply.end is :status(200) { expect is_corrected }
+    expect (office.status("b1") == "blocked") == is_corrected
   })
 }
