@@ -169,6 +169,10 @@ The rules on stored data are also checked at each change, before it's saved. Tha
 - Reading an earlier release's data.
 - Races, crashes and disk failures, including that a crash never leaves part of a batch destroyed.
 
+A search of generated requests also looks for a sequence that breaks a rule, on every route. It has 128 seeds, and the gate runs the first 32. **Run the other 96 by hand** after a change to a route or a rule. They take about half an hour on four cores:
+
+    sh slow/other_seeds.sh
+
 **Checked at each change, and not proved:** that a box has at most 1,000 files.
 
 **Taken on trust:** the server's clock, that the officer registers what's really in a box, and that the administrator gives each person one account.

@@ -1,5 +1,6 @@
 // Takes the slowest batch that we know of through the built server: ten full boxes of the largest
-// files, among many of the largest holds, with a punctuation mark after every letter.
+// files, among many of the largest holds, with a punctuation mark after every letter. All of
+// the files name one contract, whose title is corrected first.
 //
 // It takes a minute or so, so the gate leaves it out. After `stet build`, run it in an empty
 // folder, with PROGRAM set to tmp/main's full path, PORT to a free port and URL to that port's
@@ -29,6 +30,8 @@ fn main() {
     "/schedules",
     `{"code":"bills","title":"Bills","period":{"years":7},"start":"last_date"}`,
   )
+  contract = json.object().put("code", "c1").put("title", "Lease").put("kind", "contract")
+  send(officer, "POST", "/matters", contract.finish())
   for number in 0..10_000 {
     (box, letters) = ("b{number / 1_000}", alphabets[number % 3])
     if number % 1_000 == 0 {
@@ -47,6 +50,7 @@ fn main() {
       .put("first_date", "2001-01-01")
       .put("last_date", "2001-12-31")
       .put("schedule", "bills")
+      .put("matter", "c1")
     file = json.object().put("code", number.zero_pad(64)).put("box", box)
     send(officer, "POST", "/files", file.object("description", description).finish())
   }
@@ -61,6 +65,9 @@ fn main() {
       json.object().put("title", "Lawsuit").object("scope", scope).finish(),
     )
   }
+
+  correction = json.object().put("title", dotted(edit rng, alphabets[2], 400))
+  send(patient(officer), "PATCH", "/matters/c1", correction.finish())
 
   made = patient(officer).post_json<Review>("/batches", `{"code":"jan","storeroom":"cellar"}`)
   seen = json.object().put("fingerprint", made.fingerprint).finish()

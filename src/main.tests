@@ -138,12 +138,25 @@ fn stock_annex(office: Office, name: Str) {
   expect sign_batch(office.witnesses[1], "witness", shredded) == "destroyed"
 }
 
+// Leaves a file that's held only by its contract's title, which was corrected into the hold.
+fn stock_attic(office: Office, name: Str) {
+  contract = "{name}-rent"
+  office.add_contract(contract, "Glboex rent")
+  office.pack("{name}-rented", [on_contract(contract)], "attic")
+  for title in ["Office rent", "Globex rent"] {
+    expect office.retitle(contract, title).status() == 200
+  }
+
+  expect office.retitle(contract, "Glboex rent").status() == 409
+}
+
 // One organization uses the server, so a "customer" is the same office with more boxes. The next
 // two tests find each route by themselves.
 fn set_up_boxes(name: Str) -> Customer {
   office = scenes.log_in_office()
   stock_cellar(office, name)
   stock_annex(office, name)
+  stock_attic(office, name)
 
   Office { admin, officer, finance, counsel, witnesses, .. } = office
   change = json.object()
@@ -185,7 +198,8 @@ test "each role is kept to its own routes" {
   access_test.run(with_staffed_server, set_up_boxes, [:shared("/*")])
 }
 
-// Each seed takes about a minute, so all 128 would hold up the gate.
+// Each seed takes about a minute, so all 128 would hold up the gate. slow/other_seeds.sh runs the
+// other 96.
 type Seed = u8 where it < 32
 
 test "no sequence of requests breaks a rule" (seed: Seed) {
