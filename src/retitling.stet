@@ -1,6 +1,7 @@
 // What correcting a matter's title does to the holds on its files.
 import ./file { File }
 import ./hold { Hold }
+import ./keywords { Keywords }
 import ./matter { Matter }
 import ./vocabulary { Vocabulary }
 
@@ -8,7 +9,10 @@ pub data Retitling { was: Matter, now: Matter }
 
 // The hold covers the file under the old title, and not under the new one.
 pub spec fn Retitling.takes_out(self, file: File, hold: Hold) -> Bool {
-  hold.has_in_scope(file.description, @was.keywords_with(file))
+  opaque
+  @was.keywords_with(file) returns _
+    and @now.keywords_with(file) returns _
+    and hold.has_in_scope(file.description, @was.keywords_with(file))
     and not hold.has_in_scope(file.description, @now.keywords_with(file))
 }
 
@@ -18,12 +22,49 @@ pub fn Retitling.takes_any_out(self, files: [File], holds: [Hold]) -> Bool {
   }
 
   // As for a box, the subjects that nothing here mentions are set aside once.
+  mentioned = @mentioned_in(files)
+  vocabulary = Vocabulary(mentioned)
+  var narrowed = List<Hold>()
+  for done, hold in holds {
+    invariant every file in files {
+      (any less in narrowed { @takes_out(file, less) })
+        == any earlier in holds[..done] { @takes_out(file, earlier) }
+    }
+
+    if @narrowed(hold, vocabulary) is some(less) { narrowed.push(less) }
+  }
+
+  not narrowed.is_empty() and files.any(file => @takes_out_of_any(file, narrowed))
+}
+
+spec fn Retitling.is_among(self, file: File, keywords: Keywords) -> Bool {
+  keywords.runs.has_all(file.keywords.runs)
+    and keywords.runs.has_all(@was.keywords.runs)
+    and keywords.runs.has_all(@now.keywords.runs)
+}
+
+fn Retitling.narrowed(self, hold: Hold, vocabulary: Vocabulary) -> Hold? {
+  claim every file: File {
+    if @is_among(file, vocabulary.keywords) {
+      @takes_out(file, hold) == (result is some(less) and @takes_out(file, less))
+    }
+  }
+
+  hold.narrowed_to(vocabulary)
+}
+
+fn Retitling.mentioned_in(self, files: [File]) -> Keywords {
+  claim every file in files { @is_among(file, result) }
+
   var mentioned = @was.keywords
   mentioned.add_all(@now.keywords)
-  for file in files { mentioned.add_all(file.keywords) }
-  vocabulary = Vocabulary(mentioned)
-  narrowed = holds.filter_map(hold => hold.narrowed_to(vocabulary))
-  not narrowed.is_empty() and files.any(file => @takes_out_of_any(file, narrowed))
+  for done, file in files {
+    invariant every earlier in files[..done] { mentioned.runs.has_all(earlier.keywords.runs) }
+
+    mentioned.add_all(file.keywords)
+  }
+
+  mentioned
 }
 
 fn Retitling.takes_out_of_any(self, file: File, holds: [Hold]) -> Bool {

@@ -106,6 +106,30 @@ fn retitled_files_stay_held(before: State, after: State) -> Bool {
   })
 }
 
+// As with `escapes`, only this would notice a mistake in `frees_a_file`.
+pub proof fn an_allowed_title_keeps_every_hold(
+  before: State,
+  after: State,
+  matter: Text,
+  retitling: Retitling,
+  code: Text,
+  file: File,
+  hold_id: Text,
+) {
+  require identical(before.matters.row(matter), some(retitling.was))
+    and identical(after.matters.row(matter), some(retitling.now))
+  require identical(before.files.row(code), some(file)) and before.is_on_matter(code, matter)
+  require before.keywords_of(file) returns _ and after.keywords_of(file) returns _
+  require retitling.now.is_titled_as(retitling.was) or not before.frees_a_file(matter, retitling)
+  claim if before.holds.row(hold_id) is some(hold) and before.is_held_by(file, hold_id) {
+    after.is_in_scope(file, hold)
+  }
+
+  if retitling.now.is_titled_as(retitling.was) and before.holds.row(hold_id) is some(hold) {
+    more_words_stay_in_scope(hold, before.keywords_of(file), after.keywords_of(file))
+  }
+}
+
 fn signatures_are_sound(before: State, after: State, tx: Tx) -> Bool {
   after.signed.all_changes(before.signed, (box, _, row) => {
     Dossier { contents, signatures } = row else return true

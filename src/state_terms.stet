@@ -61,6 +61,17 @@ spec fn State.is_released_from(self, file: File, hold_id: Text) -> Bool {
   @holds.row(hold_id) is some(hold) and hold.released is not none and @is_in_scope(file, hold)
 }
 
+spec fn State.is_on_matter(self, code: Text, matter: Str) -> Bool {
+  @files.row(code) is some(file) and file.description.matter is some(named) and named == matter
+}
+
+// The retitling takes the file with that code out of a hold that's in force.
+spec fn State.is_freed(self, code: Text, retitling: Retitling) -> Bool {
+  @files.row(code) is some(file) and any id: Text {
+    @holds.row(id) is some(hold) and hold.released is none and retitling.takes_out(file, hold)
+  }
+}
+
 spec fn State.event_date(self, file: File) -> Date? {
   (try @matters.row(try file.description.matter)).ended_on
 }

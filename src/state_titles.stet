@@ -4,24 +4,51 @@ part of state
 // Whether the retitling would take a file that names the matter out of a hold that's in force. A
 // destroyed file counts too, since the hold's list is how counsel learns of it.
 pub fn State.frees_a_file(self, matter: Str, retitling: Retitling) -> Bool {
-  claim result == any code: Text {
-    any id: Text {
-      @files.row(code) is some(file)
-        and file.description.matter is some(named)
-        and named == matter
-        and @holds.row(id) is some(hold)
-        and hold.released is none
-        and retitling.takes_out(file, hold)
+  claim result == any code: Text { @is_on_matter(code, matter) and @is_freed(code, retitling) }
+
+  codes = @files.all_with_key(it => it.matter, matter).keys()
+  prove every code: Text { codes.has(code) == @is_on_matter(code, matter) }
+
+  var done = 0
+  while done < codes.size {
+    invariant 0 <= done <= codes.size
+    invariant every code in codes[..done] { not @is_freed(code, retitling) }
+
+    group = codes[done..].first_items(files_at_once)
+    if @frees_any(group, retitling) { return true }
+    done += group.size
+  }
+
+  false
+}
+
+fn State.frees_any(self, codes: [Text], retitling: Retitling) -> Bool {
+  claim result == any code in codes { @is_freed(code, retitling) }
+
+  in_force = @holds_in_force()
+  if in_force.is_empty() { return false }
+
+  files = codes.map(code => @file(code))
+  prove every i in 0..codes.size { identical(@files.row(codes[i]), some(files[i])) }
+  prove every i in 0..codes.size {
+    @is_freed(codes[i], retitling) == any hold in in_force { retitling.takes_out(files[i], hold) }
+  }
+
+  retitling.takes_any_out(files, in_force)
+}
+
+fn State.holds_in_force(self) -> List<Hold> {
+  claim every hold in result {
+    hold.released is none and any id: Text { identical(@holds.row(id), some(hold)) }
+  }
+
+  claim every id: Text {
+    if @holds.row(id) is some(hold) and hold.released is none {
+      any listed in result { identical(listed, hold) }
     }
   }
 
-  in_force = @holds.all().values().filter(hold => hold.is_active())
-  if in_force.is_empty() { return false }
-
-  codes = @files.all_with_key(it => it.matter, matter).keys()
-  codes.chunks(files_at_once).any(some_codes => {
-    retitling.takes_any_out(some_codes.map(code => @file(code)), in_force)
-  })
+  @holds.all().values().filter(hold => hold.is_active())
 }
 
 // A box needs fresh approvals after a release. If the new title hid the released hold, the box
