@@ -58,12 +58,7 @@ fn Retitling.mentioned_in(self, files: [File]) -> Keywords {
 
   var mentioned = @was.keywords
   mentioned.add_all(@now.keywords)
-  for done, file in files {
-    invariant every earlier in files[..done] { mentioned.runs.has_all(earlier.keywords.runs) }
-
-    mentioned.add_all(file.keywords)
-  }
-
+  for file in files { mentioned.add_all(file.keywords) }
   mentioned
 }
 

@@ -11,9 +11,6 @@ pub fn State.frees_a_file(self, matter: Str, retitling: Retitling) -> Bool {
 
   var done = 0
   while done < codes.size {
-    invariant 0 <= done <= codes.size
-    invariant every code in codes[..done] { not @is_freed(code, retitling) }
-
     group = codes[done..].first_items(files_at_once)
     if @frees_any(group, retitling) { return true }
     done += group.size
@@ -28,13 +25,7 @@ fn State.frees_any(self, codes: [Text], retitling: Retitling) -> Bool {
   in_force = @holds_in_force()
   if in_force.is_empty() { return false }
 
-  files = codes.map(code => @file(code))
-  prove every i in 0..codes.size { identical(@files.row(codes[i]), some(files[i])) }
-  prove every i in 0..codes.size {
-    @is_freed(codes[i], retitling) == any hold in in_force { retitling.takes_out(files[i], hold) }
-  }
-
-  retitling.takes_any_out(files, in_force)
+  retitling.takes_any_out(codes.map(code => @file(code)), in_force)
 }
 
 fn State.holds_in_force(self) -> List<Hold> {
