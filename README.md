@@ -88,6 +88,14 @@ A hold's subject finds a file if each of its words is in the file, in any order,
 
 **A space is always a break, and words match whole.** So "Walmart" doesn't find "Wal Mart", nor "invoice" "invoices". Every word has to be there, so "Johnson and Johnson" doesn't find "Johnson & Johnson", nor "Macy's" "Macy". No other spellings are tried, so "Mueller" doesn't find "Müller", nor "C-12" "C-0012", nor "Θράκη" "Θρᾴκη". List each such variant as a subject of the hold.
 
+## Correcting a title
+
+    call $olga PATCH /matters/c1 '{"title":"Globex lease"}'
+
+Holds go by the new title at once, so one on "Globex" now blocks each box and batch that has a file of that contract. Any whose holds are the same as before keeps its fingerprint and signatures, and no certificate changes.
+
+**A correction can't take a file out of a hold in force,** even a file that's been destroyed. It gets 409 `held`, since only counsel frees a file. Keep the words that the hold needs, or have counsel place one that also finds the new title and then release the old one.
+
 ## Routes
 
 | Who | Route | Body, or what it shows |
@@ -138,10 +146,11 @@ A list comes as `items` and `next`. Pass `next` as `?from=` for the following pa
 **Proved** for every route, taking the store's word for what it does with rows:
 - Nobody signs for a box, and it gets no certificate, while a file inside is covered by a hold in force, too young or awaiting its event. That goes by the records at that moment, whatever was approved before.
 - A hold covers just the files that share a day with its dates, are in one of its departments and have each word of one of its subjects, under some reading of the punctuation. The words are those of the file's title and subjects and its matter's code and title, as they now read, in new data and in upgraded data. A name is found wherever the two put their punctuation marks. Splitting a text into words and marks is only tested. That includes telling letters, punctuation and spaces apart, folding case and accents, and the ways to spell out symbols such as ™, which NOTES.md limits.
-- Only counsel places or releases a hold, under their own name and at that time, and no edit takes a file out of one that's in force.
+- Only counsel places or releases a hold, under their own name and at that time, and no edit takes a file out of one that's in force, whether it's to the file or to its matter's title.
 - Once a hold is released, no earlier signature counts for a box while it has a file that the hold covers.
 - Only an administrator gives or takes a role, and the service never promotes an existing account to administrator. That the accounts library doesn't either, when a start gives it an old name, is only tested.
 - Only the officer changes departments, schedules, matters, boxes and files, and makes or cancels batches, except that a box leaves its storeroom with its certificate. Whatever a file is made to name is registered, and stays so until its box is destroyed.
+- Correcting a matter's title changes no file, schedule or other matter, nor its own code, kind or end. So it doesn't change how long a file is kept under its schedule.
 - People sign only in their own role, under the name that was saved with it, and at that time. A witness signs only while every approval counts, and a later approval ends that signature.
 - A second witness's signature is saved only on a certificate.
 - A certificate has the signatures of counsel, each owning department and two different witnesses' accounts, all given for exactly its contents, or by a batch's first witness for the same fingerprint. It has the time that it was made, and its box's storeroom.
@@ -155,14 +164,16 @@ The rules on stored data are also checked at each change, before it's saved. Tha
 **Proved** of the functions that the routes call. That each route passes them the right values, and sends what they return, is only tested.
 - A signature that's due is taken. A saved one counts while the box's contents and the signer's role are as they were.
 - A batch takes a signature just when it's due, and is blocked just when one of its boxes is blocked or empty. A new one has at most 500 boxes and 10,000 files.
+- A new title is found to free a file just when one that names the matter would leave a hold in force.
 - The moves worked out for a box are all of the files that stop it, and no others.
 - A box's contents and signatures show which holds cover each file, and don't otherwise depend on what a hold is about. The only other ways to read a hold refuse all but the officer and counsel. This says nothing of how long a reply takes.
 
 **Only tested:**
-- That requests and replies carry the right values, including the certificate's JSON. The server is compared with a plain model, through batches, corrections, moves, holds, changes of role and period, passing days and crashes.
+- That requests and replies carry the right values, including the certificate's JSON. The server is compared with a plain model, through batches, corrections to files and titles, moves, holds, changes of role and period, passing days and crashes.
 - That every route gives approvers and witnesses the same replies under two holds that cover the same files, and who else may read what.
+- That a corrected title keeps the signatures of a box or batch that reads the same, and ends those from before a release that it hides. Finding those also reads the released holds.
 - That a file's matter is the kind, contract or case, that its schedule waits for.
-- That the largest boxes and batches are answered within a request's time and memory. NOTES.md has the exceptions. The slowest batch is in slow/, which the gate doesn't run.
+- That the largest boxes and batches, and a correction for 10,000 files, are answered within a request's time and memory. NOTES.md has the exceptions. The slowest batch is in slow/, which the gate doesn't run.
 - That a new batch takes every box that it should and no other, that joining ends a box's own witness signature, and that an approval of a batch reaches every box that needs it.
 - Finding a storeroom's boxes, the packing groups and fingerprints.
 - That a start replaces the right administrators, all at once or not at all, and always leaves one. The server is compared with a plain model through sequences of starts, and a simulation breaks starts with kills, power cuts and disk failures.
