@@ -39,7 +39,7 @@
 - Each word of a subject is looked for by itself, so one mark in a file may be read both ways: "Walmart Mart" finds "Wal-Mart".
 - A signature or a file's correction that takes over 10 s to match the holds gets 422, and nothing is saved. Split such a box. It takes a full box that's made to nearly match five of the largest holds, or two if both are full of symbols. Releasing those holds doesn't help, and each try keeps other writes, including a new hold, waiting for 10 s.
 - Making or signing a batch gets 422 after 30 s, and keeps other writes waiting meanwhile. Signing 10,000 of the largest files, full of punctuation, among 100 of the largest holds takes 10 to 20 s. A signature that would save over 64 MiB gets 413, as when each of 10,000 files is under 200 released holds. Nothing is saved either way, so take some boxes out. Making one also looks at each blocked box that it passes over, so if there are too many, relocate some first.
-- Correcting a title gets 422 after 30 s, saves nothing, and keeps other writes waiting meanwhile. For 10,000 of the largest files, full of punctuation, among 100 of the largest holds, it takes 10 to 20 s. For as many ordinary files it takes well under a second.
+- Correcting a title gets 422 after 30 s, saves nothing, and keeps other writes waiting meanwhile. For 10,000 of the largest files, full of punctuation, among 100 of the largest holds, it takes 10 to 25 s. For as many ordinary files it takes well under a second.
 - A read is given up after 30 s. A list of batches would reach that at three of those slowest batches, or some 300 ordinary full ones that are open. A storeroom's suggestions would reach it at about 10,000 boxes with nothing to suggest, among 35,000 subjects of holds.
 - A signature counts only while the box's files, their descriptions, schedules and event dates are exactly as signed, and its signer has the same role. If a change is undone before anyone signs again, it counts again, since it's still for exactly those files. That's so even if a held file passed through the box meanwhile, or the signer was dismissed and given the role back. The exception is a title that hides a release, below.
 - After a release, a box that has a file which the hold covered needs fresh approvals. That includes one that was signed for before a released hold matched it, under an earlier rule of matching. Correcting a title so that the released hold no longer finds the file doesn't bring the old signatures back: it ends them for good, with that of the batch's witness.
