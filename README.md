@@ -145,33 +145,41 @@ A list comes as `items` and `next`. Pass `next` as `?from=` for the following pa
 
 **Proved** for every route, taking the store's word for what it does with rows:
 - Nobody signs for a box, and it gets no certificate, while a file inside is covered by a hold in force, too young or awaiting its event. That goes by the records at that moment, whatever was approved before.
-- A hold covers just the files that share a day with its dates, are in one of its departments and have each word of one of its subjects, under some reading of the punctuation. The words are those of the file's title and subjects and its matter's code and title, as they now read, in new data and in upgraded data. A name is found wherever the two put their punctuation marks. Splitting a text into words and marks is only tested. That includes telling letters, punctuation and spaces apart, folding case and accents, and the ways to spell out symbols such as ™, which NOTES.md limits.
+- A hold covers just the files that share a day with its dates, are in one of its departments and have each word of one of its subjects. A hold with no dates, no departments or no subjects isn't limited by them.
+- A file's words are those of its title and subjects and its matter's code and title, as they now read, even in upgraded data. Punctuation inside a name doesn't hide it, whether that's in the hold or in the file.
 - Only counsel places or releases a hold, under their own name and at that time, and no edit takes a file out of one that's in force, whether it's to the file or to its matter's title.
-- Once a hold is released, no earlier signature counts for a box while it has a file that the hold covers.
+- Once a hold is released, a box needs fresh signatures for as long as that hold still matches one of its files.
 - Only an administrator gives or takes a role, and the service never promotes an existing account to administrator. That the accounts library doesn't either, when a start gives it an old name, is only tested.
 - Only the officer changes departments, schedules, matters, boxes and files, and makes or cancels batches, except that a box leaves its storeroom with its certificate. Whatever a file is made to name is registered, and stays so until its box is destroyed.
 - Correcting a matter's title changes no file, schedule or other matter, nor its own code, kind or end. So it doesn't change how long a file is kept under its schedule.
 - People sign only in their own role, under the name that was saved with it, and at that time. A witness signs only while every approval counts, and a later approval ends that signature.
 - A second witness's signature is saved only on a certificate.
-- A certificate has the signatures of counsel, each owning department and two different witnesses' accounts, all given for exactly its contents, or by a batch's first witness for the same fingerprint. It has the time that it was made, and its box's storeroom.
+- A certificate has the signatures of counsel, each owning department and two different witnesses' accounts. Each was given while the box had exactly those contents, or for a batch's first witness, the same fingerprint. It has the time that it was made, and its box's storeroom.
 - The saved certificate lists each file that was in the box, once, and no other. It never changes, nor do its files, and no file drops off the register.
 - All of that holds for each box of a batch too. So a batch never destroys a box that has a file which must be kept, or that lacks an approval.
-- All of a batch's boxes get their certificates in the change that saves the batch's own, or none do. That one lists exactly the boxes that are in the batch, which are those that its first witness signed for, and it never changes. That the second witness sent the fingerprint of those boxes is only tested.
+- All of a batch's boxes get their certificates in the change that saves the batch's own, or none do. That one lists exactly the boxes that are in the batch, which are those that its first witness signed for, and it never changes.
 - A box is in one open batch at most, and joins it only as it's made. Until it leaves, it takes no files, stays in its storeroom, and can't be discarded or witnessed alone.
 
-The rules on stored data are also checked at each change, before it's saved. That a row's saved words are those of its text, and that no account is promoted, are only proved.
+Those proofs leave three gaps:
+- **Which spellings count as the same word is only tested.** That's splitting a text into words and punctuation, ignoring case and accents, reading other scripts' digits, and spelling out symbols such as ™, where rule 7 of NOTES.md has an exception. Some digits and rare letters are missed today (REVIEWS.md, bug 1).
+- **That a signer saw what they signed is only tested.** No proof says that an out-of-date fingerprint is refused, for any signer of a box or a batch.
+- **If a correction stops a released hold from matching, no proof keeps the old signatures from counting again.** Correcting a title is meant to end them, but doesn't always (REVIEWS.md, bugs 2 and 4). Undoing a file's correction can bring them back too.
+
+The proved rules on stored data are also checked at each change, before it's saved. Two are only proved: that the words saved for matching are those of the text, and that no account is promoted.
 
 **Proved** of the functions that the routes call. That each route passes them the right values, and sends what they return, is only tested.
-- A signature that's due is taken. A saved one counts while the box's contents and the signer's role are as they were.
-- A batch takes a signature just when it's due, and is blocked just when one of its boxes is blocked or empty. A new one has at most 500 boxes and 10,000 files.
-- A new title is found to free a file just when one that names the matter would leave a hold in force.
+- A box or batch takes a signature just when it's due: all of its files may go, and either that approval is missing, or all approvals are in and that witness hasn't signed.
+- A box's saved signature counts while its contents and the signer's role are as they were.
+- A batch is blocked just when one of its boxes is blocked or empty. A new one has at most 500 boxes and 10,000 files.
+- The check behind a title's 409 `held` objects just when the new title would take one of the matter's files out of a hold in force.
 - The moves worked out for a box are all of the files that stop it, and no others.
-- A box's contents and signatures show which holds cover each file, and don't otherwise depend on what a hold is about. The only other ways to read a hold refuse all but the officer and counsel. This says nothing of how long a reply takes.
+- A box's contents and signatures show which holds cover each file, and don't otherwise depend on what a hold is about. Only the officer and counsel can read a hold, or ask whether a correction would free a file from one. This says nothing of how long a reply takes.
 
 **Only tested:**
 - That requests and replies carry the right values, including the certificate's JSON. The server is compared with a plain model, through batches, corrections to files and titles, moves, holds, changes of role and period, passing days and crashes.
 - That every route gives approvers and witnesses the same replies under two holds that cover the same files, and who else may read what.
-- That a corrected title keeps the signatures of a box or batch that reads the same, and ends those from before a release that it hides. Finding those also reads the released holds.
+- That a corrected title keeps the signatures of a box or batch that reads the same.
+- That withdrawing ends the signer's own signatures, and nobody else's.
 - That a file's matter is the kind, contract or case, that its schedule waits for.
 - That the largest boxes and batches, and a correction for 10,000 files, are answered within a request's time and memory. NOTES.md has the exceptions. The slowest batch is in slow/, which the gate doesn't run.
 - That a new batch takes every box that it should and no other, that joining ends a box's own witness signature, and that an approval of a batch reaches every box that needs it.
