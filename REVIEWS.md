@@ -44,3 +44,30 @@ All of this was seen in the built server. The people are the ticket's. Unless a 
 - 91 pairs of a date and a period, around today, month ends, leap days and the year 9999.
 - 150 races between a correction and two copies of a batch's last signature, eight kills during corrections, a journal cut in half (it refuses to start), and a correction on the last release's data.
 - 100,000 files of one contract in 100 full boxes. Correcting its title, signing a batch, listing, suggesting and restarting each took under a second.
+
+## 2027-01-09, a second look, at 41a5f89
+
+This one looked where the review above didn't, also in the built server. The code hasn't changed since, so bugs 1 to 4 are still open, and the numbers go on from there.
+
+### Bugs
+
+**5. Someone who joins under an email address can never be given a role.**
+- Input: `POST /join` with the name "frank@example.com" gets 200, and he can log in. The administrator sends `PUT /people/frank@example.com` with `{"role":{"approver":"finance"}}`.
+- Right: 200, and Frank approves for finance. README.md says that anyone may join and then be given a role, and sets no limit on names. If such names aren't wanted, it's joining that should be refused.
+- Seen: 404 `not_found`, as if he had never joined, and his `GET /me` still gets 403 `no_role`. It's the same with `%40` for the @, or with his account's id. `DELETE /people/:name` gets 404 for such a name too. Nothing says why, and he has to join again under another name.
+- "frank@example" and "frank@" fail too. "@frank", "frank.smith" and an address given as `ADMIN_NAME` all work.
+
+### For the owner to decide
+- **Should a hold in Thai, Japanese or Chinese stop files that merely have the same characters?** Each character counts as a word, in any order. So "มานะ" (the name Mana) holds "รายงานการประชุมประจำปี" (annual meeting minutes), and "ソニー" (Sony) holds "パナソニック 請求書" (Panasonic invoice). It looks deliberate and errs on the safe side, but README.md says only that words match whole. Hindi's vowel signs are ignored, so "राम" (Ram) holds "रोम यात्रा" (Rome trip).
+- **Should a hold find a name in these ordinary forms?** "삼성" misses "삼성과의 계약" (contract with Samsung), and "أرامكو" misses "عقد لأرامكو" (contract for Aramco), since those languages join small words to a name. "US Steel" misses "U. S. Steel". "Globex, Initech" as one subject, and "Glob*", both miss "Globex". Each keeps to README.md's rule, but the hold gets 201 and doesn't stop the file.
+- **Should there be a record of who had which role?** The administrator can make themselves counsel, release a hold and drop the role. The hold names them as its releaser, but no route shows past roles, and the log says neither whose role changed nor to what.
+- **Should names that look alike be refused?** README.md warns of them. "Kim" and the same name with a Kelvin sign (U+212A) for its K both joined and were made witnesses, and the certificate reads as if Kim signed twice.
+- **Is it acceptable that a journal which is cut short after a crash still starts?** Kill the service, and cut the last 300 bytes of records from its journal, as a bad copy might. It starts, and only logs that it removed an incomplete line. A hold and a certificate that had been confirmed were gone, and the held box was `cleared` again. After a clean stop, the same cut is refused. This is the store's way of starting, but README.md advises a backup without saying how to take one.
+
+### Tried, with no bug found
+- Upgrades from all four earlier ways of matching, each built from its own commit, with about 2,800 holds and 2,800 files of odd text. No file left a hold.
+- 900,000 requests from eight callers at once: signatures for boxes and batches, moves, files' corrections, holds, releases, withdrawals and changes of role, through kills, SIGTERM and a disk that refuses writes. Each of about 3,000 certificates had just its box's files, the right signatures in order, and no hold in force. No confirmed hold or destruction was lost.
+- A store that's out of memory. Holds, releases, withdrawals, dismissals and logging in still work, and it restarts.
+- A second server on the same data, data behind a link or replaced while in use, each data file removed or emptied, and 58 flipped bits. Each was refused or did no harm.
+- Withdrawing from, cancelling and remaking batches of 10,000 of the largest plain files, or of ordinary ones under 150 released holds. Moving and signing for full boxes of Chinese and Korean text. Each took under 2 s.
+- Odd JSON for periods and scopes, odd names for members and in `ADMIN_NAME`, changing a password, logging out, an `Idempotency-Key` across a restart and a change of role, small pages, and README.md's two examples.
