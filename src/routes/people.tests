@@ -1,5 +1,7 @@
-import server/scenarios { anonymous }
-import ../scenes { appointed, log_in, sign_up, with_server }
+import json
+import server/scenarios { Reply, anonymous }
+import ../samples { expired }
+import ../scenes { appointed, column, log_in, refusal, sign, sign_up, with_office, with_server }
 
 with scenarios
 
@@ -38,6 +40,29 @@ test "someone who is dismissed sees nothing" {
     expect admin.get("/people").body == `{"items":[{"name":"olga","role":"officer"}],"next":null}`
     expect admin.delete("/people/olga").status() == 204
     expect olga.get("/departments").text_at("error") == "no_role"
+  })
+}
+
+fn join_as(name: Str) -> Reply {
+  body = json.object().put("name", name).put("password", "a long passphrase")
+  anonymous().post("/join", body.finish())
+}
+
+test "someone who joins under an email address takes and loses a role" {
+  (name, path) = each(
+    ("frank@example.com", "/people/frank@example.com"),
+    ("grace@example.com", "/people/grace%40example.com"),
+  )
+  with_office(office => {
+    (admin, member) = (office.admin, anonymous().with_login(join_as(name)))
+    expect admin.put(path, `{"role":{"approver":"finance"}}`).status() == 200
+    expect column(admin.get("/people"), "items", "name").has(name)
+    office.pack("b1", [expired()])
+    expect sign(member, "approve", "b1") == "awaiting_approval"
+
+    expect admin.delete(path).status() == 204
+    expect refusal(member.get("/me")) == "403 no_role"
+    expect admin.put("/people/nobody@example.com", `{"role":"counsel"}`).status() == 404
   })
 }
 
