@@ -66,6 +66,40 @@ test "someone who joins under an email address takes and loses a role" {
   })
 }
 
+// Each of these means something in an address or in a path.
+type Piece = at | dot | slash | backslash | percent | query | space | letter | domain | other(Char)
+type Pieces = List<Piece> where 1 <= it.size <= 6
+
+fn spell(piece: Piece) -> Text {
+  match piece {
+    :at => "@"
+    :dot => "."
+    :slash => "/"
+    :backslash => `\`
+    :percent => "%2F"
+    :query => "?"
+    :space => " "
+    :letter => "K"
+    :domain => "@example.com"
+    :other(c) => "{c}"
+  }
+}
+
+test "whoever can join can be given a role, and have it taken away" (pieces: Pieces) {
+  name = pieces.map(spell).join("")
+  with_server(() => {
+    joined = join_as(name)
+    if joined.status() == 400 { return }
+
+    (admin, member) = (log_in("root"), anonymous().with_login(joined))
+    path = "/people/{name.percent_encode()}"
+    expect admin.put(path, `{"role":"counsel"}`).status() == 200
+    expect member.get("/me").text_at("role") == "counsel"
+    expect admin.delete(path).status() == 204
+    expect refusal(member.get("/me")) == "403 no_role"
+  })
+}
+
 test "a new password ends the old session" {
   with_server(() => {
     admin = log_in("root")
