@@ -2,6 +2,8 @@
 import error
 import json { Json }
 import server/http { Request, Response, SignedIn, Staff }
+import server/members { Member }
+import server/saved_state { Tx }
 import server/verbs { Verbs }
 import ../access
 import ../person { Person, Role }
@@ -31,9 +33,13 @@ fn list(_: Staff<Text>, request: Request, wanted: Wanted) -> Page<PersonView> {
   })
 }
 
+// A name that looks like an email address is only a name here, and is never confirmed. As with any
+// other, it's for the administrator to check whose it is.
+fn member_named(tx: Tx, name: Str) -> Member { error.found(tx.members.any_by_name(name)) }
+
 fn appoint(caller: Staff<Text>, request: Request, name: Str, appointment: Appointment) -> Response {
   database.write(request, caller, (state, tx) => {
-    member = error.found(tx.members.by_name(name))
+    member = member_named(tx, name)
     if appointment.role is :approver(department) and not state.departments.has(department) {
       fail refusals.unknown("role.approver")
     }
@@ -48,7 +54,7 @@ fn appoint(caller: Staff<Text>, request: Request, name: Str, appointment: Appoin
 // The account stays, so that nobody else can take a name that's on a certificate.
 fn dismiss(caller: Staff<Text>, request: Request, name: Str) -> Response {
   database.write(request, caller, (state, tx) => {
-    member = error.found(tx.members.by_name(name))
+    member = member_named(tx, name)
     state.people.remove(member.id)
     tx.withhold_stored_responses(member.id)
     http.empty(204)
