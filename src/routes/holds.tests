@@ -2,7 +2,7 @@ import server/scenarios
 import ../file { Description }
 import ../labels { Subject }
 import ../samples { about, day, expired, on_contract }
-import ../scenes { Office, reviewed, sign, with_office }
+import ../scenes { Office, column, reviewed, sign, with_office }
 
 with scenarios
 
@@ -199,5 +199,28 @@ test "a stroke or a hook on a letter is an accent, which doesn't count" {
   (held, filed) = each(("Ruotta", "Ruoŧŧa"), ("Ƙarfi", "Karfi"), ("Moller Maersk", "Møller-Mærsk"))
   with_office(office => {
     expect status_under_hold(office, held, papers_about(filed)) == "blocked"
+  })
+}
+
+test "a hold finds a number in any script's digits, and a letter with a tail" {
+  with_office(office => {
+    for index, title in ["Site ૧૨", "Site 13", "Gbaɽa"] {
+      office.pack("b{index + 1}", [Description { ..about("Rent"), title }])
+    }
+
+    holds: List<(Subject, List<Text>)> = [
+      ("Site 21", []),
+      ("Site 12", ["b1-0"]),
+      ("Site ૧૩", ["b2-0"]),
+      ("Gbara", ["b3-0"]),
+    ]
+    for (subject, files) in holds {
+      id = office.place_hold(Scope { subjects: [subject] })
+      expect column(office.counsel.get("/holds/{id}/files"), "items", "code") == files
+    }
+
+    for box in ["b1", "b2", "b3"] {
+      expect office.status(box) == "blocked" and sign(office.finance, "approve", box) == "blocked"
+    }
   })
 }
