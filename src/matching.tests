@@ -207,3 +207,68 @@ test "nor does a word run on from one of a file's texts to the next" {
   expect are_held(["Walmart"], [["Wal-", "-Mart"], ["Wal-", "?", "-Mart", "Wal-", "-Mart"]])
     == [false, false]
 }
+
+test "every decimal digit matches its own 0 to 9, and no other" {
+  // Unicode has each set of ten in order, and some sets are next to each other.
+  var count = 0
+  for code in 0..=0x10ffff {
+    digit = Char.of(u32(code)) else continue
+    if unicode.category(digit).label != "Nd" { continue }
+
+    for plain in 0..10 {
+      expect is_held("Site 1{plain}", "Site 1{digit}") == (plain == count % 10)
+      expect is_held("Site 1{digit}", "Site 1{plain}") == (plain == count % 10)
+    }
+
+    count += 1
+  }
+}
+
+// Each letter, and then all that Unicode 17 names as that letter "with" something, such as LATIN
+// SMALL LETTER R WITH TAIL. That leaves out ǅ, ǈ, ǋ and ǲ, which are "with" a second letter.
+const named_with: List<Text> = [
+  "aÀÁÂÃÄÅàáâãäåĀāĂăĄąǍǎǞǟǠǡǺǻȀȁȂȃȦȧȺᶏḀḁẚẠạẢảẤấẦầẨẩẪẫẬậẮắẰằẲẳẴẵẶặⱥ",
+  "bƀƁƂƃɃɓᵬᶀḂḃḄḅḆḇꞖꞗ",
+  "cÇçĆćĈĉĊċČčƇƈȻȼɕḈḉꞒꞓꞔꟄ\u{1df1d}",
+  "dĎďĐđƊƋƌȡɖɗᵭᶁᶑḊḋḌḍḎḏḐḑḒḓꟇꟈ\u{1df25}",
+  "eÈÉÊËèéêëĒēĔĕĖėĘęĚěȄȅȆȇȨȩɆɇᶒḔḕḖḗḘḙḚḛḜḝẸẹẺẻẼẽẾếỀềỂểỄễỆệⱸꬴ",
+  "fƑƒᵮᶂḞḟꞘꞙ",
+  "gĜĝĞğĠġĢģƓǤǥǦǧǴǵɠʛᶃḠḡꞠꞡ",
+  "hĤĥĦħȞȟɦḢḣḤḥḦḧḨḩḪḫẖⱧⱨꞕꞪ",
+  "iÌÍÎÏìíîïĨĩĪīĬĭĮįİƗǏǐȈȉȊȋɨᵻᶖḬḭḮḯỈỉỊị\u{1df1a}",
+  "jĴĵǰɈɉʝꞲ",
+  "kĶķƘƙǨǩᶄḰḱḲḳḴḵⱩⱪꝀꝁꝂꝃꝄꝅꞢꞣ",
+  "lĹĺĻļĽľĿŀŁłƚȴȽɫɬɭᴌᶅḶḷḸḹḺḻḼḽⱠⱡⱢꝈꝉꞎꞭꬷꬸꬹ\u{1df04}\u{1df11}\u{1df13}\u{1df26}",
+  "mɱᵯᶆḾḿṀṁṂṃⱮꬺ",
+  "nÑñŃńŅņŇňƝƞǸǹȠȵɲɳᵰᶇṄṅṆṇṈṉṊṋꞐꞑꞤꞥꬻ\u{1df27}",
+  "oÒÓÔÕÖØòóôõöøŌōŎŏŐőƟƠơǑǒǪǫǬǭǾǿȌȍȎȏȪȫȬȭȮȯȰȱṌṍṎṏṐṑṒṓỌọỎỏỐốỒồỔổỖỗỘộỚớỜờỞởỠỡỢợⱺꝊꝋꝌꝍ\u{1df1b}",
+  "pƤƥᵱᵽᶈṔṕṖṗⱣꝐꝑꝒꝓꝔꝕ",
+  "qɋʠꝖꝗꝘꝙ",
+  "rŔŕŖŗŘřȐȑȒȓɌɍɼɽɾᵲᵳᶉṘṙṚṛṜṝṞṟⱤꞦꞧꭆꭉ\u{1df16}\u{1df28}",
+  "sŚśŜŝŞşŠšȘșȿʂᵴᶊṠṡṢṣṤṥṦṧṨṩⱾꞨꞩꟅꟉꟊ\u{a7cc}\u{a7cd}\u{1df1e}\u{1df29}",
+  "tŢţŤťŦŧƫƬƭƮȚțȶȾʈᵵṪṫṬṭṮṯṰṱẗⱦ\u{1df09}\u{1df2a}",
+  "uÙÚÛÜùúûüŨũŪūŬŭŮůŰűŲųƯưǓǔǕǖǗǘǙǚǛǜȔȕȖȗᵾᶙṲṳṴṵṶṷṸṹṺṻỤụỦủỨứỪừỬửỮữỰựꞸꞹꭎꭒ",
+  "vƲʋᶌṼṽṾṿⱱⱴꝞꝟ",
+  "wŴŵẀẁẂẃẄẅẆẇẈẉẘⱲⱳ",
+  "xᶍẊẋẌẍꭖꭗꭘꭙ",
+  "yÝýÿŶŷŸƳƴȲȳɎɏẎẏẙỲỳỴỵỶỷỸỹỾỿꭚ",
+  "zŹźŻżŽžƵƶȤȥɀʐʑᵶᶎẐẑẒẓẔẕⱫⱬⱿꟆ",
+]
+
+test "every Latin letter with a hook, a stroke or the like matches its plain letter, and no other" {
+  expect unicode.version == "17.0.0"  // A later one may have more letters.
+  for letters in named_with {
+    for letter in letters.chars {
+      for other in named_with {
+        (plain, is_own) = (other[..1], other == letters)
+        expect is_held("Gba{plain}a", "Gba{letter}a") == is_own
+        expect is_held("Gba{letter}a", "Gba{plain}a") == is_own
+      }
+    }
+  }
+}
+
+test "a letter that's named as some other letter isn't taken for a plain one" {
+  (letter, plain) = each(("ɚ", "e"), ("ʆ", "s"), ("ɻ", "r"), ("ʓ", "z"), ("ɟ", "j"), ("р", "p"))
+  expect not is_held("Gba{plain}a", "Gba{letter}a")
+}
