@@ -33,7 +33,7 @@
 - A changed period, or a reopened matter, applies at once to every file that's still kept. A matter's end can't be recorded before its day.
 - A corrected title applies at once to every file that names the matter, even in an open batch, and for released holds too. A title isn't part of what's signed, so a box or batch keeps its fingerprint and signatures unless the holds on its files change.
 - A hold has to match by subject, department and dates together. A part that's left out matches everything, so an empty scope stops every box. It also covers files that are registered later.
-- A hold's subject matches if each of its words is somewhere in the file's title, its subjects, or its matter's code or title. Case, accents and order don't count, and characters such as ø, ƙ, æ and ٣ match o, k, ae and 3. README.md says how punctuation and spaces do.
+- A hold's subject matches if each of its words is somewhere in the file's title, its subjects, or its matter's code or title. Case, accents and order don't count, and æ matches ae. Every decimal digit, such as ٣ or ૩, matches its 0 to 9. Every Latin letter that Unicode names as one of A to Z "with" a hook, a stroke or the like, such as ø, ƙ or ɽ, matches that letter. That takes in small capitals such as ʛ, but not a letter with another name, such as the turned ɻ. README.md says how punctuation and spaces do.
 - Punctuation is any character that isn't a letter, a digit or a space, so it includes symbols such as &, + and ™, and invisible ones such as a zero-width space or a soft hyphen. Numerals such as Ⅷ and ② are symbols too, so a hold on "Henry Ⅷ" stops every file about a Henry, while one on "Henry VIII" finds "Henry Ⅷ" without the others. Letters and digits never share a word, so "C1234" is "C-1234".
 - A symbol that Unicode spells with letters or digits, such as ™, Ⅳ or ², also matches that spelling, joined to its neighbours or apart. So "Acme™" matches "Acme", "AcmeTM" and "Acme TM". A text is read with all such symbols spelled out, with only its numerals, or with none.
 - Each word of a subject is looked for by itself, so one mark in a file may be read both ways: "Walmart Mart" finds "Wal-Mart".

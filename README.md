@@ -7,7 +7,7 @@ An HTTP service that clears boxes of old records for shredding. It works out how
     stet build
     ADMIN_NAME=root ADMIN_PASSWORD='a long passphrase' tmp/main
 
-It listens on `HOST` and `PORT` (127.0.0.1:8080), and keeps its data in the folder `DATA` (data/). Anyone may join, but sees nothing until the administrator gives them a role. **Check a name with its owner before you give it a role,** since anyone may join under one that only looks like another, such as "ｆａｙ" for "fay". Data from an earlier release is upgraded as it's read, and that release can't open it afterward, so take a backup first.
+It listens on `HOST` and `PORT` (127.0.0.1:8080), and keeps its data in the folder `DATA` (data/). Anyone may join, but sees nothing until the administrator gives them a role. **Check a name with its owner before you give it a role,** since anyone may join under one that only looks like another, such as "ｆａｙ" for "fay", or under an email address that isn't theirs. Data from an earlier release is upgraded as it's read, and that release can't open it afterward, so take a backup first.
 
 This takes one box from the cellar to its certificate:
 
@@ -161,7 +161,7 @@ A list comes as `items` and `next`. Pass `next` as `?from=` for the following pa
 - A box is in one open batch at most, and joins it only as it's made. Until it leaves, it takes no files, stays in its storeroom, and can't be discarded or witnessed alone.
 
 Those proofs leave three gaps:
-- **Which spellings count as the same word is only tested.** That's splitting a text into words and punctuation, ignoring case and accents, reading other scripts' digits, and spelling out symbols such as ™, where rule 7 of NOTES.md has an exception. Some digits and rare letters are missed today (REVIEWS.md, bug 1).
+- **Which spellings count as the same word is only tested.** That's splitting a text into words and punctuation, ignoring case and accents, reading other scripts' digits, and spelling out symbols such as ™, where rule 7 of NOTES.md has an exception. Every decimal digit is tested, and every Latin letter with a hook, a stroke or the like.
 - **That a signer saw what they signed is only tested.** No proof says that an out-of-date fingerprint is refused, for any signer of a box or a batch.
 - **If a correction stops a released hold from matching, no proof keeps the old signatures from counting again.** Correcting a title is meant to end them, but doesn't always (REVIEWS.md, bugs 2 and 4). Undoing a file's correction can bring them back too.
 

@@ -33,8 +33,8 @@ pub type File {
 }
 
 pub File is store.Row {
-  version = 4
-  fn upgrade(take old: FileV3) -> File {
+  version = 5
+  fn upgrade(take old: FileV4) -> File {
     claim result.box == old.box and result.description == old.description
     claim result.is_true_to_text()
 
@@ -76,6 +76,14 @@ pub fn File.is_described_as(self, other: File) -> Bool {
 }
 
 // The earlier versions split text differently, so their keywords are dropped and made again.
+data FileV4 { box: Code, description: Description }
+
+pub FileV4 is store.Row {
+  version = 4
+  removed = ["keywords"]
+  fn upgrade(take old: FileV3) -> FileV4 { FileV4 { box: old.box, description: old.description } }
+}
+
 data FileV3 { box: Code, description: Description }
 
 pub FileV3 is store.Row {

@@ -37,8 +37,8 @@ pub type Hold {
 }
 
 pub Hold is store.Row {
-  version = 4
-  fn upgrade(take old: HoldV3) -> Hold {
+  version = 5
+  fn upgrade(take old: HoldV4) -> Hold {
     claim result.scope == old.scope and result.released == old.released
     claim result.is_true_to_text()
 
@@ -184,6 +184,16 @@ pub proof fn more_words_stay_in_scope(hold: Hold, fewer: Keywords, more: Keyword
 }
 
 // The earlier versions split text differently, so their keywords are dropped and made again.
+data HoldV4 { title: Title, scope: Scope, placed: Stamp, released: Stamp? }
+
+pub HoldV4 is store.Row {
+  version = 4
+  removed = ["keywords"]
+  fn upgrade(take old: HoldV3) -> HoldV4 {
+    HoldV4 { title: old.title, scope: old.scope, placed: old.placed, released: old.released }
+  }
+}
+
 data HoldV3 { title: Title, scope: Scope, placed: Stamp, released: Stamp? }
 
 pub HoldV3 is store.Row {

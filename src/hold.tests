@@ -37,5 +37,6 @@ test "a hold from the first release is still released, or still in force" {
   released: Stamp? = each(none, stamp("carl"))
   scope = Scope { subjects: ["A.C.M.E."] }
   saved = HoldV1 { title: "Lawsuit", scope, placed: stamp("cora"), released }
-  expect Hold.upgrade(HoldV3.upgrade(HoldV2.upgrade(saved))) == Hold { ..hold_on(scope), released }
+  expect Hold.upgrade(HoldV4.upgrade(HoldV3.upgrade(HoldV2.upgrade(saved))))
+    == Hold { ..hold_on(scope), released }
 }

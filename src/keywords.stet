@@ -5,9 +5,9 @@
 // all three.
 part keywords_proofs
 
-import text_search
 import unicode
 import server/store
+import ./folding { plain_form }
 
 // Stands for any punctuation, which may be read as a break between words or as if it weren't there.
 pub const mark: u8 = '.'
@@ -90,8 +90,7 @@ fn split(text: Str) -> Keywords {
         spaced.push(mark)
       }
 
-      // Unicode doesn't take ø, ƙ or æ apart, but people type them as o, k and ae.
-      if kind is not :space { spaced.add(text_search.fold("{c}")) }
+      if kind is not :space { spaced.add(plain_form(c)) }
       previous = kind
       is_marked = false
     }

@@ -33,7 +33,7 @@ expect Keywords("RockyⅣ™").runs.keys() == ["rocky.iv.tm", "rocky.iv", "rocky
 
 // Saved keywords go stale if splitting changes, as it may with a new version of Unicode. So if this
 // fails, give File, Matter and Hold a new version, and check that no file leaves a hold.
-test "text splits as it did when version 4 of the rows was saved" {
+test "text splits as it did when version 5 of the rows was saved" {
   var all = ""
   for code in 0..=0x10ffff {
     c = Char.of(u32(code)) else continue
@@ -41,5 +41,5 @@ test "text splits as it did when version 4 of the rows was saved" {
   }
 
   expect codec.hex(sha256.sha256(all))
-    == "5d021c1ef3e4ebc2ed69e7600ae5d348293757d60d929fee8f5ee2182f1d0507"
+    == "2f71e90c7b5e7a8b115871a66bb61754ec892438397d24845b72fdfd9784aac8"
 }

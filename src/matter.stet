@@ -15,8 +15,8 @@ pub type Matter {
 }
 
 pub Matter is store.Row {
-  version = 4
-  fn upgrade(take old: MatterV3) -> Matter {
+  version = 5
+  fn upgrade(take old: MatterV4) -> Matter {
     claim result.title == old.title and result.ended_on == old.ended_on
     claim result.is_true_to_text()
 
@@ -49,7 +49,17 @@ pub spec fn Matter.is_true_to_text(self) -> Bool {
   every run: Text { @keywords.runs.has(run) == has_run(@title, run) }
 }
 
-// Versions 2 and 3 split text differently, so their keywords are dropped and made again.
+// Versions 2 to 4 split text differently, so their keywords are dropped and made again.
+data MatterV4 { title: Title, kind: MatterKind, ended_on: Date? }
+
+pub MatterV4 is store.Row {
+  version = 4
+  removed = ["keywords"]
+  fn upgrade(take old: MatterV3) -> MatterV4 {
+    MatterV4 { title: old.title, kind: old.kind, ended_on: old.ended_on }
+  }
+}
+
 data MatterV3 { title: Title, kind: MatterKind, ended_on: Date? }
 
 pub MatterV3 is store.Row {

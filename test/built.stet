@@ -73,3 +73,25 @@ pub fn sign(client: web.Client, action: Str, box: Str = "b1") {
     json.object().put("fingerprint", fingerprint).finish(),
   )
 }
+
+data Refusal is Json { error: Text }
+
+// Such as "200" or "409 blocked".
+pub fn outcome(sent: web.SendResult) -> Text {
+  :response(response) = sent else panic("a request got no reply")
+  refusal = json.try_decode<Refusal>(response.lossy_text()) else return "{response.status}"
+  "{response.status} {refusal.error}"
+}
+
+// The same as `send`, but it returns the outcome.
+pub fn try_sending(client: web.Client, method: Str, path: Url, body: Str) -> Text {
+  outcome(client.send(path, web.Request { method, body: :bytes("application/json", body) }))
+}
+
+// Looks at a box or a batch, tries to sign for it, and returns the outcome. `kind` is "boxes" or
+// "batches".
+pub fn try_signing(client: web.Client, action: Str, kind: Str, code: Str) -> Text {
+  fingerprint = client.get_json<Review>("/{kind}/{code}").fingerprint
+  seen = json.object().put("fingerprint", fingerprint).finish()
+  try_sending(client, "POST", "/{kind}/{code}/{action}", seen)
+}

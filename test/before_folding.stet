@@ -1,0 +1,58 @@
+// Starts the built server on data from the last release that missed some digits and letters.
+import exec
+import json { Json }
+import web
+import ./built { Review, outcome, restore, send, sign, signed_in, start, try_signing }
+
+// The holds begin with those on "Site 12", "Gbara" and "Plot ૧૩". The files are titled "Site ૧૨",
+// on the contract "Gbaɽa lease", and titled "Plot 13". Each is alone in a box of the same code,
+// which was `cleared` and has Walt's signature. "gone" was like "site", and was destroyed.
+// certificate.txt is what that release replied for it.
+const saved = embed "saved_by_version_7/data/"
+const old_certificate: Str = embed "saved_by_version_7/certificate.txt"
+
+data Listed { id: Text = "", code: Text = "" }
+data Page is Json { items: List<Listed> }
+
+fn check_holds() {
+  (officer, wanda) = (signed_in("/login", "olga"), signed_in("/login", "wanda"))
+  holds = officer.get_json<Page>("/holds").items
+  held: List<(Text, List<Text>)> = [
+    ("site", ["gone", "site"]),
+    ("gbara", ["gbara"]),
+    ("plot", ["plot"]),
+  ]
+  for index, (box, files) in held {
+    covered = officer.get_json<Page>("/holds/{holds[index].id}/files").items.map(file => file.code)
+    if covered != files { panic("a hold lists the wrong files") }
+    if officer.get_json<Review>("/boxes/{box}").status != "blocked"
+        or try_signing(wanda, "witness", "boxes", box) != "409 blocked" {
+      panic("a hold missed a box")
+    }
+  }
+
+  if officer.get("/certificates/gone").body != old_certificate.trim().bytes {
+    panic("a certificate has changed")
+  }
+}
+
+// He joined on that release, which couldn't give him a role.
+fn appoint_frank() {
+  (admin, frank) = (signed_in("/login", "root"), signed_in("/login", "frank@example.com"))
+  send(admin, "PUT", "/people/frank@example.com", `{"role":{"approver":"finance"}}`)
+  sign(frank, "approve", "oscorp")
+  _ = admin.request("/people/frank@example.com", web.Request { method: "DELETE" })
+  if outcome(frank.send("/me", web.Request {})) != "403 no_role" { panic("a role wasn't taken") }
+}
+
+fn main() {
+  restore(saved)
+
+  // The second start reads whatever the first one wrote.
+  for is_first in [true, false] {
+    server = start()
+    check_holds()
+    if is_first { appoint_frank() }
+    _ = exec.stop(server, :kill, 0s)
+  }
+}

@@ -1,0 +1,2 @@
+
+1398971707 30395 135 2 5704
