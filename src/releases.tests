@@ -1,0 +1,104 @@
+// What a hold does to the signatures from before it, through the server.
+import server/scenarios { TestClient, kill, start, wait }
+import ./cellar { make_batch, sign_batch, signers, witnesses }
+import ./file { Description }
+import ./hold { Scope }
+import ./labels { Code, Subject }
+import ./samples { expired }
+import ./scenes { Office, column, sign, with_office }
+
+with scenarios
+
+fn letters(subjects: List<Subject>, matter: Code? = none) -> Description {
+  Description { ..expired(), title: "Letters", subjects, matter }
+}
+
+// Box b1 has the file f1, which is on the contract c1.
+fn with_lease(title: Str, scene: fn(Office)) {
+  with_office(office => {
+    office.add_contract("c1", title)
+    expect office.officer.put("/matters/c1/end", `{"ended_on":"2012-06-30"}`).status() == 200
+    office.pack("b1", [])
+    expect office.add_file("f1", "b1", letters(["Rent"], "c1")).status() == 201
+    scene(office)
+  })
+}
+
+// Signs for b1 alone, or else for the batch jan. Returns its new status, or the refusal's code.
+fn sign_for(client: TestClient, action: Str, is_batched: Bool) -> Text {
+  if not is_batched { return sign(client, action, "b1") }
+  "{sign_batch(client, action, "jan").trim_prefix("409 ")}"
+}
+
+fn Office.sign_up_to_walt(self, is_batched: Bool) {
+  expect sign_for(@finance, "approve", is_batched) == "awaiting_approval"
+  expect sign_for(@counsel, "approve", is_batched) == "cleared"
+  expect sign_for(@witnesses[0], "witness", is_batched) == "cleared"
+}
+
+fn Office.bring_to_shredder(self, is_batched: Bool) {
+  if is_batched { expect make_batch(@officer, "jan").status() == 201 }
+  @sign_up_to_walt(is_batched)
+}
+
+fn Office.set_subjects(self, subjects: List<Subject>) {
+  expect @correct("f1", letters(subjects, "c1")).status() == 200
+}
+
+fn Office.expect_unsigned(self, is_batched: Bool) {
+  box = @officer.get("/boxes/b1")
+  expect box.text_at("status") == "awaiting_approval" and signers(self, "b1").is_empty()
+  expect box.json_at("missing_approvals") == `["counsel",{"approver":"finance"}]`
+  if is_batched { expect witnesses(self, "jan").is_empty() }
+  expect sign_for(@witnesses[1], "witness", is_batched) == "not_cleared"
+}
+
+test "a title and a file that are corrected during a hold bring back no signature after it" {
+  is_batched = each(false, true)
+  with_lease("Globex lease", office => {
+    office.bring_to_shredder(is_batched)
+    id = office.place_hold(Scope { subjects: ["Globex"] })
+    office.set_subjects(["Rent", "Globex"])
+    expect office.retitle("c1", "Acme lease").status() == 200
+    wait(1s)
+    released_at = office.release(id).text_at("released.at")
+    office.set_subjects(["Rent"])
+    office.expect_unsigned(is_batched)
+
+    wait(1s)
+    office.sign_up_to_walt(is_batched)
+    expect sign_for(office.witnesses[1], "witness", is_batched) == "destroyed"
+    times = column(office.officer.get("/certificates/b1"), "signatures", "at")
+    expect times.size == 4 and times.all(at => at > released_at)
+  })
+}
+
+test "nor does undoing the correction that brought a file under a hold" {
+  is_batched = each(false, true)
+  with_lease("Lease", office => {
+    office.bring_to_shredder(is_batched)
+    office.set_subjects(["Umbrella"])
+    expect office.release(office.place_hold(Scope { subjects: ["Umbrella"] })).status() == 200
+    office.set_subjects(["Rent"])
+    office.expect_unsigned(is_batched)
+
+    kill()
+    start([])
+    office.expect_unsigned(is_batched)
+  })
+}
+
+test "an undone change counts again if the hold only covered a file that passed through" {
+  with_lease("Lease", office => {
+    office.pack("b2", [letters(["Initech"])])
+    office.bring_to_shredder(is_batched: false)
+    office.set_subjects(["Umbrella"])
+    id = office.place_hold(Scope { subjects: ["Initech"] })
+    for box in ["b1", "b2"] { expect office.move(["b2-0"], box).status() == 204 }
+    expect office.release(id).status() == 200
+    office.set_subjects(["Rent"])
+
+    expect office.status("b1") == "cleared" and signers(office, "b1") == ["fay", "cora", "walt"]
+    expect sign(office.witnesses[1], "witness", "b1") == "destroyed"
+  })
+}
