@@ -102,3 +102,18 @@ test "an undone change counts again if the hold only covered a file that passed 
     expect sign(office.witnesses[1], "witness", "b1") == "destroyed"
   })
 }
+
+test "a batch doesn't show its witness from before a release, even if its approvers withdrew" {
+  with_lease("Wonka lease", office => {
+    office.bring_to_shredder(is_batched: true)
+    id = office.place_hold(Scope { subjects: ["Wonka"] })
+    for client in [office.finance, office.counsel] {
+      expect client.delete("/batches/jan/signature").status() == 204
+    }
+
+    expect office.release(id).status() == 200
+    expect office.retitle("c1", "Acme").status() == 200
+    expect office.batch("jan").text_at("status") == "awaiting_approval"
+    expect witnesses(office, "jan").is_empty()
+  })
+}
