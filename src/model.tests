@@ -87,8 +87,8 @@ data ModelHold { id: Text, dispute: Dispute, is_released: Bool = false }
 // What a signer sees of one file.
 data Sight { paper: Paper, about: About, term: Term?, lease_end: LeaseEnd?, holds: List<ModelHold> }
 
-// `releases` is how many holds had been released by then.
-data Signed { signer: Signer, post: Post, day: Text, releases: Int }
+// `overtaken_by` has the holds that have covered one of its files since, while they were in force.
+data Signed { signer: Signer, post: Post, day: Text, overtaken_by: List<Text> = [] }
 data ModelBox { signed_for: List<Sight> = [], signed: List<Signed> = [], is_gone: Bool = false }
 
 // What a signer sees of a batch.
@@ -123,8 +123,11 @@ data Model {
 fn Model.today(self) -> Text { "2027-03-{(1 + @days_passed).zero_pad(2)}" }
 
 fn Model.signature(self, signer: Signer) -> Signed {
-  releases = @holds.count(hold => hold.is_released)
-  Signed { signer, post: @posts[Int(signer)], day: @today(), releases }
+  Signed { signer, post: @posts[Int(signer)], day: @today() }
+}
+
+fn Model.counts(self, signed: Signed) -> Bool {
+  signed.overtaken_by.is_empty() and @posts[Int(signed.signer)] == signed.post
 }
 
 fn covers(dispute: Dispute, about: About, title: LeaseTitle) -> Bool {
@@ -184,7 +187,7 @@ fn Model.signed(self, crate: Crate) -> List<Signed> {
   box = @boxes[Int(crate)]
   if box.is_gone { return box.signed }
   if box.signed_for != @sights(crate) { return [] }
-  box.signed.filter(signed => @posts[Int(signed.signer)] == signed.post)
+  box.signed.filter(signed => @counts(signed))
 }
 
 fn Model.awaits(self, post: Post, crate: Crate) -> Bool {
@@ -265,22 +268,42 @@ fn Model.retitle(edit self, title: LeaseTitle) -> Text {
     if not hold.is_released and @abouts.any(about => @loses(hold, about, title)) { return "held" }
   }
 
+  @lease_title = title
+  "ok"
+}
+
+// Notes the holds that cover any of these files now. An overtaken signature never counts again, but
+// it can be withdrawn until its hold is released.
+fn Model.overtaken(self, signatures: List<Signed>, signed_for: [Sight]) -> List<Signed> {
+  in_force = @holds.filter(
+    hold => not hold.is_released and signed_for.any(sight => {
+      covers(hold.dispute, @abouts[Int(sight.paper)], @lease_title)
+    })
+  )
+
+  signatures
+    .map(signed => Signed {
+      ..signed,
+      overtaken_by: signed.overtaken_by + in_force.map(it => it.id),
+    })
+    .filter(signed => not @holds.any(hold => hold.is_released and signed.overtaken_by.has(hold.id)))
+}
+
+// This follows every step, so it doesn't matter how a file came under a hold.
+fn Model.note_holds(edit self) {
   for crate in Crate.all {
     box = @boxes[Int(crate)]
-    first = box.signed.first() else continue
-    hides_a_release = @holds[first.releases..].any(hold => {
-      hold.is_released and box.signed_for.any(sight => @loses(hold, sight.about, title))
-    })
-
-    if box.is_gone or not hides_a_release { continue }
-    @boxes[Int(crate)] = ModelBox {}
-    if @open_lot(crate) is some(lot) and edit @batches[Int(lot)] is some(batch) {
-      batch.witnesses = []
+    if not box.is_gone {
+      @boxes[Int(crate)].signed = @overtaken(box.signed, box.signed_for)
     }
   }
 
-  @lease_title = title
-  "ok"
+  for lot in Lot.all {
+    batch = @batches[Int(lot)] else continue
+    if batch.is_gone { continue }
+    sights = batch.signed_for.filter(it => batch.crates.has(it.0)).flat_map(it => it.1)
+    @batches[Int(lot)] = ModelBatch { ..batch, witnesses: @overtaken(batch.witnesses, sights) }
+  }
 }
 
 fn Model.lot(self, crate: Crate) -> Lot? {
@@ -299,7 +322,7 @@ fn Model.lot_sight(self, batch: ModelBatch) -> LotSight {
 fn Model.witnesses(self, batch: ModelBatch) -> List<Signed> {
   if batch.is_gone { return batch.witnesses }
   if batch.signed_for != @lot_sight(batch) { return [] }
-  batch.witnesses.filter(signed => @posts[Int(signed.signer)] is :witness)
+  batch.witnesses.filter(signed => @counts(signed))
 }
 
 fn Model.lot_status(self, batch: ModelBatch) -> Text {
@@ -450,7 +473,6 @@ fn Model.follow(edit self, cast: Cast, step: Step) {
     :release_oldest => if edit @holds.first_where(hold => not hold.is_released) is some(oldest) {
       expect cast.carl.post("/holds/{oldest.id}/release", "").status() == 200
       oldest.is_released = true
-      wait(1s)  // Simulated time could otherwise stamp the next signature with the same moment.
     }
     :end_lease(end) => {
       reply = match end.day {
@@ -533,6 +555,8 @@ fn Model.follow(edit self, cast: Cast, step: Step) {
       start([])
     }
   }
+
+  @note_holds()
 }
 
 fn Model.compare_box(self, officer: TestClient, crate: Crate) {
@@ -758,4 +782,34 @@ test "it agrees when a hold finds a signed box only by a title" with scenarios {
   var steps = titled_for_globex + signing + [:place(:on_globex)]
   for _ in 0..3 { steps.push(title_steps[each(0..title_steps.size)]) }
   play(steps)
+}
+
+// Each way to bring a file of the left-hand box under a hold on Globex, and what would undo it.
+const ways_in: List<(Step, Step)> = [
+  (:correct(:rent, :topic(:globex)), :correct(:rent, :topic(:acme))),
+  (:retitle(:with_globex), :retitle(:misspelled)),
+]
+
+// And each thing that might hide that from the service.
+const disguises: List<(Step, Step)> = ways_in + [
+  (:move(:rent, :right), :move(:rent, :left)),
+  (:correct(:rent, :on_lease(false)), :correct(:rent, :on_lease(true))),
+  (:withdraw(:cora, :left), :sign(:cora, :left)),
+  (:appoint(:cora, :dismissed), :appoint(:cora, :counsel)),
+]
+
+test "it agrees however two changes and their undoing fall around a hold" with scenarios {
+  set_time_limit(5m)
+  signing: List<Step> = if each(false, true) {
+    batch_at_shredder
+  } else {
+    [:sign_up_to(:walt, :left)]
+  }
+
+  (first, second) = (ways_in[each(0..ways_in.size)], disguises[each(0..disguises.size)])
+  var steps: List<Step> = [first.0, second.0, first.1, second.1]
+  placed = each(0..=4)
+  steps.insert(each(placed..=4), :release_oldest)
+  steps.insert(placed, :place(:on_globex))
+  play([:correct(:bills, :topic(:acme))] + signing + steps)
 }

@@ -444,9 +444,10 @@ pub State is saved_state.Stored {
     )
     proved require kept_whole
 
-    // Splitting text again would slow a change down, so this one is only proved.
+    // Splitting or matching text again would slow a change down, so these two are only proved.
     if not tx.skips_proof {
       proved require if before.is_true_to_text() { after.is_true_to_text() }
+      proved require no_signature_outlasts_a_hold(before, after)
     }
 
     // A request may break this one, and gets 409.

@@ -143,6 +143,21 @@ fn signatures_are_sound(before: State, after: State, tx: Tx) -> Bool {
   })
 }
 
+// The rules above keep a held file held, and unsigned for, until its hold ends. Whatever is saved
+// for it by then is from before the hold, and has to go, wherever the file is now. No rule lets a
+// signature come back.
+spec fn no_signature_outlasts_a_hold(before: State, after: State) -> Bool {
+  every id: Text {
+    if before.holds.row(id) is some(hold)
+        and hold.released is none
+        and after.holds.row(id)?.released is not none {
+      every box: Text {
+        if before.is_signed_within(box, hold) { after.is_unsigned(box) }
+      }
+    }
+  }
+}
+
 // A witness signs only once all have approved, and no witness's signature outlasts a later
 // approval.
 fn witnesses_sign_last(before: State, after: State) -> Bool {

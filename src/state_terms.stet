@@ -61,6 +61,19 @@ spec fn State.is_released_from(self, file: File, hold_id: Text) -> Bool {
   @holds.row(hold_id) is some(hold) and hold.released is not none and @is_in_scope(file, hold)
 }
 
+// The box was last signed for with a file that's now in the hold's scope.
+spec fn State.is_signed_within(self, box: Str, hold: Hold) -> Bool {
+  @signed.row(box) is some(signed) and any item in signed.contents {
+    @files.row(item.code) is some(file) and @is_in_scope(file, hold)
+  }
+}
+
+// No signature is saved for the box, nor a witness's for its batch.
+spec fn State.is_unsigned(self, box: Str) -> Bool {
+  @signed.row(box) is none
+    and if @boxes.row(box)?.batch is some(batch) { @witnessed.row(batch) is none }
+}
+
 spec fn State.is_on_matter(self, code: Text, matter: Str) -> Bool {
   @files.row(code) is some(file) and file.description.matter is some(named) and named == matter
 }
