@@ -20,6 +20,8 @@
 13. A box is never in two open batches.
 14. Only the officer corrects a matter's title.
 15. Correcting a title never changes a matter's code, kind or end, or how long its files are kept under their schedules.
+16. Once a hold in force has covered a file that's still kept, no earlier signature for that file, in a box or batch, ever counts or shows again, whatever is corrected, moved or undone. So nothing is destroyed on one.
+17. Whoever can join can be given a role, and have it taken away.
 
 ## Other rules
 - A start whose `ADMIN_NAME` is an administrator's, in capitals or not, makes them the only one, whatever `ADMIN_PASSWORD` is. If that can't be saved, as on a full disk, the service doesn't start.
@@ -41,14 +43,15 @@
 - Making or signing a batch gets 422 after 30 s, and keeps other writes waiting meanwhile. Signing 10,000 of the largest files, full of punctuation, among 100 of the largest holds takes 10 to 20 s. A signature that would save over 64 MiB gets 413, as when each of 10,000 files is under 200 released holds. Nothing is saved either way, so take some boxes out. Making one also looks at each blocked box that it passes over, so if there are too many, relocate some first.
 - Correcting a title gets 422 after 30 s, saves nothing, and keeps other writes waiting meanwhile. For 10,000 of the largest files, full of punctuation, among 100 of the largest holds, it takes 10 to 25 s. For as many ordinary files it takes well under a second.
 - A read is given up after 30 s. A list of batches would reach that at three of those slowest batches, or some 300 ordinary full ones that are open. A storeroom's suggestions would reach it at about 10,000 boxes with nothing to suggest, among 35,000 subjects of holds.
-- A signature counts only while the box's files, their descriptions, schedules and event dates are exactly as signed, and its signer has the same role. If a change is undone before anyone signs again, it counts again, since it's still for exactly those files. That's so even if a held file passed through the box meanwhile, or the signer was dismissed and given the role back. The exception is a title that hides a release, below.
-- After a release, a box that has a file which the hold covered needs fresh approvals. That includes one that was signed for before a released hold matched it, under an earlier rule of matching. Correcting a title so that the released hold no longer finds the file doesn't bring the old signatures back: it ends them for good, with that of the batch's witness.
+- A signature counts only while the box's files, their descriptions, schedules and event dates are exactly as signed, and its signer has the same role. If a change is undone before anyone signs again, it counts again, since it's still for exactly those files. That's so even if a held file passed through the box meanwhile, or the signer was dismissed and given the role back. The exception is rule 16.
+- A release removes the signatures of each box that was signed for with a file which the hold covers, and that of its batch's witness. Withdrawing one of those afterward gets 404.
+- A box also needs fresh approvals if a released hold comes to match one of its files, through a correction or a new rule of matching. That hold never covered the file while it was in force, so undoing the correction makes them count again.
 - Approvals come in any order, and both witnesses sign after the last one. Each person has one role, so a witness is never also an approver or the officer.
 - A destroyed box leaves its storeroom. Asking for it, reusing its code or changing its files gets 410.
 - A batch stops at the first box that would take it past 500 boxes or 10,000 files, even if a later one would fit.
 - A box in an open batch refuses any move to it, even of a file that's already there, and any relocation, even to where it is.
 - Approvals belong to the box, whether they were given alone or through a batch. A witness's signature for a batch belongs to the batch, and never counts for a box alone. Joining a batch ends a box's own witness signature for good.
-- A batch's witness counts only while its fingerprint and their role are as signed. As with a box, they count again if a change is undone before anyone signs again. A later approval of any of its boxes, even alone, ends their signature for good.
+- A batch's witness counts only while its fingerprint and their role are as signed. As with a box, they count again if a change is undone before anyone signs again, unless rule 16 applies. A later approval of any of its boxes, even alone, ends their signature for good.
 - Withdrawing from a batch, as from a box, also reaches the signatures that don't count at the moment.
 - A destroyed batch reads as it did on its last day, and keeps its code: making another under it gets 409 `taken`.
 - A file can't be deleted. Move one that's lost, or was entered by mistake, to a box that's kept for those.

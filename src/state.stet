@@ -1,6 +1,7 @@
 // The stored data, and the rules that every change to it has to pass.
 part state_batches
 part state_titles
+part state_releases
 part state_rules
 part state_batch_rules
 part state_terms
@@ -78,8 +79,6 @@ pub fn State.file_count(self, box: Str) -> Int { @files.count_by(it => it.box, b
 pub fn State.all_holds(self) -> read store.Table<Text, Hold> { @holds }
 
 pub fn State.add_hold(edit self, id: Str, take hold: Hold) { @holds.insert(id, hold) }
-
-pub fn State.replace_hold(edit self, id: Str, take hold: Hold) { @holds.put(id, hold) }
 
 // A file is also about its contract or case, so that a hold which names that catches the file.
 pub fn State.keywords_of(self, file: File) -> Keywords {

@@ -5,6 +5,7 @@ import json { Json }
 import server/http { Request, Response, SignedIn }
 import server/verbs { Verbs }
 import ../access
+import ../batch { time_to_match_batch }
 import ../hold { Hold, Scope }
 import ../keywords { Keywords }
 import ../labels { Title }
@@ -19,7 +20,11 @@ pub fn add_routes(edit router: http.Router<Text>) {
   router.write("POST /holds", place)
   router.read("GET /holds/:id", show)
   router.read("GET /holds/:id/files", list_files)
-  router.write("POST /holds/:id/release", release)
+
+  // It matches the hold against every file that's been signed for, which may fill several batches.
+  router.with(http.Options { cpu: time_to_match_batch }, group => {
+    group.write("POST /holds/:id/release", release)
+  })
 }
 
 data NewHold is Json { title: Title, scope: Scope }
@@ -107,7 +112,7 @@ fn release(caller: SignedIn<Text>, request: Request, id: Str) -> Response {
     }
 
     released = hold.release(access.stamp(state, tx))
-    state.replace_hold(id, released)
+    state.end_hold(id, released)
     http.json_of(200, view_of(id, released))
   })
 }

@@ -65,7 +65,7 @@ fn correct(caller: SignedIn<Text>, request: Request, code: Code, wanted: Correct
       fail error.conflict("that would take a file out of a legal hold", code: "held")
     }
 
-    state.retitle(code, retitling)
+    state.matters.put(code, retitling.now)
     http.json_of(200, view_of(code, retitling.now))
   })
 }
