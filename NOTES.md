@@ -46,6 +46,7 @@
 - A signature counts only while the box's files, their descriptions, schedules and event dates are exactly as signed, and its signer has the same role. If a change is undone before anyone signs again, it counts again, since it's still for exactly those files. That's so even if a held file passed through the box meanwhile, or the signer was dismissed and given the role back. The exception is rule 16.
 - A release removes the signatures of each box that was signed for with a file which the hold covers, and that of its batch's witness. Withdrawing one of those afterward gets 404.
 - A box also needs fresh approvals if a released hold comes to match one of its files, through a correction or a new rule of matching. That hold never covered the file while it was in force, so undoing the correction makes them count again.
+- The first start on data from before rule 16 ends each signature that's no later than the release of a hold which matches one of its files, as that's described now or was signed for in any box. If that can't be saved, the service doesn't start. Where every change had been undone by then, nothing shows the hold, and the signatures still count.
 - Approvals come in any order, and both witnesses sign after the last one. Each person has one role, so a witness is never also an approver or the officer.
 - A destroyed box leaves its storeroom. Asking for it, reusing its code or changing its files gets 410.
 - A batch stops at the first box that would take it past 500 boxes or 10,000 files, even if a later one would fit.

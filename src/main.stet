@@ -62,6 +62,7 @@ pub fn main() {
   // Check the settings first, since opening the data may upgrade it, and that can't be undone.
   http_config.validate(host)
   with saved_state.Store = database.open() {
+    state.mend_once()
     administrator.install()
     cores.each(config.core_count(port), _ => {
       http.serve(

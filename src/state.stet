@@ -2,6 +2,7 @@
 part state_batches
 part state_titles
 part state_releases
+part state_mending
 part state_rules
 part state_batch_rules
 part state_terms
@@ -10,6 +11,7 @@ part state_proofs
 part state_privacy
 
 import time { Date }
+import server/rules
 import server/saved_state { Tx }
 import server/store
 import ./batch {
@@ -60,6 +62,7 @@ pub type State {
   pub batches: store.Table<Text, Batch> = store.Table(),  // open or destroyed
   pub witnessed: store.Table<Text, FirstWitness> = store.Table(),  // by batch
   pub batch_certificates: store.Table<Text, BatchCertificate> = store.Table(),  // by batch
+  is_mended: Bool = false,  // see state_mending.stet
 }
 
 pub State is store.Tables
