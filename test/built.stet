@@ -95,3 +95,45 @@ pub fn try_signing(client: web.Client, action: Str, kind: Str, code: Str) -> Tex
   seen = json.object().put("fingerprint", fingerprint).finish()
   try_sending(client, "POST", "/{kind}/{code}/{action}", seen)
 }
+
+// It waits for longer than the server gives any request, so that it's the server that decides.
+pub fn patient(client: web.Client) -> web.Client { web.Client { ..client, timeout: 2m } }
+
+// Registers the department "finance", the schedule "bills", and the contract "c1".
+pub fn open_register(officer: web.Client, contract_title: Str) {
+  send(officer, "POST", "/departments", `{"code":"finance","title":"Finance"}`)
+  send(
+    officer,
+    "POST",
+    "/schedules",
+    `{"code":"bills","title":"Bills","period":{"years":7},"start":"last_date"}`,
+  )
+  contract = json.object().put("code", "c1").put("title", contract_title).put("kind", "contract")
+  send(officer, "POST", "/matters", contract.finish())
+}
+
+// Registers a box with one file of the same code, which names "c1" and is old enough to go.
+pub fn pack_one(officer: web.Client, box: Str, storeroom: Str, title: Str) {
+  placement = json.object().put("code", box).put("storeroom", storeroom)
+  send(officer, "POST", "/boxes", placement.finish())
+  subjects: List<Text> = ["Rent"]
+  description = json.object()
+    .put("title", title)
+    .put("department", "finance")
+    .put("subjects", subjects)
+    .put("first_date", "2010-01-01")
+    .put("last_date", "2010-12-31")
+    .put("schedule", "bills")
+    .put("matter", "c1")
+  file = json.object().put("code", box).put("box", box).object("description", description)
+  send(officer, "POST", "/files", file.finish())
+}
+
+data Placed is Json { id: Text }
+
+// Returns the hold's id.
+pub fn place(counsel: web.Client, subjects: List<Text>) -> Text {
+  scope = json.object().put("subjects", subjects)
+  hold = json.object().put("title", "Lawsuit").object("scope", scope)
+  counsel.post_json<Placed>("/holds", hold.finish()).id
+}
