@@ -9,6 +9,7 @@ import ../batch { BatchDossier, FirstWitness, Refusal, time_to_match_batch }
 import ../labels { Code }
 import ../state { database, State }
 import ./batches
+import ./refusals
 import ./signing { Reviewed, Signed }
 
 pub fn add_routes(edit router: http.Router<Text>) {
@@ -28,7 +29,9 @@ fn approve(caller: SignedIn<Text>, request: Request, code: Code, reviewed: Revie
 
     was_last = dossier.missing_approvals().size == 1
     http.json_of(200, Signed { status: if was_last { :cleared } else { :awaiting_approval } })
-  })
+  }) catch failure {
+    fail refusals.if_too_slow(failure)
+  }
 }
 
 // The second witness's signature and all of the certificates are one change.
@@ -48,7 +51,9 @@ fn witness(caller: SignedIn<Text>, request: Request, code: Code, reviewed: Revie
     }
 
     http.json_of(200, Signed { status })
-  })
+  }) catch failure {
+    fail refusals.if_too_slow(failure)
+  }
 }
 
 fn withdraw(caller: SignedIn<Text>, request: Request, code: Code) -> Response {

@@ -75,7 +75,9 @@ fn make(caller: SignedIn<Text>, request: Request, new: NewBatch) -> Response {
     state.batches.insert(new.code, batch)
     state.fill_batch(new.code, boxes)
     http.json_of(201, view_of(new.code, batch, BatchDossier { today, boxes }))
-  })
+  }) catch failure {
+    fail refusals.if_too_slow(failure)
+  }
 }
 
 type Awaited = me

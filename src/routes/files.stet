@@ -69,7 +69,9 @@ fn correct(
 
     state.files.put(code, corrected)
     http.json_of(200, view_of(state, code, corrected))
-  })
+  }) catch failure {
+    fail refusals.if_too_slow(failure)
+  }
 }
 
 // Moves all of the files, or none.

@@ -114,5 +114,7 @@ fn release(caller: SignedIn<Text>, request: Request, id: Str) -> Response {
     released = hold.release(access.stamp(state, tx))
     state.end_hold(id, released)
     http.json_of(200, view_of(id, released))
-  })
+  }) catch failure {
+    fail refusals.if_too_slow(failure)
+  }
 }

@@ -67,7 +67,9 @@ fn correct(caller: SignedIn<Text>, request: Request, code: Code, wanted: Correct
 
     state.matters.put(code, retitling.now)
     http.json_of(200, view_of(code, retitling.now))
-  })
+  }) catch failure {
+    fail refusals.if_too_slow(failure)
+  }
 }
 
 // An expected end isn't taken, since a contract may yet be extended.

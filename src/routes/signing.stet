@@ -10,6 +10,7 @@ import ../hold { time_to_match }
 import ../labels { Code }
 import ../state { database, State }
 import ./boxes
+import ./refusals
 
 pub fn add_routes(edit router: http.Router<Text>) {
   router.with(http.Options { cpu: time_to_match }, group => {
@@ -38,7 +39,9 @@ fn approve(caller: SignedIn<Text>, request: Request, code: Code, reviewed: Revie
     status = dossier.status(today)
     state.save_approval(code, dossier)
     http.json_of(200, Signed { status })
-  })
+  }) catch failure {
+    fail refusals.if_too_slow(failure)
+  }
 }
 
 // The second witness's signature and the certificate are one change, so nothing can come between
@@ -60,7 +63,9 @@ fn witness(caller: SignedIn<Text>, request: Request, code: Code, reviewed: Revie
     }
 
     http.json_of(200, Signed { status })
-  })
+  }) catch failure {
+    fail refusals.if_too_slow(failure)
+  }
 }
 
 fn withdraw(caller: SignedIn<Text>, request: Request, code: Code) -> Response {
