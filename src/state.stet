@@ -192,7 +192,8 @@ fn State.holds_to_check(self, codes: [Text]) -> List<(Text, Hold)> {
       }
     }
 
-    if row.value().narrowed_to(vocabulary) is some(hold) { holds.push((row.key(), hold)) }
+    narrowed = row.read(hold => hold.narrowed_to(vocabulary))
+    if narrowed is some(hold) { holds.push((row.key(), hold)) }
   }
 
   holds

@@ -9,20 +9,21 @@ pub fn State.frees_a_file(self, matter: Str, retitling: Retitling) -> Bool {
   codes = @files.all_with_key(it => it.matter, matter).keys()
   prove every code: Text { codes.has(code) == @is_on_matter(code, matter) }
 
+  in_force = @holds_in_force()
   var done = 0
   while done < codes.size {
     group = codes[done..].first_items(files_at_once)
-    if @frees_any(group, retitling) { return true }
+    if @frees_any(group, retitling, in_force) { return true }
     done += group.size
   }
 
   false
 }
 
-fn State.frees_any(self, codes: [Text], retitling: Retitling) -> Bool {
+fn State.frees_any(self, codes: [Text], retitling: Retitling, in_force: [Hold]) -> Bool {
+  proved require identical(in_force, @holds_in_force())
   claim result == any code in codes { @is_freed(code, retitling) }
 
-  in_force = @holds_in_force()
   if in_force.is_empty() { return false }
 
   retitling.takes_any_out(codes.map(code => @file(code)), in_force)
