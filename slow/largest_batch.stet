@@ -2,36 +2,32 @@
 // files, among many of the largest holds, with a punctuation mark after every letter. All of
 // the files name one contract, whose title is corrected first.
 //
-// It takes a minute or so, so the gate leaves it out. After `stet build`, run it in an empty
+// Whether a write on all of that fits in 30 s depends on the machine, so this checks what NOTES.md
+// promises of any: it's done, or else it's refused with 422 after 10 s or more and saves nothing,
+// and a smaller batch then goes through. It prints how long each one took.
+//
+// It takes several minutes, so the gate leaves it out. After `stet build`, run it in an empty
 // folder, with PROGRAM set to tmp/main's full path, PORT to a free port and URL to that port's
 // address.
 import exec
 import json { Json }
-import random
+import random { Rng }
 import web
-import /test/built { Review, alphabets, appointed, dotted, send, signed_in, start }
+import /test/built {
+  Review, alphabets, appointed, dotted, open_register, outcome, patient, place, send, signed_in,
+  start,
+}
 
 data Listed { file_count: Int }
 data Certificate is Json { boxes: List<Listed> }
+data Matter { title: Text }
+data Matters is Json { items: List<Matter> }
 
-// It waits as long as the server may take over a batch.
-fn patient(client: web.Client) -> web.Client { web.Client { ..client, timeout: 30s } }
+fn near_misses(edit rng: Rng) -> List<Text> {
+  List.filled_by(100, at => dotted(edit rng, alphabets[at % 3], 108) + "yyyyyyyyyyyy")
+}
 
-fn main() {
-  var rng = random.new(1)
-  server = start()
-  admin = signed_in("/login", "root")
-  (officer, counsel) =
-    (appointed(admin, "olga", `"officer"`), appointed(admin, "cora", `"counsel"`))
-  send(officer, "POST", "/departments", `{"code":"finance","title":"Finance"}`)
-  send(
-    officer,
-    "POST",
-    "/schedules",
-    `{"code":"bills","title":"Bills","period":{"years":7},"start":"last_date"}`,
-  )
-  contract = json.object().put("code", "c1").put("title", "Lease").put("kind", "contract")
-  send(officer, "POST", "/matters", contract.finish())
+fn stock(edit rng: Rng, officer: web.Client) {
   for number in 0..10_000 {
     (box, letters) = ("b{number / 1_000}", alphabets[number % 3])
     if number % 1_000 == 0 {
@@ -54,33 +50,94 @@ fn main() {
     file = json.object().put("code", number.zero_pad(64)).put("box", box)
     send(officer, "POST", "/files", file.object("description", description).finish())
   }
+}
 
-  for _ in 0..100 {
-    subjects = List.filled_by(100, at => dotted(edit rng, alphabets[at % 3], 108) + "yyyyyyyyyyyy")
-    scope = json.object().put("subjects", subjects)
-    send(
-      counsel,
-      "POST",
-      "/holds",
-      json.object().put("title", "Lawsuit").object("scope", scope).finish(),
-    )
+// Returns the reply, or none if the write ran out of time. It panics on any other refusal.
+fn attempt(client: web.Client, method: Str, path: Url, body: Str) -> web.Response? {
+  began = Clock.monotonic()
+  sent = patient(client).send(path, web.Request { method, body: :bytes("application/json", body) })
+  (result, took) = (outcome(sent), Clock.monotonic() - began)
+  Console.print("{method} {Str(path)} got {result} in {took}")
+  if sent is :response(response) and response.ok() { return response }
+  if result != "422 over_cpu" or took < 10s { panic("a write was refused for the wrong reason") }
+  none
+}
+
+fn status_of(client: web.Client, method: Str, path: Url) -> Text {
+  outcome(patient(client).send(path, web.Request { method }))
+}
+
+fn correct_title(edit rng: Rng, officer: web.Client) {
+  title = dotted(edit rng, alphabets[2], 400)
+  reply = attempt(officer, "PATCH", "/matters/c1", json.object().put("title", title).finish())
+  if officer.get_json<Matters>("/matters").items[0].title
+      != if reply is none { "Lease" } else { title } {
+    panic("the title isn't what the reply said")
+  }
+}
+
+// Returns false if a write ran out of time. The batch is then cancelled, and nothing is signed.
+fn destroy_cellar(edit rng: Rng, officer: web.Client, signers: [(web.Client, Text)]) -> Bool {
+  made = attempt(officer, "POST", "/batches", `{"code":"jan","storeroom":"cellar"}`) else {
+    if status_of(officer, "GET", "/batches/jan") != "404 not_found" { panic("a batch was saved") }
+    return false
   }
 
-  correction = json.object().put("title", dotted(edit rng, alphabets[2], 400))
-  send(patient(officer), "PATCH", "/matters/c1", correction.finish())
+  seen = json.object().put("fingerprint", made.parse_json<Review>().fingerprint).finish()
+  for done, (client, action) in signers {
+    if attempt(client, "POST", "/batches/jan/{action}", seen) is none {
+      for index, (signer, _) in signers {
+        expected = if index < done { "204" } else { "404 not_found" }
+        if status_of(signer, "DELETE", "/batches/jan/signature") != expected {
+          panic("the wrong signatures were saved")
+        }
+      }
 
-  made = patient(officer).post_json<Review>("/batches", `{"code":"jan","storeroom":"cellar"}`)
-  seen = json.object().put("fingerprint", made.fingerprint).finish()
-  for client in [appointed(admin, "fay", `{"approver":"finance"}`), counsel] {
-    send(patient(client), "POST", "/batches/jan/approve", seen)
+      if status_of(officer, "DELETE", "/batches/jan") != "204" { panic("a batch wasn't cancelled") }
+      return false
+    }
+
+    // A release has to be matched against every file that's now signed for.
+    if done == 0
+        and attempt(client, "POST", "/holds/{place(client, near_misses(edit rng))}/release", "")
+          is none {
+      panic("a hold couldn't be released")
+    }
   }
 
-  for name in ["walt", "wanda"] {
-    send(patient(appointed(admin, name, `"witness"`)), "POST", "/batches/jan/witness", seen)
+  true
+}
+
+fn main() {
+  var rng = random.new(1)
+  server = start()
+  admin = signed_in("/login", "root")
+  (officer, counsel) =
+    (appointed(admin, "olga", `"officer"`), appointed(admin, "cora", `"counsel"`))
+  open_register(officer, "Lease")
+  stock(edit rng, officer)
+  for _ in 0..100 { _ = place(counsel, near_misses(edit rng)) }
+  correct_title(edit rng, officer)
+
+  signers: List<(web.Client, Text)> = [
+    (counsel, "approve"),
+    (appointed(admin, "fay", `{"approver":"finance"}`), "approve"),
+    (appointed(admin, "walt", `"witness"`), "witness"),
+    (appointed(admin, "wanda", `"witness"`), "witness"),
+  ]
+
+  var box_count = 10
+  while not destroy_cellar(edit rng, officer, signers) {
+    if box_count == 1 { panic("even one box took too long") }
+    for number in box_count / 2..box_count {
+      send(officer, "PATCH", "/boxes/b{number}", `{"storeroom":"attic"}`)
+    }
+
+    box_count /= 2
   }
 
   boxes = officer.get_json<Certificate>("/batches/jan/certificate").boxes
-  if boxes.map(box => box.file_count) != List.filled(10, 1_000) {
+  if boxes.map(box => box.file_count) != List.filled(box_count, 1_000) {
     panic("the certificate is wrong")
   }
 
