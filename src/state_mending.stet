@@ -16,9 +16,23 @@ pub fn mend_once() {
 
 fn State.mend(edit self) {
   claim identical(self, State { ..old self, signed: @signed, witnessed: @witnessed })
-  claim only_lacks_signatures(self, old self) and gains_no_witness(self, old self)
+  claim gains_no_signature(self, old self) and gains_no_witness(self, old self)
 
-  for (box, released_at) in @unseen_releases() { @end_signatures_through(box, released_at) }
+  for (box, released_at) in @unseen_releases() {
+    invariant gains_no_signature(self, old self) and gains_no_witness(self, old self)
+
+    @end_signatures_through(box, released_at)
+  }
+}
+
+spec fn gains_no_signature(after: State, before: State) -> Bool {
+  every box: Text {
+    if after.signed.row(box) is some(now) {
+      before.signed.row(box) is some(was)
+        and now.contents == was.contents
+        and every signature in now.signatures { was.signatures.has(signature) }
+    }
+  }
 }
 
 // Each box that was signed for without seeing a release of one of its files, and when the last such

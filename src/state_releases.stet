@@ -10,7 +10,9 @@ pub fn State.end_hold(edit self, id: Str, take released: Hold) {
 
 // It goes by the files that each box was signed for, which may be in other boxes for now.
 fn State.boxes_signed_within(self, hold: Hold) -> List<Text> {
-  claim every box: Text { result.has(box) == @is_signed_within(box, hold) }
+  claim every box: Text {
+    result.has(box) == (@signed.row(box) is some(signed) and @reaches(hold, signed))
+  }
 
   @signed.all().keys().filter(box => {
     @signed.get(box) is some(signed) and signed.contents.any(item => @is_covered(item.code, hold))
@@ -18,7 +20,10 @@ fn State.boxes_signed_within(self, hold: Hold) -> List<Text> {
 }
 
 fn State.is_covered(self, code: Str, hold: Hold) -> Bool {
-  claim result == (@files.row(code) is some(file) and @is_in_scope(file, hold))
+  claim result
+    == (@files.row(code) is some(file)
+      and @keywords_of(file) returns _
+      and @is_in_scope(file, hold))
 
   file = @file(code)
   keywords = @keywords_of(file)
@@ -27,7 +32,9 @@ fn State.is_covered(self, code: Str, hold: Hold) -> Bool {
 
 fn State.end_signatures(edit self, boxes: [Text]) {
   claim identical(self, State { ..old self, signed: @signed, witnessed: @witnessed })
-  claim every box in boxes { @is_unsigned(box) }
+  claim every box in boxes {
+    @signed.row(box) is none and @has_no_batch_witness(@boxes.row(box))
+  }
 
   for box in boxes {
     @signed.remove(box)

@@ -152,7 +152,9 @@ spec fn no_signature_outlasts_a_hold(before: State, after: State) -> Bool {
         and hold.released is none
         and after.holds.row(id)?.released is not none {
       every box: Text {
-        if before.is_signed_within(box, hold) { after.is_unsigned(box) }
+        if before.signed.row(box) is some(signed) and before.reaches(hold, signed) {
+          after.signed.row(box) is none and after.has_no_batch_witness(before.boxes.row(box))
+        }
       }
     }
   }

@@ -61,17 +61,30 @@ spec fn State.is_released_from(self, file: File, hold_id: Text) -> Bool {
   @holds.row(hold_id) is some(hold) and hold.released is not none and @is_in_scope(file, hold)
 }
 
-// The box was last signed for with a file that's now in the hold's scope.
-spec fn State.is_signed_within(self, box: Str, hold: Hold) -> Bool {
-  @signed.row(box) is some(signed) and any item in signed.contents {
-    @files.row(item.code) is some(file) and @is_in_scope(file, hold)
+// One of the files that were signed for is now in the hold's scope.
+spec fn State.reaches(self, hold: Hold, signed: Dossier) -> Bool {
+  any item in signed.contents {
+    @files.row(item.code) is some(file)
+      and @keywords_of(file) returns _
+      and @is_in_scope(file, hold)
   }
 }
 
-// No signature is saved for the box, nor a witness's for its batch.
-spec fn State.is_unsigned(self, box: Str) -> Bool {
-  @signed.row(box) is none
-    and if @boxes.row(box)?.batch is some(batch) { @witnessed.row(batch) is none }
+// No witness's signature is saved for the box's batch, if it has one.
+spec fn State.has_no_batch_witness(self, box: RecordsBox?) -> Bool {
+  if box?.batch is some(batch) { @witnessed.row(batch) is none }
+}
+
+// The list has each hold that's in force, and no other.
+spec fn State.are_in_force(self, holds: [Hold]) -> Bool {
+  (every hold in holds {
+    hold.released is none and any id: Text { identical(@holds.row(id), some(hold)) }
+  })
+    and every id: Text {
+      if @holds.row(id) is some(hold) and hold.released is none {
+        any listed in holds { identical(listed, hold) }
+      }
+    }
 }
 
 spec fn State.is_on_matter(self, code: Text, matter: Str) -> Bool {

@@ -21,7 +21,7 @@ pub fn State.frees_a_file(self, matter: Str, retitling: Retitling) -> Bool {
 }
 
 fn State.frees_any(self, codes: [Text], retitling: Retitling, in_force: [Hold]) -> Bool {
-  proved require identical(in_force, @holds_in_force())
+  proved require @are_in_force(in_force)
   claim result == any code in codes { @is_freed(code, retitling) }
 
   if in_force.is_empty() { return false }
@@ -30,15 +30,7 @@ fn State.frees_any(self, codes: [Text], retitling: Retitling, in_force: [Hold]) 
 }
 
 fn State.holds_in_force(self) -> List<Hold> {
-  claim every hold in result {
-    hold.released is none and any id: Text { identical(@holds.row(id), some(hold)) }
-  }
-
-  claim every id: Text {
-    if @holds.row(id) is some(hold) and hold.released is none {
-      any listed in result { identical(listed, hold) }
-    }
-  }
+  claim @are_in_force(result)
 
   @holds.all().values().filter(hold => hold.is_active())
 }
