@@ -3,7 +3,7 @@
 import exec
 import json { Json }
 import web
-import ./built { restore, send, signed_in, start, try_signing }
+import ./built { place, restore, send, signed_in, start, try_signing }
 
 // Each box below has one file of the same code, whose subject was "Rent" when Fay, Cora and Walt
 // signed for it. Each hold is on the box's code, and has been released.
@@ -22,7 +22,6 @@ const saved = embed "saved_by_version_7/data/"
 data Signer { name: Text }
 data ShownBox is Json { signatures: List<Signer> }
 data ShownBatch is Json { witnesses: List<Signer> }
-data Placed is Json { id: Text }
 
 fn correct(officer: web.Client, file: Str, subject: Text, matter: Str? = none) {
   subjects: List<Text> = [subject]
@@ -79,8 +78,8 @@ fn main() {
   check_signatures(wanda)
 
   // This hold never covers the file while it's in force, so a later start mustn't end anything.
-  hold = counsel.post_json<Placed>("/holds", `{"title":"Lawsuit","scope":{"subjects":["Oscorp"]}}`)
-  send(counsel, "POST", "/holds/{hold.id}/release", "")
+  id = place(counsel, ["Oscorp"])
+  send(counsel, "POST", "/holds/{id}/release", "")
   correct(officer, "oscorp", "Oscorp")
   _ = exec.stop(server, :kill, 0s)
 

@@ -4,12 +4,11 @@ import exec
 import json { Json }
 import random { Rng }
 import web
-import ./built { Review, alphabets, appointed, dotted, send, sign, signed_in, start }
+import ./built { Review, alphabets, appointed, dotted, place, send, sign, signed_in, start }
 
 const files_in_box = 1_000
 const hold_count = 100
 
-data Placed is Json { id: Text }
 data Listed { code: Text }
 data Page is Json { items: List<Listed> }
 
@@ -39,12 +38,6 @@ fn add_file(officer: web.Client, box: Str, code: Str, written: List<Text>) {
     "/files",
     `{"box":"` + box + `","code":"` + code + `","description":` + description(written) + "}",
   )
-}
-
-fn place(counsel: web.Client, subjects: List<Text>) -> Text {
-  scope = json.object().put("subjects", subjects)
-  hold = json.object().put("title", "Lawsuit").object("scope", scope)
-  counsel.post_json<Placed>("/holds", hold.finish()).id
 }
 
 // Each of these misses only by its last word, though the box has all of that word's letters.
