@@ -1,8 +1,7 @@
 # Notes
 
 ## Open questions
-- Should counsel be able to let a title's correction through, without releasing a hold? The ticket has a good title always get 200, but rule 2 outranks it. So a correction that would take any file out of a hold in force gets 409 `held`. Counsel can place a hold that also finds the new title, and then release the old one.
-- Should a file that's already destroyed count for that? It does today, since a hold's list of files is how counsel learns that something it covers was shredded.
+None.
 
 ## Rules that must always hold
 1. A box is never approved or destroyed while any file inside is held, too young or awaiting its starting event.
@@ -26,6 +25,7 @@
 ## Other rules
 - A start whose `ADMIN_NAME` is an administrator's, in capitals or not, makes them the only one, whatever `ADMIN_PASSWORD` is. If that can't be saved, as on a full disk, the service doesn't start.
 - A replaced administrator's tokens still work, as an ordinary account's.
+- No history of roles is kept.
 - Nobody can reset a password, since whoever could might sign as someone else. Someone who forgets theirs has to join under a new name.
 - A box is destroyed at the second witness's signature. A hold that arrives between the two witnesses still stops it, so both should sign at the shredder, as the box goes in.
 - A held file may be moved out, so that its box can go. The hold follows the file, and stops the box that it's put in.
@@ -34,15 +34,18 @@
 - A file is kept through the last day of its period, and may go the day after. Days are in UTC. A period that would end on a day that its month lacks ends on that month's last day.
 - A changed period, or a reopened matter, applies at once to every file that's still kept. A matter's end can't be recorded before its day.
 - A corrected title applies at once to every file that names the matter, even in an open batch, and for released holds too. A title isn't part of what's signed, so a box or batch keeps its fingerprint and signatures unless the holds on its files change.
+- A released hold lists the files that it matches by today's descriptions and titles, and a hold that finds no file gets no warning.
 - A hold has to match by subject, department and dates together. A part that's left out matches everything, so an empty scope stops every box. It also covers files that are registered later.
 - A hold's subject matches if each of its words is somewhere in the file's title, its subjects, or its matter's code or title. Case, accents and order don't count, and æ matches ae. Every decimal digit, such as ٣ or ૩, matches its 0 to 9. Every Latin letter that Unicode names as one of A to Z "with" a hook, a stroke or the like, such as ø, ƙ or ɽ, matches that letter. That takes in small capitals such as ʛ, but not a letter with another name, such as the turned ɻ. README.md says how punctuation and spaces do.
 - Punctuation is any character that isn't a letter, a digit or a space, so it includes symbols such as &, + and ™, and invisible ones such as a zero-width space or a soft hyphen. Numerals such as Ⅷ and ② are symbols too, so a hold on "Henry Ⅷ" stops every file about a Henry, while one on "Henry VIII" finds "Henry Ⅷ" without the others. Letters and digits never share a word, so "C1234" is "C-1234".
 - A symbol that Unicode spells with letters or digits, such as ™, Ⅳ or ², also matches that spelling, joined to its neighbours or apart. So "Acme™" matches "Acme", "AcmeTM" and "Acme TM". A text is read with all such symbols spelled out, with only its numerals, or with none.
 - Each word of a subject is looked for by itself, so one mark in a file may be read both ways: "Walmart Mart" finds "Wal-Mart".
 - A signature or a file's correction that takes over 10 s to match the holds gets 422, and nothing is saved. Split such a box. It takes a full box that's made to nearly match five of the largest holds, or two if both are full of symbols. Releasing those holds doesn't help, and each try keeps other writes, including a new hold, waiting for 10 s.
-- Making or signing a batch gets 422 after 30 s, and keeps other writes waiting meanwhile. Signing 10,000 of the largest files, full of punctuation, among 100 of the largest holds takes 10 to 20 s. A signature that would save over 64 MiB gets 413, as when each of 10,000 files is under 200 released holds. Nothing is saved either way, so take some boxes out. Making one also looks at each blocked box that it passes over, so if there are too many, relocate some first.
-- Correcting a title gets 422 after 30 s, saves nothing, and keeps other writes waiting meanwhile. For 10,000 of the largest files, full of punctuation, among 100 of the largest holds, it takes 10 to 25 s. For as many ordinary files it takes well under a second.
-- A read is given up after 30 s. A list of batches would reach that at three of those slowest batches, or some 300 ordinary full ones that are open. A storeroom's suggestions would reach it at about 10,000 boxes with nothing to suggest, among 35,000 subjects of holds.
+- Making or signing a batch, correcting a title and releasing a hold each get 422 `over_cpu` after 30 s, and save nothing. Each keeps other writes, including a new hold, waiting for up to 10 s. If one is waiting by then, it goes first, and the slow write gets that 422 when it ends.
+- The slowest batch that we know of has 10,000 of the largest files, full of punctuation, among 100 of the largest holds. Making or reading it takes 7 to 20 s, depending on the machine. Signing it takes twice that, so it may get 422. A signature that would save over 64 MiB gets 413, as when each of 10,000 files is under 200 released holds. Either way, take some boxes out. Making a batch also looks at each blocked box that it passes over, so if there are too many, relocate some first.
+- Correcting the title of that batch's contract takes about as long as signing it, so it may get 422 until some of those holds are released. Released holds add next to nothing. For 10,000 ordinary files it takes under a second, even among 500 holds of 100 subjects.
+- A release is matched against every file that's been signed for and is still kept. That takes about 0.1 s for 10,000 ordinary files, and 5 s for as many of the largest. If it gets 422, the hold stays in force, so destroy some of the other signed boxes first.
+- A read is given up after 30 s. A list of batches may reach that at two of those slowest batches, or some 300 ordinary full ones that are open, or 30 of them among 500 holds of 100 subjects. Among those holds, a storeroom's suggestions would reach it at about 20,000 boxes with nothing to suggest.
 - A signature counts only while the box's files, their descriptions, schedules and event dates are exactly as signed, and its signer has the same role. If a change is undone before anyone signs again, it counts again, since it's still for exactly those files. That's so even if a held file passed through the box meanwhile, or the signer was dismissed and given the role back. The exception is rule 16.
 - A release removes the signatures of each box that was signed for with a file which the hold covers, and that of its batch's witness. Withdrawing one of those afterward gets 404.
 - A box also needs fresh approvals if a released hold comes to match one of its files, through a correction or a new rule of matching. That hold never covered the file while it was in force, so undoing the correction makes them count again.

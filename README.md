@@ -7,7 +7,7 @@ An HTTP service that clears boxes of old records for shredding. It works out how
     stet build
     ADMIN_NAME=root ADMIN_PASSWORD='a long passphrase' tmp/main
 
-It listens on `HOST` and `PORT` (127.0.0.1:8080), and keeps its data in the folder `DATA` (data/). Anyone may join, but sees nothing until the administrator gives them a role. **Check a name with its owner before you give it a role,** since anyone may join under one that only looks like another, such as "ｆａｙ" for "fay", or under an email address that isn't theirs. Data from an earlier release is upgraded as it's read, and that release can't open it afterward, so take a backup first.
+It listens on `HOST` and `PORT` (127.0.0.1:8080), and keeps its data in the folder `DATA` (data/). Anyone may join, but sees nothing until the administrator gives them a role. **Check a name with its owner before you give it a role,** since anyone may join under one that only looks like another, such as "ｆａｙ" for "fay", or under an email address that isn't theirs. Data from an earlier release is upgraded as it's read, and that release can't open it afterward, so take a backup first. Earlier releases could let a signature from before a hold count again. The first start ends those that the data still shows to be such, but it can't find one whose changes had all been undone. So have counsel look again at any cleared box that was approved before a hold's release.
 
 This takes one box from the cellar to its certificate:
 
@@ -88,6 +88,8 @@ A hold's subject finds a file if each of its words is in the file, in any order,
 
 **A space is always a break, and words match whole.** So "Walmart" doesn't find "Wal Mart", nor "invoice" "invoices". Every word has to be there, so "Johnson and Johnson" doesn't find "Johnson & Johnson", nor "Macy's" "Macy". No other spellings are tried, so "Mueller" doesn't find "Müller", nor "C-12" "C-0012", nor "Θράκη" "Θρᾴκη". List each such variant as a subject of the hold.
 
+**A hold ends the earlier signatures for each file that it covers, for good.** After its release, their boxes need fresh approvals, and their batches fresh witnesses, whatever is corrected, moved or undone.
+
 ## Correcting a title
 
     call $olga PATCH /matters/c1 '{"title":"Globex lease"}'
@@ -121,7 +123,7 @@ Holds go by the new title at once, so one on "Globex" now blocks each box and ba
 | | `DELETE /batches/:code/boxes/:box` | Takes the box out. Taking out the last one cancels the batch |
 | | `DELETE /batches/:code` | Cancels it, which frees its boxes and its code |
 | Counsel | `POST /holds` | `title`, and a `scope` with any of `subjects`, `departments`, `from` and `to`. See [Placing a hold](#placing-a-hold) |
-| | `POST /holds/:id/release` | |
+| | `POST /holds/:id/release` | Removes the earlier signatures for its files |
 | Officer, counsel | `GET /holds`, `/holds/:id`, `/holds/:id/files` | The holds, and the files in each one's scope |
 | Approver, counsel | `POST /boxes/:code/approve` | The `fingerprint` of the box as they saw it |
 | | `POST /batches/:code/approve` | The batch's `fingerprint`. It approves each box that needs their role's approval |
@@ -148,7 +150,8 @@ A list comes as `items` and `next`. Pass `next` as `?from=` for the following pa
 - A hold covers just the files that share a day with its dates, are in one of its departments and have each word of one of its subjects. A hold with no dates, no departments or no subjects isn't limited by them.
 - A file's words are those of its title and subjects and its matter's code and title, as they now read, even in upgraded data. Punctuation inside a name doesn't hide it, whether that's in the hold or in the file.
 - Only counsel places or releases a hold, under their own name and at that time, and no edit takes a file out of one that's in force, whether it's to the file or to its matter's title.
-- Once a hold is released, a box needs fresh signatures for as long as that hold still matches one of its files.
+- A release leaves no saved signature on any box that was signed for with a file which the hold covers, wherever that file is now, and no witness's on that box's batch. No file has left the hold by then, and a signature that's been removed never comes back. So nothing is destroyed on a signature from before a hold covered one of its files, unless an earlier release of the service kept it.
+- A box also needs fresh signatures for as long as a hold that was released after them matches one of its files.
 - Only an administrator gives or takes a role, and the service never promotes an existing account to administrator. That the accounts library doesn't either, when a start gives it an old name, is only tested.
 - Only the officer changes departments, schedules, matters, boxes and files, and makes or cancels batches, except that a box leaves its storeroom with its certificate. Whatever a file is made to name is registered, and stays so until its box is destroyed.
 - Correcting a matter's title changes no file, schedule or other matter, nor its own code, kind or end. So it doesn't change how long a file is kept under its schedule.
@@ -160,12 +163,11 @@ A list comes as `items` and `next`. Pass `next` as `?from=` for the following pa
 - All of a batch's boxes get their certificates in the change that saves the batch's own, or none do. That one lists exactly the boxes that are in the batch, which are those that its first witness signed for, and it never changes.
 - A box is in one open batch at most, and joins it only as it's made. Until it leaves, it takes no files, stays in its storeroom, and can't be discarded or witnessed alone.
 
-Those proofs leave three gaps:
+Those proofs leave two gaps:
 - **Which spellings count as the same word is only tested.** That's splitting a text into words and punctuation, ignoring case and accents, reading other scripts' digits, and spelling out symbols such as ™, where rule 7 of NOTES.md has an exception. Every decimal digit is tested, and every Latin letter with a hook, a stroke or the like.
 - **That a signer saw what they signed is only tested.** No proof says that an out-of-date fingerprint is refused, for any signer of a box or a batch.
-- **If a correction stops a released hold from matching, no proof keeps the old signatures from counting again.** Correcting a title is meant to end them, but doesn't always (REVIEWS.md, bugs 2 and 4). Undoing a file's correction can bring them back too.
 
-The proved rules on stored data are also checked at each change, before it's saved. Two are only proved: that the words saved for matching are those of the text, and that no account is promoted.
+The proved rules on stored data are also checked at each change, before it's saved. Three are only proved: that the words saved for matching are those of the text, that a release ends its files' signatures, and that no account is promoted.
 
 **Proved** of the functions that the routes call. That each route passes them the right values, and sends what they return, is only tested.
 - A box or batch takes a signature just when it's due: all of its files may go, and either that approval is missing, or all approvals are in and that witness hasn't signed.
@@ -179,13 +181,15 @@ The proved rules on stored data are also checked at each change, before it's sav
 - That requests and replies carry the right values, including the certificate's JSON. The server is compared with a plain model, through batches, corrections to files and titles, moves, holds, changes of role and period, passing days and crashes.
 - That every route gives approvers and witnesses the same replies under two holds that cover the same files, and who else may read what.
 - That a corrected title keeps the signatures of a box or batch that reads the same.
+- That an old signature doesn't show while its file is held, and that a release ends no others, so an undone change counts again where no hold covered a file that was signed for.
+- That any name which can join can be given a role, and have it taken away.
 - That withdrawing ends the signer's own signatures, and nobody else's.
 - That a file's matter is the kind, contract or case, that its schedule waits for.
-- That the largest boxes and batches, and a correction for 10,000 files, are answered within a request's time and memory. NOTES.md has the exceptions. The slowest batch is in slow/, which the gate doesn't run.
+- That the largest boxes and batches, and a correction for 10,000 files, are answered within a request's time and memory. NOTES.md has the exceptions. A write that's too slow gets 422, saves nothing and lets a new hold past. The slowest batch may be one of those, and is in slow/, which the gate doesn't run.
 - That a new batch takes every box that it should and no other, that joining ends a box's own witness signature, and that an approval of a batch reaches every box that needs it.
 - Finding a storeroom's boxes, the packing groups and fingerprints.
 - That a start replaces the right administrators, all at once or not at all, and always leaves one. The server is compared with a plain model through sequences of starts, and a simulation breaks starts with kills, power cuts and disk failures.
-- Reading an earlier release's data.
+- Reading an earlier release's data, and ending the signatures that it shows to be from before a hold.
 - Races, crashes and disk failures, including that a crash never leaves part of a batch destroyed.
 
 A search of generated requests also looks for a sequence that breaks a rule, on every route. It has 128 seeds, and the gate runs the first 32. **Run the other 96 by hand** after a change to a route or a rule. They take about half an hour on four cores:

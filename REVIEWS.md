@@ -1,5 +1,7 @@
 # Reviews
 
+Bugs 1 to 5 below have since been fixed, and the owner has settled the questions. NOTES.md has today's rules.
+
 ## 2027-01-09, at a4fcc44
 
 All of this was seen in the built server. The people are the ticket's. Unless a case says otherwise, a file is finance's, is from 2010, has the title "Letters" and the subject "Rent", and is old enough to go.
