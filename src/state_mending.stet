@@ -18,11 +18,7 @@ fn State.mend(edit self) {
   claim identical(self, State { ..old self, signed: @signed, witnessed: @witnessed })
   claim gains_no_signature(self, old self) and gains_no_witness(self, old self)
 
-  for (box, released_at) in @unseen_releases() {
-    invariant gains_no_signature(self, old self) and gains_no_witness(self, old self)
-
-    @end_signatures_through(box, released_at)
-  }
+  for (box, released_at) in @unseen_releases() { @end_signatures_through(box, released_at) }
 }
 
 spec fn gains_no_signature(after: State, before: State) -> Bool {
