@@ -7,7 +7,7 @@ An HTTP service that clears boxes of old records for shredding. It works out how
     stet build
     ADMIN_NAME=root ADMIN_PASSWORD='a long passphrase' tmp/main
 
-It listens on `HOST` and `PORT` (127.0.0.1:8080), and keeps its data in the folder `DATA` (data/). Anyone may join, but sees nothing until the administrator gives them a role. **Check a name with its owner before you give it a role,** since anyone may join under one that only looks like another, such as "ｆａｙ" for "fay", or under an email address that isn't theirs. Data from an earlier release is upgraded as it's read, and that release can't open it afterward, so take a backup first. Earlier releases could let a signature from before a hold count again. The first start ends those that the data still shows to be such, but it can't find one whose changes had all been undone. So have counsel look again at any cleared box that was approved before a hold's release.
+It listens on `HOST` and `PORT` (127.0.0.1:8080), and keeps its data in the folder `DATA` (data/). Anyone may join, but sees nothing until the administrator gives them a role. **Check a name with its owner before you give it a role,** since anyone may join under one that only looks like another, such as "ｆａｙ" for "fay", or under an email address that isn't theirs. Data from an earlier release is upgraded as it's read, and that release can't open it afterward, so take a backup first. Earlier versions could let a signature from before a hold count again. The first start ends those that the data still shows to be such, but it can't find one whose changes had all been undone. So have counsel look again at any cleared box that was approved before a hold's release.
 
 This takes one box from the cellar to its certificate:
 
@@ -150,7 +150,7 @@ A list comes as `items` and `next`. Pass `next` as `?from=` for the following pa
 - A hold covers just the files that share a day with its dates, are in one of its departments and have each word of one of its subjects. A hold with no dates, no departments or no subjects isn't limited by them.
 - A file's words are those of its title and subjects and its matter's code and title, as they now read, even in upgraded data. Punctuation inside a name doesn't hide it, whether that's in the hold or in the file.
 - Only counsel places or releases a hold, under their own name and at that time, and no edit takes a file out of one that's in force, whether it's to the file or to its matter's title.
-- A release leaves no saved signature on any box that was signed for with a file which the hold covers, wherever that file is now, and no witness's on that box's batch. No file has left the hold by then, and a signature that's been removed never comes back. So nothing is destroyed on a signature from before a hold covered one of its files, unless an earlier release of the service kept it.
+- A release leaves no saved signature on any box that was signed for with a file which the hold covers, wherever that file is now, and no witness's on that box's batch. No file has left the hold by then, and a signature that's been removed never comes back. So nothing is destroyed on a signature from before a hold covered one of its files, unless an earlier version of the service kept it.
 - A box also needs fresh signatures for as long as a hold that was released after them matches one of its files.
 - Only an administrator gives or takes a role, and the service never promotes an existing account to administrator. That the accounts library doesn't either, when a start gives it an old name, is only tested.
 - Only the officer changes departments, schedules, matters, boxes and files, and makes or cancels batches, except that a box leaves its storeroom with its certificate. Whatever a file is made to name is registered, and stays so until its box is destroyed.
