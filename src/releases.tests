@@ -1,11 +1,12 @@
 // What a hold does to the signatures from before it, through the server.
+import tasks
 import server/scenarios { TestClient, kill, start, wait }
 import ./cellar { make_batch, sign_batch, signers, witnesses }
 import ./file { Description }
 import ./hold { Scope }
 import ./labels { Code, Subject }
 import ./samples { expired }
-import ./scenes { Office, column, sign, with_office }
+import ./scenes { Office, column, reviewed, sign, with_office }
 
 with scenarios
 
@@ -115,5 +116,23 @@ test "a batch doesn't show its witness from before a release, even if its approv
     expect office.retitle("c1", "Acme").status() == 200
     expect office.batch("jan").text_at("status") == "awaiting_approval"
     expect witnesses(office, "jan").is_empty()
+  })
+}
+
+test "however a release, an undoing and the last witness race, the box isn't destroyed" {
+  with_lease("Lease", office => {
+    office.bring_to_shredder(is_batched: false)
+    seen = reviewed(office.officer, "b1")
+    office.set_subjects(["Umbrella"])
+    id = office.place_hold(Scope { subjects: ["Umbrella"] })
+    statuses = simulate(only: [], () => tasks.map_index(3, racer => match racer {
+      0 => office.release(id).status()
+      1 => office.correct("f1", letters(["Rent"], "c1")).status()
+      else => office.witnesses[1].post("/boxes/b1/witness", seen).status()
+    }))
+
+    expect statuses[0] == 200 and statuses[2] == 409
+    office.set_subjects(["Rent"])
+    office.expect_unsigned(is_batched: false)
   })
 }
