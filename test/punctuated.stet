@@ -4,7 +4,9 @@ import exec
 import json { Json }
 import random { Rng }
 import web
-import ./built { Review, alphabets, appointed, dotted, place, send, sign, signed_in, start }
+import ./built {
+  Review, alphabets, appointed, dotted, patient, place, send, sign, signed_in, start,
+}
 
 const files_in_box = 1_000
 const hold_count = 100
@@ -104,7 +106,7 @@ fn main() {
 
   for (copies, symbols) in likenesses {
     pack_copies(edit rng, officer, "copies-{copies}", copies, symbols)
-    sign(counsel, "approve", "copies-{copies}")
+    sign(patient(counsel), "approve", "copies-{copies}")
   }
 
   _ = officer.get("/storerooms/cellar/suggestions")
