@@ -192,7 +192,7 @@ The proved rules on stored data are also checked at each change, before it's sav
 - Reading an earlier release's data, and ending the signatures that it shows to be from before a hold.
 - Races, crashes and disk failures, including that a crash never leaves part of a batch destroyed.
 
-A search of generated requests also looks for a sequence that breaks a rule, on every route. It has 128 seeds, and the gate runs the first 32. **Run the other 96 by hand** after a change to a route or a rule. They take about half an hour on four cores:
+A search of generated requests also looks for a sequence that breaks a rule, on every route. It has 128 seeds, and the gate runs the first 32. **Run the other 96 by hand** after a change to a route or a rule. They take 30 to 90 minutes on four cores:
 
     sh slow/other_seeds.sh
 

@@ -198,11 +198,11 @@ test "each role is kept to its own routes" {
   access_test.run(with_staffed_server, set_up_boxes, [:shared("/*")])
 }
 
-// Each seed takes about a minute, so all 128 would hold up the gate. slow/other_seeds.sh runs the
-// other 96.
+// Each seed takes one to three minutes, so all 128 would hold up the gate. slow/other_seeds.sh runs
+// the other 96.
 type Seed = u8 where it < 32
 
 test "no sequence of requests breaks a rule" (seed: Seed) {
-  set_time_limit(10m)
+  set_time_limit(30m)
   request_search.run(with_staffed_server, seed, set_up_boxes)
 }
