@@ -3,7 +3,7 @@ import codec
 import json { Json }
 import sha256
 import time { Date }
-import ./dossier { Dossier, Signature, Status }
+import ./dossier { Dossier, Refusal, Signature, Status }
 import ./labels { Code }
 import ./person { Role }
 
@@ -32,8 +32,6 @@ pub data FirstWitness { signature: Signature, seals: List<Seal> }
 // What was in each box is on that box's own certificate.
 pub data BatchCertificate { destroyed_at: Moment, witnesses: List<Signature>, boxes: List<Text> }
 
-pub type Refusal = blocked | not_owner | not_cleared | already_signed
-
 pub fn BatchDossier.status(self) -> Status {
   claim (result is not :blocked) == every box in @boxes { box.dossier.may_all_go(@today) }
   claim (result is :cleared | :destroyed)
@@ -57,6 +55,18 @@ pub fn BatchDossier.missing_approvals(self) -> List<Role> {
   missing.keys().sorted_by(role => role is not :counsel)
 }
 
+// The status of a batch that isn't blocked, once each box that awaits the role has its approval.
+// That ends any witness's signature, so the batch isn't destroyed. Reading the batch again would
+// give the same answer, but would match all of its files against the holds once more.
+pub fn BatchDossier.status_once_approved_as(self, role: Role) -> Status {
+  claim result is :cleared | :awaiting_approval
+  claim (result is :cleared) == every other: Role {
+    other == role or every box in @boxes { not box.dossier.awaits(other) }
+  }
+
+  if @missing_approvals().all(missing => missing == role) { :cleared } else { :awaiting_approval }
+}
+
 pub fn Seal.new(box: Str, dossier: Dossier) -> Seal {
   Seal { box, fingerprint: dossier.fingerprint() }
 }
@@ -69,6 +79,7 @@ pub fn BatchDossier.fingerprint(self) -> Text { codec.hex(sha256.sha256(json.enc
 // Why the batch wouldn't take that person's signature, or none if it would.
 pub fn BatchDossier.refusal(self, user_id: Str, role: Role) -> Refusal? {
   claim (result is none) == @is_due(user_id, role)
+  claim result is not some(:empty)
 
   status = @status()
   if status is :blocked { return :blocked }

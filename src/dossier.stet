@@ -23,6 +23,7 @@ pub data Certificate {
 pub type Status = empty | blocked | awaiting_approval | cleared | destroyed
 pub Status is Json
 
+// Why a box or a batch won't take a signature. A batch with an empty box is `blocked`.
 pub type Refusal = empty | blocked | not_owner | not_cleared | already_signed
 
 pub fn Dossier.status(self, today: Date) -> Status {
@@ -93,48 +94,47 @@ pub spec fn Dossier.awaits(self, role: Role) -> Bool {
     and every signature in @signatures { signature.role != role }
 }
 
-pub fn Dossier.approve(edit self, take signature: Signature, today: Date) {
-  // An approval that's due is never refused, and costs no other approval.
-  claim succeeds == ((old self).may_all_go(today) and (old self).awaits((old signature).role))
-  claim if succeeds {
-    @contents == old @contents
-      and @signatures
-        == (old @signatures).filter(earlier => earlier.role is not :witness) + [old signature]
+// Why the box wouldn't take that person's signature, or none if it would.
+pub fn Dossier.refusal(self, user_id: Str, role: Role, today: Date) -> Refusal? {
+  claim (result is none) == @is_due(user_id, role, today)
+
+  status = @status(today)
+  if status is :empty { return :empty }
+  if status is :blocked { return :blocked }
+  if role is :witness {
+    if status is :awaiting_approval { return :not_cleared }
+    if status is :destroyed or @is_signed_by(user_id) { return :already_signed }
+    return none
   }
 
-  match @status(today) {
-    :empty => fail Refusal.empty
-    :blocked => fail Refusal.blocked
-    :awaiting_approval | :cleared | :destroyed => {}
-  }
+  if @missing_approvals().has(role) { return none }
+  if @is_signed_as(role) { :already_signed } else { :not_owner }
+}
 
-  if @is_signed_as(signature.role) { fail Refusal.already_signed }
-  if not @missing_approvals().has(signature.role) { fail Refusal.not_owner }
+spec fn Dossier.is_due(self, user_id: Str, role: Role, today: Date) -> Bool {
+  @may_all_go(today)
+    and if role is :witness {
+      @is_approved()
+        and not @is_witnessed()
+        and every earlier in @signatures { earlier.user_id != user_id }
+    } else {
+      @awaits(role)
+    }
+}
+
+pub fn Dossier.add_approval(edit self, take approval: Signature) {
+  // An approval costs no other approval.
+  claim @contents == old @contents
+  claim @signatures
+    == (old @signatures).filter(earlier => earlier.role is not :witness) + [old approval]
 
   // A witness can only have signed under an approval that has since ended.
   @signatures.retain(earlier => earlier.role is not :witness)
-  @signatures.push(signature)
+  @signatures.push(approval)
 }
 
-pub fn Dossier.witness(edit self, take signature: Signature, today: Date) {
-  // A cleared box takes the signature of anyone who hasn't signed for it yet.
-  claim succeeds
-    == ((old self).may_all_go(today)
-      and (old self).is_approved()
-      and not (old self).is_witnessed()
-      and every earlier in old @signatures { earlier.user_id != (old signature).user_id })
-  claim if succeeds {
-    @contents == old @contents and @signatures == old @signatures + [old signature]
-  }
+pub fn Dossier.add_witness(edit self, take witness: Signature) {
+  claim @contents == old @contents and @signatures == old @signatures + [old witness]
 
-  match @status(today) {
-    :empty => fail Refusal.empty
-    :blocked => fail Refusal.blocked
-    :awaiting_approval => fail Refusal.not_cleared
-    :destroyed => fail Refusal.already_signed
-    :cleared => {}
-  }
-
-  if @is_signed_by(signature.user_id) { fail Refusal.already_signed }
-  @signatures.push(signature)
+  @signatures.push(witness)
 }

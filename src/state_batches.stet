@@ -134,16 +134,17 @@ fn State.set_batch(edit self, box: Str, batch: Code?) {
   }
 }
 
-// Gives the approval to each box that needs one in its role. The batch mustn't be blocked.
+// Gives the approval to each box that needs one in its role.
 pub fn State.approve_batch(edit self, dossier: BatchDossier, signature: Signature) {
   proved require @has_dossiers(dossier.boxes)
+  proved require every box in dossier.boxes { box.dossier.may_all_go(dossier.today) }
   claim identical(self, State { ..old self, signed: @signed, witnessed: @witnessed })
   claim only_gains_approval(self, old self, signature, dossier.today)
 
   for box in dossier.boxes {
     if not box.dossier.missing_approvals().has(signature.role) { continue }
     var approved = box.dossier
-    approved.approve(signature, dossier.today) catch _ { panic("an approval that's due is taken") }
+    approved.add_approval(signature)
     @save_approval(box.code, approved)
   }
 }

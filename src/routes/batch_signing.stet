@@ -1,11 +1,11 @@
 // Signing for a batch.
-import error { Error }
+import error
 import time
 import server/http { Request, Response, SignedIn }
 import server/saved_state { Tx }
 import server/verbs { Verbs }
 import ../access
-import ../batch { BatchDossier, FirstWitness, Refusal, time_to_match_batch }
+import ../batch { BatchDossier, FirstWitness, time_to_match_batch }
 import ../labels { Code }
 import ../state { database, State }
 import ./batches
@@ -25,10 +25,9 @@ fn approve(caller: SignedIn<Text>, request: Request, code: Code, reviewed: Revie
     access.permit(state, tx.user_id, :approve)
     batches.check_open(state, code)
     dossier = dossier_to_sign(state, tx, code, reviewed)
-    state.approve_batch(dossier, access.signature(state, tx))
-
-    was_last = dossier.missing_approvals().size == 1
-    http.json_of(200, Signed { status: if was_last { :cleared } else { :awaiting_approval } })
+    signature = access.signature(state, tx)
+    state.approve_batch(dossier, signature)
+    http.json_of(200, Signed { status: dossier.status_once_approved_as(signature.role) })
   }) catch failure {
     fail refusals.if_too_slow(failure)
   }
@@ -68,21 +67,12 @@ fn withdraw(caller: SignedIn<Text>, request: Request, code: Code) -> Response {
 // Fails unless the batch is as the caller saw it, and would take their signature.
 fn dossier_to_sign(state: State, tx: Tx, code: Str, reviewed: Reviewed) -> BatchDossier {
   dossier = state.batch_dossier(code, time.date(tx.now))
-  if dossier.fingerprint() != reviewed.fingerprint {
-    fail error.conflict("the batch has changed since you looked at it", code: "changed")
-  }
+  if dossier.fingerprint() != reviewed.fingerprint { fail refusals.changed(:batch) }
 
   role = access.person(state, tx.user_id).role
-  if dossier.refusal(tx.user_id, role) is some(refusal) { fail explain(refusal) }
-  dossier
-}
-
-fn explain(refusal: Refusal) -> Error {
-  match refusal {
-    :blocked => error.conflict("a box in the batch is blocked or empty", code: "blocked")
-    :not_owner => error.forbidden("your department owns nothing in the batch", code: "not_owner")
-    :not_cleared => error.conflict("a box in the batch lacks an approval", code: "not_cleared")
-    :already_signed =>
-      error.conflict("that signature has already been given", code: "already_signed")
+  if dossier.refusal(tx.user_id, role) is some(refusal) {
+    fail refusals.cannot_sign(:batch, refusal)
   }
+
+  dossier
 }

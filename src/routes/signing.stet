@@ -1,11 +1,12 @@
 // Signing for a box.
-import error { Error }
+import error
 import json { Json }
 import time
 import server/http { Request, Response, SignedIn }
+import server/saved_state { Tx }
 import server/verbs { Verbs }
 import ../access
-import ../dossier { Dossier, Refusal, Status }
+import ../dossier { Dossier, Status }
 import ../hold { time_to_match }
 import ../labels { Code }
 import ../state { database, State }
@@ -31,12 +32,10 @@ fn approve(caller: SignedIn<Text>, request: Request, code: Code, reviewed: Revie
   database.write(request, caller, (state, tx) => {
     access.permit(state, tx.user_id, :approve)
     _ = error.found(boxes.find(state, code))
-    today = time.date(tx.now)
-    var dossier = dossier_to_sign(state, code, reviewed)
-    signature = access.signature(state, tx)
-    dossier.approve(signature, today) catch Refusal(refusal) { fail explain(refusal) }
+    var dossier = dossier_to_sign(state, tx, code, reviewed)
+    dossier.add_approval(access.signature(state, tx))
 
-    status = dossier.status(today)
+    status = dossier.status(time.date(tx.now))
     state.save_approval(code, dossier)
     http.json_of(200, Signed { status })
   }) catch failure {
@@ -50,12 +49,10 @@ fn witness(caller: SignedIn<Text>, request: Request, code: Code, reviewed: Revie
   database.write(request, caller, (state, tx) => {
     access.permit(state, tx.user_id, :witness)
     _ = error.found(boxes.find_unbatched(state, code))
-    today = time.date(tx.now)
-    var dossier = dossier_to_sign(state, code, reviewed)
-    signature = access.signature(state, tx)
-    dossier.witness(signature, today) catch Refusal(refusal) { fail explain(refusal) }
+    var dossier = dossier_to_sign(state, tx, code, reviewed)
+    dossier.add_witness(access.signature(state, tx))
 
-    status = dossier.status(today)
+    status = dossier.status(time.date(tx.now))
     if status is :destroyed {
       state.destroy(code, dossier, tx.now)
     } else {
@@ -77,22 +74,15 @@ fn withdraw(caller: SignedIn<Text>, request: Request, code: Code) -> Response {
   })
 }
 
-fn dossier_to_sign(state: State, code: Str, reviewed: Reviewed) -> Dossier {
+// Fails unless the box is as the caller saw it, and would take their signature.
+fn dossier_to_sign(state: State, tx: Tx, code: Str, reviewed: Reviewed) -> Dossier {
   dossier = state.dossier(code)
-  if dossier.fingerprint() != reviewed.fingerprint {
-    fail error.conflict("the box has changed since you looked at it", code: "changed")
+  if dossier.fingerprint() != reviewed.fingerprint { fail refusals.changed(:box) }
+
+  role = access.person(state, tx.user_id).role
+  if dossier.refusal(tx.user_id, role, time.date(tx.now)) is some(refusal) {
+    fail refusals.cannot_sign(:box, refusal)
   }
 
   dossier
-}
-
-fn explain(refusal: Refusal) -> Error {
-  match refusal {
-    :empty => error.conflict("the box is empty", code: "empty")
-    :blocked => error.conflict("a file in the box has to be kept", code: "blocked")
-    :not_owner => error.forbidden("your department owns nothing in the box", code: "not_owner")
-    :not_cleared => error.conflict("the box lacks an approval", code: "not_cleared")
-    :already_signed =>
-      error.conflict("that signature has already been given", code: "already_signed")
-  }
 }
