@@ -316,7 +316,7 @@ fn State.signatures_for(self, box: Str, contents: List<Item>) -> List<Signature>
 // An approval ends the witness's signature on the box's batch, as it does on the box.
 pub fn State.save_approval(edit self, box: Str, take dossier: Dossier) {
   @signed.put(box, dossier)
-  if @boxes.get(box)?.batch is some(batch) { @witnessed.remove(batch) }
+  @end_batch_witness(box, _ => true)
 }
 
 pub fn State.destroy(edit self, box: Str, take dossier: Dossier, destroyed_at: Moment) {
@@ -326,15 +326,29 @@ pub fn State.destroy(edit self, box: Str, take dossier: Dossier, destroyed_at: M
   @signed.remove(box)
 }
 
-// Returns false if they haven't signed for the box. It also reaches a signature that doesn't count
-// at the moment, so that it can't count again.
+// Returns false if they haven't signed for the box.
 pub fn State.withdraw(edit self, box: Str, user_id: Str) -> Bool {
-  var dossier = @signed.get(box) else return false
-  if not dossier.is_signed_by(user_id) { return false }
+  @end_box_signatures(box, signature => signature.user_id == user_id)
+}
 
-  dossier.signatures.retain(signature => signature.user_id != user_id)
-  @signed.put(box, dossier)
+// Returns false if there were none to end. It also reaches those that don't count at the moment, so
+// that they can't count again. The row stays even if that leaves no signatures, since a release
+// finds a batch's witness by the files that its boxes were signed for.
+fn State.end_box_signatures(edit self, box: Str, should_end: pure fn(Signature) -> Bool) -> Bool {
+  var signed = @signed.get(box) else return false
+  if not signed.signatures.any(signature => should_end(signature)) { return false }
+
+  signed.signatures.retain(signature => not should_end(signature))
+  @signed.put(box, signed)
   true
+}
+
+// The same for the witness of the box's batch, if it's in one.
+fn State.end_batch_witness(edit self, box: Str, should_end: pure fn(Signature) -> Bool) {
+  batch = @boxes.get(box)?.batch else return
+  if @witnessed.get(batch) is some(first) and should_end(first.signature) {
+    @witnessed.remove(batch)
+  }
 }
 
 pub State is saved_state.Stored {

@@ -86,14 +86,10 @@ pub fn State.fill_batch(edit self, batch: Code, boxes: [BatchedBox]) {
   for box in boxes { @join_batch(box.code, batch) }
 }
 
-// Joining a batch ends a box's own witness signature, even one that doesn't count at the moment.
+// Joining a batch ends a box's own witness signature.
 fn State.join_batch(edit self, box: Str, batch: Code) {
   @set_batch(box, batch)
-  var signed = @signed.get(box) else return
-  if signed.signatures.all(signature => signature.role is not :witness) { return }
-
-  signed.signatures.retain(signature => signature.role is not :witness)
-  @signed.put(box, signed)
+  _ = @end_box_signatures(box, signature => signature.role is :witness)
 }
 
 pub fn State.leave_batch(edit self, box: Str) { @set_batch(box, none) }

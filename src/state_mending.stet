@@ -72,15 +72,9 @@ fn State.released_at(self, hold_id: Str) -> Moment {
 }
 
 fn State.end_signatures_through(edit self, box: Str, at: Moment) {
-  if @boxes.get(box)?.batch is some(batch)
-      and @witnessed.get(batch) is some(first)
-      and first.signature.stamp.at <= at {
-    @witnessed.remove(batch)
-  }
+  @end_batch_witness(box, witness => witness.stamp.at <= at)
+  if not @end_box_signatures(box, signature => signature.stamp.at <= at) { return }
 
-  var signed = @signed.get(box) else return
-  if signed.signatures.all(signature => signature.stamp.at > at) { return }
-
-  signed.signatures.retain(signature => signature.stamp.at > at)
-  if signed.signatures.is_empty() { @signed.remove(box) } else { @signed.put(box, signed) }
+  // As at a release, nothing stays of a box whose signatures were all from before it.
+  if @signed.get(box) is some(signed) and signed.signatures.is_empty() { @signed.remove(box) }
 }

@@ -38,6 +38,6 @@ fn State.end_signatures(edit self, boxes: [Text]) {
 
   for box in boxes {
     @signed.remove(box)
-    if @boxes.get(box)?.batch is some(batch) { @witnessed.remove(batch) }
+    @end_batch_witness(box, _ => true)
   }
 }
