@@ -60,6 +60,45 @@ pub proof fn a_hold_stops_the_file_that_it_quotes(
   a_text_mentions_itself(state.keywords_of(file), quoted)
 }
 
+// The route calls `escapes` too, so only this would notice a mistake in it.
+pub proof fn an_allowed_edit_keeps_every_hold(state: State, was: File, now: File, hold_id: Text) {
+  require state.keywords_of(was) returns _ and state.keywords_of(now) returns _
+  require was.is_described_as(now) or not state.escapes(was, now)
+  claim if state.holds.row(hold_id) is some(hold)
+      and hold.released is none
+      and state.is_in_scope(was, hold) {
+    state.is_in_scope(now, hold)
+  }
+
+  if was.is_described_as(now) and state.holds.row(hold_id) is some(hold) {
+    more_words_stay_in_scope(hold, state.keywords_of(was), state.keywords_of(now))
+  }
+}
+
+// As with `escapes`, only this would notice a mistake in `frees_a_file`.
+pub proof fn an_allowed_title_keeps_every_hold(
+  before: State,
+  after: State,
+  matter: Text,
+  retitling: Retitling,
+  code: Text,
+  file: File,
+  hold_id: Text,
+) {
+  require identical(before.matters.row(matter), some(retitling.was))
+    and identical(after.matters.row(matter), some(retitling.now))
+  require identical(before.files.row(code), some(file)) and before.is_on_matter(code, matter)
+  require before.keywords_of(file) returns _ and after.keywords_of(file) returns _
+  require retitling.now.is_titled_as(retitling.was) or not before.frees_a_file(matter, retitling)
+  claim if before.holds.row(hold_id) is some(hold) and before.is_held_by(file, hold_id) {
+    after.is_in_scope(file, hold)
+  }
+
+  if retitling.now.is_titled_as(retitling.was) and before.holds.row(hold_id) is some(hold) {
+    more_words_stay_in_scope(hold, before.keywords_of(file), after.keywords_of(file))
+  }
+}
+
 // A signature counts only if what was signed names each released hold on the box. That goes too for
 // one that was given under an earlier rule of matching.
 pub proof fn signers_saw_each_release(state: State, box: Str, code: Text, hold_id: Text) {

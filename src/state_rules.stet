@@ -1,252 +1,127 @@
-// The conditions that `State.rules` puts on every change, whichever route makes it.
+// The rules that every change has to pass, whichever route makes it.
 part of state
 
-fn roles_are_set_by_administrator(before: State, after: State, tx: Tx) -> Bool {
-  after.people.all_changes(before.people, (_, _, _) => tx.role >= administrator_rank)
-}
+pub State is saved_state.Stored {
+  keeps_members = true
 
-// The one exception is that a box leaves its storeroom as it gets its certificate.
-fn register_is_kept_by_officer(before: State, after: State, tx: Tx) -> Bool {
-  is_officer = before.role_of(tx.user_id) == :officer
-  after.departments.all_changes(before.departments, (_, _, _) => is_officer)
-    and after.schedules.all_changes(before.schedules, (_, _, _) => is_officer)
-    and after.matters.all_changes(before.matters, (_, _, _) => is_officer)
-    and after.files.all_changes(before.files, (_, _, _) => is_officer)
-    and after.batches.all_changes(before.batches, (_, _, _) => is_officer)
-    and after.boxes.all_changes(
-      before.boxes,
-      (code, _, box) => is_officer or (box is none and after.is_destroyed(code)),
+  // A rule with a `proved require` is proved for every route, and checked at each change too.
+  fn rules(before: State, after: State, edit tx: Tx) {
+    kept_roles = tx.keeps_rule(
+      "only the administrator gives and takes roles",
+      roles_are_set_by_administrator(before, after, tx),
     )
-}
+    proved require kept_roles
 
-fn files_stay_registered(before: State, after: State) -> Bool {
-  after.files.all_changes(before.files, (_, _, file) => file is not none)
-}
-
-// `titles_are_corrected_alone` stops a matter from being removed.
-fn references_are_registered(before: State, after: State) -> Bool {
-  after.files.all_new_values(before.files, file => file.box, box => after.boxes.has(box))
-    and after.files.all_new_values(
-      before.files,
-      file => file.description,
-      about => {
-        if about.matter is some(code) and not after.matters.has(code) { return false }
-        after.departments.has(about.department) and after.schedules.has(about.schedule)
-      },
+    kept_keeper = tx.keeps_rule(
+      "only the officer keeps the register",
+      register_is_kept_by_officer(before, after, tx),
     )
-    and after.departments.all_changes(before.departments, (_, _, title) => title is not none)
-    and after.schedules.all_changes(before.schedules, (_, _, schedule) => schedule is not none)
-    and after.boxes.all_changes(before.boxes, (code, _, box) => {
-      box is not none or after.is_destroyed(code) or after.file_count(code) == 0
-    })
-}
+    proved require kept_keeper
 
-fn endings_have_come(before: State, after: State, tx: Tx) -> Bool {
-  after.matters.all_new_values(
-    before.matters,
-    matter => matter.ended_on,
-    ended_on => (ended_on else return true) <= time.date(tx.now),
-  )
-}
+    kept_register =
+      tx.keeps_rule("no file drops off the register", files_stay_registered(before, after))
+    proved require kept_register
 
-fn holds_are_managed_by_counsel(before: State, after: State, tx: Tx) -> Bool {
-  after.holds.all_changes(before.holds, (_, old_hold, new_hold) => {
-    if before.role_of(tx.user_id) != :counsel { return false }
-    saved = new_hold else return false
-    hold = old_hold else return saved.is_active() and is_callers_stamp(saved.placed, before, tx)
-    hold.is_active()
-      and saved.released is some(stamp)
-      and is_callers_stamp(stamp, before, tx)
-      and saved == hold.release(stamp)
-  })
-}
+    kept_endings = tx.keeps_rule(
+      "a matter's end isn't recorded before its day",
+      endings_have_come(before, after, tx),
+    )
+    proved require kept_endings
 
-fn held_files_stay_held(before: State, after: State) -> Bool {
-  after.files.all_changes(before.files, (_, old_file, new_file) => {
-    (some(was), some(now)) = (old_file, new_file) else return true
-    was.is_described_as(now) or not before.escapes(was, now)
-  })
-}
+    kept_holds = tx.keeps_rule(
+      "only counsel places a hold, and it changes only by their releasing it",
+      holds_are_managed_by_counsel(before, after, tx),
+    )
+    proved require kept_holds
 
-// The route calls `escapes` too, so only this would notice a mistake in it.
-pub proof fn an_allowed_edit_keeps_every_hold(state: State, was: File, now: File, hold_id: Text) {
-  require state.keywords_of(was) returns _ and state.keywords_of(now) returns _
-  require was.is_described_as(now) or not state.escapes(was, now)
-  claim if state.holds.row(hold_id) is some(hold)
-      and hold.released is none
-      and state.is_in_scope(was, hold) {
-    state.is_in_scope(now, hold)
-  }
+    kept_held_files =
+      tx.keeps_rule("no edit takes a file out of a hold", held_files_stay_held(before, after))
+    proved require kept_held_files
 
-  if was.is_described_as(now) and state.holds.row(hold_id) is some(hold) {
-    more_words_stay_in_scope(hold, state.keywords_of(was), state.keywords_of(now))
-  }
-}
+    kept_matters = tx.keeps_rule(
+      "a matter stays registered, and correcting its title changes no file's retention",
+      titles_are_corrected_alone(before, after),
+    )
+    proved require kept_matters
 
-// No file may change along with a title, since the two edits could free it where neither would
-// alone.
-fn titles_are_corrected_alone(before: State, after: State) -> Bool {
-  after.matters.all_changes(before.matters, (code, old_matter, new_matter) => {
-    was = old_matter else return true
-    now = new_matter else return false
-    if now.kind != was.kind { return false }
-    if now.is_titled_as(was) { return true }
+    kept_held_matters = tx.keeps_rule(
+      "no corrected title takes a file out of a hold",
+      retitled_files_stay_held(before, after),
+    )
+    proved require kept_held_matters
 
-    now.ended_on == was.ended_on
-      and after.matters.all_changes(before.matters, (other, _, _) => other == code)
-      and after.schedules.all_changes(before.schedules, (_, _, _) => false)
-      and after.files.all_changes(before.files, (_, _, _) => false)
-  })
-}
+    kept_signatures = tx.keeps_rule(
+      "people sign only as themselves, and only for a box whose files may all go",
+      signatures_are_sound(before, after, tx),
+    )
+    proved require kept_signatures
 
-fn retitled_files_stay_held(before: State, after: State) -> Bool {
-  after.matters.all_changes(before.matters, (code, old_matter, new_matter) => {
-    (some(was), some(now)) = (old_matter, new_matter) else return true
-    now.is_titled_as(was) or not before.frees_a_file(code, Retitling { was, now })
-  })
-}
+    kept_order =
+      tx.keeps_rule("witnesses sign after the last approval", witnesses_sign_last(before, after))
+    proved require kept_order
 
-// As with `escapes`, only this would notice a mistake in `frees_a_file`.
-pub proof fn an_allowed_title_keeps_every_hold(
-  before: State,
-  after: State,
-  matter: Text,
-  retitling: Retitling,
-  code: Text,
-  file: File,
-  hold_id: Text,
-) {
-  require identical(before.matters.row(matter), some(retitling.was))
-    and identical(after.matters.row(matter), some(retitling.now))
-  require identical(before.files.row(code), some(file)) and before.is_on_matter(code, matter)
-  require before.keywords_of(file) returns _ and after.keywords_of(file) returns _
-  require retitling.now.is_titled_as(retitling.was) or not before.frees_a_file(matter, retitling)
-  claim if before.holds.row(hold_id) is some(hold) and before.is_held_by(file, hold_id) {
-    after.is_in_scope(file, hold)
-  }
+    kept_second_witness = tx.keeps_rule(
+      "the second witness's signature is saved only on a certificate",
+      second_witnesses_make_certificates(before, after),
+    )
+    proved require kept_second_witness
 
-  if retitling.now.is_titled_as(retitling.was) and before.holds.row(hold_id) is some(hold) {
-    more_words_stay_in_scope(hold, before.keywords_of(file), after.keywords_of(file))
-  }
-}
+    kept_certificates = tx.keeps_rule(
+      "a certificate is for exactly what was cleared and witnessed",
+      certificates_are_earned(before, after, tx),
+    )
+    proved require kept_certificates
 
-fn signatures_are_sound(before: State, after: State, tx: Tx) -> Bool {
-  after.signed.all_changes(before.signed, (box, _, row) => {
-    Dossier { contents, signatures } = row else return true
-    earlier = before.signatures_for(box, contents)
-    if signatures.all(signature => earlier.has(signature)) { return true }
+    kept_final = tx.keeps_rule("a destruction is final", destructions_are_final(before, after))
+    proved require kept_final
 
-    signatures.all(signature => earlier.has(signature) or is_callers(signature, before, tx))
-      and signatures.all(signature => before.role_of(signature.user_id) == signature.role)
-      and contents == before.contents(box)
-      and contents.all(item => item.may_go(time.date(tx.now)))
-  })
-}
+    kept_references =
+      tx.keeps_rule("all that a file names is registered", references_are_registered(before, after))
+    proved require kept_references
 
-// The rules above keep a held file held, and unsigned for, until its hold ends. Whatever is saved
-// for it by then is from before the hold, and has to go, wherever the file is now. No rule lets a
-// signature come back.
-spec fn no_signature_outlasts_a_hold(before: State, after: State) -> Bool {
-  every id: Text {
-    if before.holds.row(id) is some(hold)
-        and hold.released is none
-        and after.holds.row(id)?.released is not none {
-      every box: Text {
-        if before.signed.row(box) is some(signed) and before.reaches(hold, signed) {
-          after.signed.row(box) is none and after.has_no_batch_witness(before.boxes.row(box))
-        }
-      }
+    kept_one_batch =
+      tx.keeps_rule("a box is in one open batch at most", boxes_keep_to_one_batch(before, after))
+    proved require kept_one_batch
+
+    kept_batch_closed =
+      tx.keeps_rule("a box in a batch takes no more files", batches_take_no_files(before, after))
+    proved require kept_batch_closed
+
+    kept_cancelling = tx.keeps_rule(
+      "a batch is never edited, and a cancelled one leaves nothing behind",
+      cancelled_batches_leave_nothing(before, after),
+    )
+    proved require kept_cancelling
+
+    kept_first_witness = tx.keeps_rule(
+      "a first witness signs only as themselves, for exactly a cleared batch",
+      first_witnesses_are_sound(before, after, tx),
+    )
+    proved require kept_first_witness
+
+    kept_batch_order = tx.keeps_rule(
+      "a box in a batch takes only approvals, which end the batch's witness",
+      approvals_end_batch_witnesses(before, after),
+    )
+    proved require kept_batch_order
+
+    kept_whole = tx.keeps_rule(
+      "a batch is destroyed whole, as both witnesses signed for it",
+      batches_are_destroyed_whole(before, after, tx),
+    )
+    proved require kept_whole
+
+    // Splitting or matching text again would slow a change down, so these two are only proved.
+    if not tx.skips_proof {
+      proved require if before.is_true_to_text() { after.is_true_to_text() }
+      proved require no_signature_outlasts_a_hold(before, after)
     }
-  }
-}
 
-// A witness signs only once all have approved, and no witness's signature outlasts a later
-// approval.
-fn witnesses_sign_last(before: State, after: State) -> Bool {
-  after.signed.all_changes(before.signed, (box, _, row) => {
-    dossier = row else return true
-    earlier = before.signatures_for(box, dossier.contents)
-    dossier.signatures.all(signature => {
-      if earlier.has(signature) { return true }
-      if signature.role is :witness { return dossier.missing_approvals().is_empty() }
-      dossier.signatures.all(other => other.role is not :witness)
-    })
-  })
-}
-
-// Otherwise a box could be called destroyed, and be shredded, with no certificate.
-fn second_witnesses_make_certificates(before: State, after: State) -> Bool {
-  after.signed.all_changes(before.signed, (box, _, row) => {
-    dossier = row else return true
-    earlier = before.signatures_for(box, dossier.contents)
-    dossier.signatures.all(signature => earlier.has(signature)) or not dossier.has_two_witnesses()
-  })
-}
-
-fn certificates_are_earned(before: State, after: State, tx: Tx) -> Bool {
-  after.certificates.all_changes(before.certificates, (box, _, certificate) => {
-    is_earned(certificate else return true, box, before, tx)
-  })
-}
-
-fn is_earned(certificate: Certificate, box: Str, state: State, tx: Tx) -> Bool {
-  claim if result {
-    state.may_be_destroyed(box, time.date(certificate.destroyed_at))
-      and state.are_exactly_inside(certificate.dossier.contents, box)
-      and (every item in certificate.dossier.contents { state.is_true_to_register(item) })
-      and certificate.dossier.is_approved()
-      and certificate.dossier.is_witnessed()
-  }
-
-  Certificate { storeroom, destroyed_at, dossier, batch } = certificate
-  earlier = state.dossier(box)
-  state.boxes.get(box) == RecordsBox { storeroom, batch }
-    and destroyed_at == tx.now
-    and state.role_of(tx.user_id) == :witness
-    and dossier.contents == earlier.contents
-    and dossier.status(time.date(tx.now)) is :destroyed
-    and dossier.signatures.all(signature => {
-      earlier.signatures.has(signature)
-        or is_callers(signature, state, tx)
-        or (batch is some(code) and was_given_for(signature, code, Seal(box, dossier), state))
-    })
-}
-
-fn was_given_for(signature: Signature, batch: Str, seal: Seal, state: State) -> Bool {
-  state.first_witness(batch) is some(first)
-    and first.signature == signature
-    and first.seals.has(seal)
-}
-
-fn destructions_are_final(before: State, after: State) -> Bool {
-  after.certificates.all_old_rows(before.certificates, _ => false)
-    and after.certificates.all_changes(before.certificates, (box, _, _) => not after.boxes.has(box))
-    and after.boxes.all_changes(
-      before.boxes,
-      (code, _, box) => box is none or not after.is_destroyed(code),
+    // A request may break this one, and gets 409.
+    tx.guard_rule(
+      "a box has at most 1,000 files",
+      boxes_have_room(before, after),
+      message: "a box holds at most 1,000 files",
     )
-    and after.files.all_old_rows(before.files, file => not after.is_destroyed(file.box))
-    and after.files.all_new_values(
-      before.files,
-      file => file.box,
-      box => not after.is_destroyed(box),
-    )
-}
-
-fn is_callers(signature: Signature, state: State, tx: Tx) -> Bool {
-  signature.user_id == tx.user_id
-    and state.role_of(tx.user_id) == signature.role
-    and is_callers_stamp(signature.stamp, state, tx)
-}
-
-fn is_callers_stamp(stamp: Stamp, state: State, tx: Tx) -> Bool {
-  state.people.get(tx.user_id)?.name == stamp.name and stamp.at == tx.now
-}
-
-fn boxes_have_room(before: State, after: State) -> Bool {
-  after.files.all_new_values(
-    before.files,
-    file => file.box,
-    box => after.file_count(box) <= max_files_in_box,
-  )
+  }
 }

@@ -1,5 +1,5 @@
 // The conditions that `State.rules` puts on batches. Each of a batch's boxes also has to meet those
-// in state_rules.stet, as it would alone.
+// in state_conditions.stet, as it would alone.
 part of state
 
 // A box can leave its batch or be destroyed with it, but can't go straight into another.

@@ -1,5 +1,23 @@
-// Correcting a matter's title, which is part of what its files are held by.
+// Whether a correction, to a file or to its matter's title, would free a file from a hold.
 part of state
+
+// Whether changing a file from `was` to `now` would take it out of a hold that's in force.
+pub fn State.escapes(self, was: File, now: File) -> Bool {
+  claim result == any id: Text {
+    @holds.row(id) is some(hold)
+      and hold.released is none
+      and @is_in_scope(was, hold)
+      and not @is_in_scope(now, hold)
+  }
+
+  (old_keywords, new_keywords) = (@keywords_of(was), @keywords_of(now))
+  (before, after) = (Vocabulary(old_keywords), Vocabulary(new_keywords))
+  @holds.all().values().any(hold => {
+    hold.is_active()
+      and hold.covers(was.description, before)
+      and not hold.covers(now.description, after)
+  })
+}
 
 // Whether the retitling would take a file that names the matter out of a hold that's in force. A
 // destroyed file counts too, since the hold's list is how counsel learns of it.
