@@ -8,8 +8,8 @@ limits src/main.stet
   may edit ($DATA or data) including $MORE_DATA
   nobody may use saved_state.Tx.skip_proof
   // Approvers and witnesses mustn't learn what a hold is about, and these would tell them.
-  only src/access may use src/state.State.all_holds, src/state.State.escapes
-  only src/access may use src/state.State.frees_a_file
+  only src/access may use src/state.State.all_holds
+  only src/access may use src/state.State.description_frees_file, src/state.State.title_frees_file
   // Only a start adds an administrator, or changes one's account.
   only src/administrator may use members.add_admin_from_env, members.add_admin_from_env_with
   only src/administrator may use members.allowed_by_app, members.set_role

@@ -37,19 +37,24 @@ pub fn holds(state: State, user_id: Str) -> read store.Table<Text, Hold> {
 }
 
 // Trying descriptions would show what a hold is about, so this too is only for those who may know.
-pub fn would_escape(state: State, user_id: Str, was: File, now: File) -> Bool {
+pub fn description_would_free_file(state: State, user_id: Str, was: File, now: File) -> Bool {
   claim succeeds == is_privy_to_holds(state, user_id)
 
   permit(state, user_id, :see_holds)
-  state.escapes(was, now)
+  state.description_frees_file(was, now)
 }
 
 // The same goes for trying titles.
-pub fn would_free_a_file(state: State, user_id: Str, matter: Str, retitling: Retitling) -> Bool {
+pub fn title_would_free_file(
+  state: State,
+  user_id: Str,
+  matter: Str,
+  retitling: Retitling,
+) -> Bool {
   claim succeeds == is_privy_to_holds(state, user_id)
 
   permit(state, user_id, :see_holds)
-  state.frees_a_file(matter, retitling)
+  state.title_frees_file(matter, retitling)
 }
 
 spec fn is_privy_to_holds(state: State, user_id: Str) -> Bool {

@@ -8,7 +8,7 @@ import ./vocabulary { Vocabulary }
 pub data Retitling { was: Matter, now: Matter }
 
 // The hold covers the file under the old title, and not under the new one.
-pub spec fn Retitling.takes_out(self, file: File, hold: Hold) -> Bool {
+pub spec fn Retitling.frees(self, file: File, hold: Hold) -> Bool {
   opaque
   @was.keywords_with(file) returns _
     and @now.keywords_with(file) returns _
@@ -16,9 +16,9 @@ pub spec fn Retitling.takes_out(self, file: File, hold: Hold) -> Bool {
     and not hold.has_in_scope(file.description, @now.keywords_with(file))
 }
 
-pub fn Retitling.takes_any_out(self, files: [File], holds: [Hold]) -> Bool {
+pub fn Retitling.frees_any(self, files: [File], holds: [Hold]) -> Bool {
   claim result == any file in files {
-    any hold in holds { @takes_out(file, hold) }
+    any hold in holds { @frees(file, hold) }
   }
 
   // As for a box, the subjects that nothing here mentions are set aside once.
@@ -27,14 +27,14 @@ pub fn Retitling.takes_any_out(self, files: [File], holds: [Hold]) -> Bool {
   var narrowed = List<Hold>()
   for done, hold in holds {
     invariant every file in files {
-      (any less in narrowed { @takes_out(file, less) })
-        == any earlier in holds[..done] { @takes_out(file, earlier) }
+      (any less in narrowed { @frees(file, less) })
+        == any earlier in holds[..done] { @frees(file, earlier) }
     }
 
     if @narrowed(hold, vocabulary) is some(less) { narrowed.push(less) }
   }
 
-  not narrowed.is_empty() and files.any(file => @takes_out_of_any(file, narrowed))
+  not narrowed.is_empty() and files.any(file => @frees_from_any(file, narrowed))
 }
 
 spec fn Retitling.is_among(self, file: File, keywords: Keywords) -> Bool {
@@ -46,7 +46,7 @@ spec fn Retitling.is_among(self, file: File, keywords: Keywords) -> Bool {
 fn Retitling.narrowed(self, hold: Hold, vocabulary: Vocabulary) -> Hold? {
   claim every file: File {
     if @is_among(file, vocabulary.keywords) {
-      @takes_out(file, hold) == (result is some(less) and @takes_out(file, less))
+      @frees(file, hold) == (result is some(less) and @frees(file, less))
     }
   }
 
@@ -62,8 +62,8 @@ fn Retitling.mentioned_in(self, files: [File]) -> Keywords {
   mentioned
 }
 
-fn Retitling.takes_out_of_any(self, file: File, holds: [Hold]) -> Bool {
-  claim result == any hold in holds { @takes_out(file, hold) }
+fn Retitling.frees_from_any(self, file: File, holds: [Hold]) -> Bool {
+  claim result == any hold in holds { @frees(file, hold) }
 
   (old_keywords, new_keywords) = (@was.keywords_with(file), @now.keywords_with(file))
   (before, after) = (Vocabulary(old_keywords), Vocabulary(new_keywords))

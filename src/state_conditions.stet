@@ -64,7 +64,7 @@ fn holds_are_managed_by_counsel(before: State, after: State, tx: Tx) -> Bool {
 fn held_files_stay_held(before: State, after: State) -> Bool {
   after.files.all_changes(before.files, (_, old_file, new_file) => {
     (some(was), some(now)) = (old_file, new_file) else return true
-    was.is_described_as(now) or not before.escapes(was, now)
+    was.is_described_as(now) or not before.description_frees_file(was, now)
   })
 }
 
@@ -87,7 +87,7 @@ fn titles_are_corrected_alone(before: State, after: State) -> Bool {
 fn retitled_files_stay_held(before: State, after: State) -> Bool {
   after.matters.all_changes(before.matters, (code, old_matter, new_matter) => {
     (some(was), some(now)) = (old_matter, new_matter) else return true
-    now.is_titled_as(was) or not before.frees_a_file(code, Retitling { was, now })
+    now.is_titled_as(was) or not before.title_frees_file(code, Retitling { was, now })
   })
 }
 

@@ -20,7 +20,7 @@ pub fn State.contents(self, box: Str) -> List<Item> fails nothing {
   claim every item in result { @is_true_to_register(item) }
   claim result.map(item => item.code) == @codes_in(box)
   claim every item in result {
-    are_in_order(item.held_by) and are_in_order(item.released_from)
+    are_ascending(item.held_by) and are_ascending(item.released_from)
   }
 
   codes = @codes_in(box)
@@ -30,7 +30,7 @@ pub fn State.contents(self, box: Str) -> List<Item> fails nothing {
     invariant every i in 0..items.size { items[i].code == codes[i] }
     invariant every item in items { @is_true_to_register(item) }
     invariant every item in items {
-      are_in_order(item.held_by) and are_in_order(item.released_from)
+      are_ascending(item.held_by) and are_ascending(item.released_from)
     }
 
     items.append(@items(codes[items.size..].first_items(files_at_once)))
@@ -47,7 +47,7 @@ fn State.items(self, codes: [Text]) -> List<Item> {
   claim result.size == codes.size and every i in 0..codes.size { result[i].code == codes[i] }
   claim every item in result { @is_true_to_register(item) }
   claim every item in result {
-    are_in_order(item.held_by) and are_in_order(item.released_from)
+    are_ascending(item.held_by) and are_ascending(item.released_from)
   }
 
   holds = @holds_to_check(codes)
@@ -73,7 +73,7 @@ fn State.holds_to_check(self, codes: [Text]) -> List<(Text, Hold)> {
     }
   }
 
-  claim have_ids_in_order(result)
+  claim have_ascending_ids(result)
 
   mentioned = @mentioned_in(codes)
   vocabulary = Vocabulary(mentioned)
@@ -85,7 +85,7 @@ fn State.holds_to_check(self, codes: [Text]) -> List<(Text, Hold)> {
       }
     }
 
-    invariant have_ids_in_order(holds)
+    invariant have_ascending_ids(holds)
     invariant every entry in holds {
       every id: Text {
         if _rest.rows_left().has(id) { entry.0 < id }
@@ -118,8 +118,8 @@ fn State.file(self, code: Str) -> File {
 
 fn State.item(self, code: Str, holds: [(Text, Hold)]) -> Item {
   claim result.code == code
-  claim if have_ids_in_order(holds) {
-    are_in_order(result.held_by) and are_in_order(result.released_from)
+  claim if have_ascending_ids(holds) {
+    are_ascending(result.held_by) and are_ascending(result.released_from)
   }
 
   claim if @files.row(code) is some(file) and @has_holds_of(file, holds) {
@@ -153,7 +153,7 @@ fn State.covering(self, file: File, holds: [(Text, Hold)]) -> (List<Text>, List<
     }
   }
 
-  claim if have_ids_in_order(holds) { are_in_order(result.0) and are_in_order(result.1) }
+  claim if have_ascending_ids(holds) { are_ascending(result.0) and are_ascending(result.1) }
 
   if holds.is_empty() { return ([], []) }
 
@@ -170,7 +170,7 @@ fn ids_where(holds: [(Text, Hold)], is_wanted: pure fn(Hold) -> Bool) -> List<Te
     result.has(id) == any entry in holds { entry.0 == id and is_wanted(entry.1) }
   }
 
-  claim if have_ids_in_order(holds) { are_in_order(result) }
+  claim if have_ascending_ids(holds) { are_ascending(result) }
 
   holds.filter_map(((id, hold)) => if is_wanted(hold) { some(id) } else { none })
 }

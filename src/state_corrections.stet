@@ -1,8 +1,8 @@
 // Whether a correction, to a file or to its matter's title, would free a file from a hold.
 part of state
 
-// Whether changing a file from `was` to `now` would take it out of a hold that's in force.
-pub fn State.escapes(self, was: File, now: File) -> Bool {
+// Whether correcting one file from `was` to `now` would free it from a hold that's in force.
+pub fn State.description_frees_file(self, was: File, now: File) -> Bool {
   claim result == any id: Text {
     @holds.row(id) is some(hold)
       and hold.released is none
@@ -19,10 +19,12 @@ pub fn State.escapes(self, was: File, now: File) -> Bool {
   })
 }
 
-// Whether the retitling would take a file that names the matter out of a hold that's in force. A
+// Whether correcting the matter's title would free any of its files from a hold that's in force. A
 // destroyed file counts too, since the hold's list is how counsel learns of it.
-pub fn State.frees_a_file(self, matter: Str, retitling: Retitling) -> Bool {
-  claim result == any code: Text { @is_on_matter(code, matter) and @is_freed(code, retitling) }
+pub fn State.title_frees_file(self, matter: Str, retitling: Retitling) -> Bool {
+  claim result == any code: Text {
+    @is_on_matter(code, matter) and @is_freed_by_title(code, retitling)
+  }
 
   codes = @files.all_with_key(it => it.matter, matter).keys()
   prove every code: Text { codes.has(code) == @is_on_matter(code, matter) }
@@ -31,20 +33,20 @@ pub fn State.frees_a_file(self, matter: Str, retitling: Retitling) -> Bool {
   var done = 0
   while done < codes.size {
     group = codes[done..].first_items(files_at_once)
-    if @frees_any(group, retitling, in_force) { return true }
+    if @title_frees_any(group, retitling, in_force) { return true }
     done += group.size
   }
 
   false
 }
 
-fn State.frees_any(self, codes: [Text], retitling: Retitling, in_force: [Hold]) -> Bool {
+fn State.title_frees_any(self, codes: [Text], retitling: Retitling, in_force: [Hold]) -> Bool {
   proved require @are_in_force(in_force)
-  claim result == any code in codes { @is_freed(code, retitling) }
+  claim result == any code in codes { @is_freed_by_title(code, retitling) }
 
   if in_force.is_empty() { return false }
 
-  retitling.takes_any_out(codes.map(code => @file(code)), in_force)
+  retitling.frees_any(codes.map(code => @file(code)), in_force)
 }
 
 fn State.holds_in_force(self) -> List<Hold> {

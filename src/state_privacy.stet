@@ -1,8 +1,8 @@
 // Proves that a box shows which holds cover its files, and nothing of what they're about.
 //
 // The table of holds is private, so `contents` and `dossier` are all that most routes can learn of
-// it. package.stet keeps the other ways in, `all_holds`, `escapes` and `frees_a_file`, for
-// access.stet.
+// it. package.stet keeps the other ways in, `all_holds`, `description_frees_file` and
+// `title_frees_file`, for access.stet.
 part of state
 
 // The two differ only in what their holds are about: each hold covers the same files in both.
@@ -29,7 +29,7 @@ pub proof fn contents_hide_what_holds_are_about(one: State, other: State, box: S
 proof fn items_look_alike(one: State, other: State, a: Item, b: Item) {
   require look_alike(one, other) and a.code == b.code
   require one.is_true_to_register(a) and other.is_true_to_register(b)
-  require [a.held_by, a.released_from, b.held_by, b.released_from].all(ids => are_in_order(ids))
+  require [a.held_by, a.released_from, b.held_by, b.released_from].all(ids => are_ascending(ids))
   claim a == b
 
   same_ids(a.held_by, b.held_by)
@@ -37,7 +37,7 @@ proof fn items_look_alike(one: State, other: State, a: Item, b: Item) {
 }
 
 proof fn same_ids(a: List<Text>, b: List<Text>) {
-  require are_in_order(a) and are_in_order(b) and every id: Text { a.has(id) == b.has(id) }
+  require are_ascending(a) and are_ascending(b) and every id: Text { a.has(id) == b.has(id) }
   claim a == b
 
   // The order of the ids could give something away too, if it weren't fixed.

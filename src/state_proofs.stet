@@ -60,10 +60,10 @@ pub proof fn a_hold_stops_the_file_that_it_quotes(
   a_text_mentions_itself(state.keywords_of(file), quoted)
 }
 
-// The route calls `escapes` too, so only this would notice a mistake in it.
+// The route calls `description_frees_file` too, so only this would notice a mistake in it.
 pub proof fn an_allowed_edit_keeps_every_hold(state: State, was: File, now: File, hold_id: Text) {
   require state.keywords_of(was) returns _ and state.keywords_of(now) returns _
-  require was.is_described_as(now) or not state.escapes(was, now)
+  require was.is_described_as(now) or not state.description_frees_file(was, now)
   claim if state.holds.row(hold_id) is some(hold)
       and hold.released is none
       and state.is_in_scope(was, hold) {
@@ -75,7 +75,7 @@ pub proof fn an_allowed_edit_keeps_every_hold(state: State, was: File, now: File
   }
 }
 
-// As with `escapes`, only this would notice a mistake in `frees_a_file`.
+// As with `description_frees_file`, only this would notice a mistake in `title_frees_file`.
 pub proof fn an_allowed_title_keeps_every_hold(
   before: State,
   after: State,
@@ -89,7 +89,8 @@ pub proof fn an_allowed_title_keeps_every_hold(
     and identical(after.matters.row(matter), some(retitling.now))
   require identical(before.files.row(code), some(file)) and before.is_on_matter(code, matter)
   require before.keywords_of(file) returns _ and after.keywords_of(file) returns _
-  require retitling.now.is_titled_as(retitling.was) or not before.frees_a_file(matter, retitling)
+  require retitling.now.is_titled_as(retitling.was)
+    or not before.title_frees_file(matter, retitling)
   claim if before.holds.row(hold_id) is some(hold) and before.is_held_by(file, hold_id) {
     after.is_in_scope(file, hold)
   }
@@ -117,6 +118,11 @@ pub proof fn signers_saw_each_release(state: State, box: Str, code: Text, hold_i
 // A signature that was given before a hold's release doesn't count after it, if the hold covers any
 // file in the box. Anything else may have happened between `then` and `now`, and the hold may have
 // been placed before the signature or since.
+//
+// `no_signature_outlasts_a_hold` only reaches the files that a hold covers as this version of the
+// service releases it. This adds those that come to match it afterward, through a corrected title
+// or a new rule of matching, and the holds that earlier versions released. Such a signature may
+// still be saved, so this says only that it doesn't count while the hold matches.
 pub proof fn a_release_needs_fresh_signatures(
   then: State,
   now: State,

@@ -91,10 +91,10 @@ spec fn State.is_on_matter(self, code: Text, matter: Str) -> Bool {
   @files.row(code) is some(file) and file.description.matter is some(named) and named == matter
 }
 
-// The retitling takes the file with that code out of a hold that's in force.
-spec fn State.is_freed(self, code: Text, retitling: Retitling) -> Bool {
+// The retitling frees the file with that code from a hold that's in force.
+spec fn State.is_freed_by_title(self, code: Text, retitling: Retitling) -> Bool {
   @files.row(code) is some(file) and any id: Text {
-    @holds.row(id) is some(hold) and hold.released is none and retitling.takes_out(file, hold)
+    @holds.row(id) is some(hold) and hold.released is none and retitling.frees(file, hold)
   }
 }
 
@@ -143,11 +143,11 @@ spec fn State.is_written_of(self, file: File, run: Text) -> Bool {
       and has_run(matter.title, run))
 }
 
-spec fn are_in_order(ids: [Text]) -> Bool {
+spec fn are_ascending(ids: [Text]) -> Bool {
   opaque
   ids.strictly_sorted((one, other) => one < other)
 }
 
-spec fn have_ids_in_order(holds: [(Text, Hold)]) -> Bool {
+spec fn have_ascending_ids(holds: [(Text, Hold)]) -> Bool {
   holds.strictly_sorted((one, other) => one.0 < other.0)
 }

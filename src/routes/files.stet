@@ -63,7 +63,7 @@ fn correct(
     file = error.found(state.files.get(code))
     boxes.check_not_destroyed(state, file.box)
     corrected = checked_file(state, file.box, description, field_prefix: "")
-    if access.would_escape(state, tx.user_id, file, corrected) {
+    if access.description_would_free_file(state, tx.user_id, file, corrected) {
       fail error.conflict("that would take the file out of a legal hold", code: "held")
     }
 

@@ -61,7 +61,7 @@ fn correct(caller: SignedIn<Text>, request: Request, code: Code, wanted: Correct
     if wanted.title == was.title { return http.json_of(200, view_of(code, was)) }
 
     retitling = Retitling { was, now: Matter(wanted.title, was.kind, was.ended_on) }
-    if access.would_free_a_file(state, tx.user_id, code, retitling) {
+    if access.title_would_free_file(state, tx.user_id, code, retitling) {
       fail error.conflict("that would take a file out of a legal hold", code: "held")
     }
 
