@@ -10,6 +10,8 @@ limits src/main.stet
   // Approvers and witnesses mustn't learn what a hold is about, and these would tell them.
   only src/access may use src/state.State.all_holds
   only src/access may use src/state.State.description_frees_file, src/state.State.title_frees_file
+  // A write gets more CPU time only from slow_writes, which also says what it replies if too slow.
+  only src/routes/slow_writes, src/routes/accounts may use http.Router.with
   // Only a start adds an administrator, or changes one's account.
   only src/administrator may use members.add_admin_from_env, members.add_admin_from_env_with
   only src/administrator may use members.allowed_by_app, members.set_role

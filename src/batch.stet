@@ -10,10 +10,6 @@ import ./person { Role }
 pub const max_boxes_in_batch = 500
 pub const max_files_in_batch = 10_000
 
-// The CPU limit of a change that matches a whole batch against the holds. The largest has ten full
-// boxes, so `hold.time_to_match` can be too little. This is as long as any request may take.
-pub const time_to_match_batch = 30s
-
 // Its boxes aren't listed here. Each one names its batch, so that none can be in two.
 pub data Batch { storeroom: Code }
 

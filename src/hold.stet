@@ -8,10 +8,6 @@ import ./labels { Code, Subject, Title }
 import ./person { Stamp }
 import ./vocabulary { Vocabulary }
 
-// The CPU limit of a change that matches holds. The usual 1 s can be too little for the largest box
-// among many of the largest holds, if they're all full of punctuation.
-pub const time_to_match = 10s
-
 pub type HoldSubjects = List<Subject> where it.size <= 100
 pub type HoldDepartments = List<Code> where it.size <= 100
 

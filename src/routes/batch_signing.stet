@@ -3,21 +3,21 @@ import error
 import time
 import server/http { Request, Response, SignedIn }
 import server/saved_state { Tx }
-import server/verbs { Verbs }
 import ../access
-import ../batch { BatchDossier, FirstWitness, time_to_match_batch }
+import ../batch { BatchDossier, FirstWitness }
 import ../labels { Code }
 import ../state { database, State }
 import ./batches
 import ./refusals
 import ./signing { Reviewed, Signed }
+import ./slow_writes { time_for_many_boxes }
 
 pub fn add_routes(edit router: http.Router<Text>) {
-  router.with(http.Options { cpu: time_to_match_batch }, group => {
-    group.write("POST /batches/:code/approve", approve)
-    group.write("POST /batches/:code/witness", witness)
-    group.write("DELETE /batches/:code/signature", withdraw)
-  })
+  slow_writes.add(edit router, "POST /batches/:code/approve", approve, time_for_many_boxes)
+  slow_writes.add(edit router, "POST /batches/:code/witness", witness, time_for_many_boxes)
+
+  // This only removes signatures, but it may have to save each of the batch's boxes again.
+  slow_writes.add_retryable(edit router, "DELETE /batches/:code/signature", withdraw)
 }
 
 fn approve(caller: SignedIn<Text>, request: Request, code: Code, reviewed: Reviewed) -> Response {
@@ -28,9 +28,7 @@ fn approve(caller: SignedIn<Text>, request: Request, code: Code, reviewed: Revie
     signature = access.signature(state, tx)
     state.approve_batch(dossier, signature)
     http.json_of(200, Signed { status: dossier.status_once_approved_as(signature.role) })
-  }) catch failure {
-    fail refusals.if_too_slow(failure)
-  }
+  })
 }
 
 // The second witness's signature and all of the certificates are one change.
@@ -50,9 +48,7 @@ fn witness(caller: SignedIn<Text>, request: Request, code: Code, reviewed: Revie
     }
 
     http.json_of(200, Signed { status })
-  }) catch failure {
-    fail refusals.if_too_slow(failure)
-  }
+  })
 }
 
 fn withdraw(caller: SignedIn<Text>, request: Request, code: Code) -> Response {

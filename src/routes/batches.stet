@@ -6,7 +6,7 @@ import time
 import server/http { Request, Response, SignedIn }
 import server/verbs { Verbs }
 import ../access
-import ../batch { Batch, BatchDossier, time_to_match_batch }
+import ../batch { Batch, BatchDossier }
 import ../dossier { Status }
 import ../labels { Code }
 import ../person { Role }
@@ -14,13 +14,11 @@ import ../state { database, State }
 import ./boxes { ItemView, SignatureView }
 import ./paging { Page, PageSize, Wanted }
 import ./refusals
+import ./slow_writes { time_for_many_boxes }
 import ./storerooms { BoxSummary }
 
 pub fn add_routes(edit router: http.Router<Text>) {
-  router.with(
-    http.Options { cpu: time_to_match_batch },
-    group => group.write("POST /batches", make),
-  )
+  slow_writes.add(edit router, "POST /batches", make, time_for_many_boxes)
   router.read("GET /batches", list)
   router.read("GET /batches/:code", show)
   router.read("GET /batches/:code/files", list_files)
@@ -75,9 +73,7 @@ fn make(caller: SignedIn<Text>, request: Request, new: NewBatch) -> Response {
     state.batches.insert(new.code, batch)
     state.fill_batch(new.code, boxes)
     http.json_of(201, view_of(new.code, batch, BatchDossier { today, boxes }))
-  }) catch failure {
-    fail refusals.if_too_slow(failure)
-  }
+  })
 }
 
 type Awaited = me

@@ -5,19 +5,16 @@ import server/http { Request, Response, SignedIn }
 import server/verbs { Verbs }
 import ../access
 import ../file { Description, File }
-import ../hold { time_to_match }
 import ../labels { Code }
 import ../state { database, State }
 import ./boxes
 import ./refusals
+import ./slow_writes { time_for_one_box }
 
 pub fn add_routes(edit router: http.Router<Text>) {
   router.write("POST /files", register)
   router.read("GET /files/:code", show)
-  router.with(http.Options { cpu: time_to_match }, group => {
-    group.write("PUT /files/:code/description", correct)
-  })
-
+  slow_writes.add(edit router, "PUT /files/:code/description", correct, time_for_one_box)
   router.write("POST /moves", move)
 }
 
@@ -69,9 +66,7 @@ fn correct(
 
     state.files.put(code, corrected)
     http.json_of(200, view_of(state, code, corrected))
-  }) catch failure {
-    fail refusals.if_too_slow(failure)
-  }
+  })
 }
 
 // Moves all of the files, or none.

@@ -5,7 +5,6 @@ import json { Json }
 import server/http { Request, Response, SignedIn }
 import server/verbs { Verbs }
 import ../access
-import ../batch { time_to_match_batch }
 import ../hold { Hold, Scope }
 import ../keywords { Keywords }
 import ../labels { Title }
@@ -14,6 +13,7 @@ import ../state { database }
 import ../vocabulary { Vocabulary }
 import ./paging { Page, Wanted }
 import ./refusals
+import ./slow_writes { time_for_many_boxes }
 
 pub fn add_routes(edit router: http.Router<Text>) {
   router.read("GET /holds", list)
@@ -22,9 +22,7 @@ pub fn add_routes(edit router: http.Router<Text>) {
   router.read("GET /holds/:id/files", list_files)
 
   // It matches the hold against every file that's been signed for, which may fill several batches.
-  router.with(http.Options { cpu: time_to_match_batch }, group => {
-    group.write("POST /holds/:id/release", release)
-  })
+  slow_writes.add(edit router, "POST /holds/:id/release", release, time_for_many_boxes)
 }
 
 data NewHold is Json { title: Title, scope: Scope }
@@ -114,7 +112,5 @@ fn release(caller: SignedIn<Text>, request: Request, id: Str) -> Response {
     released = hold.release(access.stamp(state, tx))
     state.end_hold(id, released)
     http.json_of(200, view_of(id, released))
-  }) catch failure {
-    fail refusals.if_too_slow(failure)
-  }
+  })
 }

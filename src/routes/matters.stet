@@ -5,7 +5,6 @@ import time { Date }
 import server/http { Request, Response, SignedIn }
 import server/verbs { Verbs }
 import ../access
-import ../batch { time_to_match_batch }
 import ../labels { Code, Title }
 import ../matter { Matter }
 import ../retention { MatterKind }
@@ -13,6 +12,7 @@ import ../retitling { Retitling }
 import ../state { database }
 import ./paging { Page, Wanted }
 import ./refusals
+import ./slow_writes { time_for_many_boxes }
 
 pub fn add_routes(edit router: http.Router<Text>) {
   router.read("GET /matters", list)
@@ -21,9 +21,7 @@ pub fn add_routes(edit router: http.Router<Text>) {
   router.write("DELETE /matters/:code/end", reopen)
 
   // A matter can have as many files as a batch, or more.
-  router.with(http.Options { cpu: time_to_match_batch }, group => {
-    group.write("PATCH /matters/:code", correct)
-  })
+  slow_writes.add(edit router, "PATCH /matters/:code", correct, time_for_many_boxes)
 }
 
 data NewMatter is Json { code: Code, title: Title, kind: MatterKind }
@@ -67,9 +65,7 @@ fn correct(caller: SignedIn<Text>, request: Request, code: Code, wanted: Correct
 
     state.matters.put(code, retitling.now)
     http.json_of(200, view_of(code, retitling.now))
-  }) catch failure {
-    fail refusals.if_too_slow(failure)
-  }
+  })
 }
 
 // An expected end isn't taken, since a contract may yet be extended.

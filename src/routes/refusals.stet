@@ -36,11 +36,3 @@ pub fn cannot_sign(what: Signable, refusal: Refusal) -> Error {
       error.conflict("that signature has already been given", code: "already_signed")
   }
 }
-
-// For a write that matches files against the holds. The store gives up on a change after 30 s, or
-// after 10 s if another is waiting, with a 503 that invites a retry. That would only hold up other
-// writes again, so this refuses it as the CPU limit does.
-pub fn if_too_slow(take failure: Error) -> Error {
-  if failure.cause is not :slow or not failure.had_no_effect() { return failure }
-  error.new(422, "that took too long: nothing was saved, so ask for less at once", code: "over_cpu")
-}

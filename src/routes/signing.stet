@@ -7,18 +7,15 @@ import server/saved_state { Tx }
 import server/verbs { Verbs }
 import ../access
 import ../dossier { Dossier, Status }
-import ../hold { time_to_match }
 import ../labels { Code }
 import ../state { database, State }
 import ./boxes
 import ./refusals
+import ./slow_writes { time_for_one_box }
 
 pub fn add_routes(edit router: http.Router<Text>) {
-  router.with(http.Options { cpu: time_to_match }, group => {
-    group.write("POST /boxes/:code/approve", approve)
-    group.write("POST /boxes/:code/witness", witness)
-  })
-
+  slow_writes.add(edit router, "POST /boxes/:code/approve", approve, time_for_one_box)
+  slow_writes.add(edit router, "POST /boxes/:code/witness", witness, time_for_one_box)
   router.write("DELETE /boxes/:code/signature", withdraw)
 }
 
@@ -38,9 +35,7 @@ fn approve(caller: SignedIn<Text>, request: Request, code: Code, reviewed: Revie
     status = dossier.status(time.date(tx.now))
     state.save_approval(code, dossier)
     http.json_of(200, Signed { status })
-  }) catch failure {
-    fail refusals.if_too_slow(failure)
-  }
+  })
 }
 
 // The second witness's signature and the certificate are one change, so nothing can come between
@@ -60,9 +55,7 @@ fn witness(caller: SignedIn<Text>, request: Request, code: Code, reviewed: Revie
     }
 
     http.json_of(200, Signed { status })
-  }) catch failure {
-    fail refusals.if_too_slow(failure)
-  }
+  })
 }
 
 fn withdraw(caller: SignedIn<Text>, request: Request, code: Code) -> Response {
