@@ -10,45 +10,22 @@
 // folder, with PROGRAM set to tmp/main's full path, PORT to a free port and URL to that port's
 // address.
 import exec
-import json { Json }
+import json
 import random { Rng }
 import web
-import /test/built {
-  Review, alphabets, appointed, dotted, open_register, outcome, patient, place, send, signed_in,
-  start,
+import /test/built { outcome, patient, send, start }
+import /test/dotted { alphabets, near_misses }
+import /test/records {
+  Description, Office, add_box, add_file, first_matter, open_register, place, seen,
 }
-
-data Listed { file_count: Int }
-data Certificate is Json { boxes: List<Listed> }
-data Matter { title: Text }
-data Matters is Json { items: List<Matter> }
-
-fn near_misses(edit rng: Rng) -> List<Text> {
-  List.filled_by(100, at => dotted(edit rng, alphabets[at % 3], 108) + "yyyyyyyyyyyy")
-}
+import /test/replies { Review, ShownBatch }
 
 fn stock(edit rng: Rng, officer: web.Client) {
   for number in 0..10_000 {
-    (box, letters) = ("b{number / 1_000}", alphabets[number % 3])
-    if number % 1_000 == 0 {
-      send(
-        officer,
-        "POST",
-        "/boxes",
-        json.object().put("code", box).put("storeroom", "cellar").finish(),
-      )
-    }
-
-    description = json.object()
-      .put("title", dotted(edit rng, letters, 400))
-      .put("department", "finance")
-      .put("subjects", List.filled_by(20, _ => dotted(edit rng, letters, 120)))
-      .put("first_date", "2001-01-01")
-      .put("last_date", "2001-12-31")
-      .put("schedule", "bills")
-      .put("matter", "c1")
-    file = json.object().put("code", number.zero_pad(64)).put("box", box)
-    send(officer, "POST", "/files", file.object("description", description).finish())
+    box = "b{number / 1_000}"
+    if number % 1_000 == 0 { add_box(officer, box) }
+    largest = dotted.description(edit rng, alphabets[number % 3])
+    add_file(officer, number.zero_pad(64), box, Description { ..largest, matter: "c1" })
   }
 }
 
@@ -68,10 +45,9 @@ fn status_of(client: web.Client, method: Str, path: Url) -> Text {
 }
 
 fn correct_title(edit rng: Rng, officer: web.Client) {
-  title = dotted(edit rng, alphabets[2], 400)
+  title = dotted.text(edit rng, alphabets[2], 400)
   reply = attempt(officer, "PATCH", "/matters/c1", json.object().put("title", title).finish())
-  if officer.get_json<Matters>("/matters").items[0].title
-      != if reply is none { "Lease" } else { title } {
+  if first_matter(officer).title != if reply is none { "Lease" } else { title } {
     panic("the title isn't what the reply said")
   }
 }
@@ -83,9 +59,9 @@ fn destroy_cellar(edit rng: Rng, officer: web.Client, signers: [(web.Client, Tex
     return false
   }
 
-  seen = json.object().put("fingerprint", made.parse_json<Review>().fingerprint).finish()
+  body = seen(made.parse_json<Review>())
   for done, (client, action) in signers {
-    if attempt(client, "POST", "/batches/jan/{action}", seen) is none {
+    if attempt(client, "POST", "/batches/jan/{action}", body) is none {
       for index, (signer, _) in signers {
         expected = if index < done { "204" } else { "404 not_found" }
         if status_of(signer, "DELETE", "/batches/jan/signature") != expected {
@@ -111,19 +87,16 @@ fn destroy_cellar(edit rng: Rng, officer: web.Client, signers: [(web.Client, Tex
 fn main() {
   var rng = random.new(1)
   server = start()
-  admin = signed_in("/login", "root")
-  (officer, counsel) =
-    (appointed(admin, "olga", `"officer"`), appointed(admin, "cora", `"counsel"`))
-  open_register(officer, "Lease")
+  Office { officer, counsel, finance, witnesses } = open_register("Lease")
   stock(edit rng, officer)
   for _ in 0..100 { _ = place(counsel, near_misses(edit rng)) }
   correct_title(edit rng, officer)
 
   signers: List<(web.Client, Text)> = [
     (counsel, "approve"),
-    (appointed(admin, "fay", `{"approver":"finance"}`), "approve"),
-    (appointed(admin, "walt", `"witness"`), "witness"),
-    (appointed(admin, "wanda", `"witness"`), "witness"),
+    (finance, "approve"),
+    (witnesses[0], "witness"),
+    (witnesses[1], "witness"),
   ]
 
   var box_count = 10
@@ -136,7 +109,7 @@ fn main() {
     box_count /= 2
   }
 
-  boxes = officer.get_json<Certificate>("/batches/jan/certificate").boxes
+  boxes = officer.get_json<ShownBatch>("/batches/jan/certificate").boxes
   if boxes.map(box => box.file_count) != List.filled(box_count, 1_000) {
     panic("the certificate is wrong")
   }

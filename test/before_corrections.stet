@@ -2,9 +2,9 @@
 // that couldn't.
 import error
 import exec
-import json
 import web
-import ./built { Review, restore, send, signed_in, start }
+import ./built { hurried, restore, signed_in, start }
+import ./records { Description, add_box, add_file, review, try_retitling }
 
 // The contract "c1" is "Glboex lease". Its ten files are in box "b1", in the cleared batch "jan".
 // There are ten holds on other firms, and one on "Globex". The other files would be too much to
@@ -14,48 +14,32 @@ const saved = embed "saved_by_version_6/data/"
 fn add_files(officer: web.Client, count: Int) {
   for number in 0..count {
     box = "a{number / 1_000}"
-    if number % 1_000 == 0 {
-      placement = json.object().put("code", box).put("storeroom", "attic")
-      send(officer, "POST", "/boxes", placement.finish())
-    }
-
-    subjects: List<Text> = ["Rent"]
-    description = json.object()
-      .put("title", "Letters, part {number}")
-      .put("department", "finance")
-      .put("subjects", subjects)
-      .put("first_date", "2010-01-01")
-      .put("last_date", "2010-12-31")
-      .put("schedule", "contracts")
-      .put("matter", "c1")
-    file = json.object().put("code", "a-{number}").put("box", box)
-    send(officer, "POST", "/files", file.object("description", description).finish())
+    if number % 1_000 == 0 { add_box(officer, box, "attic") }
+    add_file(officer, "a-{number}", box, Description {
+      title: "Letters, part {number}",
+      schedule: "contracts",
+      matter: "c1",
+    })
   }
 }
 
-// Returns the reply's status. It fails if that takes over 10 s.
-fn retitle(officer: web.Client, title: Str) -> Int {
-  body = json.object().put("title", title).finish()
-  request = web.Request { method: "PATCH", body: :bytes("application/json", body) }
-  web.Client { ..officer, timeout: 10s }.send("/matters/c1", request).status()
-    else panic("the correction got no reply")
-}
+fn retitle(officer: web.Client, title: Str) -> Text { try_retitling(hurried(officer), "c1", title) }
 
 // The last release had no index of files by matter, so this finds none unless it's built at start.
 fn keep_old_files_held(officer: web.Client) {
-  if retitle(officer, "Acme lease") != 200 or retitle(officer, "Glboex lease") != 409 {
+  if retitle(officer, "Acme lease") != "200" or retitle(officer, "Glboex lease") != "409 held" {
     panic("an old file was taken out of a hold")
   }
 }
 
 fn block_the_batch(officer: web.Client) {
   add_files(officer, 9_990)
-  if officer.get_json<Review>("/batches/jan").status != "cleared" { panic("approvals were lost") }
-  if retitle(officer, "Globex lease") != 200 { panic("the correction was refused") }
-  if officer.get_json<Review>("/batches/jan").status != "blocked" { panic("the hold missed it") }
+  if review(officer, "/batches/jan").status != "cleared" { panic("approvals were lost") }
+  if retitle(officer, "Globex lease") != "200" { panic("the correction was refused") }
+  if review(officer, "/batches/jan").status != "blocked" { panic("the hold missed it") }
 
   // Now each of the files is held, and has to be seen to stay so.
-  if retitle(officer, "Globex rent") != 200 { panic("the correction was refused") }
+  if retitle(officer, "Globex rent") != "200" { panic("the correction was refused") }
 }
 
 fn on_old_data(check: fn(web.Client) fails error.Error) {

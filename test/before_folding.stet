@@ -1,8 +1,8 @@
 // Starts the built server on data from the last release that missed some digits and letters.
 import exec
-import json { Json }
 import web
-import ./built { Review, outcome, restore, send, sign, signed_in, start, try_signing }
+import ./built { outcome, restore, send, signed_in, start }
+import ./records { covered_files, hold_ids, review, sign, try_signing }
 
 // The holds begin with those on "Site 12", "Gbara" and "Plot ૧૩". The files are titled "Site ૧૨",
 // on the contract "Gbaɽa lease", and titled "Plot 13". Each is alone in a box of the same code,
@@ -11,22 +11,18 @@ import ./built { Review, outcome, restore, send, sign, signed_in, start, try_sig
 const saved = embed "saved_by_version_7/data/"
 const old_certificate: Str = embed "saved_by_version_7/certificate.txt"
 
-data Listed { id: Text = "", code: Text = "" }
-data Page is Json { items: List<Listed> }
-
 fn check_holds() {
   (officer, wanda) = (signed_in("/login", "olga"), signed_in("/login", "wanda"))
-  holds = officer.get_json<Page>("/holds").items
+  holds = hold_ids(officer)
   held: List<(Text, List<Text>)> = [
     ("site", ["gone", "site"]),
     ("gbara", ["gbara"]),
     ("plot", ["plot"]),
   ]
   for index, (box, files) in held {
-    covered = officer.get_json<Page>("/holds/{holds[index].id}/files").items.map(file => file.code)
-    if covered != files { panic("a hold lists the wrong files") }
-    if officer.get_json<Review>("/boxes/{box}").status != "blocked"
-        or try_signing(wanda, "witness", "boxes", box) != "409 blocked" {
+    if covered_files(officer, holds[index]) != files { panic("a hold lists the wrong files") }
+    if review(officer, "/boxes/{box}").status != "blocked"
+        or try_signing(wanda, "witness", "/boxes/{box}") != "409 blocked" {
       panic("a hold missed a box")
     }
   }
@@ -40,7 +36,7 @@ fn check_holds() {
 fn appoint_frank() {
   (admin, frank) = (signed_in("/login", "root"), signed_in("/login", "frank@example.com"))
   send(admin, "PUT", "/people/frank@example.com", `{"role":{"approver":"finance"}}`)
-  sign(frank, "approve", "oscorp")
+  sign(frank, "approve", "/boxes/oscorp")
   _ = admin.request("/people/frank@example.com", web.Request { method: "DELETE" })
   if outcome(frank.send("/me", web.Request {})) != "403 no_role" { panic("a role wasn't taken") }
 }

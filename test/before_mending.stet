@@ -1,9 +1,10 @@
 // Starts the built server on data from the last release that kept the signatures from before a
 // hold, and undoes each change that was keeping them from counting.
 import exec
-import json { Json }
 import web
-import ./built { place, restore, send, signed_in, start, try_signing }
+import ./built { restore, signed_in, start }
+import ./records { Description, correct, place, release, signer_names, try_retitling, try_signing }
+import ./replies { ShownBatch, ShownBox }
 
 // Each box below has one file of the same code, whose subject was "Rent" when Fay, Cora and Walt
 // signed for it. Each hold is on the box's code, and has been released.
@@ -19,37 +20,20 @@ import ./built { place, restore, send, signed_in, start, try_signing }
 // - tyrell: it was signed for after the release, and then its subject was corrected to "Tyrell".
 const saved = embed "saved_by_version_7/data/"
 
-data Signer { name: Text }
-data ShownBox is Json { signatures: List<Signer> }
-data ShownBatch is Json { witnesses: List<Signer> }
-
-fn correct(officer: web.Client, file: Str, subject: Text, matter: Str? = none) {
-  subjects: List<Text> = [subject]
-  var description = json.object()
-    .put("title", "Letters")
-    .put("department", "finance")
-    .put("subjects", subjects)
-    .put("first_date", "2010-01-01")
-    .put("last_date", "2010-12-31")
-    .put("schedule", "bills")
-  if matter is some(code) { description = description.put("matter", code) }
-  send(officer, "PUT", "/files/{file}/description", description.finish())
-}
-
 fn undo_changes(officer: web.Client) {
   for matter in ["c-wo", "c-wa"] {
-    send(officer, "PATCH", "/matters/{matter}", `{"title":"Acme"}`)
+    if try_retitling(officer, matter, "Acme") != "200" { panic("a correction was refused") }
   }
 
   for (file, matter) in [("globex", "c-gl"), ("initech", "c-in"), ("wayne", "c-wa")] {
-    correct(officer, file, "Rent", matter)
+    correct(officer, file, Description { matter })
   }
 
-  for file in ["umbrella", "stark", "oscorp", "tyrell"] { correct(officer, file, "Rent") }
+  for file in ["umbrella", "stark", "oscorp", "tyrell"] { correct(officer, file, Description {}) }
 }
 
 fn expect_signers(client: web.Client, box: Str, names: List<Text>) {
-  if client.get_json<ShownBox>("/boxes/{box}").signatures.map(signer => signer.name) != names {
+  if signer_names(client.get_json<ShownBox>("/boxes/{box}")) != names {
     panic("a box has the wrong signatures")
   }
 }
@@ -62,7 +46,9 @@ fn check_signatures(wanda: web.Client) {
       panic("a batch shows a witness from before a release")
     }
 
-    if try_signing(wanda, "witness", kind, box) != "409 not_cleared" { panic("a box was cleared") }
+    if try_signing(wanda, "witness", "/{kind}/{box}") != "409 not_cleared" {
+      panic("a box was cleared")
+    }
   }
 
   expect_signers(wanda, "stark", ["cora"])
@@ -78,13 +64,12 @@ fn main() {
   check_signatures(wanda)
 
   // This hold never covers the file while it's in force, so a later start mustn't end anything.
-  id = place(counsel, ["Oscorp"])
-  send(counsel, "POST", "/holds/{id}/release", "")
-  correct(officer, "oscorp", "Oscorp")
+  release(counsel, place(counsel, ["Oscorp"]))
+  correct(officer, "oscorp", Description { subjects: ["Oscorp"] })
   _ = exec.stop(server, :kill, 0s)
 
   server = start()
-  correct(officer, "oscorp", "Rent")
+  correct(officer, "oscorp", Description {})
   check_signatures(wanda)
   _ = exec.stop(server, :kill, 0s)
 }

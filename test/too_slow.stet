@@ -1,22 +1,16 @@
 // Gives the built server a signature and a title that would each take minutes to match against the
 // holds. Neither reply may invite a retry, and a new hold has to get past them.
 import exec
-import json { Json }
 import tasks
-import ./built {
-  Review, appointed, open_register, pack_one, patient, place, signed_in, start, try_sending,
+import ./built { patient, start, try_sending }
+import ./records {
+  Office, first_matter, make_batch, open_register, pack_one, place, seen, try_retitling,
 }
-
-data ShownBox is Json { signatures: List<json.RawJson> }
-data Matter { title: Text }
-data Matters is Json { items: List<Matter> }
+import ./replies { Review, ShownBox }
 
 fn main() {
   server = start()
-  admin = signed_in("/login", "root")
-  (officer, counsel) =
-    (appointed(admin, "olga", `"officer"`), appointed(admin, "cora", `"counsel"`))
-  open_register(officer, "Lease")
+  Office { officer, counsel, .. } = open_register("Lease")
 
   // The holds cover the first file, and miss each of the others only at the very end.
   subject = "a.".repeat(54) + "y".repeat(12)
@@ -25,13 +19,12 @@ fn main() {
     pack_one(officer, "b{number}", "cellar", "a.".repeat(199) + " y")
   }
 
-  made = officer.post_json<Review>("/batches", `{"code":"jan","storeroom":"cellar"}`)
+  made = make_batch<Review>(officer, "jan", "cellar")
   for _ in 0..500 { _ = place(counsel, List.filled(100, subject)) }
 
-  seen = json.object().put("fingerprint", made.fingerprint).finish()
   outcomes = tasks.map_index(3, caller => match caller {
-    0 => try_sending(patient(counsel), "POST", "/batches/jan/approve", seen)
-    1 => try_sending(patient(officer), "PATCH", "/matters/c1", `{"title":"Rental"}`)
+    0 => try_sending(patient(counsel), "POST", "/batches/jan/approve", seen(made))
+    1 => try_retitling(patient(officer), "c1", "Rental")
     else => {
       _ = tasks.sleep(2s)
       hold = `{"title":"Audit","scope":{"subjects":["Globex"]}}`
@@ -45,7 +38,7 @@ fn main() {
   }
 
   if not patient(officer).get_json<ShownBox>("/boxes/b0").signatures.is_empty()
-      or officer.get_json<Matters>("/matters").items[0].title != "Lease" {
+      or first_matter(officer).title != "Lease" {
     panic("a write that was refused was saved")
   }
 

@@ -4,8 +4,8 @@
 // All four were `cleared`, and each has a twin, such as "globex-gone", that was destroyed.
 // certificates.txt is what that release replied for the twins.
 import exec
-import json { Json }
-import ./built { Review, restore, signed_in, start }
+import ./built { restore, signed_in, start }
+import ./records { covered_files, first_matter, hold_ids, review }
 
 // The holds are on "Walmart", "Sun-Trust" and "OBrien". The files are about "Wal-Mart" and
 // "SunTrust", and on the contract "O’Brien's lease".
@@ -22,25 +22,18 @@ const certificates_2: Str = embed "saved_by_version_2/certificates.txt"
 const saved_3 = embed "saved_by_version_3/data/"
 const certificates_3: Str = embed "saved_by_version_3/certificates.txt"
 
-data Listed { id: Text = "", code: Text = "" }
-data Matter { ended_on: Text }
-data Matters is Json { items: List<Matter> }
-data Page is Json { items: List<Listed> }
-
 fn check_records(held_boxes: List<Text>, certificates: Str) {
   officer = signed_in("/login", "olga")
-  holds = officer.get_json<Page>("/holds").items
+  holds = hold_ids(officer)
   for index, box in held_boxes {
-    if officer.get_json<Review>("/boxes/{box}").status != "blocked" { panic("a hold missed a box") }
-    covered = officer.get_json<Page>("/holds/{holds[index].id}/files").items.map(file => file.code)
-    if covered != [box, "{box}-gone"] { panic("a hold lists the wrong files") }
+    if review(officer, "/boxes/{box}").status != "blocked" { panic("a hold missed a box") }
+    if covered_files(officer, holds[index]) != [box, "{box}-gone"] {
+      panic("a hold lists the wrong files")
+    }
   }
 
-  if officer.get_json<Review>("/boxes/globex").status != "cleared" { panic("approvals were lost") }
-  if officer.get_json<Matters>("/matters").items[0].ended_on != "2012-01-01" {
-    panic("a contract's end was lost")
-  }
-
+  if review(officer, "/boxes/globex").status != "cleared" { panic("approvals were lost") }
+  if first_matter(officer).ended_on != "2012-01-01" { panic("a contract's end was lost") }
   for index, box in held_boxes + ["globex"] {
     if officer.get("/certificates/{box}-gone").body != certificates.lines()[index].bytes {
       panic("a certificate has changed")
