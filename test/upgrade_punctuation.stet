@@ -1,4 +1,4 @@
-// Starts the built server on data that each earlier release saved.
+// Starts the built server on data from three earlier releases, which each missed some punctuation.
 //
 // Each has three holds that it wrongly let a box past, and a box "globex" that no hold is about.
 // All four were `cleared`, and each has a twin, such as "globex-gone", that was destroyed.
@@ -9,18 +9,18 @@ import ./records { covered_files, first_matter, hold_ids, review }
 
 // The holds are on "Walmart", "Sun-Trust" and "OBrien". The files are about "Wal-Mart" and
 // "SunTrust", and on the contract "O’Brien's lease".
-const saved_1 = embed "saved_by_version_1/data/"
-const certificates_1: Str = embed "saved_by_version_1/certificates.txt"
+const before_punctuation = embed "old_data/before_punctuation/data/"
+const punctuation_certificates: Str = embed "old_data/before_punctuation/certificates.txt"
 
 // The holds are on "Acme", "Initech™" and "Umbrella". The files are about "Acme™" and "Initech",
 // and on the contract "Umbrella℠ lease".
-const saved_2 = embed "saved_by_version_2/data/"
-const certificates_2: Str = embed "saved_by_version_2/certificates.txt"
+const before_symbols = embed "old_data/before_symbols/data/"
+const symbols_certificates: Str = embed "old_data/before_symbols/certificates.txt"
 
 // The holds are on "Acme", "Ƙarfi" and "Rocky IV". The files are about "Acme Corp", with a
 // zero-width space, and "Karfi", and on the contract "Rocky Ⅳ™ lease".
-const saved_3 = embed "saved_by_version_3/data/"
-const certificates_3: Str = embed "saved_by_version_3/certificates.txt"
+const before_invisible_marks = embed "old_data/before_invisible_marks/data/"
+const invisible_marks_certificates: Str = embed "old_data/before_invisible_marks/certificates.txt"
 
 fn check_records(held_boxes: List<Text>, certificates: Str) {
   officer = signed_in("/login", "olga")
@@ -53,7 +53,7 @@ fn check_upgrade(saved: [(Str, [u8])], held_boxes: List<Text>, certificates: Str
 }
 
 fn main() {
-  check_upgrade(saved_1, ["walmart", "suntrust", "obrien"], certificates_1)
-  check_upgrade(saved_2, ["acme", "initech", "umbrella"], certificates_2)
-  check_upgrade(saved_3, ["acme", "karfi", "rocky"], certificates_3)
+  check_upgrade(before_punctuation, ["walmart", "suntrust", "obrien"], punctuation_certificates)
+  check_upgrade(before_symbols, ["acme", "initech", "umbrella"], symbols_certificates)
+  check_upgrade(before_invisible_marks, ["acme", "karfi", "rocky"], invisible_marks_certificates)
 }

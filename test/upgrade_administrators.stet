@@ -4,7 +4,7 @@ import web
 import ./built { restore, signed_in, start }
 
 // Both root and ruth are administrators.
-const saved = embed "saved_by_version_4/data/"
+const saved = embed "old_data/before_one_administrator/data/"
 
 // Each status is for `GET /people`.
 fn check_start(named: Literal?, for_root: u16, for_ruth: u16) {

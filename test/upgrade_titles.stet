@@ -9,7 +9,7 @@ import ./records { Description, add_box, add_file, review, try_retitling }
 // The contract "c1" is "Glboex lease". Its ten files are in box "b1", in the cleared batch "jan".
 // There are ten holds on other firms, and one on "Globex". The other files would be too much to
 // commit, so they're added here.
-const saved = embed "saved_by_version_6/data/"
+const saved = embed "old_data/before_title_corrections/data/"
 
 fn add_files(officer: web.Client, count: Int) {
   for number in 0..count {

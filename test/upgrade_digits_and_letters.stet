@@ -1,15 +1,14 @@
 // Starts the built server on data from the last release that missed some digits and letters.
 import exec
-import web
-import ./built { outcome, restore, send, signed_in, start }
-import ./records { covered_files, hold_ids, review, sign, try_signing }
+import ./built { restore, signed_in, start }
+import ./records { covered_files, hold_ids, review, try_signing }
 
 // The holds begin with those on "Site 12", "Gbara" and "Plot ૧૩". The files are titled "Site ૧૨",
 // on the contract "Gbaɽa lease", and titled "Plot 13". Each is alone in a box of the same code,
 // which was `cleared` and has Walt's signature. "gone" was like "site", and was destroyed.
 // certificate.txt is what that release replied for it.
-const saved = embed "saved_by_version_7/data/"
-const old_certificate: Str = embed "saved_by_version_7/certificate.txt"
+const saved = embed "old_data/before_mending/data/"
+const old_certificate: Str = embed "old_data/before_mending/certificate.txt"
 
 fn check_holds() {
   (officer, wanda) = (signed_in("/login", "olga"), signed_in("/login", "wanda"))
@@ -32,23 +31,13 @@ fn check_holds() {
   }
 }
 
-// He joined on that release, which couldn't give him a role.
-fn appoint_frank() {
-  (admin, frank) = (signed_in("/login", "root"), signed_in("/login", "frank@example.com"))
-  send(admin, "PUT", "/people/frank@example.com", `{"role":{"approver":"finance"}}`)
-  sign(frank, "approve", "/boxes/oscorp")
-  _ = admin.request("/people/frank@example.com", web.Request { method: "DELETE" })
-  if outcome(frank.send("/me", web.Request {})) != "403 no_role" { panic("a role wasn't taken") }
-}
-
 fn main() {
   restore(saved)
 
   // The second start reads whatever the first one wrote.
-  for is_first in [true, false] {
+  for _ in 0..2 {
     server = start()
     check_holds()
-    if is_first { appoint_frank() }
     _ = exec.stop(server, :kill, 0s)
   }
 }

@@ -18,7 +18,7 @@ import ./replies { ShownBatch, ShownBox }
 // - stark: as umbrella, but only Fay had signed. That was undone for Cora to sign, and done again.
 // - oscorp: the file's subject was corrected to "Oscorp", but there was no hold.
 // - tyrell: it was signed for after the release, and then its subject was corrected to "Tyrell".
-const saved = embed "saved_by_version_7/data/"
+const saved = embed "old_data/before_mending/data/"
 
 fn undo_changes(officer: web.Client) {
   for matter in ["c-wo", "c-wa"] {

@@ -7,8 +7,8 @@ import ./replies { Review, ShownBox }
 
 // Boxes "b1" and "b2" have their approvals and Walt's signature. Box "gone" was destroyed, and
 // certificate.txt is what that release replied for it.
-const saved = embed "saved_by_version_5/data/"
-const old_certificate: Str = embed "saved_by_version_5/certificate.txt"
+const saved = embed "old_data/before_batches/data/"
+const old_certificate: Str = embed "old_data/before_batches/certificate.txt"
 
 fn check_certificate(client: web.Client, box: Str, batch: Text?, names: List<Text>) {
   certificate = client.get_json<ShownBox>("/certificates/{box}")
