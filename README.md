@@ -7,7 +7,7 @@ An HTTP service that clears boxes of old records for shredding. It works out how
     stet build
     ADMIN_NAME=root ADMIN_PASSWORD='a long passphrase' tmp/main
 
-It listens on `HOST` and `PORT` (127.0.0.1:8080), and keeps its data in the folder `DATA` (data/). Anyone may join, but sees nothing until the administrator gives them a role. **Check a name with its owner before you give it a role,** since anyone may join under one that only looks like another, such as "ｆａｙ" for "fay", or under an email address that isn't theirs. Data from an earlier release is upgraded as it's read, and that release can't open it afterward, so take a backup first. Earlier versions could let a signature from before a hold count again. The first start ends those that the data still shows to be such, but it can't find one whose changes had all been undone. So have counsel look again at any cleared box that was approved before a hold's release.
+It listens on `HOST` and `PORT` (127.0.0.1:8080), and keeps its data in the folder `DATA` (data/). Anyone may join, but sees nothing until the administrator gives them a role. **Check a name with its owner before you give it a role,** since anyone may join under one that only looks like another, such as "ｆａｙ" for "fay", or under an email address that isn't theirs. Data from an earlier version is upgraded as it's read, and that version can't open it afterward, so take a backup first. Earlier versions could let a signature from before a hold count again. The first start ends those that the data still shows to be such, but it can't find one whose changes had all been undone. So have counsel look again at any cleared box that was approved before a hold's release.
 
 This takes one box from the cellar to its certificate:
 
@@ -80,7 +80,7 @@ Ruth is then the only administrator, and the old one's name can never be an admi
 
 Then read that list. The roles that the old administrator gave out stay, including any that they gave themselves, until she takes them with `DELETE /people/:name`. Their account stays too, so nobody else can join under their name, and signatures, holds and certificates don't change.
 
-Data from an earlier release may have several administrators. They all stay until a start names one of them or adds a new one. **So check `ADMIN_NAME` before you upgrade:** whoever it names becomes the only one.
+Data from an earlier version may have several administrators. They all stay until a start names one of them or adds a new one. **So check `ADMIN_NAME` before you upgrade:** whoever it names becomes the only one.
 
 ## Placing a hold
 
@@ -189,7 +189,7 @@ The proved rules on stored data are also checked at each change, before it's sav
 - That a new batch takes every box that it should and no other, that joining ends a box's own witness signature, and that an approval of a batch reaches every box that needs it.
 - Finding a storeroom's boxes, the packing groups and fingerprints.
 - That a start replaces the right administrators, all at once or not at all, and always leaves one. The server is compared with a plain model through sequences of starts, and a simulation breaks starts with kills, power cuts and disk failures.
-- Reading an earlier release's data, and ending the signatures that it shows to be from before a hold.
+- Reading an earlier version's data, and ending the signatures that it shows to be from before a hold.
 - Races, crashes and disk failures, including that a crash never leaves part of a batch destroyed.
 
 A search of generated requests also looks for a sequence that breaks a rule, on every route. It has 128 seeds, and the gate runs the first 32. **Run the other 96 by hand** after a change to a route or a rule. They take 30 to 90 minutes on four cores:

@@ -17,7 +17,7 @@ pub fn install() {
     (draft, added) => replace_all_but(edit draft.tx, added.id),
   )
 
-  // Earlier releases may have left several. Even an empty change would stop a start on a full disk.
+  // Earlier versions may have left several. Even an empty change would stop a start on a full disk.
   name = settings.text("ADMIN_NAME") else return
   named = database.members().by_name(name) else return
   ids = administrator_ids(database.members())

@@ -33,7 +33,7 @@ test "subject, department and dates all have to match" {
   expect not covers(Scope { ..scope, from: day("2020-01-01") })
 }
 
-test "a hold from the first release is still released, or still in force" {
+test "a hold from the first version is still released, or still in force" {
   released: Stamp? = each(none, stamp("carl"))
   scope = Scope { subjects: ["A.C.M.E."] }
   saved = HoldV1 { title: "Lawsuit", scope, placed: stamp("cora"), released }

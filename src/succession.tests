@@ -12,7 +12,7 @@ import ./state { database }
 
 with scenarios
 
-// Runs the service, after doing with EARLIER_NAME what earlier releases did with ADMIN_NAME. That's
+// Runs the service, after doing with EARLIER_NAME what earlier versions did with ADMIN_NAME. That's
 // the only way to get several administrators.
 fn main() -> u8 {
   with saved_state.Store = database.open() {
@@ -33,7 +33,7 @@ type Step =
   | name(Who, Password)
   | name_in_capitals(Who)
   | name_nobody
-  | name_in_earlier_release(Who)
+  | name_in_earlier_version(Who)
   | join(Who)
   | cut_power
 
@@ -73,7 +73,7 @@ fn Model.follow(edit self, step: Step) {
       @name(who, :valid)
     }
     :name_nobody => start_with("")
-    :name_in_earlier_release(who) => {
+    :name_in_earlier_version(who) => {
       start_with("", who.password(), earlier_name: who.name)
       @add_administrator(who)
     }
@@ -120,7 +120,7 @@ test "only those whom the model calls administrators give or take a role" (steps
 
 // Random steps seldom begin with several administrators.
 test "any of several administrators is the only one once they're named" {
-  earlier = Who.all.map(who => Step.name_in_earlier_release(who))
+  earlier = Who.all.map(who => Step.name_in_earlier_version(who))
   named = Step.name(each(Who.all), each(Password.all))
   play(earlier + [:name_nobody, named, :cut_power] + Who.all.map(who => Step.name(who, :valid)))
 }

@@ -1,4 +1,4 @@
-// Starts the built server on data from a release that kept every administrator that it had added.
+// Starts the built server on data from a version that kept every administrator that it had added.
 import exec
 import web
 import ./built { restore, signed_in, start }

@@ -1,4 +1,4 @@
-// Starts the built server on data from the last release that had no batches.
+// Starts the built server on data from the last version that had no batches.
 import exec
 import web
 import ./built { restore, send, signed_in, start }
@@ -6,7 +6,7 @@ import ./records { make_batch, seen, sign, signer_names }
 import ./replies { Review, ShownBox }
 
 // Boxes "b1" and "b2" have their approvals and Walt's signature. Box "gone" was destroyed, and
-// certificate.txt is what that release replied for it.
+// certificate.txt is what that version replied for it.
 const saved = embed "old_data/before_batches/data/"
 const old_certificate: Str = embed "old_data/before_batches/certificate.txt"
 

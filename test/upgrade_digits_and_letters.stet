@@ -1,4 +1,4 @@
-// Starts the built server on data from the last release that missed some digits and letters.
+// Starts the built server on data from the last version that missed some digits and letters.
 import exec
 import ./built { restore, signed_in, start }
 import ./records { covered_files, hold_ids, review, try_signing }
@@ -6,7 +6,7 @@ import ./records { covered_files, hold_ids, review, try_signing }
 // The holds begin with those on "Site 12", "Gbara" and "Plot ૧૩". The files are titled "Site ૧૨",
 // on the contract "Gbaɽa lease", and titled "Plot 13". Each is alone in a box of the same code,
 // which was `cleared` and has Walt's signature. "gone" was like "site", and was destroyed.
-// certificate.txt is what that release replied for it.
+// certificate.txt is what that version replied for it.
 const saved = embed "old_data/before_mending/data/"
 const old_certificate: Str = embed "old_data/before_mending/certificate.txt"
 

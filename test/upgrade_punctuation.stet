@@ -1,8 +1,8 @@
-// Starts the built server on data from three earlier releases, which each missed some punctuation.
+// Starts the built server on data from three earlier versions, which each missed some punctuation.
 //
 // Each has three holds that it wrongly let a box past, and a box "globex" that no hold is about.
 // All four were `cleared`, and each has a twin, such as "globex-gone", that was destroyed.
-// certificates.txt is what that release replied for the twins.
+// certificates.txt is what that version replied for the twins.
 import exec
 import ./built { restore, signed_in, start }
 import ./records { covered_files, first_matter, hold_ids, review }

@@ -1,4 +1,4 @@
-// Starts the built server on data from the last release that kept the signatures from before a
+// Starts the built server on data from the last version that kept the signatures from before a
 // hold, and undoes each change that was keeping them from counting.
 import exec
 import web

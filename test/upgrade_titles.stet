@@ -1,4 +1,4 @@
-// Corrects the title of a contract that 10,000 files name, starting on data from the last release
+// Corrects the title of a contract that 10,000 files name, starting on data from the last version
 // that couldn't.
 import error
 import exec
@@ -25,7 +25,7 @@ fn add_files(officer: web.Client, count: Int) {
 
 fn retitle(officer: web.Client, title: Str) -> Text { try_retitling(hurried(officer), "c1", title) }
 
-// The last release had no index of files by matter, so this finds none unless it's built at start.
+// The last version had no index of files by matter, so this finds none unless it's built at start.
 fn keep_old_files_held(officer: web.Client) {
   if retitle(officer, "Acme lease") != "200" or retitle(officer, "Glboex lease") != "409 held" {
     panic("an old file was taken out of a hold")
