@@ -1,18 +1,11 @@
 // Batches under races and failures.
 import tasks
 import server/scenarios { power_loss, start }
-import ./cellar { clear_jan, make_batch, reviewed_batch, sign_batch, signers, with_cellar }
+import ./cellar { make_batch, reviewed_batch, signers, with_cellar }
 import ./hold { Scope }
 import ./scenes { Office, column }
 
 with scenarios
-
-// Leaves batch "jan" one witness short of destruction, and returns the body that they would send.
-fn bring_to_shredder(office: Office) -> Text {
-  clear_jan(office)
-  expect sign_batch(office.witnesses[0], "witness", "jan") == "cleared"
-  reviewed_batch(office.officer, "jan")
-}
 
 // Whether the batch has gone. The test fails if only a part of it has.
 fn has_gone_whole(office: Office) -> Bool {
@@ -42,7 +35,8 @@ test "of two batches that are made at once, only one gets the boxes" {
 
 test "a change to a batch at the last moment either stops all of it or is refused" {
   with_cellar((office, _) => {
-    seen = bring_to_shredder(office)
+    expect make_batch(office.officer, "jan").status() == 201
+    seen = office.bring_to_shredder("/batches/jan", has_hr_files: true)
     which = each(0..4)
     statuses = simulate(only: [], () => tasks.map_index(2, racer => {
       if racer == 0 {
@@ -64,7 +58,8 @@ test "a change to a batch at the last moment either stops all of it or is refuse
 
 test "once counsel has seen a hold catch one file, the last witness destroys none of its batch" {
   with_cellar((office, _) => {
-    seen = bring_to_shredder(office)
+    expect make_batch(office.officer, "jan").status() == 201
+    seen = office.bring_to_shredder("/batches/jan", has_hr_files: true)
     outcomes = simulate(only: [], () => tasks.map_index(2, racer => if racer == 0 {
       office.witnesses[1].post("/batches/jan/witness", seen).status() == 200
     } else {
@@ -79,7 +74,8 @@ test "once counsel has seen a hold catch one file, the last witness destroys non
 
 test "when two witnesses sign last for a batch at once, one of them is on its certificate" {
   with_cellar((office, _) => {
-    seen = bring_to_shredder(office)
+    expect make_batch(office.officer, "jan").status() == 201
+    seen = office.bring_to_shredder("/batches/jan", has_hr_files: true)
     statuses = simulate(only: [], () => tasks.map_index(2, racer => {
       office.witnesses[1 + racer].post("/batches/jan/witness", seen).status()
     }))
@@ -93,7 +89,8 @@ test "when two witnesses sign last for a batch at once, one of them is on its ce
 test "whatever fails, a batch is destroyed whole or not at all, and a retry is safe" {
   set_time_limit(2m)
   with_cellar((office, _) => {
-    seen = bring_to_shredder(office)
+    expect make_batch(office.officer, "jan").status() == 201
+    seen = office.bring_to_shredder("/batches/jan", has_hr_files: true)
     wanda = office.witnesses[1].with_header("idempotency-key", "once")
     reply = simulate(() => wanda.post("/batches/jan/witness", seen))
     expect has_gone_whole(office) or reply.end is not :status(200)

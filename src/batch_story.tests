@@ -45,7 +45,7 @@ fn jan_is_approved(office: Office, opal: TestClient) {
 fn a_hold_stops_jan(office: Office, walt: TestClient, wanda: TestClient) {
   expect sign_batch(walt, "witness", "jan") == "cleared"
   expect awaiting(walt).is_empty() and awaiting(wanda) == ["jan"]
-  expect sign(wanda, "witness", "b1") == "in_batch"
+  expect sign(wanda, "witness", "b1") == "409 in_batch"
   seen = reviewed_batch(wanda, "jan")
   _ = office.place_hold(Scope { subjects: ["Globex"] })
   expect refusal(wanda.post("/batches/jan/witness", seen)) == "409 changed"

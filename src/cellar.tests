@@ -3,7 +3,7 @@ import json
 import server/scenarios { Reply, TestClient }
 import ./file { Description }
 import ./samples { about }
-import ./scenes { Office, appointed, column, refusal, with_office }
+import ./scenes { Office, appointed, column, reviewed_at, sign_at, with_office }
 
 const deeds_schedule = `{"code":"deeds","title":"Deeds","period":"permanent","start":"last_date"}`
 
@@ -36,15 +36,12 @@ pub fn make_batch(client: TestClient, code: Str, storeroom: Str = "cellar") -> R
   client.post("/batches", json.object().put("code", code).put("storeroom", storeroom).finish())
 }
 
-// The body that says that this client has looked at the batch as it is now.
 pub fn reviewed_batch(client: TestClient, batch: Str) -> Text {
-  json.object().put("fingerprint", client.get("/batches/{batch}").text_at("fingerprint")).finish()
+  reviewed_at(client, "/batches/{batch}")
 }
 
-// Looks at the batch and signs for it. Returns its new status, or else such as "409 blocked".
 pub fn sign_batch(client: TestClient, action: Str, batch: Str) -> Text {
-  reply = client.post("/batches/{batch}/{action}", reviewed_batch(client, batch))
-  if reply.status() == 200 { reply.text_at("status") } else { refusal(reply) }
+  sign_at(client, action, "/batches/{batch}")
 }
 
 // Whose signatures count for the box.
@@ -55,11 +52,7 @@ pub fn signers(office: Office, box: Str) -> List<Text> {
 // Makes the batch "jan" of b1 to b3, and gets its approvals.
 pub fn clear_jan(office: Office) {
   expect make_batch(office.officer, "jan").status() == 201
-  for client in [office.finance, office.hr] {
-    expect sign_batch(client, "approve", "jan") == "awaiting_approval"
-  }
-
-  expect sign_batch(office.counsel, "approve", "jan") == "cleared"
+  office.clear_at("/batches/jan", has_hr_files: true)
 }
 
 pub fn witnesses(office: Office, batch: Str) -> List<Text> {

@@ -11,17 +11,10 @@ import ./scenes { Office, appointed, log_in, reviewed, sign, sign_up, with_offic
 
 with scenarios
 
-// Leaves box "b1" one witness short of destruction, and returns the body that they would send.
-fn bring_to_shredder(office: Office) -> Text {
-  office.pack("b1", [expired()])
-  office.clear("b1")
-  expect sign(office.witnesses[0], "witness", "b1") == "cleared"
-  reviewed(office.officer, "b1")
-}
-
 test "once counsel has seen a hold catch a file, the last witness can't destroy it" {
   with_office(office => {
-    seen = bring_to_shredder(office)
+    office.pack("b1", [expired()])
+    seen = office.bring_to_shredder("/boxes/b1")
     outcomes = simulate(only: [], () => tasks.map_index(2, racer => if racer == 0 {
       office.witnesses[1].post("/boxes/b1/witness", seen).status() == 200
     } else {
@@ -36,7 +29,8 @@ test "once counsel has seen a hold catch a file, the last witness can't destroy 
 
 test "a file that's moved in or out at the last moment either stops the box or is refused" {
   with_office(office => {
-    seen = bring_to_shredder(office)
+    office.pack("b1", [expired()])
+    seen = office.bring_to_shredder("/boxes/b1")
     office.pack("b2", [young()])
     (file, to) = each(("b2-0", "b1"), ("b1-0", "b2"))
     statuses = simulate(only: [], () => tasks.map_index(2, racer => if racer == 0 {
@@ -51,7 +45,8 @@ test "a file that's moved in or out at the last moment either stops the box or i
 
 test "when two witnesses sign last at once, one of them is on the certificate" {
   with_office(office => {
-    seen = bring_to_shredder(office)
+    office.pack("b1", [expired()])
+    seen = office.bring_to_shredder("/boxes/b1")
     statuses = simulate(only: [], () => tasks.map_index(2, racer => {
       office.witnesses[1 + racer].post("/boxes/b1/witness", seen).status()
     }))
@@ -64,7 +59,8 @@ test "when two witnesses sign last at once, one of them is on the certificate" {
 test "whatever fails, an acknowledged destruction has its certificate, and a retry is safe" {
   set_time_limit(2m)
   with_office(office => {
-    seen = bring_to_shredder(office)
+    office.pack("b1", [expired()])
+    seen = office.bring_to_shredder("/boxes/b1")
     wanda = office.witnesses[1].with_header("idempotency-key", "once")
     reply = simulate(() => wanda.post("/boxes/b1/witness", seen))
     if reply.end is :status(200) {
@@ -79,10 +75,11 @@ test "whatever fails, an acknowledged destruction has its certificate, and a ret
 test "whatever fails, an acknowledged hold stops the box" {
   set_time_limit(2m)
   with_office(office => {
-    _ = bring_to_shredder(office)
+    office.pack("b1", [expired()])
+    _ = office.bring_to_shredder("/boxes/b1")
     reply = simulate(() => office.counsel.post("/holds", `{"title":"Lawsuit","scope":{}}`))
     if reply.end is :status(201) {
-      expect sign(office.witnesses[1], "witness", "b1") == "blocked"
+      expect sign(office.witnesses[1], "witness", "b1") == "409 blocked"
     }
   })
 }

@@ -1,12 +1,12 @@
 // What a hold does to the signatures from before it, through the server.
 import tasks
-import server/scenarios { TestClient, kill, start, wait }
-import ./cellar { make_batch, sign_batch, signers, witnesses }
+import server/scenarios { kill, start, wait }
+import ./cellar { make_batch, signers, witnesses }
 import ./file { Description }
 import ./hold { Scope }
 import ./labels { Code, Subject }
 import ./samples { expired }
-import ./scenes { Office, column, reviewed, sign, with_office }
+import ./scenes { Office, column, sign, sign_at, with_office }
 
 with scenarios
 
@@ -25,50 +25,41 @@ fn with_lease(title: Str, scene: fn(Office)) {
   })
 }
 
-// Signs for b1 alone, or else for the batch jan. Returns its new status, or the refusal's code.
-fn sign_for(client: TestClient, action: Str, is_batched: Bool) -> Text {
-  if not is_batched { return sign(client, action, "b1") }
-  "{sign_batch(client, action, "jan").trim_prefix("409 ")}"
-}
-
-fn Office.sign_up_to_walt(self, is_batched: Bool) {
-  expect sign_for(@finance, "approve", is_batched) == "awaiting_approval"
-  expect sign_for(@counsel, "approve", is_batched) == "cleared"
-  expect sign_for(@witnesses[0], "witness", is_batched) == "cleared"
-}
-
-fn Office.bring_to_shredder(self, is_batched: Bool) {
-  if is_batched { expect make_batch(@officer, "jan").status() == 201 }
-  @sign_up_to_walt(is_batched)
+// Returns the path to sign at: b1's own, or else that of a new batch "jan" that has it.
+fn Office.alone_or_batched(self, is_batched: Bool) -> Text {
+  if not is_batched { return "/boxes/b1" }
+  expect make_batch(@officer, "jan").status() == 201
+  "/batches/jan"
 }
 
 fn Office.set_subjects(self, subjects: List<Subject>) {
   expect @correct("f1", letters(subjects, "c1")).status() == 200
 }
 
-fn Office.expect_unsigned(self, is_batched: Bool) {
+fn Office.expect_unsigned(self, path: Str) {
   box = @officer.get("/boxes/b1")
   expect box.text_at("status") == "awaiting_approval" and signers(self, "b1").is_empty()
   expect box.json_at("missing_approvals") == `["counsel",{"approver":"finance"}]`
-  if is_batched { expect witnesses(self, "jan").is_empty() }
-  expect sign_for(@witnesses[1], "witness", is_batched) == "not_cleared"
+  if path == "/batches/jan" { expect witnesses(self, "jan").is_empty() }
+  expect sign_at(@witnesses[1], "witness", path) == "409 not_cleared"
 }
 
 test "a title and a file that are corrected during a hold bring back no signature after it" {
   is_batched = each(false, true)
   with_lease("Globex lease", office => {
-    office.bring_to_shredder(is_batched)
+    path = office.alone_or_batched(is_batched)
+    _ = office.bring_to_shredder(path)
     id = office.place_hold(Scope { subjects: ["Globex"] })
     office.set_subjects(["Rent", "Globex"])
     expect office.retitle("c1", "Acme lease").status() == 200
     wait(1s)
     released_at = office.release(id).text_at("released.at")
     office.set_subjects(["Rent"])
-    office.expect_unsigned(is_batched)
+    office.expect_unsigned(path)
 
     wait(1s)
-    office.sign_up_to_walt(is_batched)
-    expect sign_for(office.witnesses[1], "witness", is_batched) == "destroyed"
+    _ = office.bring_to_shredder(path)
+    expect sign_at(office.witnesses[1], "witness", path) == "destroyed"
     times = column(office.officer.get("/certificates/b1"), "signatures", "at")
     expect times.size == 4 and times.all(at => at > released_at)
   })
@@ -77,22 +68,23 @@ test "a title and a file that are corrected during a hold bring back no signatur
 test "nor does undoing the correction that brought a file under a hold" {
   is_batched = each(false, true)
   with_lease("Lease", office => {
-    office.bring_to_shredder(is_batched)
+    path = office.alone_or_batched(is_batched)
+    _ = office.bring_to_shredder(path)
     office.set_subjects(["Umbrella"])
     expect office.release(office.place_hold(Scope { subjects: ["Umbrella"] })).status() == 200
     office.set_subjects(["Rent"])
-    office.expect_unsigned(is_batched)
+    office.expect_unsigned(path)
 
     kill()
     start([])
-    office.expect_unsigned(is_batched)
+    office.expect_unsigned(path)
   })
 }
 
 test "an undone change counts again if the hold only covered a file that passed through" {
   with_lease("Lease", office => {
     office.pack("b2", [letters(["Initech"])])
-    office.bring_to_shredder(is_batched: false)
+    _ = office.bring_to_shredder("/boxes/b1")
     office.set_subjects(["Umbrella"])
     id = office.place_hold(Scope { subjects: ["Initech"] })
     for box in ["b1", "b2"] { expect office.move(["b2-0"], box).status() == 204 }
@@ -106,7 +98,8 @@ test "an undone change counts again if the hold only covered a file that passed 
 
 test "a batch doesn't show its witness from before a release, even if its approvers withdrew" {
   with_lease("Wonka lease", office => {
-    office.bring_to_shredder(is_batched: true)
+    expect make_batch(office.officer, "jan").status() == 201
+    _ = office.bring_to_shredder("/batches/jan")
     id = office.place_hold(Scope { subjects: ["Wonka"] })
     for client in [office.finance, office.counsel] {
       expect client.delete("/batches/jan/signature").status() == 204
@@ -121,8 +114,7 @@ test "a batch doesn't show its witness from before a release, even if its approv
 
 test "however a release, an undoing and the last witness race, the box isn't destroyed" {
   with_lease("Lease", office => {
-    office.bring_to_shredder(is_batched: false)
-    seen = reviewed(office.officer, "b1")
+    seen = office.bring_to_shredder("/boxes/b1")
     office.set_subjects(["Umbrella"])
     id = office.place_hold(Scope { subjects: ["Umbrella"] })
     statuses = simulate(only: [], () => tasks.map_index(3, racer => match racer {
@@ -133,6 +125,6 @@ test "however a release, an undoing and the last witness race, the box isn't des
 
     expect statuses[0] == 200 and statuses[2] == 409
     office.set_subjects(["Rent"])
-    office.expect_unsigned(is_batched: false)
+    office.expect_unsigned("/boxes/b1")
   })
 }

@@ -187,7 +187,7 @@ test "hiding a released hold by a new title doesn't bring back the signatures fr
     expect office.correct("f1", letters("c1")).status() == 200
 
     expect signers(office, "b1").is_empty() and signers(office, "b2") == ["fay", "cora"]
-    expect sign(office.witnesses[1], "witness", "b1") == "not_cleared"
+    expect sign(office.witnesses[1], "witness", "b1") == "409 not_cleared"
     office.destroy("b1")
   })
 }
@@ -233,8 +233,7 @@ test "a correction that races a hold on the old title never takes a file out of 
 
 test "once the officer has seen a correction block a box, the last witness can't destroy it" {
   with_typos(office => {
-    office.clear("b1")
-    expect sign(office.witnesses[0], "witness", "b1") == "cleared"
+    _ = office.bring_to_shredder("/boxes/b1")
     id = office.place_hold(Scope { subjects: ["Globex"] })
     seen = reviewed(office.officer, "b1")
     outcomes = simulate(only: [], () => tasks.map_index(2, racer => if racer == 0 {

@@ -124,29 +124,46 @@ pub fn column(reply: Reply, list: Str, field: Str) -> List<Text> {
 // Such as "409 taken".
 pub fn refusal(reply: Reply) -> Text { "{reply.status()} {reply.text_at("error")}" }
 
-// The body that says that this client has looked at the box as it is now.
-pub fn reviewed(client: TestClient, box: Str) -> Text {
-  json.object().put("fingerprint", client.get("/boxes/{box}").text_at("fingerprint")).finish()
+// The body that says that this client has looked at a box or a batch as it is now. Here and below,
+// `path` is such as "/boxes/b1" or "/batches/jan".
+pub fn reviewed_at(client: TestClient, path: Str) -> Text {
+  json.object().put("fingerprint", client.get(path).text_at("fingerprint")).finish()
 }
 
-// Looks at the box and signs for it. Returns its new status, or else the refusal's code.
-pub fn sign(client: TestClient, action: Str, box: Str) -> Text {
-  reply = client.post("/boxes/{box}/{action}", reviewed(client, box))
-  if reply.status() != 200 { return reply.text_at("error") }
+// Looks at it and signs for it. Returns its new status, or else such as "409 blocked".
+pub fn sign_at(client: TestClient, action: Str, path: Str) -> Text {
+  reply = client.post("{path}/{action}", reviewed_at(client, path))
+  if reply.status() != 200 { return refusal(reply) }
 
-  // These two are also the codes of refusals, which is the only way that they should come.
+  // These two are statuses as well, but a signer should only ever get them as refusals.
   expect reply.text_at("status") is not "blocked" | "empty"
   reply.text_at("status")
+}
+
+pub fn reviewed(client: TestClient, box: Str) -> Text { reviewed_at(client, "/boxes/{box}") }
+
+pub fn sign(client: TestClient, action: Str, box: Str) -> Text {
+  sign_at(client, action, "/boxes/{box}")
 }
 
 pub fn Office.status(self, box: Str) -> Text { @officer.get("/boxes/{box}").text_at("status") }
 
 pub fn Office.batch(self, code: Str) -> Reply { @officer.get("/batches/{code}") }
 
-// Gets both approvals for a box of Finance's files.
-pub fn Office.clear(self, box: Str) {
-  expect sign(@finance, "approve", box) == "awaiting_approval"
-  expect sign(@counsel, "approve", box) == "cleared"
+// Gets the approvals of Finance, of Personnel if it has files there too, and of counsel.
+pub fn Office.clear_at(self, path: Str, has_hr_files: Bool = false) {
+  expect sign_at(@finance, "approve", path) == "awaiting_approval"
+  if has_hr_files { expect sign_at(@hr, "approve", path) == "awaiting_approval" }
+  expect sign_at(@counsel, "approve", path) == "cleared"
+}
+
+pub fn Office.clear(self, box: Str) { @clear_at("/boxes/{box}") }
+
+// Clears it and has Walt witness it. Returns the body that the last witness would send.
+pub fn Office.bring_to_shredder(self, path: Str, has_hr_files: Bool = false) -> Text {
+  @clear_at(path, has_hr_files)
+  expect sign_at(@witnesses[0], "witness", path) == "cleared"
+  reviewed_at(@officer, path)
 }
 
 pub fn Office.destroy(self, box: Str) {

@@ -118,8 +118,7 @@ test "the officer takes boxes out of a batch, and taking out the last one cancel
 
 test "cancelling a batch frees its code and its boxes, which keep their approvals but no witness" {
   with_cellar((office, _) => {
-    office.clear("b1")
-    expect sign(office.witnesses[0], "witness", "b1") == "cleared"
+    _ = office.bring_to_shredder("/boxes/b1")
 
     // Walt's signature doesn't count as the box joins, and mustn't come back with his role.
     expect office.admin.delete("/people/walt").status() == 204

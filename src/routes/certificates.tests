@@ -8,11 +8,11 @@ with scenarios
 test "two different witnesses destroy a cleared box" {
   with_office(office => {
     office.pack("b1", [expired()])
-    expect sign(office.witnesses[0], "witness", "b1") == "not_cleared"
+    expect sign(office.witnesses[0], "witness", "b1") == "409 not_cleared"
     office.clear("b1")
-    expect sign(office.counsel, "witness", "b1") == "wrong_role"
+    expect sign(office.counsel, "witness", "b1") == "403 wrong_role"
     expect sign(office.witnesses[0], "witness", "b1") == "cleared"
-    expect sign(office.witnesses[0], "witness", "b1") == "already_signed"
+    expect sign(office.witnesses[0], "witness", "b1") == "409 already_signed"
     expect office.officer.get("/certificates/b1").status() == 404
     expect sign(office.witnesses[1], "witness", "b1") == "destroyed"
 
@@ -63,15 +63,14 @@ test "a hold, a reopened contract or a longer period stops a box even after its 
     office.add_contract("lease")
     expect office.officer.put("/matters/lease/end", `{"ended_on":"2012-01-01"}`).status() == 200
     office.pack("b1", [expired(), on_contract("lease")])
-    office.clear("b1")
-    expect sign(office.witnesses[0], "witness", "b1") == "cleared"
+    _ = office.bring_to_shredder("/boxes/b1")
     match each(0..3) {
       0 => _ = office.place_hold(Scope { departments: ["finance"] })
       1 => _ = office.officer.delete("/matters/lease/end")
       else => _ = office.officer.patch("/schedules/invoices", `{"period":"permanent"}`)
     }
 
-    expect sign(office.witnesses[1], "witness", "b1") == "blocked"
+    expect sign(office.witnesses[1], "witness", "b1") == "409 blocked"
     expect office.officer.get("/certificates/b1").status() == 404
   })
 }
@@ -79,10 +78,9 @@ test "a hold, a reopened contract or a longer period stops a box even after its 
 test "both witnesses sign after the last approval" {
   with_office(office => {
     office.pack("b1", [expired()])
-    office.clear("b1")
-    expect sign(office.witnesses[0], "witness", "b1") == "cleared"
+    _ = office.bring_to_shredder("/boxes/b1")
     expect office.counsel.delete("/boxes/b1/signature").status() == 204
-    expect sign(office.witnesses[1], "witness", "b1") == "not_cleared"
+    expect sign(office.witnesses[1], "witness", "b1") == "409 not_cleared"
     expect sign(office.counsel, "approve", "b1") == "cleared"
     expect sign(office.witnesses[1], "witness", "b1") == "cleared"
   })

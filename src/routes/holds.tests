@@ -151,8 +151,7 @@ test "a space is always a break, and words match whole" {
 test "a hold that's punctuated differently stops a box between its witnesses" {
   with_office(office => {
     office.pack("b1", [papers_about("Acme SA")])
-    office.clear("b1")
-    expect sign(office.witnesses[0], "witness", "b1") == "cleared"
+    _ = office.bring_to_shredder("/boxes/b1")
     _ = office.place_hold(Scope { subjects: ["Acme S.A."] })
     refused = office.witnesses[1].post("/boxes/b1/witness", reviewed(office.witnesses[1], "b1"))
     expect refused.status() == 409 and refused.text_at("error") == "blocked"
@@ -220,7 +219,8 @@ test "a hold finds a number in any script's digits, and a letter with a tail" {
     }
 
     for box in ["b1", "b2", "b3"] {
-      expect office.status(box) == "blocked" and sign(office.finance, "approve", box) == "blocked"
+      expect office.status(box) == "blocked"
+        and sign(office.finance, "approve", box) == "409 blocked"
     }
   })
 }

@@ -12,7 +12,7 @@ test "a box is cleared once counsel and each owning department approve" {
     expect office.officer.get("/boxes/b1").json_at("missing_approvals")
       == `["counsel",{"approver":"finance"},{"approver":"hr"}]`
     expect sign(office.finance, "approve", "b1") == "awaiting_approval"
-    expect sign(office.finance, "approve", "b1") == "already_signed"
+    expect sign(office.finance, "approve", "b1") == "409 already_signed"
     expect sign(office.counsel, "approve", "b1") == "awaiting_approval"
     expect sign(office.hr, "approve", "b1") == "cleared"
   })
@@ -21,9 +21,9 @@ test "a box is cleared once counsel and each owning department approve" {
 test "nobody else can approve" {
   with_office(office => {
     office.pack("b1", [expired()])
-    expect sign(office.hr, "approve", "b1") == "not_owner"
-    expect sign(office.officer, "approve", "b1") == "wrong_role"
-    expect sign(office.witnesses[0], "approve", "b1") == "wrong_role"
+    expect sign(office.hr, "approve", "b1") == "403 not_owner"
+    expect sign(office.officer, "approve", "b1") == "403 wrong_role"
+    expect sign(office.witnesses[0], "approve", "b1") == "403 wrong_role"
   })
 }
 
@@ -33,11 +33,11 @@ test "a box can't be approved while it's empty, or one file is held, too young o
     _ = office.place_hold(Scope { subjects: ["Globex"] })
     for number, file in [about("Globex"), young(), on_contract("lease")] {
       office.pack("b{number}", [expired(), file])
-      expect sign(office.counsel, "approve", "b{number}") == "blocked"
+      expect sign(office.counsel, "approve", "b{number}") == "409 blocked"
     }
 
     office.pack("bare", [])
-    expect sign(office.counsel, "approve", "bare") == "empty"
+    expect sign(office.counsel, "approve", "bare") == "409 empty"
   })
 }
 
