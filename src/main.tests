@@ -7,7 +7,9 @@ import server/scenarios { as_user }
 import ./cellar { make_batch, sign_batch }
 import ./hold { Scope }
 import ./samples { about, expired, on_contract, young }
-import ./scenes { Office, appointed, log_in, reviewed, sign, sign_up, with_office }
+import ./scenes {
+  Office, appointed, log_in, reviewed, sign, sign_up, with_office, with_staffed_server,
+}
 
 with scenarios
 
@@ -84,8 +86,6 @@ test "whatever fails, an acknowledged hold stops the box" {
   })
 }
 
-fn with_staffed_server(scene: fn()) { with_office(_ => scene()) }
-
 // Sends each kind of write, and leaves a box at each stage.
 fn stock_cellar(office: Office, name: Str) {
   for start in ["contract_end", "case_close"] {
@@ -98,8 +98,7 @@ fn stock_cellar(office: Office, name: Str) {
   }
 
   office.add_contract("{name}-lease")
-  expect office.officer.put("/matters/{name}-lease/end", `{"ended_on":"2012-01-01"}`).status()
-    == 200
+  office.end_contract("{name}-lease", "2012-01-01")
   office.pack("{name}-mixed", [expired(), young(), about("Globex")])
   office.pack("{name}-cleared", [on_contract("{name}-lease")])
   office.pack("{name}-gone", [expired()])

@@ -7,11 +7,9 @@ import server/two_worlds
 import ./cellar { make_batch, reviewed_batch, sign_batch }
 import ./hold { Scope }
 import ./samples { about, day, expired, young }
-import ./scenes { Office, log_in_office, reviewed, sign, with_office }
+import ./scenes { Office, log_in_office, reviewed, sign, with_office, with_staffed_server }
 
 with scenarios
-
-fn with_staffed_server(scene: fn()) { with_office(_ => scene()) }
 
 fn place(office: Office, title: Str, scope: Scope) -> Reply {
   office.counsel.post("/holds", json.object().put("title", title).put("scope", scope).finish())

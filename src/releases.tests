@@ -2,28 +2,12 @@
 import tasks
 import server/scenarios { kill, start, wait }
 import ./cellar { make_batch, signers, witnesses }
-import ./file { Description }
 import ./hold { Scope }
-import ./labels { Code, Subject }
-import ./samples { expired }
-import ./scenes { Office, column, sign, sign_at, with_office }
+import ./labels { Subject }
+import ./samples { letters }
+import ./scenes { Office, column, sign, sign_at, with_contracts }
 
 with scenarios
-
-fn letters(subjects: List<Subject>, matter: Code? = none) -> Description {
-  Description { ..expired(), title: "Letters", subjects, matter }
-}
-
-// Box b1 has the file f1, which is on the contract c1.
-fn with_lease(title: Str, scene: fn(Office)) {
-  with_office(office => {
-    office.add_contract("c1", title)
-    expect office.officer.put("/matters/c1/end", `{"ended_on":"2012-06-30"}`).status() == 200
-    office.pack("b1", [])
-    expect office.add_file("f1", "b1", letters(["Rent"], "c1")).status() == 201
-    scene(office)
-  })
-}
 
 // Returns the path to sign at: b1's own, or else that of a new batch "jan" that has it.
 fn Office.alone_or_batched(self, is_batched: Bool) -> Text {
@@ -33,7 +17,7 @@ fn Office.alone_or_batched(self, is_batched: Bool) -> Text {
 }
 
 fn Office.set_subjects(self, subjects: List<Subject>) {
-  expect @correct("f1", letters(subjects, "c1")).status() == 200
+  expect @correct("f1", letters("c1", subjects)).status() == 200
 }
 
 fn Office.expect_unsigned(self, path: Str) {
@@ -46,7 +30,7 @@ fn Office.expect_unsigned(self, path: Str) {
 
 test "a title and a file that are corrected during a hold bring back no signature after it" {
   is_batched = each(false, true)
-  with_lease("Globex lease", office => {
+  with_contracts(["Globex lease"], office => {
     path = office.alone_or_batched(is_batched)
     _ = office.bring_to_shredder(path)
     id = office.place_hold(Scope { subjects: ["Globex"] })
@@ -67,7 +51,7 @@ test "a title and a file that are corrected during a hold bring back no signatur
 
 test "nor does undoing the correction that brought a file under a hold" {
   is_batched = each(false, true)
-  with_lease("Lease", office => {
+  with_contracts(["Lease"], office => {
     path = office.alone_or_batched(is_batched)
     _ = office.bring_to_shredder(path)
     office.set_subjects(["Umbrella"])
@@ -82,8 +66,8 @@ test "nor does undoing the correction that brought a file under a hold" {
 }
 
 test "an undone change counts again if the hold only covered a file that passed through" {
-  with_lease("Lease", office => {
-    office.pack("b2", [letters(["Initech"])])
+  with_contracts(["Lease"], office => {
+    office.pack("b2", [letters(subjects: ["Initech"])])
     _ = office.bring_to_shredder("/boxes/b1")
     office.set_subjects(["Umbrella"])
     id = office.place_hold(Scope { subjects: ["Initech"] })
@@ -97,7 +81,7 @@ test "an undone change counts again if the hold only covered a file that passed 
 }
 
 test "a batch doesn't show its witness from before a release, even if its approvers withdrew" {
-  with_lease("Wonka lease", office => {
+  with_contracts(["Wonka lease"], office => {
     expect make_batch(office.officer, "jan").status() == 201
     _ = office.bring_to_shredder("/batches/jan")
     id = office.place_hold(Scope { subjects: ["Wonka"] })
@@ -113,13 +97,13 @@ test "a batch doesn't show its witness from before a release, even if its approv
 }
 
 test "however a release, an undoing and the last witness race, the box isn't destroyed" {
-  with_lease("Lease", office => {
+  with_contracts(["Lease"], office => {
     seen = office.bring_to_shredder("/boxes/b1")
     office.set_subjects(["Umbrella"])
     id = office.place_hold(Scope { subjects: ["Umbrella"] })
     statuses = simulate(only: [], () => tasks.map_index(3, racer => match racer {
       0 => office.release(id).status()
-      1 => office.correct("f1", letters(["Rent"], "c1")).status()
+      1 => office.correct("f1", letters("c1")).status()
       else => office.witnesses[1].post("/boxes/b1/witness", seen).status()
     }))
 

@@ -3,30 +3,17 @@ import json
 import tasks
 import server/scenarios { kill, start, wait }
 import ./cellar { make_batch, sign_batch, signers, witnesses }
-import ./file { Description }
 import ./hold { Scope }
-import ./labels { Code }
-import ./samples { on_contract }
-import ./scenes { Office, column, refusal, reviewed, sign, with_office }
+import ./samples { letters }
+import ./scenes { Office, column, refusal, reviewed, sign, with_contracts }
 
 with scenarios
 
-fn letters(matter: Code) -> Description {
-  Description { ..on_contract(matter), title: "Letters", subjects: ["Rent"] }
-}
-
 // Box b1 has file f1, on the contract c1, and b2 has f2, on c2. Both may go. The case k1 is open.
 fn with_typos(scene: fn(Office)) {
-  with_office(office => {
-    olga = office.officer
-    for (number, title) in [(1, "Glboex lease"), (2, "Clening")] {
-      office.add_contract("c{number}", title)
-      expect olga.put("/matters/c{number}/end", `{"ended_on":"2012-06-30"}`).status() == 200
-      office.pack("b{number}", [])
-      expect office.add_file("f{number}", "b{number}", letters("c{number}")).status() == 201
-    }
-
-    expect olga.post("/matters", `{"code":"k1","title":"Tribunl","kind":"case"}`).status() == 201
+  with_contracts(["Glboex lease", "Clening"], office => {
+    lawsuit = `{"code":"k1","title":"Tribunl","kind":"case"}`
+    expect office.officer.post("/matters", lawsuit).status() == 201
     scene(office)
   })
 }

@@ -28,6 +28,11 @@ pub fn on_contract(matter: Code) -> Description {
 
 pub fn about(subject: Subject) -> Description { Description { ..expired(), subjects: [subject] } }
 
+pub fn letters(contract: Code? = none, subjects: List<Subject> = ["Rent"]) -> Description {
+  file = if contract is some(code) { on_contract(code) } else { expired() }
+  Description { ..file, title: "Letters", subjects }
+}
+
 pub fn stamp(name: Str) -> Stamp { Stamp { name, at: day("2027-03-01").start_of_day() } }
 
 pub fn hold_on(scope: Scope) -> Hold { Hold("Lawsuit", scope, stamp("cora")) }

@@ -5,6 +5,7 @@ import server/scenarios { Reply, TestClient, anonymous, as_user }
 import ./file { Description }
 import ./hold { Scope }
 import ./main as service
+import ./samples { letters }
 
 pub fn with_server(scene: fn()) {
   scenarios.run(
@@ -67,6 +68,25 @@ pub fn with_office(scene: fn(Office)) {
   })
 }
 
+// There's a contract for each title. Box b1 has the file f1, on the contract c1, and so on. All of
+// them may go.
+pub fn with_contracts(titles: [Str], scene: fn(Office)) {
+  with_office(office => {
+    for index, title in titles {
+      (contract, box) = ("c{index + 1}", "b{index + 1}")
+      office.add_contract(contract, title)
+      office.end_contract(contract, "2012-06-30")
+      office.pack(box, [])
+      expect office.add_file("f{index + 1}", box, letters(contract)).status() == 201
+    }
+
+    scene(office)
+  })
+}
+
+// For the library's tests, which log in by `log_in_office`.
+pub fn with_staffed_server(scene: fn()) { with_office(_ => scene()) }
+
 // Logs in again as the people whom `with_office` appointed.
 pub fn log_in_office() -> Office {
   Office {
@@ -82,6 +102,11 @@ pub fn log_in_office() -> Office {
 pub fn Office.add_contract(self, code: Str, title: Str = "A contract") {
   body = json.object().put("code", code).put("title", title).put("kind", "contract")
   expect @officer.post("/matters", body.finish()).status() == 201
+}
+
+pub fn Office.end_contract(self, code: Str, day: Str) {
+  body = json.object().put("ended_on", day)
+  expect @officer.put("/matters/{code}/end", body.finish()).status() == 200
 }
 
 pub fn Office.retitle(self, matter: Str, title: Str) -> Reply {

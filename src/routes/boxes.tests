@@ -18,7 +18,7 @@ test "a box says what keeps each of its files" {
     expect box.json_at("files.2.obstacles") == `["awaiting_event"]`
     expect box.text_at("files.3.obstacles.0.held.0") == hold_id
 
-    expect office.officer.put("/matters/lease/end", `{"ended_on":"2022-01-31"}`).status() == 200
+    office.end_contract("lease", "2022-01-31")
     expect office.finance.get("/boxes/b1").json_at("files.2.obstacles")
       == `[{"too_young":"2028-01-31"}]`
   })

@@ -43,7 +43,7 @@ test "the certificate lists the files that were inside at the end" {
 test "it says where the box was, and why each file could go" {
   with_office(office => {
     office.add_contract("lease")
-    expect office.officer.put("/matters/lease/end", `{"ended_on":"2012-01-01"}`).status() == 200
+    office.end_contract("lease", "2012-01-01")
     office.pack("b1", [on_contract("lease")])
     expect office.officer.patch("/boxes/b1", `{"storeroom":"attic"}`).status() == 200
     office.destroy("b1")
@@ -61,7 +61,7 @@ test "it says where the box was, and why each file could go" {
 test "a hold, a reopened contract or a longer period stops a box even after its first witness" {
   with_office(office => {
     office.add_contract("lease")
-    expect office.officer.put("/matters/lease/end", `{"ended_on":"2012-01-01"}`).status() == 200
+    office.end_contract("lease", "2012-01-01")
     office.pack("b1", [expired(), on_contract("lease")])
     _ = office.bring_to_shredder("/boxes/b1")
     match each(0..3) {

@@ -19,8 +19,7 @@ test "a hold finds its files, even those registered after it" {
 
 test "a hold that names a contract catches the files that relate to it" {
   with_office(office => {
-    contract = `{"code":"k-17","title":"Harbor Street lease","kind":"contract"}`
-    expect office.officer.post("/matters", contract).status() == 201
+    office.add_contract("k-17", "Harbor Street lease")
     office.pack("b1", [expired(), on_contract("k-17")])
     id = office.place_hold(Scope { subjects: [each("K17", "harbor street")] })
     found = office.officer.get("/holds/{id}/files")
@@ -134,8 +133,7 @@ test "so may one in a file's title, or in its contract's" {
   file =
     each(Description { ..expired(), title }, Description { ..papers_about("Rent"), matter: "k1" })
   with_office(office => {
-    contract = json.object().put("code", "k1").put("title", title).put("kind", "contract")
-    expect office.officer.post("/matters", contract.finish()).status() == 201
+    office.add_contract("k1", title)
     expect status_under_hold(office, "OBrien", file) == "blocked"
   })
 }

@@ -53,7 +53,7 @@ test "nobody approves a file that was added after they looked" {
 test "approvals lapse when anything that was approved changes" {
   with_office(office => {
     office.add_contract("lease")
-    expect office.officer.put("/matters/lease/end", `{"ended_on":"2012-01-01"}`).status() == 200
+    office.end_contract("lease", "2012-01-01")
     office.pack("b1", [expired(), on_contract("lease")])
     office.pack("b2", [expired()])
     office.clear("b1")
