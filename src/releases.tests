@@ -1,7 +1,7 @@
 // What a hold does to the signatures from before it, through the server.
 import tasks
 import server/scenarios { kill, start, wait }
-import ./cellar { make_batch, signers, witnesses }
+import ./cellar { make_batch, sign_batch, signers, witnesses }
 import ./hold { Scope }
 import ./labels { Subject }
 import ./samples { letters }
@@ -77,6 +77,39 @@ test "an undone change counts again if the hold only covered a file that passed 
 
     expect office.status("b1") == "cleared" and signers(office, "b1") == ["fay", "cora", "walt"]
     expect sign(office.witnesses[1], "witness", "b1") == "destroyed"
+  })
+}
+
+test "a release ends the earlier signatures, so a title that later hides the hold brings none back" {
+  meanwhile = each("nothing", "moved", "corrected")
+  with_contracts(["Glboex lease", "Clening"], office => {
+    for box in ["b1", "b2"] { office.clear(box) }
+    expect sign(office.witnesses[0], "witness", "b1") == "cleared"
+    expect office.release(office.place_hold(Scope { subjects: ["Glboex"] })).status() == 200
+
+    office.pack("keep", [], "vault")
+    if meanwhile == "moved" { expect office.move(["f1"], "keep").status() == 204 }
+    if meanwhile == "corrected" { expect office.correct("f1", letters("c2")).status() == 200 }
+    expect office.retitle("c1", "Globex lease").status() == 200
+    expect office.move(["f1"], "b1").status() == 204
+    expect office.correct("f1", letters("c1")).status() == 200
+
+    expect signers(office, "b1").is_empty() and signers(office, "b2") == ["fay", "cora"]
+    expect sign(office.witnesses[1], "witness", "b1") == "409 not_cleared"
+    office.destroy("b1")
+  })
+}
+
+test "it ends a batch's witness too, and leaves the approvals of the batch's other boxes" {
+  with_contracts(["Glboex lease", "Clening"], office => {
+    for box in ["b1", "b2"] { office.clear(box) }
+    expect make_batch(office.officer, "jan").status() == 201
+    expect sign_batch(office.witnesses[0], "witness", "jan") == "cleared"
+    expect office.release(office.place_hold(Scope { subjects: ["Glboex"] })).status() == 200
+
+    expect office.retitle("c1", "Globex lease").status() == 200
+    expect witnesses(office, "jan").is_empty() and signers(office, "b2") == ["fay", "cora"]
+    expect sign_batch(office.witnesses[1], "witness", "jan") == "409 not_cleared"
   })
 }
 

@@ -2,7 +2,7 @@
 import json
 import tasks
 import server/scenarios { kill, start, wait }
-import ./cellar { make_batch, sign_batch, signers, witnesses }
+import ./cellar { make_batch, sign_batch, witnesses }
 import ./hold { Scope }
 import ./samples { letters }
 import ./scenes { Office, column, refusal, reviewed, sign, with_contracts }
@@ -156,39 +156,6 @@ test "a hold on the old title stops no correction unless it covers a file" {
     _ = office.place_hold(Scope { subjects: ["Tribunl"] })
     expect office.retitle("c1", "Globex lease").status() == 200
     expect office.retitle("k1", "Tribunal").status() == 200
-  })
-}
-
-test "hiding a released hold by a new title doesn't bring back the signatures from before it" {
-  meanwhile = each("nothing", "moved", "corrected")
-  with_typos(office => {
-    for box in ["b1", "b2"] { office.clear(box) }
-    expect sign(office.witnesses[0], "witness", "b1") == "cleared"
-    expect office.release(office.place_hold(Scope { subjects: ["Glboex"] })).status() == 200
-
-    office.pack("keep", [], "vault")
-    if meanwhile == "moved" { expect office.move(["f1"], "keep").status() == 204 }
-    if meanwhile == "corrected" { expect office.correct("f1", letters("c2")).status() == 200 }
-    expect office.retitle("c1", "Globex lease").status() == 200
-    expect office.move(["f1"], "b1").status() == 204
-    expect office.correct("f1", letters("c1")).status() == 200
-
-    expect signers(office, "b1").is_empty() and signers(office, "b2") == ["fay", "cora"]
-    expect sign(office.witnesses[1], "witness", "b1") == "409 not_cleared"
-    office.destroy("b1")
-  })
-}
-
-test "nor does it bring back a batch's witness" {
-  with_typos(office => {
-    for box in ["b1", "b2"] { office.clear(box) }
-    expect make_batch(office.officer, "jan").status() == 201
-    expect sign_batch(office.witnesses[0], "witness", "jan") == "cleared"
-    expect office.release(office.place_hold(Scope { subjects: ["Glboex"] })).status() == 200
-
-    expect office.retitle("c1", "Globex lease").status() == 200
-    expect witnesses(office, "jan").is_empty() and signers(office, "b2") == ["fay", "cora"]
-    expect sign_batch(office.witnesses[1], "witness", "jan") == "409 not_cleared"
   })
 }
 
