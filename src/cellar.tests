@@ -5,7 +5,8 @@ import ./file { Description }
 import ./samples { about }
 import ./scenes { Office, appointed, column, reviewed_at, sign_at, with_office }
 
-const deeds_schedule = `{"code":"deeds","title":"Deeds","period":"permanent","start":"last_date"}`
+pub const deeds_schedule =
+  `{"code":"deeds","title":"Deeds","period":"permanent","start":"last_date"}`
 
 // Boxes b1 to b3 may go, b4 has a permanent file, and b5 is empty, as is "keep" in the vault. The
 // scene is also given Opal, who approves for ops.

@@ -4,7 +4,6 @@ import tasks
 import server/scenarios { kill, start, wait }
 import ./cellar { make_batch, sign_batch, witnesses }
 import ./hold { Scope }
-import ./samples { letters }
 import ./scenes { Office, column, refusal, reviewed, sign, with_contracts }
 
 with scenarios

@@ -1,8 +1,8 @@
 import server/scenarios { wait }
 import ../file { Description }
 import ../hold { Scope }
-import ../samples { about, day, expired, on_contract, young }
-import ../scenes { with_office }
+import ../samples { about, day, expired, letters, on_contract, young }
+import ../scenes { column, reviewed, with_office }
 
 with scenarios
 
@@ -40,5 +40,22 @@ test "a box can be taken to another storeroom" {
     expect office.officer.patch("/boxes/b1", `{"storeroom":"attic"}`).status() == 200
     expect office.officer.get("/boxes/b1").text_at("storeroom") == "attic"
     expect office.officer.patch("/boxes/b2", `{"storeroom":"attic"}`).status() == 404
+  })
+}
+
+test "it keeps its fingerprint and signatures there, and its certificate says where it went" {
+  with_office(office => {
+    (olga, wanda) = (office.officer, office.witnesses[1])
+    office.pack("b1", [letters()])
+    _ = office.bring_to_shredder("/boxes/b1")
+    (shown, seen) = (wanda.get("/boxes/b1").body, reviewed(wanda, "b1"))
+    expect olga.patch("/boxes/b1", `{"storeroom":"dock"}`).status() == 200
+    expect wanda.get("/boxes/b1").body == shown.replace(`"cellar"`, `"dock"`)
+    expect column(olga.get("/storerooms/dock/boxes"), "items", "code") == ["b1"]
+    expect olga.get("/storerooms/cellar/boxes").json_at("items") == "[]"
+
+    reply = wanda.post("/boxes/b1/witness", seen)
+    expect reply.status() == 200 and reply.text_at("status") == "destroyed"
+    expect olga.get("/certificates/b1").text_at("storeroom") == "dock"
   })
 }

@@ -1,6 +1,6 @@
-import server/scenarios
-import ../samples { expired, on_contract, young }
-import ../scenes { with_office }
+import server/scenarios { Reply }
+import ../samples { expired, letters, on_contract, young }
+import ../scenes { refusal, with_office }
 
 with scenarios
 
@@ -61,5 +61,28 @@ test "a move takes all of its files or none, and only an empty box is discarded"
     expect office.move(["b1-0", "b1-1"], "b2").status() == 204
     expect office.officer.get("/files/b1-0").text_at("box") == "b2"
     expect office.officer.delete("/boxes/b1").status() == 204
+  })
+}
+
+fn expect_full(reply: Reply) {
+  expect refusal(reply) == "409 conflict"
+  expect reply.text_at("message") == "a box holds at most 1,000 files"
+}
+
+test "a box takes its 1,000th file, and no more" {
+  with_office(office => {
+    office.pack("b1", List.filled(999, letters()))
+    office.pack("b2", [letters(), letters()])
+    expect_full(office.move(["b2-0", "b2-1"], "b1"))
+    for file in ["b2-0", "b2-1"] {
+      expect office.officer.get("/files/{file}").text_at("box") == "b2"
+    }
+
+    expect office.move(["b2-0"], "b1").status() == 204
+    expect_full(office.add_file("late", "b1", letters()))
+    expect office.officer.get("/files/late").status() == 404
+
+    // It's already inside, so it needs no more room.
+    expect office.move(["b2-0"], "b1").status() == 204
   })
 }

@@ -1,7 +1,7 @@
 import server/scenarios
 import ../file { Description }
-import ../labels { Subject }
-import ../samples { about, day, expired, on_contract }
+import ../labels { Subject, Title }
+import ../samples { about, day, expired, letters, on_contract }
 import ../scenes { Office, column, reviewed, sign, with_office }
 
 with scenarios
@@ -220,5 +220,27 @@ test "a hold finds a number in any script's digits, and a letter with a tail" {
       expect office.status(box) == "blocked"
         and sign(office.finance, "approve", box) == "409 blocked"
     }
+  })
+}
+
+// A hold's subject, a file's title, and whether the one finds the other.
+const other_scripts: List<(Subject, Title, Bool)> = [
+  // Japanese and Thai go by single characters, in any order, and Hindi's vowel signs are ignored.
+  ("ソニー", "パナソニック 請求書", true),
+  ("มานะ", "รายงานการประชุมประจำปี", true),
+  ("राम", "रोम यात्रा", true),
+
+  // Korean and Arabic join particles to a name, which makes it another word.
+  ("삼성", "삼성 계약", true),
+  ("삼성", "삼성과의 계약", false),
+  ("أرامكو", "عقد أرامكو", true),
+  ("أرامكو", "عقد لأرامكو", false),
+]
+
+test "other scripts match as README.md says" {
+  (subject, title, is_found) = other_scripts[each(0..other_scripts.size)]
+  with_office(office => {
+    expect status_under_hold(office, subject, Description { ..letters(), title })
+      == if is_found { "blocked" } else { "awaiting_approval" }
   })
 }

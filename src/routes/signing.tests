@@ -1,7 +1,8 @@
 import server/scenarios
+import ../cellar { signers }
 import ../file { Description }
 import ../hold { Scope }
-import ../samples { about, expired, on_contract, young }
+import ../samples { about, expired, letters, on_contract, young }
 import ../scenes { reviewed, sign, with_office }
 
 with scenarios
@@ -100,5 +101,27 @@ test "an approval ends when it's withdrawn, or its signer loses their role" {
     expect sign(office.finance, "approve", "b1") == "awaiting_approval"
     expect office.officer.get("/boxes/b1").json_at("missing_approvals")
       == `[{"approver":"finance"}]`
+  })
+}
+
+test "a box's signatures come back with its file, unless the box was discarded meanwhile" {
+  is_discarded = each(false, true)
+  with_office(office => {
+    office.pack("b1", [letters()])
+    office.pack("keep", [])
+    _ = office.bring_to_shredder("/boxes/b1")
+    expect office.move(["b1-0"], "keep").status() == 204
+    if is_discarded {
+      expect office.officer.delete("/boxes/b1").status() == 204
+      office.pack("b1", [])
+    }
+
+    expect office.move(["b1-0"], "b1").status() == 204
+    if is_discarded {
+      expect office.status("b1") == "awaiting_approval" and signers(office, "b1").is_empty()
+      expect sign(office.witnesses[1], "witness", "b1") == "409 not_cleared"
+    } else {
+      expect office.status("b1") == "cleared" and signers(office, "b1") == ["fay", "cora", "walt"]
+    }
   })
 }
