@@ -3,6 +3,7 @@ import exec
 import io
 import json { Json }
 import settings
+import unix
 import web
 
 const password = "a long passphrase"
@@ -10,11 +11,12 @@ const password = "a long passphrase"
 data Session is Json { token: Text }
 
 // Starts the server, and waits until it says that it's ready.
-pub fn start(administrator: Literal? = "root") -> exec.Child {
+pub fn start(administrator: Literal? = "root", data_folder: Literal = "data") -> exec.Child {
   program = settings.program("PROGRAM") else panic("PROGRAM isn't set")
   var options = exec.Start { output: :pipe, error: :inherit, overrides: exec.any_environment() }
+  options.settings = [exec.EnvVar { name: "DATA", value: "{data_folder}" }]
   if administrator is some(name) {
-    options.settings = [
+    options.settings += [
       exec.EnvVar { name: "ADMIN_NAME", value: "{name}" },
       exec.EnvVar { name: "ADMIN_PASSWORD", value: password },
     ]
@@ -23,6 +25,14 @@ pub fn start(administrator: Literal? = "root") -> exec.Child {
   :started(server) = exec.start(program, options) else panic("the server didn't start")
   if Exec.stream(server, :output)?.next() is none { panic("the server didn't start") }
   server
+}
+
+pub fn stop_cleanly(take server: exec.Child) {
+  // On Windows, :term is a kill.
+  stopped = exec.stop(server, :term, 10s)
+  if stopped is not :exited(0) and Process.system() is not :windows {
+    panic("the server didn't stop cleanly")
+  }
 }
 
 // `path` is /join or /login.

@@ -2,9 +2,8 @@
 // holds, and checks that its certificate outlasts a kill.
 import exec
 import json
-import unix
 import web
-import ./built { send, start }
+import ./built { send, start, stop_cleanly }
 import ./records { Description, add_box, add_file, open_register, place, release, review, sign }
 import ./replies { ShownBox }
 
@@ -57,9 +56,5 @@ fn main() {
   listed = officer.get_json<ShownBox>("/certificates/b1").files.map(file => file.code)
   if listed != codes { panic("the certificate is wrong") }
 
-  // On Windows, :term is a kill.
-  stopped = exec.stop(server, :term, 10s)
-  if stopped is not :exited(0) and Process.system() is not :windows {
-    panic("the server didn't stop cleanly")
-  }
+  stop_cleanly(server)
 }
