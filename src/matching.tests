@@ -1,5 +1,5 @@
-// Checks which files a hold's subject stops, against the rule in NOTES.md. The plain model here
-// tries every reading of the punctuation, and calls none of the service's code.
+// Checks which files a hold's subject stops, against the rules in README.md and NOTES.md. The plain
+// model here tries every reading of the punctuation, and calls none of the service's code.
 import random
 import unicode
 import ./file { Description, File }

@@ -1,6 +1,6 @@
-// Runs steps on the real server and on a plain model, which is written from SPEC.md and NOTES.md
-// and calls none of the service's code. They have to agree on each reply, and then on every box and
-// batch.
+// Runs steps on the real server and on a plain model, which is written from SPEC.md, README.md and
+// NOTES.md, and calls none of the service's code. They have to agree on each reply, and then on
+// every box and batch.
 import json
 import server/scenarios { Reply, TestClient, kill, start, wait }
 import ./cellar { make_batch, reviewed_batch }

@@ -1,5 +1,6 @@
 // Runs any sequence of starts on the real server and on a plain model of who the administrators
-// are, which is written from NOTES.md. After each step, they have to agree on what everyone may do.
+// are, which is written from README.md and NOTES.md. After each step, they have to agree on what
+// everyone may do.
 import server/members
 import server/saved_state
 import server/scenarios {
