@@ -251,11 +251,11 @@ The service also checks the proved rules on saved data again at each change. The
 
 Every change has to pass `stet prove --thorough` and `stet test --thorough --scripts`, which together take about half an hour. The tests compare the server with a plain model, through moves, corrections, holds, batches, changes of role, passing days and crashes.
 
-They also search generated requests for a sequence that breaks a rule. **The search tries every route, but it never gets some of them to save a change,** so those rely on other tests:
+They also search generated requests for a sequence that breaks a rule. **The search tries every route, but some runs of it never get a route to save a change,** and so show little about it. The report of each run names them. These are the ones that we've seen, and each has other tests:
 
 | Route | Seeds that never save it | What tests it |
 |-|-|-|
-| `POST /password` | All | src/routes/people.tests |
+| `POST /password` | 32 to 127 | src/routes/people.tests |
 | `POST /batches/:code/witness` | 80 to 127 | src/routes/batch_signing.tests, src/batch_races.tests and the model |
 | `DELETE /batches/:code/boxes/:box` | 32 to 79 | src/routes/batches.tests, src/batch_races.tests and the model |
 
